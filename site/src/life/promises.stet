@@ -1,0 +1,54 @@
+// The page's rules, as comparisons of a globe before and after. globe.stet claims them, and they're
+// never run.
+import ./globe { Globe }
+
+// All the food that has ever reached her and those inside her.
+pub spec fn food_within(globe: Globe) -> Int { globe.larder + globe.eaten + food_of_young(globe) }
+
+spec fn food_of_young(globe: Globe) -> Int { globe.young.sum(child => food_within(child)) }
+
+// At every depth, the young gain no more than their own parent had in her larder.
+pub spec fn is_fed_through_parents(was: Globe, now: Globe) -> Bool {
+  food_of_young(now) - food_of_young(was) <= was.larder
+    and now.young.size == was.young.size
+    and every i in 0..was.young.size { is_fed_through_parents(was.young[i], now.young[i]) }
+}
+
+// At every depth, a globe that no food has reached gains no buds, cells or bulk.
+pub spec fn grows_only_on_food(was: Globe, now: Globe) -> Bool {
+  (was.larder > 0
+      or (now.buds.growth == was.buds.growth
+        and now.size.growth == was.size.growth
+        and now.bulk == was.bulk))
+    and now.young.size == was.young.size
+    and every i in 0..was.young.size { grows_only_on_food(was.young[i], now.young[i]) }
+}
+
+// The same globes are in the same places, and none has changed a trait outside its own stage.
+pub spec fn keeps_settled_traits(was: Globe, now: Globe) -> Bool {
+  now.id == was.id
+    and now.stage == was.stage
+    and (was.stage == :granddaughter or now.buds == was.buds)
+    and (was.stage == :daughter or now.size == was.size)
+    and (was.stage == :swimmer or now.strength == was.strength)
+    and now.young.size == was.young.size
+    and every i in 0..was.young.size { keeps_settled_traits(was.young[i], now.young[i]) }
+}
+
+// She's the same globe, one stage on, with the same traits and the same food.
+pub spec fn has_moved_out(was: Globe, now: Globe) -> Bool {
+  now.id == was.id
+    and Int(now.stage) == Int(was.stage) + 1
+    and now.buds == was.buds
+    and now.size == was.size
+    and now.strength == was.strength
+    and now.larder == was.larder
+    and now.eaten == was.eaten
+}
+
+// She has moved out by a stage, and so has each of her own young, who are all still inside her.
+pub spec fn is_set_free(was: Globe, now: Globe) -> Bool {
+  has_moved_out(was, now)
+    and now.young.size == was.young.size
+    and every i in 0..was.young.size { has_moved_out(was.young[i], now.young[i]) }
+}
