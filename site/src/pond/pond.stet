@@ -1,0 +1,157 @@
+// The drop and everyone in it, as time passes.
+import json { Json }
+import ../life/care { Percent }
+import ../life/globe { Globe }
+import ./geometry { Vector }
+import ./swimmer { Swimmer, jostle }
+import ./water { Water }
+
+// Globes swim smoothly, but feed and grow in moments of this length.
+const moment_seconds = 0.1
+
+// Above this many, swimmers start to leave the drop for the wider pond.
+pub const comfortable_count = 12
+
+pub type Fate = opened | left
+
+// A swimmer who's no longer in the drop, as she last was.
+pub data Departure { swimmer: Swimmer, fate: Fate, was_watched: Bool = false }
+
+pub type Pond {
+  pub water: Water = Water(),
+  // The first is the one whose family the keeper is watching.
+  pub readonly swimmers: List<Swimmer> where it.size > 0,
+  // The globe that the keeper last chose. The watched line runs through her.
+  favorite_id: Size = 0,
+  next_id: Size,
+  pub readonly seconds: F64 = 0.0,
+  since_moment: F64 = 0.0,
+  moments: Size = 0,
+}
+
+pub Pond is Json
+
+// A fresh drop has four wild swimmers. `first_id` decides their names and their knacks.
+pub fn Pond.new(first_id: Size = 0) -> Pond {
+  var next_id = first_id
+  swimmers: List<Swimmer> = [
+    wild_swimmer(34, 60, 230, Vector { x: -250.0, y: 60.0 }, edit next_id),
+    wild_swimmer(70, 35, 90, Vector { x: 190.0, y: -260.0 }, edit next_id),
+    wild_swimmer(0, 10, 170, Vector { x: -560.0, y: -190.0 }, edit next_id),
+    wild_swimmer(20, 85, 30, Vector { x: 380.0, y: 420.0 }, edit next_id),
+  ]
+  Pond { swimmers, next_id }
+}
+
+// She has already lived for `moments`, so that the four don't all open together.
+fn wild_swimmer(
+  buds: Percent,
+  size: Percent,
+  moments: Int,
+  at: Vector,
+  edit next_id: Size,
+) -> Swimmer {
+  var wild = Swimmer.wild(Globe.wild(buds, size, edit next_id), at)
+  for _ in 0..moments { wild.globe.live_a_moment(65, 52) }
+  wild
+}
+
+pub fn Pond.watched(self) -> read Swimmer { @swimmers[0] }
+
+// Which daughter of the watched swimmer is on the watched line, and which of that one's young.
+pub fn Pond.path(self) -> (Int, Int) {
+  mother = @watched().globe
+  daughter = mother.young.find_where(child => holds(child, @favorite_id)) else 0
+  (daughter, mother.young[daughter].young.find_where(child => child.id == @favorite_id) else 0)
+}
+
+// The watched swimmer, daughter and granddaughter.
+pub fn Pond.line(self) -> [Globe; 3] {
+  mother = @watched().globe
+  (i, j) = @path()
+  [mother, mother.young[i], mother.young[i].young[j]]
+}
+
+fn holds(globe: Globe, id: Int) -> Bool {
+  globe.id == id or globe.young.any(child => holds(child, id))
+}
+
+// Makes the watched line run through this globe, and returns her place in it. That's none if she's
+// no longer in the drop.
+pub fn Pond.watch(edit self, id: Size) -> Int? {
+  if @line().all(globe => globe.id != id) {
+    @swimmers.swap(0, try @swimmers.find_where(swimmer => holds(swimmer.globe, id)))
+    @favorite_id = id
+  }
+
+  @line().find_where(globe => globe.id == id)
+}
+
+// Lets time pass, and returns those who opened or left meanwhile.
+pub fn Pond.advance(edit self, seconds: F64) -> ignorable List<Departure> {
+  var departures = List<Departure>()
+  steps = (seconds / moment_seconds).ceil().to_int_clamped(1, 100_000)
+  for _ in 0..steps {
+    @drift(seconds / F64(steps))
+    if @since_moment >= moment_seconds {
+      @since_moment -= moment_seconds
+      @live_a_moment(edit departures)
+    }
+  }
+
+  departures
+}
+
+fn Pond.drift(edit self, seconds: F64) {
+  @seconds += seconds
+  @since_moment += seconds
+  @water.dissolve(seconds)
+  for edit swimmer in @swimmers { swimmer.swim(@water, seconds) }
+  jostle(edit @swimmers, seconds)
+  for edit swimmer in @swimmers { swimmer.keep_in_drop() }
+}
+
+fn Pond.live_a_moment(edit self, edit departures: List<Departure>) {
+  @moments += 1
+  for i in 0..@swimmers.size {
+    at = @swimmers[i].position
+    @swimmers[i].globe.live_a_moment(@water.light_at(at), @water.richness_at(at))
+    if @open_if_crowded(i) is some(mother) {
+      departures.push(Departure { swimmer: mother, fate: :opened, was_watched: i == 0 })
+    }
+  }
+
+  // A crowd thins out over a few seconds, and not all at once.
+  if @moments % 10 == 0 {
+    for _ in 0..(@swimmers.size - comfortable_count).ceil_div(3) {
+      departures.push(Departure { swimmer: @swimmers.remove(@straggler()), fate: :left })
+    }
+  }
+}
+
+// One daughter takes her mother's place in the list, and on the watched line that's the watched
+// daughter. Returns the mother, if she opened.
+fn Pond.open_if_crowded(edit self, index: Int) -> Swimmer? {
+  freed = try @swimmers[index].globe.release(edit @next_id)
+  mother = copy @swimmers[index]
+  heir = if index == 0 { @path().0 } else { 0 }
+  for i, globe in freed {
+    newborn = mother.bear(globe, i, @seconds)
+    if i == heir { @swimmers[index] = newborn } else { @swimmers.push(newborn) }
+  }
+
+  mother
+}
+
+// The swimmer who's furthest from the lamp, apart from the watched one and her sisters.
+fn Pond.straggler(self) -> Int {
+  var furthest = @swimmers.size - 1, distance = -1.0
+  for i, swimmer in @swimmers {
+    away = swimmer.position.distance_to(@water.lamp)
+    if swimmer.mother_id != @watched().mother_id and away > distance {
+      (furthest, distance) = (i, away)
+    }
+  }
+
+  furthest
+}

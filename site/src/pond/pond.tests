@@ -1,0 +1,129 @@
+import json
+import ../life/care { Stage }
+
+fn Pond.wait_for_opening(edit self) -> Swimmer {
+  for _ in 0..3000 {
+    if @advance(0.1).first_where(gone => gone.was_watched) is some(gone) { return gone.swimmer }
+  }
+
+  panic("the watched swimmer didn't open within five minutes")
+}
+
+test "the watched line moves out by a generation when its swimmer opens" {
+  var pond = Pond()
+  daughter = copy pond.watched().globe.young[3]
+  expect pond.watch(daughter.young[2].id) == 2
+  mother = pond.wait_for_opening()
+  expect pond.line()[0].id == daughter.id and pond.line()[1].id == daughter.young[2].id
+  expect pond.watched().generation == 2
+  expect pond.swimmers.count(swimmer => swimmer.mother_id == mother.globe.id) == 5
+  _ = pond.wait_for_opening()
+  expect pond.line()[0].id == daughter.young[2].id
+}
+
+test "looking back at the mother doesn't forget the chosen granddaughter" {
+  var pond = Pond()
+  expect pond.watch(pond.swimmers[1].globe.young[4].young[1].id) == 2
+  expect pond.watch(pond.watched().globe.id) == 0
+  expect pond.path() == (4, 1)
+}
+
+test "a globe that isn't in the drop can't be watched" {
+  var pond = Pond()
+  expect pond.watch(99_999) is none
+  expect pond == Pond()
+}
+
+test "a crowded drop loses whoever is furthest from the lamp, but never the watched family" {
+  var pond = Pond()
+  _ = pond.wait_for_opening()
+  while pond.swimmers.size <= comfortable_count { pond.advance(0.1) }
+  stranger = pond.swimmers.find_where(other => other.mother_id != pond.watched().mother_id) else 0
+  for i in 0..pond.swimmers.size {
+    if i == stranger { pond.swimmers[i].position = Vector { x: 700.0 } }
+    if pond.swimmers[i].mother_id == pond.watched().mother_id {
+      pond.swimmers[i].position = Vector { x: -900.0 }
+    }
+  }
+
+  expect stranger > 0 and pond.straggler() == stranger
+}
+
+test "the drop stays comfortable through ten minutes of the richest care" {
+  var pond = Pond()
+  pond.water.brightness = 15
+  for second in 0..600 {
+    if second % 10 == 0 { pond.water.add_pinch(pond.watched().position) }
+    pond.advance(1.0)
+    expect pond.swimmers.size <= 50
+  }
+
+  expect pond.watched().generation > 10 and pond.line()[1].young.size >= 7
+}
+
+test "a pond reads back from JSON as it was" {
+  var pond = Pond()
+  pond.water.add_pinch(Vector { x: 20.0 })
+  pond.advance(45.0)
+  expect json.decode<Pond>(json.encode_deep(pond)) == pond
+}
+
+// What an observer with a notebook would write down about one globe.
+data Sighting { parent: Int?, stage: Stage, buds: Int, cells: Int, power: Int }
+
+fn note_down(edit seen: Map<Int, Sighting>, globe: Globe, parent: Int?) {
+  expect not seen.has(globe.id)
+  seen[globe.id] = Sighting {
+    parent,
+    stage: globe.stage,
+    buds: globe.bud_count(),
+    cells: globe.cell_count(),
+    power: globe.power(),
+  }
+
+  for child in globe.young { note_down(edit seen, child, globe.id) }
+}
+
+fn census(pond: Pond) -> Map<Int, Sighting> {
+  var seen = Map<Int, Sighting>()
+  for swimmer in pond.swimmers { note_down(edit seen, swimmer.globe, none) }
+  seen
+}
+
+fn expect_rules_kept(was: Map<Int, Sighting>, pond: Pond, gone: [Departure]) {
+  opened = gone.filter(each_one => each_one.fate == :opened).map(each_one => each_one.swimmer.globe)
+  for mother in opened {
+    expect mother.young.sum(child => child.bulk) > mother.cell_count() * 520
+  }
+
+  for id, now in census(pond) {
+    expect (now.parent is none) == (now.stage == :swimmer)
+    before = was.get(id) else continue
+    if now.parent != before.parent { expect opened.any(mother => mother.id == before.parent) }
+    if before.stage != :granddaughter { expect now.buds == before.buds }
+    if before.stage == :swimmer { expect now.cells == before.cells }
+    if now.stage != :swimmer { expect now.power == 10 }
+  }
+}
+
+type Act = lamp(i8, i8) | dim(Percent) | feed | rinse | watch(u8)
+
+test "whatever the keeper does, the whole drop keeps the rules" (acts: [Act; 5]) {
+  var pond = Pond()
+  for act in acts {
+    match act {
+      :lamp(x, y) => pond.water.move_lamp(Vector { x: F64(x), y: F64(y) } * 9.0)
+      :dim(brightness) => pond.water.brightness = brightness
+      :feed => pond.water.add_pinch(pond.watched().position)
+      :rinse => pond.water.rinse()
+      :watch(pick) => _ = pond.watch(Size(census(pond).keys()[pick % 100]))
+    }
+
+    for _ in 0..3 {
+      (was, watched) = (census(pond), pond.watched().globe.id)
+      gone = pond.advance(5.0)
+      expect_rules_kept(was, pond, gone)
+      expect pond.watched().globe.id == watched or pond.watched().mother_id == watched
+    }
+  }
+}
