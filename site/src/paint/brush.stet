@@ -1,0 +1,52 @@
+// A few strokes that the rest of the painting is made of. Positions here are in pixels.
+import browser
+import math { tau }
+import ../pond/camera { Viewport }
+import ../pond/geometry { Circle, Vector }
+
+pub data Brush { pen: CanvasRenderingContext2D, port: Viewport, seconds: F64 }
+
+pub data Tint { red: Int, green: Int, blue: Int }
+
+pub const lamplight = Tint { red: 255, green: 236, blue: 178 }
+pub const amber = Tint { red: 255, green: 184, blue: 76 }
+pub const white = Tint { red: 255, green: 255, blue: 255 }
+
+pub fn Tint.at(self, alpha: F64) -> Text { "rgb({@red} {@green} {@blue} / {alpha.to_fixed(3)})" }
+
+// Fills a circle with one tint. Each stop is how far out it is, from 0 to 1, and the alpha there.
+pub fn Brush.glow(self, circle: Circle, tint: Tint, stops: [(F64, F64)]) {
+  if not @port.shows(circle) { return }
+  (x, y) = (circle.center.x, circle.center.y)
+  shades = @pen.create_radial_gradient(x, y, 0, x, y, circle.radius)
+  for (distance, alpha) in stops { shades.add_color_stop(distance, tint.at(alpha)) }
+  @pen.fill_style = shades
+  @trace(circle)
+  @pen.fill()
+}
+
+pub fn Brush.trace(self, circle: Circle, from: F64 = 0.0, to: F64 = tau) {
+  @pen.begin_path()
+  @pen.arc(circle.center.x, circle.center.y, circle.radius, from, to)
+}
+
+pub fn Brush.stroke(self, color: Str, width: F64) {
+  @pen.stroke_style = color
+  @pen.line_width = width
+  @pen.stroke()
+}
+
+pub fn Brush.fill(self, dots: Path2D, color: Str) {
+  @pen.fill_style = color
+  @pen.fill(dots)
+}
+
+// A square is much quicker to draw than a circle, and at this size looks the same.
+pub fn add_dot(dots: Path2D, at: Vector, radius: F64) {
+  if radius < 1.3 {
+    dots.rect(at.x - radius * 0.9, at.y - radius * 0.9, radius * 1.8, radius * 1.8)
+  } else {
+    dots.move_to(at.x + radius, at.y)
+    dots.arc(at.x, at.y, radius, 0, tau)
+  }
+}

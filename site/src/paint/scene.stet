@@ -1,0 +1,25 @@
+// One whole picture of the drop.
+import browser
+import ../pond/camera { Viewport }
+import ../pond/pond { Pond }
+import ../pond/swimmer { Swimmer }
+import ../pond/water { Water }
+import ./backdrop
+import ./brush { Brush }
+import ./globes { Lighting }
+
+pub fn paint(pen: CanvasRenderingContext2D, port: Viewport, pond: Pond) {
+  brush = Brush { pen, port, seconds: pond.seconds }
+  pen.line_cap = :round
+  backdrop.paint_water(brush, pond.water)
+  for swimmer in reverse pond.swimmers {
+    globes.paint_swimmer(brush, swimmer, lighting_of(swimmer, pond.water))
+  }
+}
+
+fn lighting_of(swimmer: Swimmer, water: Water) -> Lighting {
+  Lighting {
+    strength: F64(water.light_at(swimmer.position)) / 100.0,
+    angle: (water.lamp - swimmer.position).angle(),
+  }
+}
