@@ -1,18 +1,71 @@
 @import "stet/look";
 
-@palette { color: #6fdc8c }
+@palette { color: #5fd39a }
+
+:root {
+  --font-heading: "Iowan Old Style", "Palatino Linotype", Palatino, Georgia, "Liberation Serif", serif;
+  --radius: 0.6rem;
+  --night: #030b0e;
+  --deep: #07161a;
+  --glass: #0c2126;
+  --line: #1d3b40;
+  --faint: #93b3b0;
+  --lamp: #ffe6a8;
+  --amber: #ffb84c;
+}
+
+/* Each trait has one color, wherever it's shown. */
+.of-granddaughter { --tone: #ff9cb2 }
+.of-daughter { --tone: #a5f078 }
+.of-swimmer { --tone: #8fe3ff }
 
 body {
   margin: 0;
-  background: #030b0e;
+  background: var(--night);
 }
 
 main {
   display: grid;
+  grid-template-columns: minmax(0, 1fr) 24rem;
   height: 100dvh;
 }
 
 .eyepiece {
   position: relative;
   overflow: hidden;
+}
+
+.bench {
+  display: flex;
+  flex-direction: column;
+  gap: 0.6rem;
+  padding: 0.9rem 1rem;
+  overflow-y: auto;
+  border-inline-start: 1px solid var(--line);
+  background: var(--deep);
+}
+
+.bench h1 {
+  margin: 0;
+  font-size: 1.55rem;
+  font-weight: 400;
+}
+
+.bench > header p {
+  margin: 0;
+  color: var(--faint);
+  font-size: 0.85rem;
+}
+
+@media (max-width: 760px) {
+  main {
+    grid-template-columns: minmax(0, 1fr);
+    grid-template-rows: 68dvh auto;
+    height: auto;
+  }
+
+  .bench {
+    border-inline-start: 0;
+    border-top: 1px solid var(--line);
+  }
 }

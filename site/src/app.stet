@@ -1,7 +1,15 @@
+import ./views/generations { Generations }
 import ./views/stage { Stage }
 
 view Page() {
   <main class="dark">
     <div class="eyepiece"><Stage/></div>
+    <aside class="bench">
+      <header>
+        <h1>"Daughters Inside Daughters"</h1>
+        <p>"One afternoon’s care shapes three generations."</p>
+      </header>
+      <Generations/>
+    </aside>
   </main>
 }

@@ -1,11 +1,39 @@
-import test_tabs { css, open_tab, wait }
+import test_tabs { css, wait }
+import ./visitor { line, number, visit }
 
 with test_tabs
 
 test "the page opens on a green globe in dark water" {
-  tab = open_tab("/")
+  tab = visit()
   wait(3s)
-  wall = tab.color_at(css("canvas"), 640.0, 652.0)
-  water = tab.color_at(css("canvas"), 100.0, 700.0)
+  wall = tab.color_at(css("canvas"), 448.0, 650.0)
+  water = tab.color_at(css("canvas"), 60.0, 700.0)
   expect wall.g > water.g + 20 and wall.g > wall.r and water.g < 60
+}
+
+test "the cards show a mother, a daughter and a granddaughter, and what's fixed in each" {
+  tab = visit()
+  expect line(tab) == ["Mother Marina", "Daughter Oselle", "Granddaughter Fenis"]
+  expect tab.texts(css(".fixed .amount")) == ["5 buds", "2,800 cells", "5 buds"]
+  expect tab.texts(css(".forming dt")) == ["Strength", "Size", "Buds"]
+  expect tab.texts(css(".later .amount")) == ["Not yet", "Not yet", "Not yet"]
+}
+
+test "the mother opens when her room is full, and her daughter keeps the size that she had reached" {
+  set_time_limit(120s)
+  tab = visit()
+  var filled = 0, cells = 0, power = 0
+  while line(tab)[0] == "Mother Marina" {
+    filled = number(tab, ".room strong")
+    cells = number(tab, ".daughter .forming .amount")
+    power = number(tab, ".swimmer .forming .amount")
+    wait(500ms)
+  }
+
+  expect 98 <= filled <= 100 and power > 60
+  expect line(tab)[..2] == ["Mother Oselle", "Daughter Fenis"]
+  fixed = number(tab, ".swimmer .fixed.of-daughter .amount")
+  expect 0 <= fixed - cells <= 10
+  wait(5s)
+  expect number(tab, ".swimmer .fixed.of-daughter .amount") == fixed
 }

@@ -1,0 +1,17 @@
+// What the page tests share.
+import test_tabs { BrowserTab, css, open_tab, wait }
+
+// Four frames a second is the fewest at which the pond keeps up with the clock.
+pub fn visit() -> BrowserTab {
+  tab = open_tab("/")
+  tab.set_frame_rate(4)
+  tab
+}
+
+pub fn line(tab: BrowserTab) -> List<Text> { tab.texts(css(".generation h2")) }
+
+// The number that an element's text begins with, as in "2,800 cells" or "64%".
+pub fn number(tab: BrowserTab, selector: Str) -> Int {
+  [text] = tab.texts(css(selector)) else panic("{selector} doesn't match just one element")
+  text.replace(",", "").replace("%", " ").cut(' ').0.to_int() else panic("{text} isn't a number")
+}

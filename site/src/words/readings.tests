@@ -1,0 +1,35 @@
+fn wild() -> Globe {
+  var next_id: Size = 0
+  Globe.wild(34, 40, edit next_id)
+}
+
+fn summary(globe: Globe, light: Percent) -> List<Text> {
+  reading_of(globe, light).traits.map(it => "{it.progress.name}: {it.amount}, {it.note}")
+}
+
+test "each generation has one trait forming, with those before it fixed and those after it to come" {
+  expect summary(wild(), 80) == [
+    "fixed: 5 buds, in the wild",
+    "fixed: 2,200 cells, in the wild",
+    "forming: 10 of 100, growing fast",
+  ]
+  expect summary(wild().young[0], 80) == [
+    "fixed: 5 buds, in the wild",
+    "forming: 1,000 cells, resting",
+    "later: Not yet, as a mother",
+  ]
+  expect summary(wild().young[0].young[0], 80)
+    == ["forming: 3 buds, resting", "later: Not yet, as a daughter", "later: Not yet, as a mother"]
+}
+
+test "a fixed trait names the care that it was formed in, and not today's" {
+  var mother = wild(), next_id: Size = 100
+  while crowding(mother) < 101 { mother.live_a_moment(5, 100) }
+  expect summary(mother.young[0].young[0], 5)[0] == "forming: 8 buds, at its most"
+  freed = mother.release(edit next_id) else panic("she didn't open")
+  expect summary(freed[0].young[0], 100)[0] == "fixed: 8 buds, dim, rich"
+}
+
+expect crowding(wild()) == 35
+expect describe_care(Care { light: 65, food: 35 }) == "bright, lean"
+expect describe_care(Care { light: 36, food: 64 }) == "half-lit, half-fed"
