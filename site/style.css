@@ -8,6 +8,7 @@
   --night: #030b0e;
   --deep: #07161a;
   --glass: #0c2126;
+  --veil: #06151ae0;
   --line: #1d3b40;
   --faint: #93b3b0;
   --lamp: #ffe6a8;

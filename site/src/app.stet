@@ -1,14 +1,20 @@
+import ./views/compass { Compass }
+import ./views/dock { Dock }
 import ./views/generations { Generations }
 import ./views/stage { Stage }
 
 view Page() {
   <main class="dark">
-    <div class="eyepiece"><Stage/></div>
+    <div class="eyepiece">
+      <Stage/>
+      <Dock/>
+    </div>
     <aside class="bench">
       <header>
         <h1>"Daughters Inside Daughters"</h1>
         <p>"One afternoon’s care shapes three generations."</p>
       </header>
+      <Compass/>
       <Generations/>
     </aside>
   </main>

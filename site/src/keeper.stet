@@ -1,14 +1,35 @@
 // The page's state, and all that the keeper can do to it.
+import ./life/care { Percent }
 import ./pond/camera { Camera }
+import ./pond/geometry { Vector }
 import ./pond/pond { Pond }
+
+const hurried_speed = 4.0
 
 pub var pond = Pond()
 pub var camera = Camera(@pond)
+pub var is_paused = false
+pub var is_hurried = false
 
+// The camera goes by the keeper's own time, so it still glides while the pond is paused.
 pub fn pass_time(seconds: F64) {
-  for gone in @pond.advance(seconds) {
-    if gone.was_watched { @camera.move_out_a_generation() }
+  if not @is_paused {
+    advance_pond(if @is_hurried { seconds * hurried_speed } else { seconds })
   }
 
   @camera.follow(@pond, seconds)
 }
+
+fn advance_pond(seconds: F64) {
+  for gone in @pond.advance(seconds) {
+    if gone.was_watched { @camera.move_out_a_generation() }
+  }
+}
+
+pub fn toggle_pause() { @is_paused = not @is_paused }
+pub fn toggle_hurry() { @is_hurried = not @is_hurried }
+
+pub fn set_brightness(brightness: Int) { @pond.water.brightness = brightness.clamp(0, 100) }
+pub fn feed_at(point: Vector) { @pond.water.add_pinch(point) }
+pub fn feed_watched() { feed_at(@pond.watched().position) }
+pub fn rinse() { @pond.water.rinse() }

@@ -2,8 +2,8 @@
 import test_tabs { BrowserTab, css, open_tab, wait }
 
 // Four frames a second is the fewest at which the pond keeps up with the clock.
-pub fn visit() -> BrowserTab {
-  tab = open_tab("/")
+pub fn visit(browser: Str = "tab") -> BrowserTab {
+  tab = open_tab("/", browser: browser)
   tab.set_frame_rate(4)
   tab
 }

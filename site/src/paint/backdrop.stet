@@ -7,6 +7,7 @@ import ./brush { Brush, Tint, add_dot, amber, lamplight }
 
 const teal = Tint { red: 6, green: 74, blue: 96 }
 const lit_water = Tint { red: 40, green: 190, blue: 170 }
+const broth = Tint { red: 190, green: 170, blue: 0 }
 const foam = Tint { red: 170, green: 230, blue: 226 }
 
 pub fn paint_water(brush: Brush, water: Water) {
@@ -56,7 +57,7 @@ fn paint_motes(brush: Brush) {
 fn paint_pinch(brush: Brush, pinch: Pinch) {
   cloud = brush.port.project(pinch.cloud())
   potency = pinch.potency()
-  brush.glow(cloud, amber, [(0.0, 0.075 * potency), (0.55, 0.06 * potency), (1.0, 0.0)])
+  brush.glow(cloud, broth, [(0.0, 0.06 * potency), (0.55, 0.045 * potency), (1.0, 0.0)])
 
   // The grains burst from one point, and no two pinches scatter alike.
   seed = (pinch.position.x + pinch.position.y).to_int_clamped(-2000, 2000)

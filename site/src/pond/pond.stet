@@ -1,6 +1,6 @@
 // The drop and everyone in it, as time passes.
 import json { Json }
-import ../life/care { Percent }
+import ../life/care { Care, Percent }
 import ../life/globe { Globe }
 import ./geometry { Vector }
 import ./swimmer { Swimmer, jostle }
@@ -57,6 +57,10 @@ fn wild_swimmer(
 }
 
 pub fn Pond.watched(self) -> read Swimmer { @swimmers[0] }
+
+pub fn Pond.watched_care(self) -> Care {
+  Care { light: @water.light_at(@watched().position), food: @watched().globe.food() }
+}
 
 // Which daughter of the watched swimmer is on the watched line, and which of that one's young.
 pub fn Pond.path(self) -> (Int, Int) {

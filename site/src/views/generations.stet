@@ -4,7 +4,7 @@ import ../keeper
 import ../words/readings { Reading, TraitReading, crowding, reading_of, role_of, trait_name }
 
 pub view Generations() {
-  live light = keeper.pond.water.light_at(keeper.pond.watched().position)
+  live light = keeper.pond.watched_care().light
   live cards = keeper.pond.line().map(globe => reading_of(globe, @light))
 
   for card in @cards { <Card card={card}/> }

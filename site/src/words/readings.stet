@@ -99,3 +99,21 @@ fn is_at_most(subject: Globe, stage: Stage) -> Bool {
 
 // How much of a swimmer's room her daughters fill. She opens when it would pass 100.
 pub fn crowding(mother: Globe) -> Int { mother.brood_bulk() * 100 / mother.room() }
+
+// The stage whose trait this care does the most for, unless it does little for any.
+pub fn favored_stage(care: Care) -> Stage? {
+  best = try Stage.all.max_by(stage => care.suits(stage))
+  if care.suits(best) >= 30 { best } else { none }
+}
+
+// `line` is a mother, her daughter and her granddaughter.
+pub fn forecast(care: Care, line: [Globe; 3]) -> Text {
+  stage = favored_stage(care) else return "This does little for any of the three."
+  match stage {
+    :swimmer => "Most of this goes to the mother: {name_of(line[0].id)} is learning to swim hard."
+    :daughter =>
+      "Most of this goes to the daughters: {name_of(line[1].id)} and her sisters will be large."
+    :granddaughter =>
+      "Most of this goes to the granddaughters: {name_of(line[2].id)} and her sisters are budding."
+  }
+}

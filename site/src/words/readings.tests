@@ -33,3 +33,7 @@ test "a fixed trait names the care that it was formed in, and not today's" {
 expect crowding(wild()) == 35
 expect describe_care(Care { light: 65, food: 35 }) == "bright, lean"
 expect describe_care(Care { light: 36, food: 64 }) == "half-lit, half-fed"
+expect favored_stage(Care { light: 90, food: 20 }) == Stage.swimmer
+expect favored_stage(Care { light: 60, food: 90 }) == Stage.daughter
+expect favored_stage(Care { light: 40, food: 90 }) == Stage.granddaughter
+expect favored_stage(Care { light: 20, food: 20 }) is none

@@ -1,0 +1,45 @@
+.dock {
+  position: absolute;
+  inset: auto 0 1rem;
+  display: flex;
+  align-items: center;
+  gap: 0.3rem;
+  width: fit-content;
+  max-width: calc(100% - 1rem);
+  margin-inline: auto;
+  padding: 0.4rem;
+  border: 1px solid var(--line);
+  border-radius: 2rem;
+  background: var(--veil);
+}
+
+button {
+  flex: none;
+  border-radius: 2rem;
+}
+
+.dimmer {
+  display: flex;
+  align-items: center;
+  gap: 0.5rem;
+  min-width: 0;
+  padding-inline: 0.6rem;
+  color: var(--lamp);
+}
+
+.dimmer input {
+  width: 9rem;
+  min-width: 0;
+  --primary: var(--lamp);
+  accent-color: var(--lamp);
+}
+
+.feed {
+  border-color: transparent;
+  background: var(--amber);
+  color: #2a1700;
+}
+
+.feed:hover {
+  background: #ffca78;
+}

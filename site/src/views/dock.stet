@@ -1,0 +1,55 @@
+// The keeper's tools, along the bottom of the eyepiece.
+import icons { Icon }
+import widgets/tooltips
+import ../keeper
+
+pub view Dock() {
+  live brightness: Int = keeper.pond.water.brightness
+  live is_plain = keeper.pond.water.pinches.is_empty()
+  live pause_label = if keeper.is_paused { "Resume" } else { "Pause" }
+
+  <div class="dock" role="group" aria-label="Tools">
+    <div class="dimmer">
+      <Icon name={icons.sun}/>
+      <input
+        type="range"
+        aria-label="Lamp brightness"
+        min="0"
+        max="100"
+        step="5"
+        value={@brightness}
+        on.input={keeper.set_brightness(value)}
+      />
+    </div>
+    <button class="feed" aria-label="Add nutrients" on.click={keeper.feed_watched()}>
+      <Icon name={icons.pipette}/><span class="wide-only">"Add nutrients"</span>
+    </button>
+    <button
+      class="ghost icon"
+      aria-label="Rinse"
+      data-tip="Rinse the nutrients away"
+      disabled={@is_plain}
+      on.click={keeper.rinse()}
+    >
+      <Icon name={icons.droplets}/>
+    </button>
+    <button
+      class="ghost icon"
+      aria-label={@pause_label}
+      data-tip={@pause_label}
+      on.click={keeper.toggle_pause()}
+    >
+      <Icon name={if keeper.is_paused { icons.play } else { icons.pause }}/>
+    </button>
+    <button
+      class="ghost icon"
+      aria-label="Hurry"
+      data-tip="Four times as fast"
+      aria-pressed={keeper.is_hurried}
+      on.click={keeper.toggle_hurry()}
+    >
+      <Icon name={icons.fast_forward}/>
+    </button>
+    <tooltips.Tooltips/>
+  </div>
+}

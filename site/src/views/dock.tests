@@ -1,0 +1,61 @@
+import test_tabs { css, wait }
+import ../visitor { number, visit }
+
+with test_tabs
+
+test "plain water under the lamp is bright and lean, which favors the mother" {
+  tab = visit()
+  tab.click("Hurry")
+  wait(4s)
+  expect tab.texts(css(".report h2")) == ["Bright, lean"]
+  expect tab.has_text(css(".forecast"), "Marina is learning to swim hard")
+  expect number(tab, ".light-level") == 90 and 10 <= number(tab, ".food-level") <= 20
+}
+
+test "nutrients turn the care toward the daughters, and a rinse takes them away" {
+  tab = visit()
+  expect tab.is_disabled("Rinse")
+  tab.click("Add nutrients")
+  wait(4s)
+  expect tab.texts(css(".report h2")) == ["Bright, rich"]
+  expect tab.has_text(css(".forecast"), "Oselle and her sisters will be large")
+  expect tab.texts(css(".forming .note")) == ["resting", "growing fast", "creeping up"]
+  tab.click("Rinse")
+  expect tab.is_disabled("Rinse")
+  wait(6s)
+  expect tab.texts(css(".report h2")) == ["Bright, lean"]
+}
+
+test "nutrients under a dim lamp give the granddaughter more buds" {
+  tab = visit()
+  tab.type("Lamp brightness", "0")
+  tab.click("Add nutrients")
+  tab.click("Hurry")
+  wait(3s)
+  expect number(tab, ".light-level") == 0
+  expect tab.has_text(css(".forecast"), "Fenis and her sisters are budding")
+  expect number(tab, ".granddaughter .forming .amount") == 5
+  expect tab.texts(css(".forming .note")) == ["resting", "resting", "growing fast"]
+}
+
+test "nothing grows while it's paused, even in a hurry" {
+  tab = visit()
+  tab.click("Pause")
+  tab.click("Hurry")
+  before = tab.texts(css(".generation"))
+  wait(2s)
+  expect tab.texts(css(".generation")) == before
+  tab.click("Resume")
+  wait(1s)
+  expect tab.texts(css(".generation")) != before
+}
+
+test "a second in a hurry does the work of four" {
+  tab = visit()
+  tab.click("Hurry")
+  wait(2s)
+  hurried = number(tab, ".room strong")
+  other = visit(browser: "unhurried")
+  wait(8s)
+  expect (number(other, ".room strong") - hurried).abs() <= 1
+}
