@@ -2,11 +2,13 @@ import ./views/compass { Compass }
 import ./views/dock { Dock }
 import ./views/generations { Generations }
 import ./views/stage { Stage }
+import ./views/trail { Trail }
 
 view Page() {
   <main class="dark">
     <div class="eyepiece">
       <Stage/>
+      <Trail/>
       <Dock/>
     </div>
     <aside class="bench">

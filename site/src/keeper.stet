@@ -33,3 +33,13 @@ pub fn set_brightness(brightness: Int) { @pond.water.brightness = brightness.cla
 pub fn feed_at(point: Vector) { @pond.water.add_pinch(point) }
 pub fn feed_watched() { feed_at(@pond.watched().position) }
 pub fn rinse() { @pond.water.rinse() }
+pub fn move_lamp(to: Vector) { @pond.water.move_lamp(to) }
+
+pub fn zoom_to(level: Int) { @camera.go_to(F64(level)) }
+
+// One generation is about four times as wide as the next.
+pub fn zoom_by(factor: F64) { @camera.go_to(@camera.wanted_depth + factor.log2() / 2.0) }
+
+pub fn look_at(id: Size) {
+  if @pond.watch(id) is some(place) { zoom_to(place + 1) }
+}

@@ -15,3 +15,21 @@ pub fn number(tab: BrowserTab, selector: Str) -> Int {
   [text] = tab.texts(css(selector)) else panic("{selector} doesn't match just one element")
   text.replace(",", "").replace("%", " ").cut(' ').0.to_int() else panic("{text} isn't a number")
 }
+
+pub fn zoomed_on(tab: BrowserTab) -> List<Text> { tab.texts(css(".trail [aria-pressed=true]")) }
+
+pub fn tap_at(tab: BrowserTab, x: F64, y: F64) {
+  tab.point_at(css("canvas"), x, y)
+  tab.pointer_down()
+  tab.pointer_up()
+}
+
+// A paused view of the whole drop. The canvas is 896 by 800, so its middle is at (448, 400) and a
+// unit of the drop is 400 / 1040 of a pixel.
+pub fn visit_still_drop() -> BrowserTab {
+  tab = visit()
+  tab.click("Pause")
+  tab.click("Drop")
+  wait(2s)
+  tab
+}

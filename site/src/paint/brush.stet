@@ -30,6 +30,11 @@ pub fn Brush.trace(self, circle: Circle, from: F64 = 0.0, to: F64 = tau) {
   @pen.arc(circle.center.x, circle.center.y, circle.radius, from, to)
 }
 
+pub fn Brush.line(self, from: Vector, to: Vector) {
+  @pen.move_to(from.x, from.y)
+  @pen.line_to(to.x, to.y)
+}
+
 pub fn Brush.stroke(self, color: Str, width: F64) {
   @pen.stroke_style = color
   @pen.line_width = width

@@ -10,9 +10,7 @@ pub const deepest = 3
 // The circle to keep in view at each whole depth.
 fn shots(pond: Pond) -> [Circle; 4] {
   swimmer = pond.watched()
-  (i, j) = pond.path()
-  daughter = anatomy.child_circle(swimmer.globe, swimmer.circle(), i, pond.seconds)
-  granddaughter = anatomy.child_circle(swimmer.globe.young[i], daughter, j, pond.seconds)
+  [_, daughter, granddaughter] = pond.line_circles()
   [
     Circle { center: Vector {}, radius: drop_radius * 1.04 },
     // This leaves room for a newborn to unfold in, and for her sisters to be seen.

@@ -2,7 +2,8 @@
 import json { Json }
 import ../life/care { Care, Percent }
 import ../life/globe { Globe }
-import ./geometry { Vector }
+import ./anatomy
+import ./geometry { Circle, Vector }
 import ./swimmer { Swimmer, jostle }
 import ./water { Water }
 
@@ -74,6 +75,13 @@ pub fn Pond.line(self) -> [Globe; 3] {
   mother = @watched().globe
   (i, j) = @path()
   [mother, mother.young[i], mother.young[i].young[j]]
+}
+
+pub fn Pond.line_circles(self) -> [Circle; 3] {
+  mother = @watched()
+  (i, j) = @path()
+  daughter = anatomy.child_circle(mother.globe, mother.circle(), i, @seconds)
+  [mother.circle(), daughter, anatomy.child_circle(mother.globe.young[i], daughter, j, @seconds)]
 }
 
 fn holds(globe: Globe, id: Int) -> Bool {

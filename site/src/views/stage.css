@@ -4,4 +4,8 @@ canvas {
   width: 100%;
   height: 100%;
   touch-action: none;
+  cursor: crosshair;
 }
+
+.over-globe { cursor: pointer }
+.holding { cursor: grabbing }

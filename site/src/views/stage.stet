@@ -1,11 +1,61 @@
-// The view through the eyepiece.
+// The view through the eyepiece, and the keeper's hands on it.
 import browser
+import extra/gestures
 import ../keeper
 import ../paint/scene
 import ../pond/camera { Viewport }
+import ../pond/geometry { Vector }
+import ../pond/picking
 
 // A hidden tab gets no frames, so a longer gap than this isn't counted.
 const longest_frame_seconds = 0.25
+
+var pointers = gestures.Pointers.new()
+
+// The camera may move while the lamp is held, so the hand's place is kept in pixels.
+var hand: Vector? = none
+
+// The finger that's left at the end of a pinch mustn't take the lamp.
+var has_pinched = false
+var is_over_globe = false
+
+fn viewport(width: F64, height: F64) -> Viewport {
+  Viewport { shot: keeper.camera.shot, width, height }
+}
+
+fn point_of(event: PointerEvent) -> Vector {
+  viewport(event.width, event.height).to_drop(Vector { x: event.x, y: event.y })
+}
+
+fn globe_under(event: PointerEvent) -> Size? {
+  picking.globe_at(keeper.pond, point_of(event), keeper.camera.level())
+}
+
+fn press(event: PointerEvent) {
+  if event.button != 0 { return }
+  @pointers.press(event)
+  @has_pinched = @pointers.count() > 1
+  @hand = none
+}
+
+fn move(event: PointerEvent) {
+  @is_over_globe = globe_under(event) is not none
+  motion = @pointers.move(event) else return
+  if @has_pinched { return keeper.zoom_by(motion.scale) }
+  @hand = Vector { x: motion.x, y: motion.y }
+  keeper.move_lamp(point_of(event))
+}
+
+fn lift(event: PointerEvent) {
+  @hand = none
+  if not @pointers.lift(event) { return }
+  if globe_under(event) is some(id) { keeper.look_at(id) } else { keeper.feed_at(point_of(event)) }
+}
+
+fn cancel(event: PointerEvent) {
+  @hand = none
+  @pointers.cancel(event)
+}
 
 fn animate(canvas: HTMLCanvasElement) {
   pen = canvas.get_context("2d") else return
@@ -14,14 +64,10 @@ fn animate(canvas: HTMLCanvasElement) {
     now = await Window.next_frame()
     keeper.pass_time(min((now - last_frame) / 1000.0, longest_frame_seconds))
     last_frame = now
-    port = Viewport {
-      shot: keeper.camera.shot,
-      width: F64(canvas.client_width),
-      height: F64(canvas.client_height),
-    }
-
+    port = viewport(F64(canvas.client_width), F64(canvas.client_height))
+    if @hand is some(pixel) { keeper.move_lamp(port.to_drop(pixel)) }
     sharpen(canvas, pen, port)
-    scene.paint(pen, port, keeper.pond)
+    scene.paint(pen, port, keeper.pond, keeper.camera.level())
   }
 }
 
@@ -39,5 +85,16 @@ fn sharpen(canvas: HTMLCanvasElement, pen: CanvasRenderingContext2D, port: Viewp
 }
 
 pub view Stage() {
-  <canvas role="img" aria-label="The drop" on.mount={await animate(element)}></canvas>
+  <canvas
+    role="img"
+    aria-label="A drop of pond water with {keeper.pond.swimmers.size.with_noun("swimmer", "swimmers")}"
+    class.over-globe={@is_over_globe}
+    class.holding={@hand is not none}
+    on.mount={await animate(element)}
+    on.pointerdown={press(event)}
+    on.pointermove={move(event)}
+    on.pointerup={lift(event)}
+    on.pointercancel={cancel(event)}
+    on.wheel.prevent={keeper.zoom_by(gestures.wheel(event, always_zooms: true).scale)}
+  ></canvas>
 }

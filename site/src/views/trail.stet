@@ -1,0 +1,15 @@
+// The way in, from the whole drop to the watched granddaughter.
+import ../keeper
+import ../words/names { name_of }
+
+pub view Trail() {
+  live stops: List<Text> = ["Drop"] + keeper.pond.line().map(globe => name_of(globe.id))
+  live level = keeper.camera.level()
+
+  <nav class="trail" aria-label="Zoom">
+    for i, name in @stops key i {
+      if i > 0 { <span aria-hidden="true">"›"</span> }
+      <button class="ghost small" aria-pressed={i == @level} on.click={keeper.zoom_to(i)}>{name}</button>
+    }
+  </nav>
+}
