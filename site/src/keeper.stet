@@ -2,12 +2,16 @@
 import ./life/care { Percent }
 import ./pond/camera { Camera }
 import ./pond/geometry { Vector }
-import ./pond/pond { Pond }
+import ./pond/pond { Departure, Pond }
+import ./paint/departures { fading_seconds }
 
 const hurried_speed = 4.0
 
 pub var pond = Pond()
 pub var camera = Camera(@pond)
+
+// Those who have just opened or left, and can still be seen.
+pub var departed = List<Departure>()
 pub var is_paused = false
 pub var is_hurried = false
 
@@ -23,7 +27,11 @@ pub fn pass_time(seconds: F64) {
 fn advance_pond(seconds: F64) {
   for gone in @pond.advance(seconds) {
     if gone.was_watched { @camera.move_out_a_generation() }
+    @departed.push(gone)
   }
+
+  now = @pond.seconds
+  @departed.retain(gone => now - gone.seconds < fading_seconds)
 }
 
 pub fn toggle_pause() { @is_paused = not @is_paused }

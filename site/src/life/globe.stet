@@ -9,6 +9,7 @@ import ./care { Care, Percent, Stage, Trait, full_growth }
 
 pub const fewest_buds = 3
 pub const most_buds = 8
+pub const growth_per_bud = full_growth / 6
 pub const fewest_cells = 1000
 pub const most_cells = 4000
 pub const least_strength = 10
@@ -37,7 +38,7 @@ pub type Globe {
 
 pub Globe is Json
 
-fn buds_of(buds: Trait) -> Int { min(most_buds, fewest_buds + buds.growth * 6 / full_growth) }
+fn buds_of(buds: Trait) -> Int { min(most_buds, fewest_buds + buds.growth / growth_per_bud) }
 
 pub fn Globe.bud_count(self) -> Int { buds_of(@buds) }
 

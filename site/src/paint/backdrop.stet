@@ -5,10 +5,10 @@ import ../pond/geometry { Circle, Vector, ease, scatter, toward }
 import ../pond/water { Pinch, Water, drop_radius, lamp_reach }
 import ./brush { Brush, Tint, add_dot, amber, lamplight }
 
-const teal = Tint { red: 6, green: 74, blue: 96 }
-const lit_water = Tint { red: 40, green: 190, blue: 170 }
-const broth = Tint { red: 190, green: 170, blue: 0 }
-const foam = Tint { red: 170, green: 230, blue: 226 }
+const teal = Tint(6, 74, 96)
+const lit_water = Tint(40, 190, 170)
+const broth = Tint(190, 170, 0)
+const foam = Tint(170, 230, 226)
 
 pub fn paint_water(brush: Brush, water: Water) {
   brush.pen.fill_style = "#030b0e"

@@ -6,11 +6,14 @@ import ../pond/geometry { Circle, Vector }
 
 pub data Brush { pen: CanvasRenderingContext2D, port: Viewport, seconds: F64 }
 
-pub data Tint { red: Int, green: Int, blue: Int }
+pub data Tint { red: F64, green: F64, blue: F64 }
+pub Tint is vector
 
-pub const lamplight = Tint { red: 255, green: 236, blue: 178 }
-pub const amber = Tint { red: 255, green: 184, blue: 76 }
-pub const white = Tint { red: 255, green: 255, blue: 255 }
+pub fn Tint.new(red: F64, green: F64, blue: F64) -> Tint { Tint { red, green, blue } }
+
+pub const lamplight = Tint(255, 236, 178)
+pub const amber = Tint(255, 184, 76)
+pub const white = Tint(255, 255, 255)
 
 pub fn Tint.at(self, alpha: F64) -> Text { "rgb({@red} {@green} {@blue} / {alpha.to_fixed(3)})" }
 

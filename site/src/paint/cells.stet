@@ -1,6 +1,6 @@
 // The skin of a globe: her cells, spread evenly over a turning sphere.
 import browser
-import ../pond/geometry { Circle, Vector, ease, toward }
+import ../pond/geometry { Circle, Vector, ease, scatter, toward }
 import ./brush { Brush, add_dot }
 
 const golden_angle = 2.399963229728653
@@ -11,8 +11,9 @@ const tilt = 0.5
 // Cells that would be closer than this many pixels are drawn one for every three.
 const least_spacing = 12.0
 
-// She lies along `heading`, and has turned by `roll` about it.
-pub data Pose { wall: Circle, heading: F64, roll: F64 }
+// She lies along `heading`, and has turned by `roll` about it. Once she has opened, her cells
+// drift apart as `looseness` goes from 0 to 1.
+pub data Pose { wall: Circle, heading: F64, roll: F64, looseness: F64 = 0.0 }
 
 // The two halves are kept apart, since her young are drawn between them.
 pub data Skin { far: Path2D, near: Path2D, alpha: F64 }
@@ -41,7 +42,8 @@ fn skin(brush: Brush, pose: Pose, count: F64, alpha: F64) -> Skin {
     height = 1.0 - (2.0 * F64(i) + 1.0) / count
     ring = around * (1.0 - height * height).sqrt()
     tilted = turned(Vector { x: height, y: ring.y }, lean)
-    at = pose.wall.center + turned(Vector { x: tilted.x, y: ring.x }, forward) * radius
+    drift = if pose.looseness > 0.0 { 1.0 + 0.7 * pose.looseness * scatter(i) } else { 1.0 }
+    at = pose.wall.center + turned(Vector { x: tilted.x, y: ring.x }, forward) * (radius * drift)
     if brush.port.shows(Circle { center: at, radius: size }) {
       add_dot(
         if tilted.y > 0.0 { drawn.near } else { drawn.far },

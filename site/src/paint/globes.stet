@@ -1,38 +1,28 @@
-// A glassy globe, with all that's inside her.
+// A swimmer, with all that's inside her.
 import browser
 import math { pi, tau }
-import ../life/care { Stage }
-import ../life/globe { Globe }
+import ../life/globe { Globe, fewest_cells }
 import ../pond/anatomy
-import ../pond/geometry { Circle, Vector, ease, scatter, toward }
+import ../pond/geometry { Circle, ease, scatter, toward }
 import ../pond/swimmer { Swimmer }
-import ./brush { Brush, Tint, add_dot, amber, lamplight, white }
+import ../pond/water { Water }
+import ./brush { Brush, Tint, add_dot, amber }
 import ./cells { Pose }
+import ./glass { Lighting, paint_sphere }
+import ./looks { bud_look, look_of }
 
-// The younger a globe is, the more tightly her cells are packed, and so the denser she looks.
-table Look      | jelly: Tint                             | cell: Tint                               | density: F64 {
-  swimmer       | Tint { red: 64, green: 214, blue: 150 } | Tint { red: 168, green: 250, blue: 170 } | 0.05
-  daughter      | Tint { red: 70, green: 205, blue: 84 }  | Tint { red: 178, green: 250, blue: 128 } | 0.2
-  granddaughter | Tint { red: 150, green: 220, blue: 50 } | Tint { red: 228, green: 255, blue: 140 } | 0.3
-}
+const aqua = Tint(150, 236, 255)
 
-table look_of(stage: Stage) -> Look {
-  :swimmer       => :swimmer
-  :daughter      => :daughter
-  :granddaughter => :granddaughter
-}
+pub fn paint_swimmer(brush: Brush, swimmer: Swimmer, water: Water) {
+  pose = pose_of(brush, swimmer)
+  if not brush.port.shows(Circle { ..pose.wall, radius: pose.wall.radius * 1.3 }) { return }
+  lighting = Lighting {
+    strength: F64(water.light_at(swimmer.position)) / 100.0,
+    angle: (water.lamp - swimmer.position).angle(),
+  }
 
-const rose = Tint { red: 255, green: 156, blue: 178 }
-const aqua = Tint { red: 150, green: 236, blue: 255 }
-
-// The light that falls on a family, from 0 to 1, and the direction of the lamp.
-pub data Lighting { strength: F64, angle: F64 }
-
-pub fn paint_swimmer(brush: Brush, swimmer: Swimmer, lighting: Lighting) {
-  wall = brush.port.project(swimmer.circle())
-  if not brush.port.shows(Circle { ..wall, radius: wall.radius * 1.3 }) { return }
-  paint_flagella(brush, wall, swimmer)
-  paint_globe(brush, swimmer.globe, pose_of(brush, swimmer), lighting)
+  paint_flagella(brush, pose.wall, swimmer)
+  paint_globe(brush, swimmer.globe, pose, lighting, ease(swimmer.age / 5.0))
 }
 
 pub fn pose_of(brush: Brush, swimmer: Swimmer) -> Pose {
@@ -40,94 +30,49 @@ pub fn pose_of(brush: Brush, swimmer: Swimmer) -> Pose {
   Pose { wall, heading: swimmer.heading, roll: swimmer.roll + idle_roll(brush) }
 }
 
+// The unborn face outward, which is the way that they'll roll when they're born.
+fn unborn_pose(brush: Brush, cradle: Circle, parent: Circle) -> Pose {
+  Pose { wall: cradle, heading: (cradle.center - parent.center).angle(), roll: idle_roll(brush) }
+}
+
 fn idle_roll(brush: Brush) -> F64 { brush.seconds * 0.08 }
 
-fn paint_globe(brush: Brush, globe: Globe, pose: Pose, lighting: Lighting) {
-  wall = pose.wall
-  if not brush.port.shows(Circle { ..wall, radius: wall.radius * 1.2 }) { return }
-  look = look_of(globe.stage)
-  if wall.radius < 3.5 { return paint_speck(brush, wall, look.cell.at(0.7)) }
-
-  // A wall that's much larger than the picture is one that the eye has passed through.
-  focus = 1.0 - ease((wall.radius / brush.port.half_span() - 1.0) / 1.5)
-  shine = 0.6 + 0.4 * lighting.strength
-  paint_jelly(brush, wall, look, shine * (0.45 + 0.55 * focus))
-  skins = cells.skins(brush, pose, globe.cell_count())
-  for skin in skins {
-    brush.fill(skin.far, look.jelly.at(skin.alpha * shine * (0.1 + 0.26 * focus)))
-  }
-
-  paint_young(brush, globe, wall, lighting)
-  if focus > 0.0 {
-    for skin in skins {
-      brush.fill(skin.near, look.cell.at(skin.alpha * shine * 0.62 * focus))
+// `settled` goes from 0 to 1 in the first seconds after the swimmer's birth.
+fn paint_globe(brush: Brush, globe: Globe, pose: Pose, lighting: Lighting, settled: F64) {
+  paint_sphere(brush, pose, globe.cell_count(), look_of(globe.stage, settled), lighting, () => {
+    if globe.stage == :granddaughter {
+      return paint_buds(brush, globe, pose.wall, lighting, settled)
     }
-  }
 
-  paint_glass(brush, wall, look, lighting, focus)
+    for i, child in globe.young {
+      cradle = anatomy.child_circle(globe, pose.wall, i, brush.seconds)
+      paint_globe(brush, child, unborn_pose(brush, cradle, pose.wall), lighting, settled)
+      if pose.wall.radius > 40.0 { paint_food(brush, globe, pose.wall, cradle, child.id) }
+    }
+  })
 }
 
-fn paint_speck(brush: Brush, circle: Circle, color: Str) {
-  brush.pen.fill_style = color
-  brush.trace(circle)
-  brush.pen.fill()
-}
-
-// Clear in the middle and bright at the edge, where the eye looks through more of the wall.
-fn paint_jelly(brush: Brush, wall: Circle, look: Look, shine: F64) {
-  middle = look.density * shine
-  brush.glow(Circle { ..wall, radius: wall.radius * 1.2 }, look.jelly, [
-    (0.0, middle), (0.55, middle + 0.05 * shine), (0.74, middle + 0.17 * shine),
-    (0.825, middle + 0.42 * shine), (0.845, 0.16 * shine), (0.92, 0.04 * shine), (1.0, 0.0),
-  ])
-}
-
-fn paint_young(brush: Brush, globe: Globe, wall: Circle, lighting: Lighting) {
-  if globe.stage == :granddaughter { return paint_buds(brush, globe, wall) }
-  for i, child in globe.young {
-    cradle = anatomy.child_circle(globe, wall, i, brush.seconds)
-    heading = (cradle.center - wall.center).angle()
-    paint_globe(brush, child, Pose { wall: cradle, heading, roll: idle_roll(brush) }, lighting)
-  }
-}
-
-fn paint_buds(brush: Brush, globe: Globe, wall: Circle) {
+fn paint_buds(brush: Brush, globe: Globe, wall: Circle, lighting: Lighting, settled: F64) {
   for i in 0..globe.bud_count() {
-    bud = anatomy.bud_circle(globe, wall, i, brush.seconds)
-    if bud.radius < 4.0 {
-      paint_speck(brush, bud, rose.at(0.9))
-    } else {
-      brush.glow(Circle { ..bud, radius: bud.radius * 1.4 }, rose, [
-        (0.0, 0.45), (0.55, 0.6), (0.7, 0.9), (0.74, 0.25), (1.0, 0.0),
-      ])
-      pose = Pose { wall: bud, heading: F64(i), roll: idle_roll(brush) }
-      for skin in cells.skins(brush, pose, 64) {
-        brush.fill(skin.near, white.at(0.55 * skin.alpha))
-      }
-    }
+    full = anatomy.bud_circle(globe, wall, i, brush.seconds)
+    pose = unborn_pose(brush, Circle { ..full, radius: full.radius * settled }, wall)
+    paint_sphere(brush, pose, fewest_cells / 3, bud_look, lighting, () => {})
   }
 }
 
-// A fine rim, and a gleam on the side that faces the lamp.
-fn paint_glass(brush: Brush, wall: Circle, look: Look, lighting: Lighting, focus: F64) {
-  brush.trace(wall)
-  brush.stroke(look.cell.at(0.55), (wall.radius * 0.008).clamp(0.6, 2.0))
-  if wall.radius < 9.0 or focus == 0.0 { return }
-  gleam = (0.2 + 0.8 * lighting.strength) * focus
-  spot = wall.center + toward(lighting.angle) * (wall.radius * 0.6)
-  brush.glow(Circle { center: spot, radius: wall.radius * 0.4 }, lamplight, [
-    (0.0, 0.22 * gleam),
-    (0.5, 0.07 * gleam),
-    (1.0, 0.0),
-  ])
-  for spread in [0.62, 0.42, 0.22] {
-    brush.trace(
-      Circle { ..wall, radius: wall.radius * 0.93 },
-      lighting.angle - spread,
-      lighting.angle + spread,
-    )
-    brush.stroke(white.at(0.17 * gleam), wall.radius * 0.02)
+// Crumbs pass from a parent's wall to her child. The better fed the parent is, the more there are.
+fn paint_food(brush: Brush, parent: Globe, wall: Circle, cradle: Circle, child_id: Int) {
+  crumbs = Path2D()
+  for i in 0..parent.food().ceil_div(6) {
+    trip = (brush.seconds * 0.4 + scatter(child_id, i)).floor_mod(1.0)
+    angle = (cradle.center - wall.center).angle() + (scatter(i, child_id) - 0.5) * 2.2
+    from = wall.center + toward(angle) * (wall.radius * 0.97)
+    to = cradle.center + (from - cradle.center).limited_to(cradle.radius)
+    size = (0.5 + wall.radius * 0.008) * (trip * pi).sin().sqrt()
+    add_dot(crumbs, from + (to - from) * trip, size)
   }
+
+  brush.fill(crumbs, amber.at(0.9))
 }
 
 // Her fringe beats in waves from front to back. The stronger she is, the longer it is.

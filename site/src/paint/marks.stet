@@ -15,6 +15,7 @@ pub fn paint_lamp(brush: Brush, water: Water) {
     x: min(max(lamp.x, 20.0), brush.port.width - 20.0),
     y: min(max(lamp.y, 20.0), brush.port.height - 20.0),
   }
+
   size = if at == lamp { 11.0 } else { 6.0 }
   glare = F64(water.brightness) / 100.0
   brush.glow(Circle { center: at, radius: size }, lamplight, [(0.0, glare), (1.0, glare * 0.8)])

@@ -1,8 +1,8 @@
 // Where each unborn globe sits inside her parent. Drawing, tapping and birth all go by this, so a
 // daughter rolls out from just where she was seen.
 import math { pi, tau }
-import ../life/globe { Globe, first_share, room_per_cell }
-import ./geometry { Circle, scatter, toward }
+import ../life/globe { Globe, fewest_buds, first_share, growth_per_bud, room_per_cell }
+import ./geometry { Circle, ease, mix, scatter, toward }
 
 // A swimmer's area follows her number of cells, once she has unfolded.
 pub fn unfolded_radius(globe: Globe) -> F64 { 2.4 * F64(globe.cell_count()).sqrt() }
@@ -18,10 +18,20 @@ pub fn child_circle(parent: Globe, wall: Circle, index: Int, seconds: F64) -> Ci
   seat(wall, area.sqrt(), F64(index), count, brood_angle(parent, seconds))
 }
 
-// The circle of one of a granddaughter's buds.
+// The circle of one of a granddaughter's buds. The newest starts small, and the others make
+// room for it.
 pub fn bud_circle(parent: Globe, wall: Circle, index: Int, seconds: F64) -> Circle {
   count = parent.bud_count()
-  seat(wall, first_area(count).sqrt(), F64(index), F64(count), brood_angle(parent, seconds))
+  since_newest = parent.buds.growth - (count - fewest_buds) * growth_per_bud
+  sprouted = if count == fewest_buds {
+    1.0
+  } else {
+    ease(0.3 + 6.0 * F64(since_newest) / F64(growth_per_bud))
+  }
+
+  scale = mix(first_area(count - 1), first_area(count), sprouted).sqrt()
+  place = seat(wall, scale, F64(index), F64(count - 1) + sprouted, brood_angle(parent, seconds))
+  if index == count - 1 { Circle { ..place, radius: place.radius * sprouted } } else { place }
 }
 
 // Until she starts to swell, a globe keeps the part of her parent that she had as a bud.

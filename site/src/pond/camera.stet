@@ -1,6 +1,6 @@
 // What part of the drop is in view.
 import ./anatomy
-import ./geometry { Circle, Vector, mix }
+import ./geometry { Circle, Vector, ease, mix }
 import ./pond { Pond }
 import ./water { drop_radius }
 
@@ -11,10 +11,12 @@ pub const deepest = 3
 fn shots(pond: Pond) -> [Circle; 4] {
   swimmer = pond.watched()
   [_, daughter, granddaughter] = pond.line_circles()
+
+  // The camera draws back for a few seconds after a birth, to show her sisters rolling out too.
+  margin = 75.0 + 130.0 * (1.0 - ease((swimmer.age - 3.0) / 4.0))
   [
     Circle { center: Vector {}, radius: drop_radius * 1.04 },
-    // This leaves room for a newborn to unfold in, and for her sisters to be seen.
-    Circle { center: swimmer.position, radius: 75.0 + anatomy.unfolded_radius(swimmer.globe) },
+    Circle { center: swimmer.position, radius: margin + anatomy.unfolded_radius(swimmer.globe) },
     Circle { ..daughter, radius: daughter.radius * 1.45 },
     Circle { ..granddaughter, radius: granddaughter.radius * 1.55 },
   ]

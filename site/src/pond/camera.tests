@@ -50,3 +50,14 @@ test "a viewport fits its shot to the shorter side, and maps points both ways" {
   expect port.shows(Circle { center: Vector { x: -5.0 }, radius: 10.0 })
   expect not port.shows(Circle { center: Vector { x: -15.0 }, radius: 10.0 })
 }
+
+test "all of a newborn's sisters are in view as they roll out" {
+  var pond = Pond()
+  var camera = Camera(pond)
+  while pond.watched().generation == 1 or pond.watched().age < 1.0 {
+    pond.advance(0.1)
+    camera.follow(pond, 0.1)
+  }
+
+  expect pond.swimmers.count(it => it.mother_id == 0 and camera.shot.has(it.position)) == 5
+}

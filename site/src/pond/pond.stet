@@ -15,8 +15,8 @@ pub const comfortable_count = 12
 
 pub type Fate = opened | left
 
-// A swimmer who's no longer in the drop, as she last was.
-pub data Departure { swimmer: Swimmer, fate: Fate, was_watched: Bool = false }
+// A swimmer who's no longer in the drop, as she last was, and the pond's time when she went.
+pub data Departure { swimmer: Swimmer, fate: Fate, seconds: F64, was_watched: Bool = false }
 
 pub type Pond {
   pub water: Water = Water(),
@@ -129,14 +129,20 @@ fn Pond.live_a_moment(edit self, edit departures: List<Departure>) {
     at = @swimmers[i].position
     @swimmers[i].globe.live_a_moment(@water.light_at(at), @water.richness_at(at))
     if @open_if_crowded(i) is some(mother) {
-      departures.push(Departure { swimmer: mother, fate: :opened, was_watched: i == 0 })
+      departures.push(Departure {
+        swimmer: mother,
+        fate: :opened,
+        seconds: @seconds,
+        was_watched: i == 0,
+      })
     }
   }
 
   // A crowd thins out over a few seconds, and not all at once.
   if @moments % 10 == 0 {
     for _ in 0..(@swimmers.size - comfortable_count).ceil_div(3) {
-      departures.push(Departure { swimmer: @swimmers.remove(@straggler()), fate: :left })
+      straggler = @swimmers.remove(@straggler())
+      departures.push(Departure { swimmer: straggler, fate: :left, seconds: @seconds })
     }
   }
 }

@@ -67,3 +67,16 @@ test "a newborn starts just as she lay in her mother, and unfolds to the size th
   newborn.swim_for(Water(), 8)
   expect newborn.circle().radius.is_near(2.4 * F64(freed[2].cell_count()).sqrt(), 0.001)
 }
+
+test "buds stay within their granddaughter as new ones sprout" {
+  var mother = swimmer_at(0.0)
+  wall = Circle { center: Vector {}, radius: 10.0 }
+  while mother.globe.young[0].young[0].bud_count() < 8 {
+    mother.globe.live_a_moment(0, 100)
+    granddaughter = mother.globe.young[0].young[0]
+    for i in 0..granddaughter.bud_count() {
+      bud = anatomy.bud_circle(granddaughter, wall, i, 0.0)
+      expect bud.radius > 0.3 and is_inside(bud, wall)
+    }
+  }
+}

@@ -67,7 +67,7 @@ fn animate(canvas: HTMLCanvasElement) {
     port = viewport(F64(canvas.client_width), F64(canvas.client_height))
     if @hand is some(pixel) { keeper.move_lamp(port.to_drop(pixel)) }
     sharpen(canvas, pen, port)
-    scene.paint(pen, port, keeper.pond, keeper.camera.level())
+    scene.paint(pen, port, keeper.pond, keeper.departed, keeper.camera.level())
   }
 }
 

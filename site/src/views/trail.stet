@@ -9,7 +9,9 @@ pub view Trail() {
   <nav class="trail" aria-label="Zoom">
     for i, name in @stops key i {
       if i > 0 { <span aria-hidden="true">"›"</span> }
-      <button class="ghost small" aria-pressed={i == @level} on.click={keeper.zoom_to(i)}>{name}</button>
+      <button class="ghost small" aria-pressed={i == @level} on.click={keeper.zoom_to(i)}>
+        {name}
+      </button>
     }
   </nav>
 }
