@@ -3,7 +3,7 @@ import browser
 import math { tau }
 import ../pond/geometry { Circle, Vector, ease, scatter, toward }
 import ../pond/water { Pinch, Water, drop_radius, lamp_reach }
-import ./brush { Brush, Tint, add_dot, amber, lamplight }
+import ./brush { Brush, Tint, amber, lamplight }
 
 const teal = Tint(6, 74, 96)
 const lit_water = Tint(40, 190, 170)
@@ -43,12 +43,14 @@ fn paint_lamp(brush: Brush, water: Water) {
 
 // Dust hangs still in the water, which shows that a globe is moving while the camera follows her.
 fn paint_motes(brush: Brush) {
-  dots = Path2D()
+  var dots = List<Circle>()
   for i in 0..700 {
     home = toward(scatter(i, 1) * tau) * (scatter(i, 2).sqrt() * drop_radius * 0.98)
     sway = toward(brush.seconds * 0.2 + F64(i)) * 6.0
     mote = brush.port.project(Circle { center: home + sway, radius: 0.3 + scatter(i, 3).powi(3) })
-    if brush.port.shows(mote) { add_dot(dots, mote.center, mote.radius.clamp(0.4, 4.0)) }
+    if brush.port.shows(mote) {
+      dots.push(Circle { ..mote, radius: mote.radius.clamp(0.4, 4.0) })
+    }
   }
 
   brush.fill(dots, foam.at(0.22))
@@ -62,13 +64,14 @@ fn paint_pinch(brush: Brush, pinch: Pinch) {
   // The grains burst from one point, and no two pinches scatter alike.
   seed = (pinch.position.x + pinch.position.y).to_int_clamped(-2000, 2000)
   burst = 1.0 - (-2.5 * pinch.age).exp()
-  dots = Path2D()
+  var dots = List<Circle>()
   for i in 0..260 {
     swirl = pinch.age * 0.04 * (scatter(i, 6) - 0.5)
     distance = scatter(i + seed, 5).pow(0.75) * cloud.radius * 0.85 * burst
     at = cloud.center + toward(scatter(i + seed, 4) * tau + swirl) * distance
     size = (brush.port.scale() * (0.6 + scatter(i, 7))).clamp(0.9, 3.2)
-    if brush.port.shows(Circle { center: at, radius: size }) { add_dot(dots, at, size) }
+    grain = Circle { center: at, radius: size }
+    if brush.port.shows(grain) { dots.push(grain) }
   }
 
   brush.fill(dots, amber.at(0.75 * potency))

@@ -4,7 +4,8 @@ import math { tau }
 import ../pond/camera { Viewport }
 import ../pond/geometry { Circle, Vector }
 
-pub data Brush { pen: CanvasRenderingContext2D, port: Viewport, seconds: F64 }
+// `detail` is less than 1 for what's out of focus.
+pub data Brush { pen: CanvasRenderingContext2D, port: Viewport, seconds: F64, detail: F64 = 1.0 }
 
 pub data Tint { red: F64, green: F64, blue: F64 }
 pub Tint is vector
@@ -44,17 +45,17 @@ pub fn Brush.stroke(self, color: Str, width: F64) {
   @pen.stroke()
 }
 
-pub fn Brush.fill(self, dots: Path2D, color: Str) {
+// Dots are painted one by one, since a browser is slow to fill a path that has thousands of them.
+// A square is quicker than a circle, and looks the same when it's tiny.
+pub fn Brush.fill(self, dots: [Circle], color: Str) {
   @pen.fill_style = color
-  @pen.fill(dots)
-}
-
-// A square is much quicker to draw than a circle, and at this size looks the same.
-pub fn add_dot(dots: Path2D, at: Vector, radius: F64) {
-  if radius < 1.3 {
-    dots.rect(at.x - radius * 0.9, at.y - radius * 0.9, radius * 1.8, radius * 1.8)
-  } else {
-    dots.move_to(at.x + radius, at.y)
-    dots.arc(at.x, at.y, radius, 0, tau)
+  for dot in dots {
+    if dot.radius < 1.3 {
+      half = dot.radius * 0.9
+      @pen.fill_rect(dot.center.x - half, dot.center.y - half, half * 2.0, half * 2.0)
+    } else {
+      @trace(dot)
+      @pen.fill()
+    }
   }
 }

@@ -1,7 +1,6 @@
 // The skin of a globe: her cells, spread evenly over a turning sphere.
-import browser
 import ../pond/geometry { Circle, Vector, ease, scatter, toward }
-import ./brush { Brush, add_dot }
+import ./brush { Brush }
 
 const golden_angle = 2.399963229728653
 
@@ -16,13 +15,13 @@ const least_spacing = 12.0
 pub data Pose { wall: Circle, heading: F64, roll: F64, looseness: F64 = 0.0 }
 
 // The two halves are kept apart, since her young are drawn between them.
-pub data Skin { far: Path2D, near: Path2D, alpha: F64 }
+pub data Skin { far: List<Circle> = [], near: List<Circle> = [], alpha: F64 }
 
 // One skin, or two that fade into each other while a zoom passes from one level of detail to the
 // next. A speck has none.
 pub fn skins(brush: Brush, pose: Pose, cell_count: Int) -> List<Skin> {
   if pose.wall.radius < 9.0 { return [] }
-  most = max(70.0, (3.54 * pose.wall.radius / least_spacing).powi(2))
+  most = max(70.0, (3.54 * pose.wall.radius * brush.detail / least_spacing).powi(2))
   thinning = max(0.0, (F64(cell_count) / most).ln() / F64(3).ln() + 0.5)
   blend = ease((thinning - thinning.floor() - 0.85) / 0.15)
   count = F64(cell_count) / F64(3).pow(thinning.floor())
@@ -33,7 +32,7 @@ pub fn skins(brush: Brush, pose: Pose, cell_count: Int) -> List<Skin> {
 // Each cell is a golden angle round from the last, on a spiral from pole to pole. As `count` grows,
 // the cells slide along to make room, and none jumps.
 fn skin(brush: Brush, pose: Pose, count: F64, alpha: F64) -> Skin {
-  drawn = Skin { far: Path2D(), near: Path2D(), alpha }
+  var drawn = Skin { alpha }
   radius = pose.wall.radius * 0.975
   size = min(0.5 * radius / count.sqrt(), 0.45 + 0.36 * radius / count.sqrt())
   (forward, lean, step) = (toward(pose.heading), toward(tilt), toward(golden_angle))
@@ -44,12 +43,9 @@ fn skin(brush: Brush, pose: Pose, count: F64, alpha: F64) -> Skin {
     tilted = turned(Vector { x: height, y: ring.y }, lean)
     drift = if pose.looseness > 0.0 { 1.0 + 0.7 * pose.looseness * scatter(i) } else { 1.0 }
     at = pose.wall.center + turned(Vector { x: tilted.x, y: ring.x }, forward) * (radius * drift)
-    if brush.port.shows(Circle { center: at, radius: size }) {
-      add_dot(
-        if tilted.y > 0.0 { drawn.near } else { drawn.far },
-        at,
-        size * (0.85 + 0.2 * tilted.y),
-      )
+    cell = Circle { center: at, radius: size * (0.85 + 0.2 * tilted.y) }
+    if brush.port.shows(cell) {
+      if tilted.y > 0.0 { drawn.near.push(cell) } else { drawn.far.push(cell) }
     }
 
     around = turned(around, step)

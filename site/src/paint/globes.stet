@@ -6,7 +6,7 @@ import ../pond/anatomy
 import ../pond/geometry { Circle, ease, scatter, toward }
 import ../pond/swimmer { Swimmer }
 import ../pond/water { Water }
-import ./brush { Brush, Tint, add_dot, amber }
+import ./brush { Brush, Tint, amber }
 import ./cells { Pose }
 import ./glass { Lighting, paint_sphere }
 import ./looks { bud_look, look_of }
@@ -47,7 +47,9 @@ fn paint_globe(brush: Brush, globe: Globe, pose: Pose, lighting: Lighting, settl
     for i, child in globe.young {
       cradle = anatomy.child_circle(globe, pose.wall, i, brush.seconds)
       paint_globe(brush, child, unborn_pose(brush, cradle, pose.wall), lighting, settled)
-      if pose.wall.radius > 40.0 { paint_food(brush, globe, pose.wall, cradle, child.id) }
+      if pose.wall.radius * brush.detail > 50.0 {
+        paint_food(brush, globe, pose.wall, cradle, child.id)
+      }
     }
   })
 }
@@ -62,14 +64,14 @@ fn paint_buds(brush: Brush, globe: Globe, wall: Circle, lighting: Lighting, sett
 
 // Crumbs pass from a parent's wall to her child. The better fed the parent is, the more there are.
 fn paint_food(brush: Brush, parent: Globe, wall: Circle, cradle: Circle, child_id: Int) {
-  crumbs = Path2D()
+  var crumbs = List<Circle>()
   for i in 0..parent.food().ceil_div(6) {
     trip = (brush.seconds * 0.4 + scatter(child_id, i)).floor_mod(1.0)
     angle = (cradle.center - wall.center).angle() + (scatter(i, child_id) - 0.5) * 2.2
     from = wall.center + toward(angle) * (wall.radius * 0.97)
     to = cradle.center + (from - cradle.center).limited_to(cradle.radius)
     size = (0.5 + wall.radius * 0.008) * (trip * pi).sin().sqrt()
-    add_dot(crumbs, from + (to - from) * trip, size)
+    crumbs.push(Circle { center: from + (to - from) * trip, radius: size })
   }
 
   brush.fill(crumbs, amber.at(0.9))

@@ -2,6 +2,9 @@
 import browser
 import ../pond/camera { Viewport }
 import ../pond/pond { Departure, Pond }
+import ../pond/geometry { ease }
+import ../pond/swimmer { Swimmer }
+import ../pond/water { Water }
 import ./backdrop
 import ./brush { Brush }
 import ./departures
@@ -20,8 +23,17 @@ pub fn paint(
   backdrop.paint_water(brush, pond.water)
   for departure in departed { departures.paint_departure(brush, departure, pond.water) }
 
-  // The watched swimmer is painted last, over any that touch her.
-  for swimmer in reverse pond.swimmers { globes.paint_swimmer(brush, swimmer, pond.water) }
+  for swimmer in pond.swimmers[1..] { paint_neighbor(brush, swimmer, pond.water) }
+  globes.paint_swimmer(brush, pond.watched(), pond.water)
   marks.paint_next_in_line(brush, pond, level)
   marks.paint_lamp(brush, pond.water)
+}
+
+// Close up, the others are fainter and coarser, so that the watched family stands out. That's much
+// quicker to paint too. A newborn stays sharp while she rolls out.
+fn paint_neighbor(brush: Brush, swimmer: Swimmer, water: Water) {
+  blur = ease((800.0 - brush.port.shot.radius) / 500.0) * ease((swimmer.age - 3.0) / 4.0)
+  brush.pen.global_alpha = 1.0 - 0.5 * blur
+  globes.paint_swimmer(Brush { ..brush, detail: 1.0 - 0.5 * blur }, swimmer, water)
+  brush.pen.global_alpha = 1.0
 }
