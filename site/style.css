@@ -36,37 +36,15 @@ main {
   overflow: hidden;
 }
 
-.bench {
-  display: flex;
-  flex-direction: column;
-  gap: 0.6rem;
-  padding: 0.9rem 1rem;
-  overflow-y: auto;
-  border-inline-start: 1px solid var(--line);
-  background: var(--deep);
-}
-
-.bench h1 {
-  margin: 0;
-  font-size: 1.55rem;
-  font-weight: 400;
-}
-
-.bench > header p {
+.hint {
   margin: 0;
   color: var(--faint);
-  font-size: 0.85rem;
+  font-size: 0.82rem;
 }
 
 @media (max-width: 760px) {
   main {
     grid-template-columns: minmax(0, 1fr);
-    grid-template-rows: 68dvh auto;
-    height: auto;
-  }
-
-  .bench {
-    border-inline-start: 0;
-    border-top: 1px solid var(--line);
+    grid-template-rows: minmax(0, 57fr) minmax(0, 43fr);
   }
 }

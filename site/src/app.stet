@@ -1,6 +1,5 @@
-import ./views/compass { Compass }
+import ./views/bench { Bench }
 import ./views/dock { Dock }
-import ./views/generations { Generations }
 import ./views/stage { Stage }
 import ./views/trail { Trail }
 
@@ -11,13 +10,6 @@ view Page() {
       <Trail/>
       <Dock/>
     </div>
-    <aside class="bench">
-      <header>
-        <h1>"Daughters Inside Daughters"</h1>
-        <p>"One afternoon’s care shapes three generations."</p>
-      </header>
-      <Compass/>
-      <Generations/>
-    </aside>
+    <Bench/>
   </main>
 }

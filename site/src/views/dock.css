@@ -43,3 +43,8 @@ button {
 .feed:hover {
   background: #ffca78;
 }
+
+button[aria-pressed="true"] {
+  background: var(--lamp);
+  color: #2a1700;
+}

@@ -24,6 +24,12 @@ pub fn trait_amount(globe: Globe, stage: Stage) -> Text {
   }
 }
 
+// Her traits, without those that haven't begun.
+pub fn traits_so_far(globe: Globe) -> Text {
+  begun = Stage.all.filter(stage => Int(stage) <= Int(globe.stage))
+  begun.map(stage => trait_amount(globe, stage)).join(" · ")
+}
+
 table light_word(light: Percent) -> Str {
   0..=35  => "dim"
   36..=64 => "half-lit"

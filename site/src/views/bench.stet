@@ -1,0 +1,31 @@
+// The keeper's papers, beside the eyepiece.
+import widgets/tabs
+import ./compass { Compass }
+import ./family { Family }
+import ./generations { Generations }
+
+table Paper | title: Str {
+  line | "Traits"
+  family | "Family"
+}
+
+pub view Bench() {
+  var paper = Paper.line
+
+  <aside class="bench">
+    <header>
+      <h1>"Daughters Inside Daughters"</h1>
+      <p>"One afternoon’s care shapes three generations."</p>
+    </header>
+    <Compass/>
+    <tabs.Tabs id="papers" aria-label="Papers" items={Paper.all} selected={@paper} on.select={@paper = value}>
+      view label(tab) { {tab.title} }
+    </tabs.Tabs>
+    <tabs.Panel id="papers" class="paper">
+      match @paper {
+        :line => <Generations/>
+        :family => <Family/>
+      }
+    </tabs.Panel>
+  </aside>
+}

@@ -1,0 +1,51 @@
+// Everyone in the drop, as a tree to choose from.
+import extra/tree_view { Item }
+import ../keeper
+import ../life/globe { Globe }
+import ../pond/pond { Pond }
+import ../words/names { name_of }
+import ../words/readings { traits_so_far }
+
+// Swimmers keep their order when another is chosen. Only the watched one is opened up.
+fn items_of(pond: Pond) -> List<Item> {
+  watched_id = pond.watched().globe.id
+  items = pond.swimmers.map(
+    swimmer => (swimmer.globe.id, item_of(swimmer.globe, swimmer.globe.id == watched_id))
+  )
+  items.sorted_by(((id, _)) => id).map(((_, item)) => item)
+}
+
+fn item_of(globe: Globe, with_young: Bool) -> Item {
+  Item {
+    id: "{globe.id}",
+    label: name_of(globe.id),
+    detail: traits_so_far(globe),
+    children: if with_young { globe.young.map(child => item_of(child, true)) } else { [] },
+    starts_open: globe.stage == :swimmer,
+  }
+}
+
+fn choose(id: Str) {
+  keeper.look_at(id.to_int() else panic("a row's id is a number"))
+}
+
+pub view Family() {
+  live items = items_of(keeper.pond)
+  live selected = "{keeper.pond.line()[max(0, keeper.camera.level() - 1)].id}"
+
+  <p class="hint">
+    "Sisters differ a little. Choose whom to follow, and the camera stays with her."
+  </p>
+  <tree_view.Tree
+    class="family"
+    items={@items}
+    label="Everyone in the drop"
+    selected={@selected}
+    selects_branches={true}
+    on.select={choose(value)}
+  >
+    view text(row) {
+      <span>{row.label}</span>" "<span class="traits">{row.detail}</span>
+    }
+  </tree_view.Tree>
+}

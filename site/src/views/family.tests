@@ -1,0 +1,29 @@
+import test_tabs { css, role }
+import ../visitor { line, visit, zoomed_on }
+
+with test_tabs
+
+test "the tree lists the swimmers, and the watched one's daughters" {
+  tab = visit()
+  tab.click("Pause")
+  tab.click("Family")
+  rows = tab.texts(role(:treeitem))
+  expect rows.map(row => row.cut(' ').0)
+    == ["Marina", "Oselle", "Tamora", "Velia", "Brenette", "Jununa", "Tamara", "Osilda", "Haluna"]
+  expect rows[0].starts_with("Marina 5 buds · 2,800 cells · ") and rows[0].ends_with(" of 100")
+  expect rows[1].starts_with("Oselle 5 buds · 1,") and rows[1].ends_with(" cells")
+}
+
+test "choosing a daughter, and then one of hers, moves the line and the camera to them" {
+  tab = visit()
+  tab.click("Pause")
+  tab.click("Family")
+  tab.click(css("[role=treeitem]", showing: "Velia"))
+  expect zoomed_on(tab) == ["Velia"]
+  tab.press("down")
+  tab.press("down")
+  tab.press("enter")
+  expect zoomed_on(tab) == ["Yaressa"]
+  tab.click("Traits")
+  expect line(tab) == ["Mother Marina", "Daughter Velia", "Granddaughter Yaressa"]
+}
