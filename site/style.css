@@ -42,7 +42,24 @@ main {
   font-size: 0.82rem;
 }
 
+.toasts {
+  --toasts-inset: 4.2rem auto auto 1rem;
+}
+
+.toast {
+  border-color: var(--line);
+  background: var(--deep);
+}
+
+.toast[data-kind="success"] {
+  color: var(--lamp);
+}
+
 @media (max-width: 760px) {
+  .toasts {
+    --toasts-inset: auto 0.5rem 0.5rem 0.5rem;
+  }
+
   main {
     grid-template-columns: minmax(0, 1fr);
     grid-template-rows: minmax(0, 57fr) minmax(0, 43fr);

@@ -1,5 +1,7 @@
+import widgets/toasts
 import ./views/bench { Bench }
 import ./views/dock { Dock }
+import ./views/field_notes { Suggestion }
 import ./views/stage { Stage }
 import ./views/trail { Trail }
 
@@ -8,8 +10,10 @@ view Page() {
     <div class="eyepiece">
       <Stage/>
       <Trail/>
+      <Suggestion/>
       <Dock/>
     </div>
     <Bench/>
+    <toasts.ToastList/>
   </main>
 }

@@ -1,13 +1,17 @@
 // The page's state, and all that the keeper can do to it.
-import ./life/care { Percent }
+import widgets/toasts
+import ./notebook/notebook { Notebook }
+import ./paint/departures { fading_seconds }
 import ./pond/camera { Camera }
 import ./pond/geometry { Vector }
 import ./pond/pond { Departure, Pond }
-import ./paint/departures { fading_seconds }
+import ./pond/swimmer { Swimmer }
+import ./words/readings { describe_opening }
 
 const hurried_speed = 4.0
 
 pub var pond = Pond()
+pub var notebook = Notebook {}
 pub var camera = Camera(@pond)
 
 // Those who have just opened or left, and can still be seen.
@@ -22,16 +26,29 @@ pub fn pass_time(seconds: F64) {
   }
 
   @camera.follow(@pond, seconds)
+  note_finds()
 }
 
 fn advance_pond(seconds: F64) {
   for gone in @pond.advance(seconds) {
-    if gone.was_watched { @camera.move_out_a_generation() }
+    if gone.was_watched { follow_opening(gone.swimmer) }
     @departed.push(gone)
   }
 
   now = @pond.seconds
   @departed.retain(gone => now - gone.seconds < fading_seconds)
+}
+
+fn follow_opening(mother: Swimmer) {
+  @camera.move_out_a_generation()
+  toasts.show(describe_opening(mother.globe, @pond.watched().globe), duration: 7s)
+}
+
+fn note_finds() {
+  for find in @notebook.new_finds(@pond, @camera.level()) {
+    @notebook.finds.push(find)
+    toasts.show("Field note: {find.goal.title}", kind: :success)
+  }
 }
 
 pub fn toggle_pause() { @is_paused = not @is_paused }

@@ -2,11 +2,13 @@
 import widgets/tabs
 import ./compass { Compass }
 import ./family { Family }
+import ./field_notes { FieldNotes }
 import ./generations { Generations }
 
 table Paper | title: Str {
   line | "Traits"
   family | "Family"
+  notes | "Field notes"
 }
 
 pub view Bench() {
@@ -25,6 +27,7 @@ pub view Bench() {
       match @paper {
         :line => <Generations/>
         :family => <Family/>
+        :notes => <FieldNotes/>
       }
     </tabs.Panel>
   </aside>

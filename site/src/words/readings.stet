@@ -123,3 +123,8 @@ pub fn forecast(care: Care, line: [Globe; 3]) -> Text {
       "Most of this goes to the granddaughters: {name_of(line[2].id)} and her sisters are budding."
   }
 }
+
+pub fn describe_opening(mother: Globe, heir: Globe) -> Text {
+  "{name_of(mother.id)} has opened. {name_of(heir.id)} rolls out with {trait_amount(heir, :daughter)}"
+    + " and {heir.young.size} daughters of her own."
+}

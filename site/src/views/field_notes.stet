@@ -1,0 +1,30 @@
+import icons { Icon }
+import ../keeper
+import ../notebook/goals { Goal }
+import ../words/names { name_of }
+
+pub view FieldNotes() {
+  <p class="hint tally">"{keeper.notebook.finds.size} of {Goal.all.size} seen"</p>
+  <ul class="goals">
+    for goal in Goal.all {
+      find = keeper.notebook.find_of(goal)
+      <li class.found={find is not none}>
+        <Icon name={if find is none { icons.circle_dashed } else { icons.circle_check }}/>
+        <div>
+          <h2>
+            {goal.title}
+            if find is some(found) { <span>" · seen with {name_of(found.globe_id)}"</span> }
+          </h2>
+          <p class="hint">{goal.how}</p>
+        </div>
+      </li>
+    }
+  </ul>
+}
+
+// The next thing to try, over the picture.
+pub view Suggestion() {
+  if keeper.notebook.next_goal() is some(goal) {
+    <p class="suggestion" role="status">{goal.how}</p>
+  }
+}
