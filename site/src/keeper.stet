@@ -41,6 +41,7 @@ fn advance_pond(seconds: F64) {
 
 fn follow_opening(mother: Swimmer) {
   @camera.move_out_a_generation()
+  @notebook.record(mother.globe)
   toasts.show(describe_opening(mother.globe, @pond.watched().globe), duration: 7s)
 }
 

@@ -1,13 +1,23 @@
 // What the keeper has seen so far.
+import fields
 import json { Json }
+import ../life/globe { Globe }
 import ../pond/pond { Pond }
+import ../words/names { name_of }
 import ./goals { Goal }
+
+const longest_diary = 100
 
 // A goal, and the mother who was being watched when it was met.
 pub data Find { goal: Goal, globe_id: Size }
 pub Find is Json
 
-pub data Notebook { finds: List<Find> = [] }
+// A watched mother, as she was when she opened.
+pub data Entry { number: Size, name: Text, buds: Int, cells: Int, strength: Int }
+pub Entry is Json
+pub Entry is fields.Fields
+
+pub data Notebook { finds: List<Find> = [], diary: List<Entry> = [] }
 pub Notebook is Json
 
 pub fn Notebook.find_of(self, goal: Goal) -> Find? { @finds.first_where(find => find.goal == goal) }
@@ -18,4 +28,16 @@ pub fn Notebook.next_goal(self) -> Goal? { Goal.all.first_where(goal => @find_of
 pub fn Notebook.new_finds(self, pond: Pond, level: Int) -> List<Find> {
   met = Goal.all.filter(goal => @find_of(goal) is none and goal.is_met(pond, level))
   met.map(goal => Find { goal, globe_id: pond.watched().globe.id })
+}
+
+pub fn Notebook.record(edit self, mother: Globe) {
+  @diary.push(Entry {
+    number: (@diary.last()?.number else 0) + 1,
+    name: name_of(mother.id),
+    buds: mother.bud_count(),
+    cells: mother.cell_count(),
+    strength: mother.power(),
+  })
+
+  if @diary.size > longest_diary { _ = @diary.remove(0) }
 }

@@ -1,6 +1,7 @@
 // The keeper's papers, beside the eyepiece.
 import widgets/tabs
 import ./compass { Compass }
+import ./diary { Diary }
 import ./family { Family }
 import ./field_notes { FieldNotes }
 import ./generations { Generations }
@@ -9,6 +10,7 @@ table Paper | title: Str {
   line | "Traits"
   family | "Family"
   notes | "Field notes"
+  diary | "Diary"
 }
 
 pub view Bench() {
@@ -28,6 +30,7 @@ pub view Bench() {
         :line => <Generations/>
         :family => <Family/>
         :notes => <FieldNotes/>
+        :diary => <Diary/>
       }
     </tabs.Panel>
   </aside>

@@ -1,0 +1,13 @@
+test "the diary keeps its last hundred entries, and goes on counting" {
+  var notebook = Notebook {}
+  pond = Pond()
+  for _ in 0..103 { notebook.record(pond.swimmers[1].globe) }
+  expect notebook.diary.size == 100 and notebook.diary[0].number == 4
+  expect notebook.diary[99] == Entry {
+    number: 103,
+    name: "Tamara",
+    buds: 7,
+    cells: 2050,
+    strength: pond.swimmers[1].globe.power(),
+  }
+}
