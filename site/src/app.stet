@@ -1,3 +1,4 @@
+import widgets/dialog
 import widgets/toasts
 import ./views/bench { Bench }
 import ./views/dock { Dock }
@@ -15,5 +16,6 @@ view Page() {
     </div>
     <Bench/>
     <toasts.ToastList/>
+    <dialog.ConfirmDialog/>
   </main>
 }

@@ -1,4 +1,6 @@
 // The page's state, and all that the keeper can do to it.
+import json { Json }
+import storage
 import widgets/toasts
 import ./notebook/notebook { Notebook }
 import ./paint/departures { fading_seconds }
@@ -10,13 +12,24 @@ import ./words/readings { describe_opening }
 
 const hurried_speed = 4.0
 
-pub var pond = Pond()
-pub var notebook = Notebook {}
+// What's kept from one visit to the next. No time passes in between.
+data Kept { pond: Pond, notebook: Notebook = Notebook {} }
+Kept is Json
+
+live kept = storage.slot(
+  "drop",
+  Kept { pond: Pond() },
+  to_text: encode,
+  on.outside_change: yield_to_other_tab(),
+)
+
+pub var pond = @kept.value.pond
+pub var notebook = @kept.value.notebook
 pub var camera = Camera(@pond)
 
 // Those who have just opened or left, and can still be seen.
 pub var departed = List<Departure>()
-pub var is_paused = false
+pub var is_paused = Window.matches_media("(prefers-reduced-motion: reduce)")
 pub var is_hurried = false
 
 // The camera goes by the keeper's own time, so it still glides while the pond is paused.
@@ -43,6 +56,7 @@ fn follow_opening(mother: Swimmer) {
   @camera.move_out_a_generation()
   @notebook.record(mother.globe)
   toasts.show(describe_opening(mother.globe, @pond.watched().globe), duration: 7s)
+  save()
 }
 
 fn note_finds() {
@@ -68,4 +82,52 @@ pub fn zoom_by(factor: F64) { @camera.go_to(@camera.wanted_depth + factor.log2()
 
 pub fn look_at(id: Size) {
   if @pond.watch(id) is some(place) { zoom_to(place + 1) }
+}
+
+// The field notes and the diary are kept.
+pub fn draw_fresh_drop() {
+  @pond = Pond(Random.below(1000))
+  @camera = Camera(@pond)
+  @departed.clear()
+  save()
+}
+
+fn encode(value: Kept) -> Text {
+  json.encode_deep(value) catch _ { panic("globes are only three deep") }
+}
+
+fn save() {
+  now = Kept { pond: @pond, notebook: @notebook }
+  if now != @kept.value { @kept.set(now) }
+}
+
+// The first save comes quickly, since it tells any other tab that this one has taken over.
+task save_regularly {
+  restart on @is_paused
+
+  await sleep(300ms)
+  loop {
+    save()
+    await sleep(5s)
+  }
+}
+
+task save_on_leaving {
+  loop {
+    await Window.wait_for(["pagehide", "visibilitychange"])
+    save()
+  }
+}
+
+// Two tabs that both ran the drop would undo each other's generations, so this one stands by.
+fn yield_to_other_tab() {
+  theirs = @kept.found else return
+  if not @is_paused {
+    toasts.show("Another tab is tending this drop, so it’s paused here.")
+  }
+
+  @is_paused = true
+  @notebook = theirs.notebook
+  @pond = theirs.pond
+  @departed.clear()
 }

@@ -1,5 +1,5 @@
 .family {
-  max-height: max(16rem, 100dvh - 20rem);
+  max-height: max(16rem, 100dvh - 22.5rem);
   font-size: 0.85rem;
 }
 
@@ -9,4 +9,8 @@
   font-size: 0.78rem;
   font-variant-numeric: tabular-nums;
   white-space: nowrap;
+}
+
+button {
+  justify-self: start;
 }

@@ -1,5 +1,6 @@
 // Everyone in the drop, as a tree to choose from.
 import extra/tree_view { Item }
+import widgets/dialog
 import ../keeper
 import ../life/globe { Globe }
 import ../pond/pond { Pond }
@@ -29,6 +30,13 @@ fn choose(id: Str) {
   keeper.look_at(id.to_int() else panic("a row's id is a number"))
 }
 
+fn start_over() {
+  detail = "These globes go back to the pond, and four wild ones take their place. Your field notes and diary are kept."
+  if await dialog.confirm("Draw a fresh drop?", detail: detail, accept: "Let them go", is_destructive: true) {
+    keeper.draw_fresh_drop()
+  }
+}
+
 pub view Family() {
   live items = items_of(keeper.pond)
   live selected = "{keeper.pond.line()[max(0, keeper.camera.level() - 1)].id}"
@@ -48,4 +56,5 @@ pub view Family() {
       <span>{row.label}</span>" "<span class="traits">{row.detail}</span>
     }
   </tree_view.Tree>
+  <button class="small" on.click={await start_over()}>"Draw a fresh drop"</button>
 }

@@ -24,7 +24,7 @@ pub view FieldNotes() {
 
 // The next thing to try, over the picture.
 pub view Suggestion() {
-  if keeper.notebook.next_goal() is some(goal) {
-    <p class="suggestion" role="status">{goal.how}</p>
-  }
+  live advice: Text? = if keeper.is_paused { "Paused. Nothing grows until you resume." } else { keeper.notebook.next_goal().map(goal => goal.how) }
+
+  if @advice is some(advice) { <p class="suggestion" role="status">{advice}</p> }
 }

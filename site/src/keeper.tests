@@ -1,0 +1,101 @@
+import test_tabs { BrowserTab, css, open_blank_tab, role, wait }
+import ./visitor { line, number, visit }
+
+with test_tabs
+
+fn cards(tab: BrowserTab) -> List<Text> { tab.texts(css(".generation")) }
+
+// Opens the page on this saved text, and paused, as it is for someone who prefers little motion.
+fn visit_with(saved: Str) -> BrowserTab {
+  tab = open_blank_tab()
+  tab.set_reduced_motion(true)
+  tab.store(:local, "drop", saved)
+  tab.visit("/")
+  tab.set_frame_rate(4)
+  tab
+}
+
+test "the drop, the lamp and the field notes are as they were left at the next visit" {
+  tab = visit()
+  tab.type("Lamp brightness", "20")
+  tab.click("Add nutrients")
+  wait(3s)
+  tab.click("Pause")
+  before = cards(tab)
+  tab.set_reduced_motion(true)
+  tab.reload()
+  expect cards(tab) == before and tab.value("Lamp brightness") == "20" and tab.is_enabled("Rinse")
+  expect tab.has_text(css(".suggestion"), "Paused")
+  tab.click("Field notes")
+  expect tab.texts(css(".found h2")) == ["A meal for three · seen with Marina"]
+}
+
+test "a later visit shows what an earlier one made" {
+  var earlier = Pond()
+  earlier.water.brightness = 0
+  while earlier.watched().generation < 3 {
+    earlier.water.add_pinch(earlier.watched().position)
+    earlier.advance(5.0)
+  }
+
+  tab = visit_with(encode(Kept { pond: earlier }))
+  expect line(tab)[0] == "Mother Fenis"
+  expect tab.texts(css(".daughter .fixed")) == ["Buds , fixed 8 buds dim, rich"]
+  expect tab.texts(css(".swimmer .fixed.of-daughter")) == ["Size , fixed 1,000 cells dim, rich"]
+}
+
+test "saved text that's damaged, or that breaks the rules, gives a fresh drop" {
+  var tended = Pond()
+  _ = tended.watch(31)
+  text = encode(Kept { pond: tended })
+  tab = visit_with(
+    each(
+      text.first_bytes(500),
+      text.replace(`"stage":"granddaughter"`, `"stage":"swimmer"`),
+      `{"pond":{"swimmers":[],"next_id":0}}`,
+    )
+  )
+  expect line(tab)[0] == "Mother Marina"
+}
+
+test "the tab that was opened or resumed last tends the drop, and the other stands by" {
+  set_time_limit(120s)
+  first = visit()
+  first.click("Add nutrients")
+  wait(1s)
+  second = visit()
+  wait(1s)
+  expect first.is_visible("Resume") and first.has_text(css(".toast"), "Another tab")
+  expect second.is_enabled("Rinse") and second.is_visible("Pause")
+  second.click("Rinse")
+  wait(5s)
+  expect first.is_disabled("Rinse") and second.is_visible("Pause")
+  first.click("Resume")
+  wait(6s)
+  expect first.is_visible("Pause") and second.is_visible("Resume")
+}
+
+test "the drop goes on when there's no room to save it" {
+  tab = visit()
+  tab.set_storage_full(true)
+  wait(6s)
+  filled = number(tab, ".room strong")
+  wait(2s)
+  expect number(tab, ".room strong") > filled
+}
+
+test "a fresh drop is drawn only when that's confirmed, and the field notes outlast it" {
+  tab = visit()
+  tab.click("Fenis")
+  wait(500ms)
+  tab.click("Family")
+  tab.click("Draw a fresh drop")
+  tab.click("Cancel")
+  expect tab.count(role(:button, "Marina")) == 1
+  tab.click("Draw a fresh drop")
+  tab.click("Let them go")
+  tab.reload()
+  expect line(tab)[0] != "Mother Marina"
+  tab.click("Field notes")
+  expect tab.texts(css(".found h2")) == ["Three deep · seen with Marina"]
+}
