@@ -1,5 +1,6 @@
 import widgets/dialog
 import widgets/toasts
+import ./keys
 import ./views/bench { Bench }
 import ./views/dock { Dock }
 import ./views/field_notes { Suggestion }
@@ -7,7 +8,7 @@ import ./views/stage { Stage }
 import ./views/trail { Trail }
 
 view Page() {
-  <main class="dark">
+  <main class="dark" on.keydown={keys.press(event)}>
     <div class="eyepiece">
       <Stage/>
       <Trail/>

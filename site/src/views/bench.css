@@ -12,6 +12,12 @@
   flex: none;
 }
 
+header {
+  display: flex;
+  align-items: start;
+  justify-content: space-between;
+}
+
 h1 {
   margin: 0;
   font-size: 1.5rem;

@@ -5,6 +5,7 @@ import ./diary { Diary }
 import ./family { Family }
 import ./field_notes { FieldNotes }
 import ./generations { Generations }
+import ./help { Help }
 
 table Paper | title: Str {
   line | "Traits"
@@ -18,8 +19,11 @@ pub view Bench() {
 
   <aside class="bench">
     <header>
-      <h1>"Daughters Inside Daughters"</h1>
-      <p>"One afternoon’s care shapes three generations."</p>
+      <hgroup>
+        <h1>"Daughters Inside Daughters"</h1>
+        <p>"One afternoon’s care shapes three generations."</p>
+      </hgroup>
+      <Help/>
     </header>
     <Compass/>
     <tabs.Tabs id="papers" aria-label="Papers" items={Paper.all} selected={@paper} on.select={@paper = value}>

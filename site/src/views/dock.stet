@@ -18,6 +18,7 @@ pub view Dock() {
         max="100"
         step="5"
         value={@brightness}
+        on.keydown={if event.key.starts_with("Arrow") { event.stop_propagation() }}
         on.input={keeper.set_brightness(value)}
       />
     </div>

@@ -1,0 +1,41 @@
+// The keyboard.
+import browser
+import widgets/shortcuts { Command }
+import ./keeper
+import ./pond/geometry { Vector }
+
+pub type Order = lamp(x: F64, y: F64) | dimmer(Int) | zoom(Int) | feed | rinse | pause | hurry
+
+pub const commands: List<Command<Order>> = [
+  Command { id: :lamp(-1.0, 0.0), label: "Lamp left", keys: "left" },
+  Command { id: :lamp(1.0, 0.0), label: "Lamp right", keys: "right" },
+  Command { id: :lamp(0.0, -1.0), label: "Lamp up", keys: "up" },
+  Command { id: :lamp(0.0, 1.0), label: "Lamp down", keys: "down" },
+  Command { id: :dimmer(-10), label: "Dimmer", keys: "d" },
+  Command { id: :dimmer(10), label: "Brighter", keys: "b" },
+  Command { id: :feed, label: "Add nutrients", keys: "n" },
+  Command { id: :rinse, label: "Rinse", keys: "r" },
+  Command { id: :zoom(1), label: "Zoom in", keys: "i" },
+  Command { id: :zoom(-1), label: "Zoom out", keys: "o" },
+  Command { id: :pause, label: "Pause or resume", keys: "p" },
+  Command { id: :hurry, label: "Hurry", keys: "h" },
+]
+
+const lamp_step = 40.0
+
+var listener = shortcuts.Listener()
+
+pub fn press(event: KeyEvent) {
+  // The tabs and the tree have keys of their own, and mark those that they've used.
+  if browser.event_of(event.handle)?.default_prevented == true { return }
+  order = @listener.press(event, commands) else return
+  match order {
+    :lamp(x, y) => keeper.move_lamp(keeper.pond.water.lamp + Vector { x, y } * lamp_step)
+    :dimmer(change) => keeper.set_brightness(keeper.pond.water.brightness + change)
+    :zoom(change) => keeper.zoom_to(keeper.camera.level() + change)
+    :feed => keeper.feed_watched()
+    :rinse => keeper.rinse()
+    :pause => keeper.toggle_pause()
+    :hurry => keeper.toggle_hurry()
+  }
+}

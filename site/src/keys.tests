@@ -1,0 +1,53 @@
+import test_tabs { css, role }
+import ./visitor { number, visit, zoomed_on }
+
+with test_tabs
+
+test "each tool has a key" {
+  tab = visit()
+  tab.press("p")
+  expect tab.is_visible("Resume")
+  tab.press("n")
+  expect tab.is_enabled("Rinse")
+  tab.press("r")
+  expect tab.is_disabled("Rinse")
+  tab.press("h")
+  expect tab.attribute("Hurry", "aria-pressed") == "true"
+  for key in ["b", "b", "d", "d", "d"] { tab.press(key) }
+  expect tab.value("Lamp brightness") == "70"
+  for key in ["i", "i", "i", "o"] { tab.press(key) }
+  expect zoomed_on(tab) == ["Oselle"]
+}
+
+test "the arrows move the lamp" {
+  tab = visit()
+  tab.press("p")
+
+  // Marina is at (-250, 60), so this leaves the lamp at (240, -120), which is 522 from her.
+  for _ in 0..7 { tab.press("right") }
+  for key in ["left", "up", "up", "up", "up", "down"] { tab.press(key) }
+  expect number(tab, ".light-level") == 45
+}
+
+test "the dimmer, the tabs and the tree keep their own keys" {
+  tab = visit()
+  tab.press("p")
+  light = number(tab, ".light-level")
+  for key in ["left", "left", "up", "up"] { tab.press_in("Lamp brightness", key) }
+  tab.press("left")
+  expect tab.value("Lamp brightness") == "85"
+  tab.press("right")
+  tab.press_in(role(:tab, "Traits"), "right")
+  tab.press_in(css("[role=tree]"), "h")
+  tab.press("up")
+  expect number(tab, ".light-level") == light and tab.attribute("Hurry", "aria-pressed") == "false"
+}
+
+test "the help lists the keys, which do nothing while it's open" {
+  tab = visit()
+  tab.click("How it works")
+  expect tab.has_text(role(:dialog), "Add nutrients")
+  tab.press("n")
+  tab.click("Back to the drop")
+  expect tab.count(role(:dialog)) == 0 and tab.is_disabled("Rinse")
+}

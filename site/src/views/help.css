@@ -1,0 +1,30 @@
+.help {
+  width: min(36rem, 100% - 2rem);
+  max-width: none;
+  background: var(--deep);
+}
+
+h2 {
+  font: 1.5rem var(--font-heading);
+}
+
+b {
+  color: var(--tone);
+}
+
+li {
+  margin: 0.2rem 0;
+}
+
+.keys {
+  font-size: 0.8rem;
+}
+
+@media (min-width: 761px) {
+  .keys {
+    display: grid;
+    grid-auto-flow: column;
+    grid-template: repeat(4, auto) / repeat(3, 1fr);
+    column-gap: 1.5rem;
+  }
+}
