@@ -37,3 +37,17 @@ test "the mother opens when her room is full, and her daughter keeps the size th
   wait(5s)
   expect number(tab, ".swimmer .fixed.of-daughter .amount") == fixed
 }
+
+test "it fits a phone, with the picture and every tool in sight" {
+  tab = visit()
+  tab.click("Pause")
+  tab.resize(each(320, 390), 700)
+  for paper in ["Traits", "Family", "Field notes", "Diary"] {
+    tab.click(paper)
+    expect not tab.overflows_horizontally(css("html, .bench, .dock"))
+  }
+
+  expect tab.bounding_box(css("canvas")).height > 350.0
+  boxes = tab.bounding_boxes(css(".trail, .suggestion, .dock"))
+  expect boxes.all(box => box.x >= 0.0) and not boxes[1].overlaps(boxes[2])
+}

@@ -5,7 +5,7 @@ import ../pond/camera { Viewport }
 import ../pond/geometry { Circle, Vector }
 
 // `detail` is less than 1 for what's out of focus.
-pub data Brush { pen: CanvasRenderingContext2D, port: Viewport, seconds: F64, detail: F64 = 1.0 }
+pub data Brush { pen: CanvasRenderingContext2D, port: Viewport, pixel_ratio: F64, seconds: F64, detail: F64 = 1.0 }
 
 pub data Tint { red: F64, green: F64, blue: F64 }
 pub Tint is vector
@@ -50,7 +50,7 @@ pub fn Brush.stroke(self, color: Str, width: F64) {
 pub fn Brush.fill(self, dots: [Circle], color: Str) {
   @pen.fill_style = color
   for dot in dots {
-    if dot.radius < 1.3 {
+    if dot.radius * @pixel_ratio < 1.3 {
       half = dot.radius * 0.9
       @pen.fill_rect(dot.center.x - half, dot.center.y - half, half * 2.0, half * 2.0)
     } else {

@@ -7,9 +7,6 @@ const golden_angle = 2.399963229728653
 // Her axis leans toward the eye by this much, so that one pole is in sight.
 const tilt = 0.5
 
-// Cells that would be closer than this many pixels are drawn one for every three.
-const least_spacing = 12.0
-
 // She lies along `heading`, and has turned by `roll` about it. Once she has opened, her cells
 // drift apart as `looseness` goes from 0 to 1.
 pub data Pose { wall: Circle, heading: F64, roll: F64, looseness: F64 = 0.0 }
@@ -21,6 +18,10 @@ pub data Skin { far: List<Circle> = [], near: List<Circle> = [], alpha: F64 }
 // next. A speck has none.
 pub fn skins(brush: Brush, pose: Pose, cell_count: Int) -> List<Skin> {
   if pose.wall.radius < 9.0 { return [] }
+
+  // Cells that would be closer than this many pixels are drawn one for every three. It follows the
+  // picture's size, so that a large screen has no more dots to paint than a small one.
+  least_spacing = max(7.0, brush.port.half_span() / 33.0)
   most = max(70.0, (3.54 * pose.wall.radius * brush.detail / least_spacing).powi(2))
   thinning = max(0.0, (F64(cell_count) / most).ln() / F64(3).ln() + 0.5)
   blend = ease((thinning - thinning.floor() - 0.85) / 0.15)

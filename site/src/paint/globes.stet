@@ -70,7 +70,7 @@ fn paint_food(brush: Brush, parent: Globe, wall: Circle, cradle: Circle, child_i
     angle = (cradle.center - wall.center).angle() + (scatter(i, child_id) - 0.5) * 2.2
     from = wall.center + toward(angle) * (wall.radius * 0.97)
     to = cradle.center + (from - cradle.center).limited_to(cradle.radius)
-    size = (0.5 + wall.radius * 0.008) * (trip * pi).sin().sqrt()
+    size = min(0.5 + wall.radius * 0.008, 5.0) * (trip * pi).sin().sqrt()
     crumbs.push(Circle { center: from + (to - from) * trip, radius: size })
   }
 

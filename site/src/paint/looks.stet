@@ -6,7 +6,7 @@ import ./brush { Tint }
 // The younger a globe is, the more tightly her cells are packed, and so the denser she looks.
 pub data Look { jelly: Tint, cell: Tint, density: F64 }
 
-pub const bud_look = Look { jelly: Tint(255, 112, 160), cell: Tint(255, 226, 232), density: 0.72 }
+pub const bud_look = Look { jelly: Tint(255, 126, 164), cell: Tint(255, 226, 232), density: 0.72 }
 
 const granddaughter_look = Look {
   jelly: Tint(140, 214, 50),

@@ -18,7 +18,7 @@ pub fn paint(
   departed: [Departure],
   level: Int,
 ) {
-  brush = Brush { pen, port, seconds: pond.seconds }
+  brush = Brush { pen, port, pixel_ratio: pen.get_transform().a, seconds: pond.seconds }
   pen.line_cap = :round
   backdrop.paint_water(brush, pond.water)
   for departure in departed { departures.paint_departure(brush, departure, pond.water) }

@@ -48,3 +48,11 @@ button[aria-pressed="true"] {
   background: var(--lamp);
   color: #2a1700;
 }
+
+@media (max-width: 760px), (max-height: 520px) {
+  .dock {
+    bottom: 0.5rem;
+    gap: 0.1rem;
+    padding: 0.3rem;
+  }
+}

@@ -24,6 +24,7 @@ pub view Dock() {
     </div>
     <button class="feed" aria-label="Add nutrients" on.click={keeper.feed_watched()}>
       <Icon name={icons.pipette}/><span class="wide-only">"Add nutrients"</span>
+      <span class="narrow-only">"Nutrients"</span>
     </button>
     <button
       class="ghost icon"

@@ -48,3 +48,12 @@ h2 span {
   text-align: center;
   pointer-events: none;
 }
+
+@media (max-width: 760px), (max-height: 520px) {
+  .suggestion {
+    bottom: 3.5rem;
+    max-width: calc(100% - 1rem);
+    padding: 0.15rem 0.6rem;
+    font-size: 0.85rem;
+  }
+}

@@ -22,3 +22,14 @@ button[aria-pressed="true"] {
   background: #5fd39a33;
   color: white;
 }
+
+@media (max-width: 760px), (max-height: 520px) {
+  .trail {
+    top: 0.5rem;
+  }
+
+  button {
+    padding-inline: 0.45rem;
+    font-size: 0.85rem;
+  }
+}
