@@ -5,7 +5,13 @@ import ../pond/camera { Viewport }
 import ../pond/geometry { Circle, Vector }
 
 // `detail` is less than 1 for what's out of focus.
-pub data Brush { pen: CanvasRenderingContext2D, port: Viewport, pixel_ratio: F64, seconds: F64, detail: F64 = 1.0 }
+pub data Brush {
+  pen: CanvasRenderingContext2D,
+  port: Viewport,
+  pixel_ratio: F64,
+  seconds: F64,
+  detail: F64 = 1.0,
+}
 
 pub data Tint { red: F64, green: F64, blue: F64 }
 pub Tint is vector

@@ -65,7 +65,7 @@ pub fn Swimmer.swim(edit self, water: Water, seconds: F64) {
   basking = ease(F64(water.brightness) / 10.0) * (1.0 - ease(to_lamp.length() / 420.0))
   stroke = (14.0 + 110.0 * power) * (1.0 - 0.85 * basking)
   birth_push = 55.0 * ease(@age / 0.6) * (1.0 - ease(@age / 5.0))
-  @position += toward(@heading) * ((stroke + birth_push) * seconds)
+  @position += (toward(@heading) * (stroke + birth_push) + water.current_at(@position)) * seconds
   @roll += (0.18 + 0.5 * power) * seconds
   @age += seconds
 }

@@ -53,6 +53,14 @@ pub fn Water.light_at(self, point: Vector) -> Percent {
   (F64(@brightness) / (1.0 + reaches.powi(4))).round().to_int_clamped(0, 100)
 }
 
+// The lamp's warmth turns the water slowly round it, so a crowd that has gathered there keeps
+// moving.
+pub fn Water.current_at(self, point: Vector) -> Vector {
+  away = point - @lamp
+  warmth = F64(@brightness) / 100.0 * (1.0 - ease(away.length() / 800.0))
+  Vector { x: -away.y, y: away.x } * (0.1 * warmth)
+}
+
 pub fn Water.richness_at(self, point: Vector) -> Percent {
   var richness = F64(plain_richness)
   for pinch in @pinches {

@@ -39,3 +39,12 @@ test "a new pinch replaces the oldest once there are eight, and a rinse removes 
   water.rinse()
   expect water.richness_at(middle) == 30
 }
+
+test "the water turns round a lit lamp, and is still far from it or in the dark" {
+  var water = Water()
+  current = water.current_at(Vector { x: 400.0 })
+  expect current.x == 0.0 and current.y.is_near(18.0, 0.001)
+  expect water.current_at(Vector { x: 800.0 }).length() == 0.0
+  water.brightness = 0
+  expect water.current_at(Vector { x: 400.0 }).length() == 0.0
+}

@@ -8,10 +8,10 @@ import ./generations { Generations }
 import ./help { Help }
 
 table Paper | title: Str {
-  line | "Traits"
-  family | "Family"
-  notes | "Field notes"
-  diary | "Diary"
+  line      | "Traits"
+  family    | "Family"
+  notes     | "Field notes"
+  diary     | "Diary"
 }
 
 pub view Bench() {
@@ -26,7 +26,13 @@ pub view Bench() {
       <Help/>
     </header>
     <Compass/>
-    <tabs.Tabs id="papers" aria-label="Papers" items={Paper.all} selected={@paper} on.select={@paper = value}>
+    <tabs.Tabs
+      id="papers"
+      aria-label="Papers"
+      items={Paper.all}
+      selected={@paper}
+      on.select={@paper = value}
+    >
       view label(tab) { {tab.title} }
     </tabs.Tabs>
     <tabs.Panel id="papers" class="paper">

@@ -32,7 +32,12 @@ fn choose(id: Str) {
 
 fn start_over() {
   detail = "These globes go back to the pond, and four wild ones take their place. Your field notes and diary are kept."
-  if await dialog.confirm("Draw a fresh drop?", detail: detail, accept: "Let them go", is_destructive: true) {
+  if await dialog.confirm(
+    "Draw a fresh drop?",
+    detail: detail,
+    accept: "Let them go",
+    is_destructive: true,
+  ) {
     keeper.draw_fresh_drop()
   }
 }

@@ -24,7 +24,11 @@ pub view FieldNotes() {
 
 // The next thing to try, over the picture.
 pub view Suggestion() {
-  live advice: Text? = if keeper.is_paused { "Paused. Nothing grows until you resume." } else { keeper.notebook.next_goal().map(goal => goal.how) }
+  live advice: Text? = if keeper.is_paused {
+    "Paused. Nothing grows until you resume."
+  } else {
+    keeper.notebook.next_goal().map(goal => goal.how)
+  }
 
   if @advice is some(advice) { <p class="suggestion" role="status">{advice}</p> }
 }

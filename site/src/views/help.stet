@@ -17,7 +17,9 @@ pub view Help() {
         " through them all. Food reaches the unborn only through their mother."
       </p>
       <ul>
-        <li class="of-granddaughter"><b>"Dim and rich"</b> " gives the granddaughters more buds."</li>
+        <li class="of-granddaughter">
+          <b>"Dim and rich"</b> " gives the granddaughters more buds."
+        </li>
         <li class="of-daughter"><b>"Bright and rich"</b> " makes the daughters larger."</li>
         <li class="of-swimmer"><b>"Bright and lean"</b> " makes the mother a stronger swimmer."</li>
       </ul>
