@@ -8,7 +8,7 @@ test "plain water under the lamp is bright and lean, which favors the mother" {
   tab.click("Hurry")
   wait(4s)
   expect tab.texts(css(".report h2")) == ["Bright, lean"]
-  expect tab.has_text(css(".forecast"), "Marina is learning to swim hard")
+  expect tab.has_text(css(".forecast"), "Marina’s strength")
   expect number(tab, ".light-level") == 90 and 10 <= number(tab, ".food-level") <= 20
 }
 
@@ -18,7 +18,7 @@ test "nutrients turn the care toward the daughters, and a rinse takes them away"
   tab.click("Add nutrients")
   wait(4s)
   expect tab.texts(css(".report h2")) == ["Bright, rich"]
-  expect tab.has_text(css(".forecast"), "Oselle and her sisters will be large")
+  expect tab.has_text(css(".forecast"), "Oselle’s size")
   expect tab.texts(css(".forming .note")) == ["resting", "growing fast", "creeping up"]
   tab.click("Rinse")
   expect tab.is_disabled("Rinse")
@@ -33,7 +33,7 @@ test "nutrients under a dim lamp give the granddaughter more buds" {
   tab.click("Hurry")
   wait(3s)
   expect number(tab, ".light-level") == 0
-  expect tab.has_text(css(".forecast"), "Fenis and her sisters are budding")
+  expect tab.has_text(css(".forecast"), "Fenis’s buds")
   expect number(tab, ".granddaughter .forming .amount") == 5
   expect tab.texts(css(".forming .note")) == ["resting", "resting", "growing fast"]
 }
