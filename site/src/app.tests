@@ -1,4 +1,4 @@
-import test_tabs { css, wait }
+import test_tabs { BrowserTab, css, wait }
 import ./visitor { line, number, visit }
 
 with test_tabs
@@ -50,4 +50,35 @@ test "it fits a phone, with the picture and every tool in sight" {
   expect tab.bounding_box(css("canvas")).height > 350.0
   boxes = tab.bounding_boxes(css(".trail, .suggestion, .dock"))
   expect boxes.all(box => box.x >= 0.0) and not boxes[1].overlaps(boxes[2])
+}
+
+// How far along `whole` the middle or the end of `part` is, in percent.
+fn percent_along(tab: BrowserTab, whole: Str, part: Str, point: F64) -> F64 {
+  (outer, inner) = (tab.bounding_box(css(whole)), tab.bounding_box(css("{whole} {part}")))
+  (inner.x + inner.width * point - outer.x) / outer.width * 100.0
+}
+
+test "the bars and the map's marker agree with the figures" {
+  tab = visit()
+  tab.click("Pause")
+  filled = F64(number(tab, ".room strong"))
+  expect percent_along(tab, ".room .bar", "span", 1.0).is_near(filled, 0.5)
+
+  // 2,800 cells is 60% of the way from 1,000 to 4,000.
+  expect percent_along(tab, ".swimmer .of-daughter .bar", "span", 1.0).is_near(60.0, 0.5)
+
+  // The marker keeps 6% from each edge.
+  light = F64(number(tab, ".light-level"))
+  expect percent_along(tab, ".map", ".marker", 0.5).is_near(6.0 + 0.88 * light, 1.5)
+  (map, marker) = (tab.bounding_box(css(".map")), tab.bounding_box(css(".marker")))
+  height = (map.y + map.height - marker.y - marker.height / 2.0) / map.height * 100.0
+  expect height.is_near(6.0 + 0.88 * F64(number(tab, ".food-level")), 1.5)
+}
+
+test "random play doesn't break it" {
+  set_time_limit(240s)
+  tab = visit()
+  tab.resize(800, 500)
+  tab.run_random_steps(40)
+  expect tab.count(css("canvas")) == 1
 }

@@ -97,3 +97,45 @@ test "the camera stays with a daughter when she's born" {
   while line(tab)[0] == "Mother Marina" { wait(500ms) }
   expect line(tab)[0] == "Mother Oselle" and zoomed_on(tab) == ["Oselle"]
 }
+
+// In the paused first view, a unit of the drop is 400 / 202 pixels, so Marina's radius is 251. Her
+// five daughters lie 150 pixels from her middle, and the first is straight to the right.
+test "five daughters are painted in the mother, and a tap on one and then on hers goes three deep" {
+  tab = visit()
+  tab.click("Pause")
+  wait(3s)
+  greenness = List.filled_by(10, i => {
+    angle = F64(i) * 36.0.to_radians()
+    samples = [142.0, 150.0, 158.0].map(distance => {
+      color =
+        tab.color_at(css("canvas"), 448.0 + distance * angle.cos(), 400.0 + distance * angle.sin())
+      color.g - color.b
+    })
+
+    samples.min() else 0
+  })
+
+  // Between cells, a daughter has about 20 more green than blue, and the mother's jelly has
+  // under 5.
+  expect greenness.map(amount => amount > 10) == List.filled_by(10, i => i % 2 == 0)
+
+  tap_at(tab, 494.0, 543.0)
+  expect zoomed_on(tab) == ["Tamora"]
+  wait(3s)
+  for i in 0..8 {
+    angle = F64(i) * 11.0.to_radians()
+    if zoomed_on(tab) == ["Tamora"] {
+      tap_at(tab, 448.0 + 165.0 * angle.cos(), 400.0 + 165.0 * angle.sin())
+    }
+  }
+
+  expect line(tab)[1] == "Daughter Tamora"
+    and ["Granddaughter {zoomed_on(tab)[0]}"] == line(tab)[2..]
+}
+
+test "a right click drops nothing" {
+  tab = visit_still_drop()
+  tab.point_at(css("canvas"), 448.0, 650.0)
+  tab.right_click(css("canvas"))
+  expect tab.is_disabled("Rinse")
+}
