@@ -61,6 +61,13 @@ test "the drop stays comfortable through ten minutes of the richest care" {
   expect pond.watched().generation > 10 and pond.line()[1].young.size >= 7
 }
 
+test "each family has the light and the food of the place where it is" {
+  var pond = Pond()
+  pond.water.add_pinch(pond.swimmers[3].position)
+  pond.advance(3.0)
+  expect pond.swimmers[3].globe.food() == 100 and pond.watched().globe.food() < 30
+}
+
 test "a pond reads back from JSON as it was" {
   var pond = Pond()
   pond.water.add_pinch(Vector { x: 20.0 })

@@ -1,3 +1,4 @@
+import math
 import ../life/care { Percent }
 
 fn swimmer_at(x: F64, buds: Percent = 34, size: Percent = 40) -> Swimmer {
@@ -78,5 +79,16 @@ test "buds stay within their granddaughter as new ones sprout" {
       bud = anatomy.bud_circle(granddaughter, wall, i, 0.0)
       expect bud.radius > 0.3 and is_inside(bud, wall)
     }
+  }
+}
+
+test "each daughter is drawn to her own bulk, and at the opening they cover 52% of their mother" {
+  var mother = swimmer_at(0.0)
+  while mother.globe.brood_bulk() <= mother.globe.room() { mother.globe.live_a_moment(100, 100) }
+  wall = Circle { center: Vector {}, radius: 1.0 }
+  areas = List.filled_by(5, i => anatomy.child_circle(mother.globe, wall, i, 0.0).radius.powi(2))
+  expect math.sum(areas).is_near(0.52, 0.003)
+  for i, daughter in mother.globe.young {
+    expect areas[i].is_near(F64(daughter.bulk) / 2_200_000.0, 0.000001)
   }
 }

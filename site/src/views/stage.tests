@@ -139,3 +139,15 @@ test "a right click drops nothing" {
   tab.right_click(css("canvas"))
   expect tab.is_disabled("Rinse")
 }
+
+test "a lamp that's held still stays under the hand while the camera moves" {
+  tab = visit_still_drop()
+  tab.point_at(css("canvas"), 448.0, 400.0)
+  tab.pointer_down()
+  tab.point_at(css("canvas"), 752.0, 423.0)
+  expect number(tab, ".light-level") == 5
+  tab.press("i")
+  wait(3s)
+  expect is_lamp_at(tab, 752.0, 423.0) and number(tab, ".light-level") == 89
+  tab.pointer_up()
+}
