@@ -53,6 +53,8 @@ pub fn Water.light_at(self, point: Vector) -> Percent {
   (F64(@brightness) / (1.0 + reaches.powi(4))).round().to_int_clamped(0, 100)
 }
 
+pub fn Water.is_in_shade(self, point: Vector) -> Bool { point.distance_to(@lamp) > lamp_reach }
+
 // The lamp's warmth turns the water slowly round it, so a crowd that has gathered there keeps
 // moving.
 pub fn Water.current_at(self, point: Vector) -> Vector {

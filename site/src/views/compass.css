@@ -82,6 +82,7 @@ p {
   font-variant-numeric: tabular-nums;
 }
 
+.shade,
 .light-level { color: var(--lamp) }
 .food-level { color: var(--amber) }
 .forecast { color: var(--tone, var(--faint)) }

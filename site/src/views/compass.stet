@@ -7,6 +7,10 @@ pub view Compass() {
   live favored = favored_stage(@care)
   live words = forecast(@care, keeper.pond.line())
 
+  // Close up, the lamp may be out of sight, and then nothing else shows why a bright one is no
+  // help.
+  live is_in_shade = keeper.pond.water.is_in_shade(keeper.pond.watched().position)
+
   <section class="compass" aria-label="Today’s care">
     <div class="map" aria-hidden="true">
       <span class="corner of-granddaughter">"Buds"</span>
@@ -29,6 +33,7 @@ pub view Compass() {
         <b class="food-level">"{@care.food}%"</b>
       </p>
       <p class="forecast">{@words}</p>
+      if @is_in_shade { <p class="shade">"They’re far from the lamp."</p> }
     </div>
   </section>
 }

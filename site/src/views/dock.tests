@@ -1,4 +1,4 @@
-import test_tabs { css, wait }
+import test_tabs { css, role, wait }
 import ../visitor { number, visit }
 
 with test_tabs
@@ -58,4 +58,13 @@ test "a second in a hurry does the work of four" {
   other = visit(browser: "unhurried")
   wait(8s)
   expect (number(other, ".room strong") - hurried).abs() <= 1
+}
+
+test "the keeper is told when the family is far from the lamp, and not when it's only dimmed" {
+  tab = visit()
+  tab.click("Pause")
+  tab.type("Lamp brightness", "10")
+  expect not tab.is_visible("They’re far from the lamp.")
+  for _ in 0..8 { tab.press_in(role(:button, "Resume"), "right") }
+  expect tab.is_visible("They’re far from the lamp.")
 }

@@ -116,9 +116,9 @@ pub fn favored_stage(care: Care) -> Stage? {
 pub fn forecast(care: Care, line: [Globe; 3]) -> Text {
   stage = favored_stage(care) else return "This does little for any of the three."
   match stage {
-    :swimmer => "This favors the mother. It’s good for {name_of(line[0].id)}’s strength."
-    :daughter => "This favors the daughters. It’s good for {name_of(line[1].id)}’s size."
-    :granddaughter => "This favors the granddaughters. It’s good for {name_of(line[2].id)}’s buds."
+    :swimmer => "This favors the mother: {name_of(line[0].id)}’s strength."
+    :daughter => "This favors the daughters: {name_of(line[1].id)}’s size."
+    :granddaughter => "This favors the granddaughters: {name_of(line[2].id)}’s buds."
   }
 }
 
