@@ -91,7 +91,13 @@ test "daughters who exactly fill the room stay, and one more unit frees them" {
   expect mother.is_ripe()
 }
 
-test "an afternoon lasts from 25 to 90 seconds, in any water that the pond can have" {
-  var mother = wild(each(0, 100), each(0, 100))
-  expect 25 <= mother.tend(each(0, 100), each(30, 100)) <= 90
+// A wild mother has her own pace. It takes two more generations for one kind of care to decide both
+// the size of a brood and the food that it starts with.
+test "an afternoon lasts from 30 to 70 seconds, in any water that the pond can have" {
+  var next_id: Size = 1000, mother = wild(each(0, 100), each(0, 100))
+  (light, water) = (each(0, 100), each(30, 100))
+  for _ in 0..4 {
+    expect 30 <= mother.tend(light, water) < 70
+    mother = mother.first_daughter(edit next_id)
+  }
 }

@@ -61,6 +61,13 @@ test "the drop stays comfortable through ten minutes of the richest care" {
   expect pond.watched().generation > 10 and pond.line()[1].young.size >= 7
 }
 
+test "left in plain water, a mother of the third generation or later takes just over a minute" {
+  var pond = Pond()
+  pond.water.brightness = each(0, 90)
+  while pond.watched().generation < 3 { _ = pond.wait_for_opening() }
+  for _ in 0..3 { expect 63.0 < pond.wait_for_opening().age < 70.0 }
+}
+
 test "each family has the light and the food of the place where it is" {
   var pond = Pond()
   pond.water.add_pinch(pond.swimmers[3].position)
