@@ -100,6 +100,7 @@ fn Globe.develop(edit self, light: Percent) {
     invariant @larder <= before.larder and food_within(self) == food_within(before)
     invariant every i in 0..at {
       keeps_settled_traits(before.young[i], @young[i])
+        and food_within(@young[i]) >= food_within(before.young[i])
         and is_fed_through_parents(before.young[i], @young[i])
         and grows_only_on_food(before.young[i], @young[i])
     }

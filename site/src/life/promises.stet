@@ -7,11 +7,16 @@ pub spec fn food_within(globe: Globe) -> Int { globe.larder + globe.eaten + food
 
 spec fn food_of_young(globe: Globe) -> Int { globe.young.sum(child => food_within(child)) }
 
-// At every depth, the young gain no more than their own parent had in her larder.
+// At every depth, the young gain no more than their own parent had left after her meal. None of
+// them loses any, so what one gains can't have come from a sister, and nothing flows back outward.
 pub spec fn is_fed_through_parents(was: Globe, now: Globe) -> Bool {
-  food_of_young(now) - food_of_young(was) <= was.larder
+  now.eaten >= was.eaten
+    and food_of_young(now) - food_of_young(was) <= was.larder - (now.eaten - was.eaten)
     and now.young.size == was.young.size
-    and every i in 0..was.young.size { is_fed_through_parents(was.young[i], now.young[i]) }
+    and every i in 0..was.young.size {
+      food_within(now.young[i]) >= food_within(was.young[i])
+        and is_fed_through_parents(was.young[i], now.young[i])
+    }
 }
 
 // At every depth, a globe that no food has reached gains no buds, cells or bulk.
