@@ -2,7 +2,7 @@
 // file can write a Globe's fields, nothing else can break them.
 import json { Json }
 import ./promises {
-  food_within, grows_only_on_food, has_moved_out, is_fed_through_parents, is_set_free,
+  food_within, grows_only_on_food, is_fed_through_parents, is_promoted, is_set_free,
   keeps_settled_traits,
 }
 import ./care { Care, Percent, Stage, Trait, full_growth }
@@ -35,6 +35,11 @@ pub type Globe {
   // Each of her buds has become a globe, one generation further in.
   claim @young.size == if @stage == :granddaughter { 0 } else { buds_of(@buds) }
   claim every child in @young { Int(child.stage) == Int(@stage) - 1 }
+  // No trait begins before its stage.
+  claim @stage != :granddaughter or (@size == Trait() and @bulk == 0)
+  claim @stage == :swimmer or @strength == Trait()
+  // A method that's added later can't change a settled trait either.
+  claim every method { keeps_settled_traits(old self, self) }
 
 pub Globe is Json
 
@@ -67,7 +72,6 @@ pub fn Globe.food(self) -> Percent { (@larder * 200 / @stage.capacity - 40).clam
 // to all three generations, but only she can reach the water. Returns the crumbs that she caught.
 pub fn Globe.live_a_moment(edit self, light: Percent, water: Percent) -> ignorable Size {
   require @stage == :swimmer
-  claim keeps_settled_traits(old self, self)
   claim is_fed_through_parents(old self, self)
   claim grows_only_on_food(old self, self)
   claim food_within(self) == food_within(old self) + result
@@ -87,7 +91,6 @@ fn Globe.appetite(self, source: Int) -> Size {
 // She grows, and passes some of her larder to each of her young. They have already had their turn
 // by then, so food soaks inward by one generation at a time.
 fn Globe.develop(edit self, light: Percent) {
-  claim keeps_settled_traits(old self, self)
   claim is_fed_through_parents(old self, self)
   claim grows_only_on_food(old self, self)
   claim food_within(self) == food_within(old self)
@@ -148,11 +151,13 @@ pub fn first_share(sisters: Int) -> Int { 2 * sisters + 4 }
 
 // A swimmer from the wild, whose buds and size were formed before the keeper came.
 pub fn Globe.wild(buds: Percent, size: Percent, edit next_id: Size) -> Globe {
-  claim result.stage == :swimmer
+  claim result.stage == :swimmer and food_within(result) == 0
 
   wild = Globe { id: take_id(edit next_id), stage: :granddaughter, buds: Trait(buds) }
   var young = List<Globe>()
   for _ in 0..wild.bud_count() {
+    invariant young.sum(child => food_within(child)) == 0
+
     young.push(Globe { id: take_id(edit next_id), stage: :granddaughter, buds: Trait(buds) })
   }
 
@@ -168,6 +173,7 @@ fn take_id(edit next_id: Size) -> Size {
 fn set_free(daughter: Globe, edit next_id: Size) -> Globe {
   proved require daughter.stage == :daughter
   claim is_set_free(daughter, result)
+  claim food_within(result) == food_within(daughter)
 
   bulk = daughter.room() / first_share(daughter.young.size)
   var young = List<Globe>()
@@ -178,7 +184,8 @@ fn set_free(daughter: Globe, edit next_id: Size) -> Globe {
 // A granddaughter becomes a daughter, and each of her buds becomes a new granddaughter.
 fn promote(granddaughter: Globe, bulk: Size, edit next_id: Size) -> Globe {
   proved require granddaughter.stage == :granddaughter
-  claim has_moved_out(granddaughter, result)
+  claim is_promoted(granddaughter, result)
+  claim food_within(result) == food_within(granddaughter)
 
   var young = List<Globe>()
   for _ in 0..granddaughter.bud_count() {
@@ -194,6 +201,11 @@ pub fn Globe.release(self, edit next_id: Size) -> List<Globe>? {
   claim (result is not none) == (@young.sum(child => child.bulk) > @cell_count() * room_per_cell)
   claim if result is some(freed) {
     freed.size == @young.size and every i in 0..freed.size { is_set_free(@young[i], freed[i]) }
+  }
+
+  // An opening makes no food. All that's lost is what was the mother's own.
+  claim if result is some(freed) {
+    freed.sum(globe => food_within(globe)) == food_within(self) - @larder - @eaten
   }
 
   if @brood_bulk() <= @room() { return none }

@@ -1,5 +1,6 @@
 // The page's rules, as comparisons of a globe before and after. globe.stet claims them, and they're
 // never run.
+import ./care { Stage, Trait }
 import ./globe { Globe }
 
 // All the food that has ever reached her and those inside her.
@@ -29,31 +30,57 @@ pub spec fn grows_only_on_food(was: Globe, now: Globe) -> Bool {
     and every i in 0..was.young.size { grows_only_on_food(was.young[i], now.young[i]) }
 }
 
+// Her trait of this stage is the same, and so is the figure that the page shows for it.
+pub spec fn has_same_trait(was: Globe, now: Globe, stage: Stage) -> Bool {
+  match stage {
+    :granddaughter => now.buds == was.buds and now.bud_count() == was.bud_count()
+    :daughter => now.size == was.size and now.cell_count() == was.cell_count()
+    :swimmer => now.strength == was.strength and now.power() == was.power()
+  }
+}
+
 // The same globes are in the same places, and none has changed a trait outside its own stage.
 pub spec fn keeps_settled_traits(was: Globe, now: Globe) -> Bool {
   now.id == was.id
     and now.stage == was.stage
-    and (was.stage == :granddaughter or now.buds == was.buds)
-    and (was.stage == :daughter or now.size == was.size)
-    and (was.stage == :swimmer or now.strength == was.strength)
+    and (was.stage == :granddaughter or has_same_trait(was, now, :granddaughter))
+    and (was.stage == :daughter or has_same_trait(was, now, :daughter))
+    and (was.stage == :swimmer or has_same_trait(was, now, :swimmer))
     and now.young.size == was.young.size
     and every i in 0..was.young.size { keeps_settled_traits(was.young[i], now.young[i]) }
 }
 
 // She's the same globe, one stage on, with the same traits and the same food.
-pub spec fn has_moved_out(was: Globe, now: Globe) -> Bool {
+spec fn has_moved_out(was: Globe, now: Globe) -> Bool {
   now.id == was.id
     and Int(now.stage) == Int(was.stage) + 1
-    and now.buds == was.buds
-    and now.size == was.size
-    and now.strength == was.strength
+    and has_same_trait(was, now, :granddaughter)
+    and has_same_trait(was, now, :daughter)
+    and has_same_trait(was, now, :swimmer)
     and now.larder == was.larder
     and now.eaten == was.eaten
 }
 
-// She has moved out by a stage, and so has each of her own young, who are all still inside her.
+// A bud that has just become a globe has had no food, and has formed nothing.
+spec fn starts_with_nothing(globe: Globe) -> Bool {
+  globe.larder == 0
+    and globe.eaten == 0
+    and globe.bulk == 0
+    and globe.buds == Trait()
+    and globe.size == Trait()
+    and globe.strength == Trait()
+    and globe.young.is_empty()
+}
+
+// A granddaughter has moved out by a stage, and those inside her are all new.
+pub spec fn is_promoted(was: Globe, now: Globe) -> Bool {
+  has_moved_out(was, now) and every child in now.young { starts_with_nothing(child) }
+}
+
+// A daughter has moved out by a stage, and so has each of her own young, who are all still inside
+// her.
 pub spec fn is_set_free(was: Globe, now: Globe) -> Bool {
   has_moved_out(was, now)
     and now.young.size == was.young.size
-    and every i in 0..was.young.size { has_moved_out(was.young[i], now.young[i]) }
+    and every i in 0..was.young.size { is_promoted(was.young[i], now.young[i]) }
 }

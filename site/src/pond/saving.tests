@@ -1,0 +1,21 @@
+// What's read back from a saved drop, which may have been damaged, or changed by hand.
+import json
+import ./pond { Pond }
+
+// One family of thirteen, as the first version of the page saved it.
+const saved: Str = embed "golden/first_version.json"
+
+fn is_refused_with(old_text: Str, new_text: Str) -> Bool {
+  expect saved.contains(old_text)
+  json.try_decode<Pond>(saved.replace(old_text, new_text)) is none
+}
+
+test "a drop that the first version saved is read as it was" {
+  expect json.encode_deep(json.decode<Pond>(saved)) == saved.trim()
+}
+
+test "a saved drop is refused if a trait has begun before its stage" {
+  expect is_refused_with(`"size":{"growth":0,`, `"size":{"growth":1,`)
+  expect is_refused_with(`"strength":{"growth":0,`, `"strength":{"growth":1,`)
+  expect is_refused_with(`"bulk":0,`, `"bulk":1,`)
+}
