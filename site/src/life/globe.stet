@@ -2,7 +2,7 @@
 // file can write a Globe's fields, nothing else can break them.
 import json { Json }
 import ./promises {
-  food_within, grows_only_on_food, is_fed_through_parents, is_promoted, is_set_free,
+  food_within, grows_only_on_food, is_fed_through_parents, is_outgrown, is_promoted, is_set_free,
   keeps_settled_traits,
 }
 import ./care { Care, Percent, Stage, Trait, full_growth }
@@ -172,7 +172,7 @@ fn take_id(edit next_id: Size) -> Size {
 // A daughter becomes a swimmer, and those inside her each move out by a generation.
 fn set_free(daughter: Globe, edit next_id: Size) -> Globe {
   proved require daughter.stage == :daughter
-  claim is_set_free(daughter, result)
+  claim is_set_free(daughter, result) and not is_outgrown(result)
   claim food_within(result) == food_within(daughter)
 
   bulk = daughter.room() / first_share(daughter.young.size)
@@ -184,7 +184,7 @@ fn set_free(daughter: Globe, edit next_id: Size) -> Globe {
 // A granddaughter becomes a daughter, and each of her buds becomes a new granddaughter.
 fn promote(granddaughter: Globe, bulk: Size, edit next_id: Size) -> Globe {
   proved require granddaughter.stage == :granddaughter
-  claim is_promoted(granddaughter, result)
+  claim is_promoted(granddaughter, result) and result.bulk == bulk
   claim food_within(result) == food_within(granddaughter)
 
   var young = List<Globe>()
@@ -198,9 +198,14 @@ fn promote(granddaughter: Globe, bulk: Size, edit next_id: Size) -> Globe {
 // The swimmers that her daughters become, if it's time for her to open.
 pub fn Globe.release(self, edit next_id: Size) -> List<Globe>? {
   require @stage == :swimmer
-  claim (result is not none) == (@young.sum(child => child.bulk) > @cell_count() * room_per_cell)
+  claim (result is not none) == is_outgrown(self)
   claim if result is some(freed) {
     freed.size == @young.size and every i in 0..freed.size { is_set_free(@young[i], freed[i]) }
+  }
+
+  // Each has room to spare, so one opening never sets off another.
+  claim if result is some(freed) {
+    every globe in freed { not is_outgrown(globe) }
   }
 
   // An opening makes no food. All that's lost is what was the mother's own.

@@ -1,7 +1,7 @@
 // The page's rules, as comparisons of a globe before and after. globe.stet claims them, and they're
 // never run.
 import ./care { Stage, Trait }
-import ./globe { Globe }
+import ./globe { Globe, room_per_cell }
 
 // All the food that has ever reached her and those inside her.
 pub spec fn food_within(globe: Globe) -> Int { globe.larder + globe.eaten + food_of_young(globe) }
@@ -28,6 +28,11 @@ pub spec fn grows_only_on_food(was: Globe, now: Globe) -> Bool {
         and now.bulk == was.bulk))
     and now.young.size == was.young.size
     and every i in 0..was.young.size { grows_only_on_food(was.young[i], now.young[i]) }
+}
+
+// Her daughters' combined size is more than the room inside her.
+pub spec fn is_outgrown(mother: Globe) -> Bool {
+  mother.young.sum(child => child.bulk) > mother.cell_count() * room_per_cell
 }
 
 // Her trait of this stage is the same, and so is the figure that the page shows for it.

@@ -2,6 +2,7 @@
 import json { Json }
 import ../life/care { Care, Percent }
 import ../life/globe { Globe }
+import ../life/promises { is_outgrown }
 import ./anatomy
 import ./geometry { Circle, Vector }
 import ./swimmer { Swimmer, jostle }
@@ -29,6 +30,8 @@ pub type Pond {
   since_moment: F64 = 0.0,
   moments: Size = 0,
 }
+  // No opening is ever held back.
+  claim every swimmer in @swimmers { not is_outgrown(swimmer.globe) }
 
 pub Pond is Json
 
@@ -52,8 +55,11 @@ fn wild_swimmer(
   at: Vector,
   edit next_id: Size,
 ) -> Swimmer {
+  claim not is_outgrown(result.globe)
+
   var wild = Swimmer.wild(Globe.wild(buds, size, edit next_id), at)
   for _ in 0..moments { wild.globe.live_a_moment(65, 52) }
+  if wild.globe.brood_bulk() > wild.globe.room() { panic("her head start is too long") }
   wild
 }
 
@@ -66,7 +72,7 @@ pub fn Pond.watched_care(self) -> Care {
 // Which daughter of the watched swimmer is on the watched line, and which of that one's young.
 pub fn Pond.path(self) -> (Int, Int) {
   mother = @watched().globe
-  daughter = mother.young.find_where(child => holds(child, @favorite_id)) else 0
+  daughter = daughter_toward(mother, @favorite_id)
   (daughter, mother.young[daughter].young.find_where(child => child.id == @favorite_id) else 0)
 }
 
@@ -82,6 +88,11 @@ pub fn Pond.line_circles(self) -> [Circle; 3] {
   (i, j) = @path()
   daughter = anatomy.child_circle(mother.globe, mother.circle(), i, @seconds)
   [mother.circle(), daughter, anatomy.child_circle(mother.globe.young[i], daughter, j, @seconds)]
+}
+
+// Which of her daughters is this globe, or holds her. That's the first if none does.
+fn daughter_toward(mother: Globe, id: Int) -> Int {
+  mother.young.find_where(child => holds(child, id)) else 0
 }
 
 fn holds(globe: Globe, id: Int) -> Bool {
@@ -126,9 +137,7 @@ fn Pond.drift(edit self, seconds: F64) {
 fn Pond.live_a_moment(edit self, edit departures: List<Departure>) {
   @moments += 1
   for i in 0..@swimmers.size {
-    at = @swimmers[i].position
-    @swimmers[i].globe.live_a_moment(@water.light_at(at), @water.richness_at(at))
-    if @open_if_crowded(i) is some(mother) {
+    if @tend(i) is some(mother) {
       departures.push(Departure {
         swimmer: mother,
         fate: :opened,
@@ -147,17 +156,18 @@ fn Pond.live_a_moment(edit self, edit departures: List<Departure>) {
   }
 }
 
-// One daughter takes her mother's place in the list, and on the watched line that's the watched
-// daughter. Returns the mother, if she opened.
-fn Pond.open_if_crowded(edit self, index: Int) -> Swimmer? {
+// One swimmer lives a moment, and opens if she's outgrown. One daughter takes her place in the
+// list, and on the watched line that's the watched daughter. Returns the mother, if she opened.
+fn Pond.tend(edit self, index: Int) -> Swimmer? {
+  at = @swimmers[index].position
+  @swimmers[index].globe.live_a_moment(@water.light_at(at), @water.richness_at(at))
   freed = try @swimmers[index].globe.release(edit @next_id)
   mother = copy @swimmers[index]
-  heir = if index == 0 { @path().0 } else { 0 }
-  for i, globe in freed {
-    newborn = mother.bear(globe, i, @seconds)
-    if i == heir { @swimmers[index] = newborn } else { @swimmers.push(newborn) }
-  }
-
+  heir = if index == 0 { daughter_toward(mother.globe, @favorite_id) } else { 0 }
+  var newborns = List<Swimmer>()
+  for i, globe in freed { newborns.push(mother.bear(globe, i, @seconds)) }
+  @swimmers[index] = newborns.remove(heir)
+  @swimmers.append(newborns)
   mother
 }
 

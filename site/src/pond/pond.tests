@@ -122,17 +122,20 @@ fn expect_rules_kept(was: Map<Int, Sighting>, pond: Pond, gone: [Departure]) {
 
 type Act = lamp(i8, i8) | dim(Percent) | feed | rinse | watch(u8)
 
+fn Pond.obey(edit self, act: Act) {
+  match act {
+    :lamp(x, y) => @water.move_lamp(Vector { x: F64(x), y: F64(y) } * 9.0)
+    :dim(brightness) => @water.brightness = brightness
+    :feed => @water.add_pinch(@watched().position)
+    :rinse => @water.rinse()
+    :watch(pick) => _ = @watch(Size(census(self).keys()[pick % 100]))
+  }
+}
+
 test "whatever the keeper does, the whole drop keeps the rules" (acts: [Act; 5]) {
   var pond = Pond()
   for act in acts {
-    match act {
-      :lamp(x, y) => pond.water.move_lamp(Vector { x: F64(x), y: F64(y) } * 9.0)
-      :dim(brightness) => pond.water.brightness = brightness
-      :feed => pond.water.add_pinch(pond.watched().position)
-      :rinse => pond.water.rinse()
-      :watch(pick) => _ = pond.watch(Size(census(pond).keys()[pick % 100]))
-    }
-
+    pond.obey(act)
     for _ in 0..3 {
       (was, watched) = (census(pond), pond.watched().globe.id)
       gone = pond.advance(5.0)
@@ -140,4 +143,72 @@ test "whatever the keeper does, the whole drop keeps the rules" (acts: [Act; 5])
       expect pond.watched().globe.id == watched or pond.watched().mother_id == watched
     }
   }
+}
+
+// Each family has lived one moment in the care of its own place, and has opened if it's outgrown.
+fn expect_each_tended(was: Pond, now: Pond, gone: [Departure]) {
+  everyone = now.swimmers + gone.map(departure => departure.swimmer)
+  var births = 0
+  for before in was.swimmers {
+    var expected = copy before.globe
+    after = everyone.first_where(it => it.globe.id == expected.id) else panic("she has vanished")
+    expected.live_a_moment(
+      now.water.light_at(after.position),
+      now.water.richness_at(after.position),
+    )
+    expect after.globe == expected
+
+    is_due = expected.young.sum(child => child.bulk) > expected.cell_count() * 520
+    expect gone.any(it => it.fate == :opened and it.swimmer.globe.id == expected.id) == is_due
+    born = everyone.filter(it => it.mother_id == expected.id)
+    expect born.map(it => it.globe.id).sorted()
+      == expected.young.filter(_ => is_due).map(child => child.id)
+    expect born.all(it => it.generation == before.generation + 1)
+    births += born.size
+  }
+
+  expect everyone.size == was.swimmers.size + births
+}
+
+// Nobody leaves a comfortable drop, or while a stranger who's further from the lamp stays.
+fn expect_right_ones_left(now: Pond, gone: [Departure]) {
+  strangers = now.swimmers.filter(it => it.mother_id != now.watched().mother_id)
+  for departure in gone.filter(it => it.fate == :left) {
+    away = departure.swimmer.position.distance_to(now.water.lamp)
+    expect now.swimmers.size >= 12 and departure.swimmer.mother_id != now.watched().mother_id
+    expect strangers.all(it => it.position.distance_to(now.water.lamp) <= away)
+  }
+}
+
+test "in every moment, every family is tended, watched or not" (acts: [Act; 5]) {
+  set_time_limit(120s)
+  var pond = Pond(), crowded_for = 0
+  for act in acts {
+    pond.obey(act)
+    for _ in 0..200 {
+      was = copy pond
+      gone = pond.advance(0.1)
+      expect_each_tended(was, pond, gone)
+      expect_right_ones_left(pond, gone)
+
+      // A crowd loses someone every second.
+      is_waiting = pond.swimmers.size > 12 and gone.all(it => it.fate != :left)
+      crowded_for = if is_waiting { crowded_for + 1 } else { 0 }
+      expect crowded_for < 10
+    }
+  }
+}
+
+test "there are ten moments in a second, at any frame rate" {
+  var pond = Pond()
+  rate = each(1, 4, 7, 30, 60, 144)
+  for _ in 0..5 * rate { pond.advance(1.0 / F64(rate)) }
+  pond.advance(0.05)
+  expect pond.moments == 50 and pond.seconds.is_near(5.05, 0.0001)
+}
+
+// A first id matters to growth only through the knacks, which repeat every 31 ids.
+test "no wild swimmer's head start runs to her opening, in any fresh drop" {
+  pond = Pond(each(0..31))
+  expect pond.swimmers.all(it => it.globe.brood_bulk() < it.globe.room() * 3 / 4)
 }

@@ -19,3 +19,8 @@ test "a saved drop is refused if a trait has begun before its stage" {
   expect is_refused_with(`"strength":{"growth":0,`, `"strength":{"growth":1,`)
   expect is_refused_with(`"bulk":0,`, `"bulk":1,`)
 }
+
+test "a saved drop is refused if a mother should have opened" {
+  expect not is_refused_with(`"bulk":122331,`, `"bulk":222331,`)
+  expect is_refused_with(`"bulk":122331,`, `"bulk":922331,`)
+}
