@@ -52,6 +52,8 @@ test "saved text that's damaged, or that breaks the rules, gives a fresh drop" {
     each(
       text.first_bytes(500),
       text.replace(`"stage":"granddaughter"`, `"stage":"swimmer"`),
+      text.replace(`"id":7,`, `"id":6,`),
+      text.replace(`"next_id":`, `"next_id":0,"was":`),
       `{"pond":{"swimmers":[],"next_id":0}}`,
     )
   )

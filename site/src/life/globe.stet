@@ -2,8 +2,8 @@
 // file can write a Globe's fields, nothing else can break them.
 import json { Json }
 import ./promises {
-  food_within, grows_only_on_food, is_fed_through_parents, is_outgrown, is_promoted, is_set_free,
-  keeps_settled_traits,
+  adds_fresh_ids, copies_within, same_globes_same_copies, food_within, grows_only_on_food,
+  is_fed_through_parents, is_outgrown, is_promoted, is_set_free, keeps_settled_traits,
 }
 import ./care { Care, Percent, Stage, Trait, full_growth }
 
@@ -76,6 +76,9 @@ pub fn Globe.live_a_moment(edit self, light: Percent, water: Percent) -> ignorab
   claim grows_only_on_food(old self, self)
   claim food_within(self) == food_within(old self) + result
   claim if water == 0 { result == 0 }
+  claim every id: Int { copies_within(self, id) == copies_within(old self, id) } by {
+    same_globes_same_copies(old self, self, id)
+  }
 
   @develop(light)
   caught = @appetite(water * 10)
@@ -152,11 +155,13 @@ pub fn first_share(sisters: Int) -> Int { 2 * sisters + 4 }
 // A swimmer from the wild, whose buds and size were formed before the keeper came.
 pub fn Globe.wild(buds: Percent, size: Percent, edit next_id: Size) -> Globe {
   claim result.stage == :swimmer and food_within(result) == 0
+  claim adds_fresh_ids([], [result], old next_id, next_id)
 
   wild = Globe { id: take_id(edit next_id), stage: :granddaughter, buds: Trait(buds) }
   var young = List<Globe>()
   for _ in 0..wild.bud_count() {
     invariant young.sum(child => food_within(child)) == 0
+    invariant adds_fresh_ids([], young, wild.id + 1, next_id)
 
     young.push(Globe { id: take_id(edit next_id), stage: :granddaughter, buds: Trait(buds) })
   }
@@ -174,10 +179,16 @@ fn set_free(daughter: Globe, edit next_id: Size) -> Globe {
   proved require daughter.stage == :daughter
   claim is_set_free(daughter, result) and not is_outgrown(result)
   claim food_within(result) == food_within(daughter)
+  claim adds_fresh_ids([daughter], [result], old next_id, next_id)
 
   bulk = daughter.room() / first_share(daughter.young.size)
   var young = List<Globe>()
-  for child in daughter.young { young.push(promote(child, bulk, edit next_id)) }
+  for at, child in daughter.young {
+    invariant adds_fresh_ids(daughter.young[..at], young, old next_id, next_id)
+
+    young.push(promote(child, bulk, edit next_id))
+  }
+
   Globe { ..daughter, stage: :swimmer, young }
 }
 
@@ -186,9 +197,12 @@ fn promote(granddaughter: Globe, bulk: Size, edit next_id: Size) -> Globe {
   proved require granddaughter.stage == :granddaughter
   claim is_promoted(granddaughter, result) and result.bulk == bulk
   claim food_within(result) == food_within(granddaughter)
+  claim adds_fresh_ids([granddaughter], [result], old next_id, next_id)
 
   var young = List<Globe>()
   for _ in 0..granddaughter.bud_count() {
+    invariant adds_fresh_ids([], young, old next_id, next_id)
+
     young.push(Globe { id: take_id(edit next_id), stage: :granddaughter })
   }
 
@@ -208,6 +222,12 @@ pub fn Globe.release(self, edit next_id: Size) -> List<Globe>? {
     every globe in freed { not is_outgrown(globe) }
   }
 
+  // Everyone inside her comes out once, and each new globe has an id of her own.
+  claim match result {
+    some(freed) => adds_fresh_ids(@young, freed, old next_id, next_id)
+    none => next_id == old next_id
+  }
+
   // An opening makes no food. All that's lost is what was the mother's own.
   claim if result is some(freed) {
     freed.sum(globe => food_within(globe)) == food_within(self) - @larder - @eaten
@@ -215,6 +235,11 @@ pub fn Globe.release(self, edit next_id: Size) -> List<Globe>? {
 
   if @brood_bulk() <= @room() { return none }
   var freed = List<Globe>()
-  for daughter in @young { freed.push(set_free(daughter, edit next_id)) }
+  for at, daughter in @young {
+    invariant adds_fresh_ids(@young[..at], freed, old next_id, next_id)
+
+    freed.push(set_free(daughter, edit next_id))
+  }
+
   freed
 }

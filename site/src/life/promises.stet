@@ -3,6 +3,24 @@
 import ./care { Stage, Trait }
 import ./globe { Globe, room_per_cell }
 
+// How many globes have this id, of her and those inside her.
+pub spec fn copies_within(globe: Globe, id: Int) -> Int {
+  claim result >= 0
+
+  Int(globe.id == id) + globe.young.sum(child => copies_within(child, id))
+}
+
+pub spec fn copies_among(globes: [Globe], id: Int) -> Int {
+  globes.sum(globe => copies_within(globe, id))
+}
+
+// At any depth, `now` has everyone that `was` had, and one new globe for each id in `from..to`.
+pub spec fn adds_fresh_ids(was: [Globe], now: [Globe], from: Int, to: Int) -> Bool {
+  from <= to and every id: Int {
+    copies_among(now, id) == copies_among(was, id) + Int(from <= id < to)
+  }
+}
+
 // All the food that has ever reached her and those inside her.
 pub spec fn food_within(globe: Globe) -> Int { globe.larder + globe.eaten + food_of_young(globe) }
 
@@ -88,4 +106,15 @@ pub spec fn is_set_free(was: Globe, now: Globe) -> Bool {
   has_moved_out(was, now)
     and now.young.size == was.young.size
     and every i in 0..was.young.size { is_promoted(was.young[i], now.young[i]) }
+}
+
+pub proof fn same_globes_same_copies(was: Globe, now: Globe, id: Int) {
+  require keeps_settled_traits(was, now)
+  claim copies_within(now, id) == copies_within(was, id)
+
+  prove every i in 0..was.young.size {
+    copies_within(now.young[i], id) == copies_within(was.young[i], id)
+  } by {
+    same_globes_same_copies(was.young[i], now.young[i], id)
+  }
 }

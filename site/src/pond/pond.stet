@@ -2,9 +2,10 @@
 import json { Json }
 import ../life/care { Care, Percent }
 import ../life/globe { Globe }
-import ../life/promises { is_outgrown }
+import ../life/promises { adds_fresh_ids, copies_among, is_outgrown }
 import ./anatomy
 import ./geometry { Circle, Vector }
+import ./roster { are_ids_sound, copies_in, has_each_once }
 import ./swimmer { Swimmer, jostle }
 import ./water { Water }
 
@@ -32,8 +33,44 @@ pub type Pond {
 }
   // No opening is ever held back.
   claim every swimmer in @swimmers { not is_outgrown(swimmer.globe) }
+  // Nobody is in two places, and an id is never given twice.
+  claim has_each_once(@swimmers, @next_id)
 
 pub Pond is Json
+
+// A pond as it's saved. Saved text may have been damaged, so this keeps none of a Pond's claims.
+pub data SavedPond {
+  water: Water = Water(),
+  swimmers: List<Swimmer> where it.size > 0,
+  favorite_id: Size = 0,
+  next_id: Size,
+  seconds: F64 = 0.0,
+  since_moment: F64 = 0.0,
+  moments: Size = 0,
+}
+
+pub SavedPond is Json
+
+pub Pond is StandIn {
+  fn stand_in(self) -> SavedPond {
+    Pond { water, swimmers, favorite_id, next_id, seconds, since_moment, moments } = self
+    SavedPond { water, swimmers, favorite_id, next_id, seconds, since_moment, moments }
+  }
+
+  rejection = "must have each globe once, and no mother who should have opened"
+
+  fn from_stand_in(take saved: SavedPond) -> Pond? {
+    SavedPond { water, swimmers, favorite_id, next_id, seconds, since_moment, moments } = take saved
+    if not are_ids_sound(swimmers, next_id) { return none }
+    if swimmers.any(swimmer => swimmer.globe.brood_bulk() > swimmer.globe.room()) { return none }
+    Pond { water, swimmers, favorite_id, next_id, seconds, since_moment, moments }
+  }
+}
+
+// Those checks refuse no pond that the page can have, and no field is lost on the way.
+pub proof fn is_restored_whole(pond: Pond) {
+  claim if Pond.from_stand_in(pond.stand_in()) returns restored { identical(restored, some(pond)) }
+}
 
 // A fresh drop has four wild swimmers. `first_id` decides their names and their knacks.
 pub fn Pond.new(first_id: Size = 0) -> Pond {
@@ -56,9 +93,15 @@ fn wild_swimmer(
   edit next_id: Size,
 ) -> Swimmer {
   claim not is_outgrown(result.globe)
+  claim adds_fresh_ids([], [result.globe], old next_id, next_id)
 
   var wild = Swimmer.wild(Globe.wild(buds, size, edit next_id), at)
-  for _ in 0..moments { wild.globe.live_a_moment(65, 52) }
+  for _ in 0..moments {
+    invariant adds_fresh_ids([], [wild.globe], old next_id, next_id)
+
+    wild.globe.live_a_moment(65, 52)
+  }
+
   if wild.globe.brood_bulk() > wild.globe.room() { panic("her head start is too long") }
   wild
 }
@@ -165,7 +208,12 @@ fn Pond.tend(edit self, index: Int) -> Swimmer? {
   mother = copy @swimmers[index]
   heir = if index == 0 { daughter_toward(mother.globe, @favorite_id) } else { 0 }
   var newborns = List<Swimmer>()
-  for i, globe in freed { newborns.push(mother.bear(globe, i, @seconds)) }
+  for i, globe in freed {
+    invariant every id: Int { copies_in(newborns, id) == copies_among(freed[..i], id) }
+
+    newborns.push(mother.bear(globe, i, @seconds))
+  }
+
   @swimmers[index] = newborns.remove(heir)
   @swimmers.append(newborns)
   mother

@@ -24,3 +24,18 @@ test "a saved drop is refused if a mother should have opened" {
   expect not is_refused_with(`"bulk":122331,`, `"bulk":222331,`)
   expect is_refused_with(`"bulk":122331,`, `"bulk":922331,`)
 }
+
+test "a saved drop is refused if two globes have one id, whichever their generations" {
+  (one, other) = (each(122, 419, 421, 788, 796), each(122, 419, 420, 789, 796))
+  expect is_refused_with("\"id\":{one},", "\"id\":{other},") == (one != other)
+}
+
+test "a saved drop is refused if two families share a globe" {
+  text = json.encode_deep(Pond())
+  expect json.try_decode<Pond>(text.replace(`"id":40,`, `"id":6,`)) is none
+}
+
+test "a saved drop is refused if an id that's in use would be given again" {
+  next_id = each(0, 122, 796, 797)
+  expect is_refused_with(`"next_id":1004`, "\"next_id\":{next_id}") == (next_id <= 796)
+}

@@ -1,0 +1,55 @@
+// Who is in the drop. The keeper chooses a globe by her id, so two with one id would be one globe
+// in two places.
+import ../life/globe { Globe }
+import ../life/promises { copies_among, copies_within }
+import ./swimmer { Swimmer }
+
+// How many globes in these families have this id.
+pub spec fn copies_in(swimmers: [Swimmer], id: Int) -> Int {
+  swimmers.sum(swimmer => copies_within(swimmer.globe, id))
+}
+
+// No two globes share an id, and none has one that's still to be given out.
+pub spec fn has_each_once(swimmers: [Swimmer], next_id: Int) -> Bool {
+  every id: Int { copies_in(swimmers, id) <= Int(id < next_id) }
+}
+
+// The same question, for a saved drop as it's read.
+pub fn are_ids_sound(swimmers: [Swimmer], next_id: Size) -> Bool {
+  claim result == has_each_once(swimmers, next_id)
+
+  var ids = List<Size>()
+  for at, swimmer in swimmers {
+    invariant every id: Int { ids.count(it => it == id) == copies_in(swimmers[..at], id) }
+
+    ids.append(ids_within(swimmer.globe))
+  }
+
+  var seen = Set<Size>()
+  for at, id in ids {
+    invariant every other: Size { ids[..at].count(it => it == other) == Int(seen.has(other)) }
+    invariant every other: Int { ids[..at].count(it => it == other) <= Int(other < next_id) }
+
+    prove ids.count(it => it == id) > Int(seen.has(id))
+    prove copies_in(swimmers, id) > Int(seen.has(id))
+    if id >= next_id or seen.has(id) { return false }
+    seen.add(id)
+  }
+
+  true
+}
+
+fn ids_within(globe: Globe) -> List<Size> {
+  claim every id: Int { result.count(it => it == id) == copies_within(globe, id) }
+
+  var ids: List<Size> = [globe.id]
+  for at, child in globe.young {
+    invariant every id: Int {
+      ids.count(it => it == id) == Int(globe.id == id) + copies_among(globe.young[..at], id)
+    }
+
+    ids.append(ids_within(child))
+  }
+
+  ids
+}
