@@ -177,7 +177,7 @@ fn take_id(edit next_id: Size) -> Size {
 // A daughter becomes a swimmer, and those inside her each move out by a generation.
 fn set_free(daughter: Globe, edit next_id: Size) -> Globe {
   proved require daughter.stage == :daughter
-  claim is_set_free(daughter, result) and not is_outgrown(result)
+  claim is_set_free(daughter, result, old next_id) and not is_outgrown(result)
   claim food_within(result) == food_within(daughter)
   claim adds_fresh_ids([daughter], [result], old next_id, next_id)
 
@@ -195,7 +195,7 @@ fn set_free(daughter: Globe, edit next_id: Size) -> Globe {
 // A granddaughter becomes a daughter, and each of her buds becomes a new granddaughter.
 fn promote(granddaughter: Globe, bulk: Size, edit next_id: Size) -> Globe {
   proved require granddaughter.stage == :granddaughter
-  claim is_promoted(granddaughter, result) and result.bulk == bulk
+  claim is_promoted(granddaughter, result, old next_id) and result.bulk == bulk
   claim food_within(result) == food_within(granddaughter)
   claim adds_fresh_ids([granddaughter], [result], old next_id, next_id)
 
@@ -214,7 +214,8 @@ pub fn Globe.release(self, edit next_id: Size) -> List<Globe>? {
   require @stage == :swimmer
   claim (result is not none) == is_outgrown(self)
   claim if result is some(freed) {
-    freed.size == @young.size and every i in 0..freed.size { is_set_free(@young[i], freed[i]) }
+    freed.size == @young.size
+      and every i in 0..freed.size { is_set_free(@young[i], freed[i], old next_id) }
   }
 
   // Each has room to spare, so one opening never sets off another.

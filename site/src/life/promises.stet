@@ -95,17 +95,19 @@ spec fn starts_with_nothing(globe: Globe) -> Bool {
     and globe.young.is_empty()
 }
 
-// A granddaughter has moved out by a stage, and those inside her are all new.
-pub spec fn is_promoted(was: Globe, now: Globe) -> Bool {
-  has_moved_out(was, now) and every child in now.young { starts_with_nothing(child) }
+// A granddaughter has moved out by a stage, and those inside her are all new. No id from `next_id`
+// on had been given out before.
+pub spec fn is_promoted(was: Globe, now: Globe, next_id: Int) -> Bool {
+  has_moved_out(was, now)
+    and every child in now.young { child.id >= next_id and starts_with_nothing(child) }
 }
 
 // A daughter has moved out by a stage, and so has each of her own young, who are all still inside
 // her.
-pub spec fn is_set_free(was: Globe, now: Globe) -> Bool {
+pub spec fn is_set_free(was: Globe, now: Globe, next_id: Int) -> Bool {
   has_moved_out(was, now)
     and now.young.size == was.young.size
-    and every i in 0..was.young.size { is_promoted(was.young[i], now.young[i]) }
+    and every i in 0..was.young.size { is_promoted(was.young[i], now.young[i], next_id) }
 }
 
 pub proof fn same_globes_same_copies(was: Globe, now: Globe, id: Int) {

@@ -6,6 +6,7 @@ import ../life/promises { adds_fresh_ids, copies_among, is_outgrown }
 import ./anatomy
 import ./geometry { Circle, Vector }
 import ./roster { are_ids_sound, copies_in, has_each_once }
+import ./sightings { keeps_sightings }
 import ./swimmer { Swimmer, jostle }
 import ./water { Water }
 
@@ -35,6 +36,10 @@ pub type Pond {
   claim every swimmer in @swimmers { not is_outgrown(swimmer.globe) }
   // Nobody is in two places, and an id is never given twice.
   claim has_each_once(@swimmers, @next_id)
+  // However long it runs, no globe moves to another parent or changes a trait that was fixed.
+  claim every method {
+    @next_id >= old @next_id and keeps_sightings(old @swimmers, @swimmers, old @next_id)
+  }
 
 pub Pond is Json
 
@@ -203,13 +208,18 @@ fn Pond.live_a_moment(edit self, edit departures: List<Departure>) {
 // list, and on the watched line that's the watched daughter. Returns the mother, if she opened.
 fn Pond.tend(edit self, index: Int) -> Swimmer? {
   at = @swimmers[index].position
+  spec was = @swimmers[index].globe
   @swimmers[index].globe.live_a_moment(@water.light_at(at), @water.richness_at(at))
+  proof sightings.kept_in_a_moment(was, @swimmers[index].globe)
   freed = try @swimmers[index].globe.release(edit @next_id)
+  proof sightings.kept_in_an_opening(@swimmers[index].globe, freed, old @next_id)
   mother = copy @swimmers[index]
   heir = if index == 0 { daughter_toward(mother.globe, @favorite_id) } else { 0 }
   var newborns = List<Swimmer>()
   for i, globe in freed {
     invariant every id: Int { copies_in(newborns, id) == copies_among(freed[..i], id) }
+
+    invariant every j in 0..i { identical(newborns[j].globe, freed[j]) }
 
     newborns.push(mother.bear(globe, i, @seconds))
   }
