@@ -5,7 +5,7 @@ import ../life/globe { Globe }
 import ../life/promises { adds_fresh_ids, copies_among, is_outgrown }
 import ./anatomy
 import ./geometry { Circle, Vector }
-import ./roster { are_ids_sound, copies_in, has_each_once }
+import ./roster { accounts_for_all, are_ids_sound, copies_in, has_each_once, has_same_globes }
 import ./sightings { keeps_sightings }
 import ./swimmer { Swimmer, jostle }
 import ./water { Water }
@@ -150,6 +150,8 @@ fn holds(globe: Globe, id: Int) -> Bool {
 // Makes the watched line run through this globe, and returns her place in it. That's none if she's
 // no longer in the drop.
 pub fn Pond.watch(edit self, id: Size) -> Int? {
+  claim is_permutation(@swimmers, old @swimmers)
+
   if @line().all(globe => globe.id != id) {
     @swimmers.swap(0, try @swimmers.find_where(swimmer => holds(swimmer.globe, id)))
     @favorite_id = id
@@ -160,13 +162,19 @@ pub fn Pond.watch(edit self, id: Size) -> Int? {
 
 // Lets time pass, and returns those who opened or left meanwhile.
 pub fn Pond.advance(edit self, seconds: F64) -> ignorable List<Departure> {
+  claim accounts_for_all(old @swimmers, @swimmers, result, old @next_id, @next_id)
+  claim every gone in result { (gone.fate == :opened) == is_outgrown(gone.swimmer.globe) }
+
   var departures = List<Departure>()
   steps = (seconds / moment_seconds).ceil().to_int_clamped(1, 100_000)
   for _ in 0..steps {
+    invariant @next_id >= old @next_id
+    invariant accounts_for_all(old @swimmers, @swimmers, departures, old @next_id, @next_id)
+
     @drift(seconds / F64(steps))
     if @since_moment >= moment_seconds {
       @since_moment -= moment_seconds
-      @live_a_moment(edit departures)
+      departures.append(@live_a_moment())
     }
   }
 
@@ -174,6 +182,9 @@ pub fn Pond.advance(edit self, seconds: F64) -> ignorable List<Departure> {
 }
 
 fn Pond.drift(edit self, seconds: F64) {
+  claim @next_id == old @next_id and has_same_globes(old @swimmers, @swimmers)
+  claim every id: Int { copies_in(@swimmers, id) == copies_in(old @swimmers, id) }
+
   @seconds += seconds
   @since_moment += seconds
   @water.dissolve(seconds)
@@ -182,9 +193,15 @@ fn Pond.drift(edit self, seconds: F64) {
   for edit swimmer in @swimmers { swimmer.keep_in_drop() }
 }
 
-fn Pond.live_a_moment(edit self, edit departures: List<Departure>) {
+fn Pond.live_a_moment(edit self) -> List<Departure> {
+  claim accounts_for_all(old @swimmers, @swimmers, result, old @next_id, @next_id)
+  claim every gone in result { (gone.fate == :opened) == is_outgrown(gone.swimmer.globe) }
+
+  var departures = List<Departure>()
   @moments += 1
   for i in 0..@swimmers.size {
+    invariant accounts_for_all(old @swimmers, @swimmers, departures, old @next_id, @next_id)
+
     if @tend(i) is some(mother) {
       departures.push(Departure {
         swimmer: mother,
@@ -198,15 +215,25 @@ fn Pond.live_a_moment(edit self, edit departures: List<Departure>) {
   // A crowd thins out over a few seconds, and not all at once.
   if @moments % 10 == 0 {
     for _ in 0..(@swimmers.size - comfortable_count).ceil_div(3) {
+      invariant accounts_for_all(old @swimmers, @swimmers, departures, old @next_id, @next_id)
+
       straggler = @swimmers.remove(@straggler())
       departures.push(Departure { swimmer: straggler, fate: :left, seconds: @seconds })
     }
   }
+
+  departures
 }
 
 // One swimmer lives a moment, and opens if she's outgrown. One daughter takes her place in the
 // list, and on the watched line that's the watched daughter. Returns the mother, if she opened.
 fn Pond.tend(edit self, index: Int) -> Swimmer? {
+  claim if result is some(mother) { is_outgrown(mother.globe) }
+  claim every id: Int {
+    copies_in(@swimmers, id) + Int(result?.globe.id == id)
+      == copies_in(old @swimmers, id) + Int(old @next_id <= id < @next_id)
+  }
+
   at = @swimmers[index].position
   spec was = @swimmers[index].globe
   @swimmers[index].globe.live_a_moment(@water.light_at(at), @water.richness_at(at))

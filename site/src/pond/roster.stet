@@ -2,11 +2,38 @@
 // in two places.
 import ../life/globe { Globe }
 import ../life/promises { copies_among, copies_within }
+import ./pond { Departure }
 import ./swimmer { Swimmer }
 
 // How many globes in these families have this id.
 pub spec fn copies_in(swimmers: [Swimmer], id: Int) -> Int {
   swimmers.sum(swimmer => copies_within(swimmer.globe, id))
+}
+
+// A mother who opens goes alone, and one who leaves takes her unborn with her.
+pub spec fn copies_gone(departures: [Departure], id: Int) -> Int {
+  departures.sum(gone => match gone.fate {
+    :opened => Int(gone.swimmer.globe.id == id)
+    :left => copies_within(gone.swimmer.globe, id)
+  })
+}
+
+// Everyone who was in the drop, or has been given an id in `from..to` since, is either still there
+// or among those who went.
+pub spec fn accounts_for_all(
+  was: [Swimmer],
+  now: [Swimmer],
+  gone: [Departure],
+  from: Int,
+  to: Int,
+) -> Bool {
+  every id: Int {
+    copies_in(now, id) + copies_gone(gone, id) == copies_in(was, id) + Int(from <= id < to)
+  }
+}
+
+pub spec fn has_same_globes(was: [Swimmer], now: [Swimmer]) -> Bool {
+  now.size == was.size and every i in 0..was.size { identical(now[i].globe, was[i].globe) }
 }
 
 // No two globes share an id, and none has one that's still to be given out.
