@@ -17,6 +17,9 @@ pub const least_strength = 10
 // A globe of one cell would cover 1,000 units of bulk. This many of those would be room inside.
 pub const room_per_cell = 520
 
+// The bulk that a daughter starts with, in the smallest mother with the most daughters.
+const least_bulk = fewest_cells * room_per_cell / first_share(most_buds)
+
 pub type Globe {
   pub readonly id: Size,
   pub readonly stage: Stage,
@@ -38,6 +41,9 @@ pub type Globe {
   // No trait begins before its stage.
   claim @stage != :granddaughter or (@size == Trait() and @bulk == 0)
   claim @stage == :swimmer or @strength == Trait()
+  claim @larder <= @stage.capacity
+  // Daughters swell in proportion to their bulk, so with too little they'd never outgrow her.
+  claim @stage != :swimmer or every child in @young { child.bulk >= least_bulk }
   // A method that's added later can't change a settled trait either.
   claim every method { keeps_settled_traits(old self, self) }
 
@@ -97,6 +103,7 @@ fn Globe.develop(edit self, light: Percent) {
   claim is_fed_through_parents(old self, self)
   claim grows_only_on_food(old self, self)
   claim food_within(self) == food_within(old self)
+  claim @bulk >= old @bulk
 
   @grow(light)
   fullness = @larder * 1000 / @stage.capacity

@@ -186,7 +186,10 @@ fn Pond.drift(edit self, seconds: F64) {
   claim every id: Int { copies_in(@swimmers, id) == copies_in(old @swimmers, id) }
 
   @seconds += seconds
-  @since_moment += seconds
+
+  // A saved drop may hold any number here, and one below zero would stop all life until it had run
+  // up.
+  @since_moment = (@since_moment + seconds).clamp(0.0, 1.0)
   @water.dissolve(seconds)
   for edit swimmer in @swimmers { swimmer.swim(@water, seconds) }
   jostle(edit @swimmers, seconds)

@@ -39,3 +39,26 @@ test "a saved drop is refused if an id that's in use would be given again" {
   next_id = each(0, 122, 796, 797)
   expect is_refused_with(`"next_id":1004`, "\"next_id\":{next_id}") == (next_id <= 796)
 }
+
+test "a saved drop is refused if a globe holds more food than she can" {
+  expect not is_refused_with(`"larder":36289,`, `"larder":48000,`)
+  expect is_refused_with(`"larder":36289,`, `"larder":48001,`)
+}
+
+test "a saved drop is refused if a daughter is too small ever to have been made" {
+  expect not is_refused_with(`"bulk":122331,`, `"bulk":26000,`)
+  expect is_refused_with(`"bulk":122331,`, `"bulk":25999,`)
+}
+
+test "a saved drop whose clock is wrong neither stalls nor races" {
+  wrong = each("-500", "500")
+  var pond = json.decode<Pond>(saved.replace(`"since_moment":0`, "\"since_moment\":{wrong}"))
+  var sound = json.decode<Pond>(saved)
+  expect (seconds_to_open(edit pond) - seconds_to_open(edit sound)).abs() < 1.5
+}
+
+fn seconds_to_open(edit pond: Pond) -> F64 {
+  start = pond.seconds
+  while pond.advance(0.02).is_empty() {}
+  pond.seconds - start
+}
