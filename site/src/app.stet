@@ -1,11 +1,15 @@
 import widgets/dialog
 import widgets/toasts
+import ./keeper
 import ./keys
 import ./views/bench { Bench }
 import ./views/dock { Dock }
 import ./views/field_notes { Suggestion }
 import ./views/stage { Stage }
 import ./views/trail { Trail }
+
+// The keeper's globes are let go only after a yes.
+claim before keeper.draw_fresh_drop() { dialog.confirm returned true }
 
 view Page() {
   <main class="dark" on.keydown={keys.press(event)}>
