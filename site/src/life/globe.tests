@@ -76,6 +76,27 @@ test "food reaches each generation a moment after the one outside it" {
   }
 }
 
+test "in the largest family, everyone gets the same light, and as much food as her sisters" {
+  var mother = wild(buds: 100)
+  for _ in 0..200 { mother.live_a_moment(70, 100) }
+  granddaughters = mother.young.flat_map(daughter => daughter.young)
+  expect (mother.young.size, granddaughters.size) == (8, 64)
+  for generation in [mother.young, granddaughters] {
+    expect generation.all(it => it.larder == generation[0].larder and it.food() == 100)
+    expect generation.all(it => it.trait_of(it.stage).usual_care()?.light == 70)
+  }
+}
+
+test "sisters who had the same care differ, but only a little" {
+  var mother = wild(buds: 100)
+  for _ in 0..200 { mother.live_a_moment(70, 100) }
+  sizes = mother.young.map(daughter => daughter.size.growth).sorted()
+  expect Set.of(sizes).size == 8 and sizes[7] * 85 <= sizes[0] * 116
+
+  // The more cells she has, the faster she swells.
+  expect mother.young.sorted_by(it => it.bulk) == mother.young.sorted_by(it => it.size.growth)
+}
+
 test "a mother who's never fed never opens, however bright it is" {
   var mother = wild()
   for _ in 0..2000 { mother.live_a_moment(100, 0) }

@@ -1,5 +1,6 @@
 import json
 import ../life/care { Stage }
+import ./water { drop_radius }
 
 fn Pond.wait_for_opening(edit self) -> Swimmer {
   for _ in 0..3000 {
@@ -73,6 +74,41 @@ test "each family has the light and the food of the place where it is" {
   pond.water.add_pinch(pond.swimmers[3].position)
   pond.advance(3.0)
   expect pond.swimmers[3].globe.food() == 100 and pond.watched().globe.food() < 30
+}
+
+test "the care that's shown is the care that the watched family gets" {
+  var pond = Pond()
+  pond.water.move_lamp(pond.watched().position + Vector { x: 520.0 })
+  expect pond.watched_care() == Care { light: 45, food: pond.watched().globe.food() }
+}
+
+test "a pinch lasts 26 seconds of the pond's time" {
+  var pond = Pond()
+  pond.water.add_pinch(Vector {})
+  pond.advance(25.9)
+  expect pond.water.pinches.size == 1
+  pond.advance(0.2)
+  expect pond.water.pinches.is_empty()
+}
+
+test "swimmers who crowd round a lamp at the rim stay in the drop, and off each other" {
+  var pond = Pond()
+  pond.water.move_lamp(Vector { x: 2000.0 })
+  for _ in 0..150 {
+    pond.advance(1.0)
+    grown = pond.swimmers.filter(it => it.age > 8.0).map(it => it.circle())
+    for i, one in grown {
+      expect one.center.length() + one.radius < drop_radius + 0.001
+      expect grown[..i].all(other => not other.has(one.center))
+    }
+  }
+}
+
+test "a crowd thins by a third of its excess each second" {
+  var pond = Pond()
+  while pond.swimmers.size < 16 { pond.advance(0.1) }
+  before = pond.swimmers.size
+  expect pond.advance(1.0).count(gone => gone.fate == :left) == (before - 12).ceil_div(3)
 }
 
 test "a pond reads back from JSON as it was" {
@@ -164,6 +200,11 @@ fn expect_each_tended(was: Pond, now: Pond, gone: [Departure]) {
     expect born.map(it => it.globe.id).sorted()
       == expected.young.filter(_ => is_due).map(child => child.id)
     expect born.all(it => it.generation == before.generation + 1)
+    for newborn in born {
+      seat = expected.young.find_where(child => child.id == newborn.globe.id) else panic("a stray")
+      expect newborn.circle() == anatomy.child_circle(expected, after.circle(), seat, now.seconds)
+    }
+
     births += born.size
   }
 

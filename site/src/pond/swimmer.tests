@@ -59,6 +59,27 @@ test "every unborn globe lies within her parent, right up to the opening" {
   }
 }
 
+fn are_apart(circles: [Circle]) -> Bool {
+  circles.all(
+    one => circles.count(other => one.center.distance_to(other.center) < one.radius + other.radius)
+      == 1
+  )
+}
+
+test "sisters start evenly spaced in their parent, and clear of each other" {
+  mother = swimmer_at(0.0, each(0, 17, 34, 50, 67, 100))
+  for parent in [mother.globe, mother.globe.young[0]] {
+    circles =
+      List.filled_by(parent.young.size, i => anatomy.child_circle(parent, mother.circle(), i, 12.0))
+    expect are_apart(circles)
+    gaps = List.filled_by(
+      circles.size,
+      i => circles[i].center.distance_to(circles[(i + 1) % circles.size].center),
+    )
+    expect gaps.all(gap => gap.is_near(gaps[0], 0.001))
+  }
+}
+
 test "a newborn starts just as she lay in her mother, and unfolds to the size that she was given" {
   var mother = swimmer_at(300.0), next_id: Size = 100
   while mother.globe.brood_bulk() <= mother.globe.room() { mother.globe.live_a_moment(100, 100) }
