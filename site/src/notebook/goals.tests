@@ -1,4 +1,8 @@
 import ../life/care { Percent }
+import ../life/globe { Globe }
+import ../pond/geometry { Vector }
+import ../pond/pond { SavedPond }
+import ../pond/swimmer { Swimmer }
 
 // Tends the watched mother with just the keeper's own tools, until she's about to open. Returns the
 // goals that are met at the end.
@@ -65,4 +69,27 @@ test "no one kind of care, kept up, meets the last goal" {
   for _ in 0..4 {
     expect not tend(edit pond, brightness, feeds: feeds).has(:paragon)
   }
+}
+
+// The goals that are met while watching a newly born mother with these traits.
+fn met_by(buds: Percent = 0, size: Percent = 50, power: Int = 10) -> List<Goal> {
+  var next_id: Size = 1
+  var mother = Swimmer.wild(Globe.wild(buds, size, edit next_id), Vector {})
+  mother.mother_id = 0
+  while mother.globe.power() < power { mother.globe.live_a_moment(100, 20) }
+  expect mother.globe.power() == power
+  pond = Pond.from_stand_in(SavedPond { swimmers: [mother], next_id }) else panic("she has opened")
+  met_in(pond).filter(goal => goal != :opening)
+}
+
+// A wild globe has a bud for each 17% of growth past three, and 30 cells for each 1% past 1,000.
+test "each goal is met at the figure that its note gives, and not just short of it" {
+  expect met_by(power: 90) == [:racer] and met_by(power: 89) == []
+  expect met_by(size: 80) == [:giant] and met_by(size: 79) == []
+  expect met_by(size: 6) == [:dewdrop] and met_by(size: 7) == []
+  expect met_by(buds: 84) == [:full_house] and met_by(buds: 83) == []
+  expect met_by(buds: 67, size: 67, power: 80) == [:paragon]
+  expect met_by(buds: 66, size: 67, power: 80) == []
+  expect met_by(buds: 67, size: 66, power: 80) == []
+  expect met_by(buds: 67, size: 67, power: 79) == []
 }

@@ -11,3 +11,10 @@ test "the diary keeps its last hundred entries, and goes on counting" {
     strength: pond.swimmers[1].globe.power(),
   }
 }
+
+test "an entry has the mother's own buds, and not her daughters'" {
+  var notebook = Notebook {}, pond = Pond()
+  while pond.watched().generation < 2 { pond.advance(1.0) }
+  notebook.record(pond.watched().globe)
+  expect (notebook.diary[0].buds, pond.line()[1].bud_count()) == (5, 3)
+}

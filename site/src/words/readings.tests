@@ -30,6 +30,17 @@ test "a fixed trait names the care that it was formed in, and not today's" {
   expect summary(freed[0].young[0], 100)[0] == "fixed: 8 buds, dim, rich"
 }
 
+test "the room's figure counts every daughter, and is at 99 or 100 just before she opens" {
+  var mother = wild(), next_id: Size = 100, shown = 0
+  while mother.release(edit next_id) is none {
+    shown = crowding(mother)
+    expect shown == mother.young.sum(daughter => daughter.bulk) / 11_440
+    mother.live_a_moment(100, 100)
+  }
+
+  expect 99 <= shown <= 100
+}
+
 expect crowding(wild()) == 35
 expect describe_care(Care { light: 65, food: 35 }) == "bright, lean"
 expect describe_care(Care { light: 36, food: 64 }) == "half-lit, half-fed"
