@@ -60,6 +60,53 @@ test "saved text that's damaged, or that breaks the rules, gives a fresh drop" {
   expect line(tab)[0] == "Mother Marina"
 }
 
+fn saved_in(tab: BrowserTab) -> Kept {
+  text = tab.stored(:local, "drop") else panic("nothing is saved")
+  json.try_decode<Kept>(text) else panic("what's saved can't be read")
+}
+
+// A drop in which someone will open in between one and two seconds.
+fn about_to_open(is_watched: Bool) -> Pond {
+  var tended = Pond()
+  if not is_watched { _ = tended.watch(tended.swimmers[3].globe.id) }
+  var ahead = copy tended
+  ahead.advance(1.0)
+  while ahead.advance(1.0).is_empty() { tended.advance(1.0) }
+  tended
+}
+
+test "the followed mother's opening is saved at once, with her entry in the diary" {
+  tab = visit_with(encode(Kept { pond: about_to_open(true) }))
+  tab.click("Resume")
+  wait(3s)
+  expect saved_in(tab).pond.watched().generation == 2
+  expect saved_in(tab).notebook.diary.map(entry => entry.name) == ["Marina"]
+}
+
+test "a neighbor's opening is neither announced nor written in the diary" {
+  tab = visit_with(encode(Kept { pond: about_to_open(false) }))
+  tab.click("Resume")
+  wait(3s)
+  expect tab.count(css(".toast"), showing: "has opened") == 0
+  wait(3s)
+  expect saved_in(tab).pond.swimmers.size > 4 and saved_in(tab).notebook.diary.is_empty()
+}
+
+test "no time passes while the tab is hidden, or between visits" {
+  tab = visit()
+  wait(1s)
+  tab.hide()
+  wait(1m)
+  tab.show()
+  wait(1s)
+  tab.close()
+  wait(1m)
+  later = visit()
+  wait(1s)
+  later.reload()
+  expect 2.0 < saved_in(later).pond.seconds < 4.0
+}
+
 test "the tab that was opened or resumed last tends the drop, and the other stands by" {
   set_time_limit(120s)
   first = visit()
