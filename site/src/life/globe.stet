@@ -2,8 +2,8 @@
 // file can write a Globe's fields, nothing else can break them.
 import json { Json }
 import ./promises {
-  adds_fresh_ids, copies_within, same_globes_same_copies, food_within, grows_only_on_food,
-  is_fed_through_parents, is_outgrown, is_promoted, is_set_free, keeps_settled_traits,
+  adds_fresh_ids, copies_within, food_within, grows_only_on_food, is_fed_through_parents,
+  is_outgrown, is_promoted, is_set_free, keeps_settled_traits, same_globes_same_copies,
 }
 import ./care { Care, Percent, Stage, Trait, full_growth }
 
@@ -109,7 +109,6 @@ fn Globe.develop(edit self, light: Percent) {
   fullness = @larder * 1000 / @stage.capacity
   spec before = self
   for at, edit child in @young {
-    invariant identical(self, Globe { ..before, larder: @larder, young: @young })
     invariant @larder <= before.larder and food_within(self) == food_within(before)
     invariant every i in 0..at {
       keeps_settled_traits(before.young[i], @young[i])

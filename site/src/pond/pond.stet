@@ -101,12 +101,7 @@ fn wild_swimmer(
   claim adds_fresh_ids([], [result.globe], old next_id, next_id)
 
   var wild = Swimmer.wild(Globe.wild(buds, size, edit next_id), at)
-  for _ in 0..moments {
-    invariant adds_fresh_ids([], [wild.globe], old next_id, next_id)
-
-    wild.globe.live_a_moment(65, 52)
-  }
-
+  for _ in 0..moments { wild.globe.live_a_moment(65, 52) }
   if wild.globe.brood_bulk() > wild.globe.room() { panic("her head start is too long") }
   wild
 }
@@ -169,6 +164,8 @@ pub fn Pond.advance(edit self, seconds: F64) -> ignorable List<Departure> {
   steps = (seconds / moment_seconds).ceil().to_int_clamped(1, 100_000)
   for _ in 0..steps {
     invariant @next_id >= old @next_id
+
+    // The count balances after every step, and so after any number of them.
     invariant accounts_for_all(old @swimmers, @swimmers, departures, old @next_id, @next_id)
 
     @drift(seconds / F64(steps))
@@ -187,8 +184,7 @@ fn Pond.drift(edit self, seconds: F64) {
 
   @seconds += seconds
 
-  // A saved drop may hold any number here, and one below zero would stop all life until it had run
-  // up.
+  // A saved drop may hold any number here, and one far below zero would stop all life.
   @since_moment = (@since_moment + seconds).clamp(0.0, 1.0)
   @water.dissolve(seconds)
   for edit swimmer in @swimmers { swimmer.swim(@water, seconds) }
@@ -203,8 +199,6 @@ fn Pond.live_a_moment(edit self) -> List<Departure> {
   var departures = List<Departure>()
   @moments += 1
   for i in 0..@swimmers.size {
-    invariant accounts_for_all(old @swimmers, @swimmers, departures, old @next_id, @next_id)
-
     if @tend(i) is some(mother) {
       departures.push(Departure {
         swimmer: mother,
@@ -218,8 +212,6 @@ fn Pond.live_a_moment(edit self) -> List<Departure> {
   // A crowd thins out over a few seconds, and not all at once.
   if @moments % 10 == 0 {
     for _ in 0..(@swimmers.size - comfortable_count).ceil_div(3) {
-      invariant accounts_for_all(old @swimmers, @swimmers, departures, old @next_id, @next_id)
-
       straggler = @swimmers.remove(@straggler())
       departures.push(Departure { swimmer: straggler, fate: :left, seconds: @seconds })
     }
@@ -248,7 +240,6 @@ fn Pond.tend(edit self, index: Int) -> Swimmer? {
   var newborns = List<Swimmer>()
   for i, globe in freed {
     invariant every id: Int { copies_in(newborns, id) == copies_among(freed[..i], id) }
-
     invariant every j in 0..i { identical(newborns[j].globe, freed[j]) }
 
     newborns.push(mother.bear(globe, i, @seconds))

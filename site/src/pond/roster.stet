@@ -57,7 +57,6 @@ pub fn are_ids_sound(swimmers: [Swimmer], next_id: Size) -> Bool {
     invariant every other: Size { ids[..at].count(it => it == other) == Int(seen.has(other)) }
     invariant every other: Int { ids[..at].count(it => it == other) <= Int(other < next_id) }
 
-    prove ids.count(it => it == id) > Int(seen.has(id))
     prove copies_in(swimmers, id) > Int(seen.has(id))
     if id >= next_id or seen.has(id) { return false }
     seen.add(id)

@@ -43,7 +43,7 @@ spec fn is_among(seen: Sighting, swimmers: [Swimmer]) -> Bool {
   any swimmer in swimmers { is_within(seen, swimmer.globe, none) }
 }
 
-// What that claim comes to. Find a globe in the drop, and find her id there again later. She has
+// What keeping them comes to. Find a globe in the drop, and find her id there again later. She has
 // the traits that were fixed the first time, and if she's still unborn, she's in the same parent.
 pub proof fn seen_twice(
   was: [Swimmer],
@@ -62,7 +62,6 @@ pub proof fn seen_twice(
     single_agrees(first, swimmer.globe, none)
   }
 
-  prove all_agree(first, was)
   prove every swimmer in now {
     if is_within(second, swimmer.globe, none) {
       is_later(first.globe, second.globe)
@@ -73,6 +72,8 @@ pub proof fn seen_twice(
   }
 }
 
+// A family agrees with a true sighting unless someone else in it has her id, and with any other
+// sighting unless someone has that one's id.
 spec fn agrees_if_single(seen: Sighting, globe: Globe, parent_id: Int?) -> Bool {
   copies = copies_within(globe, seen.globe.id)
   is_here = is_within(seen, globe, parent_id)
@@ -89,6 +90,7 @@ proof fn single_agrees(seen: Sighting, globe: Globe, parent_id: Int?) {
   }
 }
 
+// Whoever has her id in a family that agrees with the first sighting is her later self.
 proof fn found_again(first: Sighting, second: Sighting, globe: Globe, parent_id: Int?) {
   require agrees(first, globe),
     is_within(second, globe, parent_id),
@@ -128,14 +130,5 @@ pub proof fn kept_in_an_opening(mother: Globe, freed: [Globe], next_id: Int) {
     if seen.globe.id < next_id and agrees(seen, mother) {
       every globe in freed { agrees(seen, globe) }
     }
-  } by {
-    prove every i in 0..freed.size { agrees(seen, freed[i]) } by {
-      kept_in_a_birth(seen, mother.young[i], freed[i], next_id)
-    }
   }
-}
-
-proof fn kept_in_a_birth(seen: Sighting, was: Globe, now: Globe, next_id: Int) {
-  require is_set_free(was, now, next_id), seen.globe.id < next_id, agrees(seen, was)
-  claim agrees(seen, now)
 }
