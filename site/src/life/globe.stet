@@ -44,8 +44,10 @@ pub type Globe {
   claim @larder <= @stage.capacity
   // Daughters swell in proportion to their bulk, so with too little they'd never outgrow her.
   claim @stage != :swimmer or every child in @young { child.bulk >= least_bulk }
-  // A method that's added later can't change a settled trait either.
+  // These bind any method that's added later too.
   claim every method { keeps_settled_traits(old self, self) }
+  claim every method { is_fed_through_parents(old self, self) }
+  claim every method { grows_only_on_food(old self, self) }
 
 pub Globe is Json
 
@@ -78,8 +80,6 @@ pub fn Globe.food(self) -> Percent { (@larder * 200 / @stage.capacity - 40).clam
 // to all three generations, but only she can reach the water. Returns the crumbs that she caught.
 pub fn Globe.live_a_moment(edit self, light: Percent, water: Percent) -> ignorable Size {
   require @stage == :swimmer
-  claim is_fed_through_parents(old self, self)
-  claim grows_only_on_food(old self, self)
   claim food_within(self) == food_within(old self) + result
   claim if water == 0 { result == 0 }
   claim every id: Int { copies_within(self, id) == copies_within(old self, id) } by {
@@ -100,8 +100,6 @@ fn Globe.appetite(self, source: Int) -> Size {
 // She grows, and passes some of her larder to each of her young. They have already had their turn
 // by then, so food soaks inward by one generation at a time.
 fn Globe.develop(edit self, light: Percent) {
-  claim is_fed_through_parents(old self, self)
-  claim grows_only_on_food(old self, self)
   claim food_within(self) == food_within(old self)
   claim @bulk >= old @bulk
 
