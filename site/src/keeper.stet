@@ -1,24 +1,20 @@
 // The page's state, and all that the keeper can do to it.
-import json { Json }
 import storage
 import widgets/toasts
-import ./notebook/notebook { Notebook }
 import ./paint/departures { fading_seconds }
 import ./pond/camera { Camera }
 import ./pond/geometry { Vector }
 import ./pond/pond { Departure, Pond }
 import ./pond/swimmer { Swimmer }
+import ./saves { Kept, decode, encode }
 import ./words/readings { describe_opening }
 
 const hurried_speed = 4.0
 
-// What's kept from one visit to the next. No time passes in between.
-data Kept { pond: Pond, notebook: Notebook = Notebook {} }
-Kept is Json
-
 live kept = storage.slot(
   "drop",
   Kept { pond: Pond() },
+  from_text: decode,
   to_text: encode,
   on.outside_change: yield_to_other_tab(),
 )
@@ -90,10 +86,6 @@ pub fn draw_fresh_drop() {
   @camera = Camera(@pond)
   @departed.clear()
   save()
-}
-
-fn encode(value: Kept) -> Text {
-  json.encode_deep(value) catch _ { panic("globes are only three deep") }
 }
 
 fn save() {

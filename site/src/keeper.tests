@@ -62,7 +62,7 @@ test "saved text that's damaged, or that breaks the rules, gives a fresh drop" {
 
 fn saved_in(tab: BrowserTab) -> Kept {
   text = tab.stored(:local, "drop") else panic("nothing is saved")
-  json.try_decode<Kept>(text) else panic("what's saved can't be read")
+  decode(text) else panic("what's saved can't be read")
 }
 
 // A drop in which someone will open in between one and two seconds.
