@@ -1,4 +1,5 @@
 import test_tabs { BrowserTab, css, open_blank_tab, role, wait }
+import ./notebook/notebook { Find, Notebook }
 import ./visitor { line, number, visit }
 
 with test_tabs
@@ -58,6 +59,19 @@ test "saved text that's damaged, or that breaks the rules, gives a fresh drop" {
     )
   )
   expect line(tab)[0] == "Mother Marina"
+}
+
+test "a damaged drop doesn't take the field notes and the diary with it, and the keeper is told" {
+  var written = Notebook { finds: [Find { goal: :racer, globe_id: 0 }] }
+  written.record(Pond().watched().globe)
+  tab = visit_with(encode(Kept { pond: Pond(), notebook: written }).replace(`"id":7,`, `"id":6,`))
+  tab.click("Field notes")
+  expect tab.texts(css(".found h2")) == ["A racer · seen with Marina"]
+  expect tab.has_text(css(".toast"), "couldn’t be read")
+  tab.click("Resume")
+  wait(1s)
+  expect saved_in(tab).notebook == written
+  expect tab.stored(:local, "drop.unread")?.contains(`"racer"`) == true
 }
 
 fn saved_in(tab: BrowserTab) -> Kept {
