@@ -1,5 +1,6 @@
 import test_tabs { BrowserTab, css, open_blank_tab, role, wait }
 import ./notebook/notebook { Find, Notebook }
+import ./saves { damaged, sample }
 import ./visitor { line, number, visit }
 
 with test_tabs
@@ -72,6 +73,38 @@ test "a damaged drop doesn't take the field notes and the diary with it, and the
   wait(1s)
   expect saved_in(tab).notebook == written
   expect tab.stored(:local, "drop.unread")?.contains(`"racer"`) == true
+}
+
+type Junk = number | word | nothing | list
+
+table text_of(junk: Junk) -> Str {
+  :number  => "-1"
+  :word    => `"moss"`
+  :nothing => "null"
+  :list    => "[]"
+}
+
+// What the page makes of this text, as it saves it once the lamp has been dimmed.
+fn restored_from(text: Str) -> Kept {
+  tab = visit_with(text)
+  expect tab.count(css(".toast"), showing: "couldn’t be read") == Int(decode(text) is none)
+  tab.type("Lamp brightness", "5")
+  tab.hide()
+  saved_in(tab)
+}
+
+test "whatever is wrong with a saved drop, the notebook is kept" (pick: u16, junk: Junk) {
+  set_time_limit(120s)
+  texts = damaged(sample(), "pond", text_of(junk))
+  restored = restored_from(texts[pick % texts.size]).notebook
+  expect restored.diary == sample().notebook.diary
+    and restored.finds.has(sample().notebook.finds[0])
+}
+
+test "whatever is wrong with a saved notebook, the globes are kept" (pick: u16, junk: Junk) {
+  set_time_limit(120s)
+  texts = damaged(sample(), "notebook", text_of(junk))
+  expect restored_from(texts[pick % texts.size]).pond.swimmers == sample().pond.swimmers
 }
 
 fn saved_in(tab: BrowserTab) -> Kept {
