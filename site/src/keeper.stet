@@ -6,21 +6,22 @@ import ./pond/camera { Camera }
 import ./pond/geometry { Vector }
 import ./pond/pond { Departure, Pond }
 import ./pond/swimmer { Swimmer }
-import ./saves { Kept, decode, encode }
+import ./saves { Kept, decode, encode, salvage }
 import ./words/readings { describe_opening }
 
 const hurried_speed = 4.0
+const storage_key = "drop"
 
 live kept = storage.slot(
-  "drop",
+  storage_key,
   Kept { pond: Pond() },
   from_text: decode,
   to_text: encode,
   on.outside_change: yield_to_other_tab(),
 )
 
-pub var pond = @kept.value.pond
-pub var notebook = @kept.value.notebook
+pub var pond = as_it_was_left().pond
+pub var notebook = as_it_was_left().notebook
 pub var camera = Camera(@pond)
 
 // Those who have just opened or left, and can still be seen.
@@ -86,6 +87,16 @@ pub fn draw_fresh_drop() {
   @camera = Camera(@pond)
   @departed.clear()
   save()
+}
+
+fn as_it_was_left() -> Kept {
+  if @kept.is_unreadable { salvage(Storage.get(:local, storage_key) else "") } else { @kept.value }
+}
+
+task tell_of_damage {
+  if @kept.is_unreadable {
+    toasts.show("Part of what was saved couldn’t be read, so it starts afresh.", kind: :warning)
+  }
 }
 
 fn save() {

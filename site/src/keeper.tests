@@ -1,6 +1,6 @@
 import test_tabs { BrowserTab, css, open_blank_tab, role, wait }
 import ./notebook/notebook { Find, Notebook }
-import ./saves { damaged, sample }
+import ./saves { sample }
 import ./visitor { line, number, visit }
 
 with test_tabs
@@ -75,36 +75,17 @@ test "a damaged drop doesn't take the field notes and the diary with it, and the
   expect tab.stored(:local, "drop.unread")?.contains(`"racer"`) == true
 }
 
-type Junk = number | word | nothing | list
-
-table text_of(junk: Junk) -> Str {
-  :number  => "-1"
-  :word    => `"moss"`
-  :nothing => "null"
-  :list    => "[]"
-}
-
-// What the page makes of this text, as it saves it once the lamp has been dimmed.
-fn restored_from(text: Str) -> Kept {
-  tab = visit_with(text)
-  expect tab.count(css(".toast"), showing: "couldn’t be read") == Int(decode(text) is none)
+test "a damaged notebook doesn't take the globes with it" {
+  tab = visit_with(encode(sample()).replace(`"racer"`, `"moss"`))
+  expect tab.has_text(css(".toast"), "couldn’t be read")
   tab.type("Lamp brightness", "5")
   tab.hide()
-  saved_in(tab)
+  expect saved_in(tab).pond.swimmers == sample().pond.swimmers
 }
 
-test "whatever is wrong with a saved drop, the notebook is kept" (pick: u16, junk: Junk) {
-  set_time_limit(120s)
-  texts = damaged(sample(), "pond", text_of(junk))
-  restored = restored_from(texts[pick % texts.size]).notebook
-  expect restored.diary == sample().notebook.diary
-    and restored.finds.has(sample().notebook.finds[0])
-}
-
-test "whatever is wrong with a saved notebook, the globes are kept" (pick: u16, junk: Junk) {
-  set_time_limit(120s)
-  texts = damaged(sample(), "notebook", text_of(junk))
-  expect restored_from(texts[pick % texts.size]).pond.swimmers == sample().pond.swimmers
+test "nothing is said of damage when the save is sound, or when there's none yet" {
+  tab = if each(true, false) { visit_with(encode(sample())) } else { visit() }
+  expect tab.count(css(".toast"), showing: "couldn’t be read") == 0
 }
 
 fn saved_in(tab: BrowserTab) -> Kept {

@@ -12,3 +12,15 @@ pub fn encode(value: Kept) -> Text {
 }
 
 pub fn decode(text: Str) -> Kept? { json.try_decode<Kept>(text) }
+
+// What's left of a text that `decode` refused. The half that's damaged starts afresh.
+pub fn salvage(text: Str) -> Kept {
+  Kept {
+    pond: half_of<Pond>(text, "pond") else Pond(),
+    notebook: half_of<Notebook>(text, "notebook") else Notebook {},
+  }
+}
+
+fn half_of<T: Json + Owned>(text: Str, name: Str) -> T? {
+  json.parse(text).at(name).decode<T>() catch _ { none }
+}

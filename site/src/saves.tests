@@ -12,7 +12,7 @@ pub fn sample() -> Kept {
 }
 
 // The saves that have `value` in place of one field, at any depth of the part that's named.
-pub fn damaged(kept: Kept, part: Str, value: Str) -> List<Text> {
+fn damaged(kept: Kept, part: Str, value: Str) -> List<Text> {
   whole = json.parse(encode(kept)).tree()
   sound = whole.get(part) else panic("a save has no {part}")
   with_one_replaced(sound, json.parse(value).tree())
@@ -43,3 +43,21 @@ fn with_field(take object: Tree, name: Str, value: Tree) -> Tree {
 }
 
 expect decode(encode(sample())) == sample()
+
+const junk: List<Text> = ["-1", `"moss"`, "null", "[]"]
+
+fn restored_from(text: Str) -> Kept { decode(text) else salvage(text) }
+
+test "whatever is wrong with a saved drop, the notebook is kept" {
+  kept = sample()
+  for text in damaged(kept, "pond", junk[each(0..junk.size)]) {
+    expect restored_from(text).notebook == kept.notebook
+  }
+}
+
+test "whatever is wrong with a saved notebook, the drop is kept" {
+  kept = sample()
+  for text in damaged(kept, "notebook", junk[each(0..junk.size)]) {
+    expect restored_from(text).pond == kept.pond
+  }
+}
