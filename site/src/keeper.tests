@@ -83,6 +83,21 @@ test "a damaged notebook doesn't take the globes with it" {
   expect saved_in(tab).pond.swimmers == sample().pond.swimmers
 }
 
+test "a saved number that the page could never have reached doesn't stop it" {
+  (sound, wrong) = each(
+    (`"since_moment":0,"moments":0`, `"since_moment":0,"moments":72057594037927934`),
+    (`"age":7.5,"birth_radius":0`, `"age":0,"birth_radius":-50`),
+  )
+  text = encode(Kept { pond: Pond() })
+  expect text.contains(sound)
+  tab = visit_with(text.replace(sound, wrong))
+  tab.click("Resume")
+  wait(1s)
+  filled = number(tab, ".room strong")
+  wait(1s)
+  expect number(tab, ".room strong") > filled
+}
+
 test "nothing is said of damage when the save is sound, or when there's none yet" {
   tab = if each(true, false) { visit_with(encode(sample())) } else { visit() }
   expect tab.count(css(".toast"), showing: "couldn’t be read") == 0
