@@ -1,5 +1,6 @@
 import json { Tree }
 import ./notebook/notebook { Find }
+import ./pond/camera { Camera, Viewport }
 
 const first_version: Str = embed "pond/golden/first_version.json"
 
@@ -59,5 +60,50 @@ test "whatever is wrong with a saved notebook, the drop is kept" {
   kept = sample()
   for text in damaged(kept, "notebook", junk[each(0..junk.size)]) {
     expect restored_from(text).pond == kept.pond
+  }
+}
+
+// The sample a second before her opening, or just after it, with a newborn to follow.
+fn near_an_opening(has_opened: Bool) -> Kept {
+  var kept = sample(), ahead = sample().pond
+  ahead.advance(1.0)
+  while ahead.advance(0.1).is_empty() { kept.pond.advance(0.1) }
+  if has_opened { kept.pond = ahead }
+  kept
+}
+
+// A canvas throws at a negative radius, or at a gradient that isn't finite.
+fn expect_can_be_drawn(pond: Pond) {
+  circles = pond.swimmers.map(swimmer => swimmer.circle()) + pond.line_circles()
+  for level in 0..=3 {
+    var camera = Camera(pond)
+    camera.go_to(F64(level))
+    camera.follow(pond, 10.0)
+    port = Viewport { shot: camera.shot, width: 800.0, height: 600.0 }
+    expect port.to_pixels(pond.water.lamp).length().is_finite()
+    for circle in circles.map(it => port.project(it)) {
+      expect circle.radius > 0.0 and (circle.radius + circle.center.length()).is_finite()
+    }
+  }
+}
+
+const odd_numbers: List<Text> = [
+  "0", "-50", "1e-300", "999999999999", "-999999999999", "72057594037927936",
+  "9223372036854775807", "1e308", "-1e308", `"NaN"`, `"Infinity"`,
+]
+
+test "whatever number is put in a save, the page gets a drop that can be drawn, and lives on" {
+  set_time_limit(120s)
+  sound = near_an_opening(each(false, true))
+  for text in damaged(sound, each("pond", "notebook"), odd_numbers[each(0..odd_numbers.size)]) {
+    var kept = restored_from(text)
+    (start, eaten) = (kept.pond.seconds, kept.pond.watched().globe.eaten)
+    for _ in 0..4 {
+      expect_can_be_drawn(kept.pond)
+      kept.pond.advance(0.5)
+    }
+
+    kept.notebook.record(kept.pond.watched().globe)
+    expect kept.pond.seconds.is_near(start + 2.0, 0.01) and kept.pond.watched().globe.eaten != eaten
   }
 }
