@@ -107,3 +107,19 @@ test "whatever number is put in a save, the page gets a drop that can be drawn, 
     expect kept.pond.seconds.is_near(start + 2.0, 0.01) and kept.pond.watched().globe.eaten != eaten
   }
 }
+
+test "a number is refused only past a trillion" {
+  (moments, is_read) = each(("1000000000000", true), ("1000000000001", false))
+  text = encode(sample()).replace(`"moments":1740`, "\"moments\":{moments}")
+  expect (decode(text) is not none) == is_read
+}
+
+test "nothing that the page saves is refused, from the smallest newborns to the largest" {
+  set_time_limit(120s)
+  var kept = Kept { pond: Pond() }
+  kept.pond.water.brightness = each(0, 100)
+  while kept.pond.watched().generation < 5 {
+    kept.pond.water.add_pinch(kept.pond.watched().position)
+    if kept.pond.advance(0.1).any(gone => gone.was_watched) { expect decode(encode(kept)) == kept }
+  }
+}
