@@ -1,7 +1,7 @@
 import test_tabs { BrowserTab, css, open_blank_tab, role, wait }
 import ./notebook/notebook { Find, Notebook }
 import ./saves { sample }
-import ./visitor { line, number, visit }
+import ./visitor { line, number, saved_in, visit }
 
 with test_tabs
 
@@ -101,11 +101,6 @@ test "a saved number that the page could never have reached doesn't stop it" {
 test "nothing is said of damage when the save is sound, or when there's none yet" {
   tab = if each(true, false) { visit_with(encode(sample())) } else { visit() }
   expect tab.count(css(".toast"), showing: "couldn’t be read") == 0
-}
-
-fn saved_in(tab: BrowserTab) -> Kept {
-  text = tab.stored(:local, "drop") else panic("nothing is saved")
-  decode(text) else panic("what's saved can't be read")
 }
 
 // A drop in which someone will open in between one and two seconds.

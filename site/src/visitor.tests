@@ -1,11 +1,17 @@
 // What the page tests share.
 import test_tabs { BrowserTab, css, open_tab, wait }
+import ./saves { Kept, decode }
 
 // Four frames a second is the fewest at which the pond keeps up with the clock.
 pub fn visit(browser: Str = "tab") -> BrowserTab {
   tab = open_tab("/", browser: browser)
   tab.set_frame_rate(4)
   tab
+}
+
+pub fn saved_in(tab: BrowserTab) -> Kept {
+  text = tab.stored(:local, "drop") else panic("nothing is saved")
+  decode(text) else panic("what's saved can't be read")
 }
 
 pub fn line(tab: BrowserTab) -> List<Text> { tab.texts(css(".generation h2")) }
