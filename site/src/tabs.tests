@@ -1,8 +1,8 @@
 // The page in one tab, while the test plays the part of another.
 import test_tabs { BrowserTab, css, wait }
-import ./pond/pond { Pond }
-import ./saves { Kept, decode, encode }
+import ./saves { Kept, encode }
 import ./visitor { line, saved_in, visit }
+import ./words/names { name_of }
 
 with test_tabs
 
@@ -13,6 +13,7 @@ fn tend_elsewhere(tab: BrowserTab, seconds: F64 = 1.0, is_heard: Bool = true) ->
     if gone.was_watched { theirs.notebook.record(gone.swimmer.globe) }
   }
 
+  theirs.notebook.finds += theirs.notebook.new_finds(theirs.pond, 1)
   tab.store(:local, "drop", encode(theirs), is_heard: is_heard)
   theirs
 }
@@ -60,4 +61,68 @@ test "a tab that was frozen doesn't write its old drop over the generations that
   wait(6s)
   expect saved_in(tab).notebook.diary == theirs.notebook.diary
   expect line(tab)[0] == "Mother Oselle"
+}
+
+type Deed = resume | feed | dim | move_lamp | choose | look_deep
+
+fn carry_out(tab: BrowserTab, deed: Deed) {
+  match deed {
+    :resume => tab.press("p")
+    :feed => tab.press("n")
+    :dim => tab.press("d")
+    :move_lamp => tab.press("left")
+    :choose => {
+      tab.click("Family")
+      tab.click(css("[role=treeitem]", showing: "Velia"))
+    }
+    :look_deep => for _ in 0..2 { tab.press("i") }
+  }
+}
+
+fn shows_in(deed: Deed, was: Kept, now: Kept) -> Bool {
+  match deed {
+    :resume => now.pond.seconds > was.pond.seconds
+    :feed => now.pond.water.pinches.size == 1
+    :dim => now.pond.water.brightness == 80
+    :move_lamp => now.pond.water.lamp.x == -40.0
+    :choose => name_of(now.pond.watched().globe.id) == "Velia"
+    :look_deep => now.notebook.find_of(:depth) is not none
+  }
+}
+
+test "a tab that's behind saves nothing until it's used, and then adds to the other's work at once" {
+  set_time_limit(120s)
+  tab = visit_and_settle()
+  is_frozen = each(false, true)
+  tab.hide()
+  theirs = tend_elsewhere(tab, seconds: 40.0, is_heard: not is_frozen)
+  tab.show()
+  wait(1s)
+  expect saved_in(tab) == theirs and tab.is_visible("Resume")
+
+  deed = Deed.all[each(0..Deed.all.size)]
+  carry_out(tab, deed)
+  wait(300ms)
+  ours = saved_in(tab)
+  expect shows_in(deed, theirs, ours) and not shows_in(deed, theirs, theirs)
+  expect ours.pond.seconds >= theirs.pond.seconds and ours.notebook.diary == theirs.notebook.diary
+  expect theirs.notebook.finds.all(find => ours.notebook.finds.has(find))
+}
+
+test "no occasion to save writes over a save that this tab hasn't heard of" {
+  set_time_limit(120s)
+  tab = visit_and_settle()
+  theirs = tend_elsewhere(tab, seconds: 40.0, is_heard: false)
+  match each("timer", "hiding", "field note", "reload") {
+    "timer" => wait(5s)
+    "hiding" => tab.hide()
+    "field note" => {
+      carry_out(tab, :move_lamp)
+      wait(300ms)
+    }
+    else => tab.reload()
+  }
+
+  expect saved_in(tab).pond.seconds >= theirs.pond.seconds
+  expect saved_in(tab).notebook.diary == theirs.notebook.diary
 }
