@@ -29,6 +29,9 @@ pub var departed = List<Departure>()
 pub var is_paused = Window.matches_media("(prefers-reduced-motion: reduce)")
 pub var is_hurried = false
 
+// Whether the latest save was this tab's own.
+var is_tending = false
+
 // The camera goes by the keeper's own time, so it still glides while the pond is paused.
 pub fn pass_time(seconds: F64) {
   if not @is_paused {
@@ -37,6 +40,7 @@ pub fn pass_time(seconds: F64) {
 
   @camera.follow(@pond, seconds)
   note_finds()
+  if has_news() { save() }
 }
 
 fn advance_pond(seconds: F64) {
@@ -53,7 +57,6 @@ fn follow_opening(mother: Swimmer) {
   @camera.move_out_a_generation()
   @notebook.record(mother.globe)
   toasts.show(describe_opening(mother.globe, @pond.watched().globe), duration: 7s)
-  save()
 }
 
 fn note_finds() {
@@ -99,19 +102,25 @@ task tell_of_damage {
   }
 }
 
-fn save() {
-  now = Kept { pond: @pond, notebook: @notebook }
-  if now != @kept.value { @kept.set(now) }
+// What's written in the notebook can't wait for the next regular save. Nor can this tab's first
+// change to the drop, since that's what tells any other tab to stand by.
+fn has_news() -> Bool {
+  @notebook != @kept.value.notebook or (not @is_tending and @pond != @kept.value.pond)
 }
 
-// The first save comes quickly, since it tells any other tab that this one has taken over.
-task save_regularly {
-  restart on @is_paused
+fn save() {
+  // A tab that was frozen may have missed another's saves, and has to yield to those first.
+  @kept.read_again()
+  now = Kept { pond: @pond, notebook: @notebook }
+  if now == @kept.value { return }
+  @kept.set(now)
+  @is_tending = true
+}
 
-  await sleep(300ms)
+task save_regularly {
   loop {
-    save()
     await sleep(5s)
+    save()
   }
 }
 
@@ -122,14 +131,16 @@ task save_on_leaving {
   }
 }
 
-// Two tabs that both ran the drop would undo each other's generations, so this one stands by.
+// Two tabs that both ran the drop would undo each other's generations, so this one stands by. But
+// if it has only just been opened or resumed, it carries on from the other's last save.
 fn yield_to_other_tab() {
   theirs = @kept.found else return
-  if not @is_paused {
+  if @is_tending and not @is_paused {
+    @is_paused = true
     toasts.show("Another tab is tending this drop, so it’s paused here.")
   }
 
-  @is_paused = true
+  @is_tending = false
   @notebook = theirs.notebook
   @pond = theirs.pond
   @departed.clear()
