@@ -171,6 +171,18 @@ test "the drop goes on when there's no room to save it" {
   expect number(tab, ".room strong") > filled
 }
 
+test "a paused drop whose save failed is saved as the keeper leaves, if there's room by then" {
+  tab = visit()
+  wait(1s)
+  tab.set_storage_full(true)
+  tab.click("Add nutrients")
+  tab.click("Pause")
+  wait(6s)
+  tab.set_storage_full(false)
+  tab.reload()
+  expect tab.is_enabled("Rinse")
+}
+
 test "a fresh drop is drawn only when that's confirmed, and the field notes outlast it" {
   tab = visit()
   tab.click("Fenis")
