@@ -183,6 +183,25 @@ test "a paused drop whose save failed is saved as the keeper leaves, if there's 
   expect tab.is_enabled("Rinse")
 }
 
+test "whatever was done while the browser was full is saved at the next occasion with room" {
+  set_time_limit(120s)
+  tab = visit_with(encode(Kept { pond: about_to_open(true) }))
+  tab.set_storage_full(true)
+  tab.click("Resume")
+  tab.type("Lamp brightness", "40")
+  wait(3s)
+  if each(true, false) { tab.click("Pause") }
+  tab.hide()
+  tab.show()
+  expect saved_in(tab).notebook.diary.is_empty()
+
+  tab.set_storage_full(false)
+  if each(true, false) { wait(5s) } else { tab.hide() }
+  saved = saved_in(tab)
+  expect saved.pond.watched().generation == 2 and saved.pond.water.brightness == 40
+  expect saved.notebook.diary.size == 1 and saved.notebook.find_of(:opening) is not none
+}
+
 test "a fresh drop is drawn only when that's confirmed, and the field notes outlast it" {
   tab = visit()
   tab.click("Fenis")
