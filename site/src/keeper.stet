@@ -112,7 +112,10 @@ fn save() {
   // A tab that was frozen may have missed another's saves, and has to yield to those first.
   @kept.read_again()
   now = Kept { pond: @pond, notebook: @notebook }
-  if now == @kept.value { return }
+
+  // The slot takes a value even if the browser had no room for it.
+  is_owed = @is_tending and @kept.has_failed
+  if now == @kept.value and not is_owed { return }
   @kept.set(now)
   @is_tending = true
 }
