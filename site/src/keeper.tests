@@ -1,21 +1,11 @@
-import test_tabs { BrowserTab, css, open_blank_tab, role, wait }
+import test_tabs { BrowserTab, css, role, wait }
 import ./notebook/notebook { Find, Notebook }
 import ./saves { sample }
-import ./visitor { line, number, saved_in, visit }
+import ./visitor { line, number, saved_in, visit, visit_with }
 
 with test_tabs
 
 fn cards(tab: BrowserTab) -> List<Text> { tab.texts(css(".generation")) }
-
-// Opens the page on this saved text, and paused, as it is for someone who prefers little motion.
-fn visit_with(saved: Str) -> BrowserTab {
-  tab = open_blank_tab()
-  tab.set_reduced_motion(true)
-  tab.store(:local, "drop", saved)
-  tab.visit("/")
-  tab.set_frame_rate(4)
-  tab
-}
 
 test "the drop, the lamp and the field notes are as they were left at the next visit" {
   tab = visit()

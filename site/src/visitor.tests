@@ -1,10 +1,20 @@
 // What the page tests share.
-import test_tabs { BrowserTab, css, open_tab, wait }
+import test_tabs { BrowserTab, css, open_blank_tab, open_tab, wait }
 import ./saves { Kept, decode }
 
 // Four frames a second is the fewest at which the pond keeps up with the clock.
 pub fn visit(browser: Str = "tab") -> BrowserTab {
   tab = open_tab("/", browser: browser)
+  tab.set_frame_rate(4)
+  tab
+}
+
+// Opens the page on this saved text, and paused, as it is for someone who prefers little motion.
+pub fn visit_with(saved: Str) -> BrowserTab {
+  tab = open_blank_tab()
+  tab.set_reduced_motion(true)
+  tab.store(:local, "drop", saved)
+  tab.visit("/")
   tab.set_frame_rate(4)
   tab
 }

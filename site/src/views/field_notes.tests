@@ -1,5 +1,7 @@
 import test_tabs { css, wait }
-import ../visitor { line, visit }
+import ../pond/pond { Pond }
+import ../saves { Kept, encode }
+import ../visitor { line, saved_in, visit, visit_with }
 
 with test_tabs
 
@@ -42,4 +44,17 @@ test "an opening is announced, with what the watched daughter was given" {
     css(".toast"),
     "Marina has opened. Oselle rolls out with {cells} and 5 daughters of her own.",
   )
+}
+
+// In this drop, under the brightest lamp, the first mother gets to 90 in the moment that she opens.
+test "a mother who reaches a note's figure in her last moment earns it" {
+  var pond = Pond(9)
+  pond.water.brightness = 100
+  while pond.watched().globe.power() < 89 { pond.advance(0.1) }
+  tab = visit_with(encode(Kept { pond }))
+  tab.click("Resume")
+  wait(2s)
+  expect saved_in(tab).notebook.diary.map(entry => entry.strength) == [90]
+  tab.click("Field notes")
+  expect tab.texts(css(".found h2")).has("A racer · seen with {name_of(9)}")
 }
