@@ -55,7 +55,7 @@ fn advance_pond(seconds: F64) {
 
 fn follow_opening(mother: Swimmer) {
   @camera.move_out_a_generation()
-  @notebook.record(mother.globe)
+  @notebook.record(mother)
   toasts.show(describe_opening(mother.globe, @pond.watched().globe), duration: 7s)
 }
 

@@ -54,7 +54,7 @@ test "saved text that's damaged, or that breaks the rules, gives a fresh drop" {
 
 test "a damaged drop doesn't take the field notes and the diary with it, and the keeper is told" {
   var written = Notebook { finds: [Find { goal: :racer, globe_id: 0 }] }
-  written.record(Pond().watched().globe)
+  written.record(Pond().watched())
   tab = visit_with(encode(Kept { pond: Pond(), notebook: written }).replace(`"id":7,`, `"id":6,`))
   tab.click("Field notes")
   expect tab.texts(css(".found h2")) == ["A racer · seen with Marina"]

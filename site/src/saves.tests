@@ -8,7 +8,7 @@ const first_version: Str = embed "pond/golden/first_version.json"
 pub fn sample() -> Kept {
   pond = json.decode<Pond>(first_version)
   var notebook = Notebook { finds: [Find { goal: :racer, globe_id: 6 }] }
-  notebook.record(pond.watched().globe)
+  notebook.record(pond.watched())
   Kept { pond, notebook }
 }
 
@@ -103,7 +103,7 @@ test "whatever number is put in a save, the page gets a drop that can be drawn, 
       kept.pond.advance(0.5)
     }
 
-    kept.notebook.record(kept.pond.watched().globe)
+    kept.notebook.record(kept.pond.watched())
     expect kept.pond.seconds.is_near(start + 2.0, 0.01) and kept.pond.watched().globe.eaten != eaten
   }
 }

@@ -10,7 +10,7 @@ with test_tabs
 fn tend_elsewhere(tab: BrowserTab, seconds: F64 = 1.0, is_heard: Bool = true) -> Kept {
   var theirs = saved_in(tab)
   for gone in theirs.pond.advance(seconds) {
-    if gone.was_watched { theirs.notebook.record(gone.swimmer.globe) }
+    if gone.was_watched { theirs.notebook.record(gone.swimmer) }
   }
 
   theirs.notebook.finds += theirs.notebook.new_finds(theirs.pond, 1)

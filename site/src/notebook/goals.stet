@@ -1,6 +1,7 @@
 // Things for the keeper to try. The first few teach the tools, and the last takes three afternoons.
 import json { Json }
 import ../pond/pond { Pond }
+import ../pond/swimmer { Swimmer }
 
 pub table Goal | title: Str         | how: Str {
   lamp         | "Toward the light" | "Drag anywhere to move the lamp. The globes will follow it."
@@ -18,12 +19,20 @@ pub Goal is Json
 
 // Only the watched line counts. `level` is the camera's.
 pub fn Goal.is_met(self, pond: Pond, level: Int) -> Bool {
-  mother = pond.watched().globe
-  was_born_here = pond.watched().mother_id is not none
   match self {
     :lamp => pond.water.lamp.length() > 0.0
     :meal => pond.line()[2].food() >= 65
     :depth => level == 3
+    else => @is_met_by(pond.watched())
+  }
+}
+
+// Whether a mother meets it just by being as she is.
+pub fn Goal.is_met_by(self, swimmer: Swimmer) -> Bool {
+  mother = swimmer.globe
+  was_born_here = swimmer.mother_id is not none
+  match self {
+    :lamp | :meal | :depth => false
     :opening => was_born_here
     :racer => mother.power() >= 90
     :giant => was_born_here and mother.cell_count() >= 3400

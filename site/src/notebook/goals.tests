@@ -2,7 +2,6 @@ import ../life/care { Percent }
 import ../life/globe { Globe }
 import ../pond/geometry { Vector }
 import ../pond/pond { SavedPond }
-import ../pond/swimmer { Swimmer }
 
 // Tends the watched mother with just the keeper's own tools, until she's about to open. Returns the
 // goals that are met at the end.

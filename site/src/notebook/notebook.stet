@@ -1,8 +1,8 @@
 // What the keeper has seen so far.
 import fields
 import json { Json }
-import ../life/globe { Globe }
 import ../pond/pond { Pond }
+import ../pond/swimmer { Swimmer }
 import ../words/names { name_of }
 import ./goals { Goal }
 
@@ -30,7 +30,14 @@ pub fn Notebook.new_finds(self, pond: Pond, level: Int) -> List<Find> {
   met.map(goal => Find { goal, globe_id: pond.watched().globe.id })
 }
 
-pub fn Notebook.record(edit self, mother: Globe) {
+pub fn Notebook.record(edit self, opened: Swimmer) {
+  // A mother in the diary has the field notes that she earned, and no others.
+  claim every goal: Goal {
+    @finds.any(find => find.goal == goal)
+      == ((old @finds).any(find => find.goal == goal) or goal.is_met_by(opened))
+  }
+
+  mother = opened.globe
   @diary.push(Entry {
     number: (@diary.last()?.number else 0) + 1,
     name: name_of(mother.id),

@@ -1,7 +1,7 @@
 test "the diary keeps its last hundred entries, and goes on counting" {
   var notebook = Notebook {}
   pond = Pond()
-  for _ in 0..103 { notebook.record(pond.swimmers[1].globe) }
+  for _ in 0..103 { notebook.record(pond.swimmers[1]) }
   expect notebook.diary.size == 100 and notebook.diary[0].number == 4
   expect notebook.diary[99] == Entry {
     number: 103,
@@ -15,6 +15,6 @@ test "the diary keeps its last hundred entries, and goes on counting" {
 test "an entry has the mother's own buds, and not her daughters'" {
   var notebook = Notebook {}, pond = Pond()
   while pond.watched().generation < 2 { pond.advance(1.0) }
-  notebook.record(pond.watched().globe)
+  notebook.record(pond.watched())
   expect (notebook.diary[0].buds, pond.line()[1].bud_count()) == (5, 3)
 }
