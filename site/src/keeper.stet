@@ -1,6 +1,7 @@
 // The page's state, and all that the keeper can do to it.
 import storage
 import widgets/toasts
+import ./notebook/notebook { Find }
 import ./paint/departures { fading_seconds }
 import ./pond/camera { Camera }
 import ./pond/geometry { Vector }
@@ -55,16 +56,18 @@ fn advance_pond(seconds: F64) {
 
 fn follow_opening(mother: Swimmer) {
   @camera.move_out_a_generation()
-  @notebook.record(mother)
+  for find in @notebook.record(mother) { announce(find) }
   toasts.show(describe_opening(mother.globe, @pond.watched().globe), duration: 7s)
 }
 
 fn note_finds() {
   for find in @notebook.new_finds(@pond, @camera.level()) {
     @notebook.finds.push(find)
-    toasts.show("Field note: {find.goal.title}", kind: :success)
+    announce(find)
   }
 }
+
+fn announce(find: Find) { toasts.show("Field note: {find.goal.title}", kind: :success) }
 
 pub fn toggle_pause() { @is_paused = not @is_paused }
 pub fn toggle_hurry() { @is_hurried = not @is_hurried }

@@ -30,7 +30,8 @@ pub fn Notebook.new_finds(self, pond: Pond, level: Int) -> List<Find> {
   met.map(goal => Find { goal, globe_id: pond.watched().globe.id })
 }
 
-pub fn Notebook.record(edit self, opened: Swimmer) {
+// Writes her in the diary, and returns the finds that came of her last moments.
+pub fn Notebook.record(edit self, opened: Swimmer) -> ignorable List<Find> {
   // A mother in the diary has the field notes that she earned, and no others.
   claim every goal: Goal {
     @finds.any(find => find.goal == goal)
@@ -47,4 +48,8 @@ pub fn Notebook.record(edit self, opened: Swimmer) {
   })
 
   if @diary.size > longest_diary { _ = @diary.remove(0) }
+  met = Goal.all.filter(goal => @find_of(goal) is none and goal.is_met_by(opened))
+  earned = met.map(goal => Find { goal, globe_id: mother.id })
+  @finds.extend(earned)
+  earned
 }

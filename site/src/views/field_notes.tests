@@ -55,6 +55,7 @@ test "a mother who reaches a note's figure in her last moment earns it" {
   tab.click("Resume")
   wait(2s)
   expect saved_in(tab).notebook.diary.map(entry => entry.strength) == [90]
+  expect tab.count(css(".toast"), showing: "A racer") == 1
   tab.click("Field notes")
   expect tab.texts(css(".found h2")).has("A racer · seen with {name_of(9)}")
 }
