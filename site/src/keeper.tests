@@ -1,7 +1,7 @@
 import test_tabs { BrowserTab, css, role, wait }
 import ./notebook/notebook { Find, Notebook }
 import ./saves { sample }
-import ./visitor { line, number, saved_in, visit, visit_with }
+import ./visitor { about_to_open, line, number, saved_in, visit, visit_with }
 
 with test_tabs
 
@@ -91,16 +91,6 @@ test "a saved number that the page could never have reached doesn't stop it" {
 test "nothing is said of damage when the save is sound, or when there's none yet" {
   tab = if each(true, false) { visit_with(encode(sample())) } else { visit() }
   expect tab.count(css(".toast"), showing: "couldn’t be read") == 0
-}
-
-// A drop in which someone will open in between one and two seconds.
-fn about_to_open(is_watched: Bool) -> Pond {
-  var tended = Pond()
-  if not is_watched { _ = tended.watch(tended.swimmers[3].globe.id) }
-  var ahead = copy tended
-  ahead.advance(1.0)
-  while ahead.advance(1.0).is_empty() { tended.advance(1.0) }
-  tended
 }
 
 test "the followed mother's opening is saved at once, with her entry in the diary" {

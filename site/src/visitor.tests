@@ -1,5 +1,6 @@
 // What the page tests share.
 import test_tabs { BrowserTab, css, open_blank_tab, open_tab, wait }
+import ./pond/pond { Pond }
 import ./saves { Kept, decode }
 
 // Four frames a second is the fewest at which the pond keeps up with the clock.
@@ -22,6 +23,16 @@ pub fn visit_with(saved: Str) -> BrowserTab {
 pub fn saved_in(tab: BrowserTab) -> Kept {
   text = tab.stored(:local, "drop") else panic("nothing is saved")
   decode(text) else panic("what's saved can't be read")
+}
+
+// A drop in which someone will open in between one and two seconds.
+pub fn about_to_open(is_watched: Bool) -> Pond {
+  var tended = Pond()
+  if not is_watched { _ = tended.watch(tended.swimmers[3].globe.id) }
+  var ahead = copy tended
+  ahead.advance(1.0)
+  while ahead.advance(1.0).is_empty() { tended.advance(1.0) }
+  tended
 }
 
 pub fn line(tab: BrowserTab) -> List<Text> { tab.texts(css(".generation h2")) }

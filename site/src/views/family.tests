@@ -1,5 +1,6 @@
-import test_tabs { css, role }
-import ../visitor { line, visit, zoomed_on }
+import test_tabs { css, role, wait }
+import ../saves { Kept, encode }
+import ../visitor { about_to_open, line, visit, visit_with, zoomed_on }
 
 with test_tabs
 
@@ -26,4 +27,12 @@ test "choosing a daughter, and then one of hers, moves the line and the camera t
   expect zoomed_on(tab) == ["Yaressa"]
   tab.click("Traits")
   expect line(tab) == ["Mother Marina", "Daughter Velia", "Granddaughter Yaressa"]
+}
+
+test "after an opening, the tree lists the new mother's daughters" {
+  tab = visit_with(encode(Kept { pond: about_to_open(true) }))
+  tab.click("Family")
+  tab.click("Resume")
+  wait(3s)
+  expect tab.texts(role(:treeitem))[..2].map(row => row.cut(' ').0) == ["Oselle", "Fenis"]
 }
