@@ -1,4 +1,4 @@
-import test_tabs { css, role, wait }
+import test_tabs { BrowserTab, css, role, wait }
 import ../saves { Kept, encode }
 import ../visitor { about_to_open, line, visit, visit_with, zoomed_on }
 
@@ -35,4 +35,29 @@ test "after an opening, the tree lists the new mother's daughters" {
   tab.click("Resume")
   wait(3s)
   expect tab.texts(role(:treeitem))[..2].map(row => row.cut(' ').0) == ["Oselle", "Fenis"]
+}
+
+// The trail names the followed mother and daughter.
+fn expect_followed_daughter_listed(tab: BrowserTab) {
+  daughter = tab.texts(css(".trail button"))[2]
+  expect tab.texts(role(:treeitem)).any(row => row.starts_with("{daughter} "))
+}
+
+test "however a mother comes to be followed, and at any zoom, the tree lists her daughters" {
+  set_time_limit(120s)
+  tab = visit_with(encode(Kept { pond: about_to_open(true) }))
+  tab.click("Family")
+  tab.click(role(:button, each("Drop", "Marina", "Oselle", "Fenis")))
+  tab.click("Resume")
+  wait(3s)
+  tab.click("Pause")
+  expect_followed_daughter_listed(tab)
+  for name in ["Velia", "Haluna", "Oselle"] {
+    tab.click(css("[role=treeitem]", showing: name))
+    expect_followed_daughter_listed(tab)
+  }
+
+  tab.click("Draw a fresh drop")
+  tab.click("Let them go")
+  expect_followed_daughter_listed(tab)
 }
