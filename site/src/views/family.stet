@@ -22,7 +22,6 @@ fn item_of(globe: Globe, with_young: Bool) -> Item {
     label: name_of(globe.id),
     detail: traits_so_far(globe),
     children: if with_young { globe.young.map(child => item_of(child, true)) } else { [] },
-    starts_open: globe.stage == :swimmer,
   }
 }
 
@@ -45,6 +44,15 @@ fn start_over() {
 pub view Family() {
   live items = items_of(keeper.pond)
   live selected = "{keeper.pond.line()[max(0, keeper.camera.level() - 1)].id}"
+  live mother_id = "{keeper.pond.watched().globe.id}"
+  var open_ids = List<Text>()
+
+  // Left to itself, the tree would keep her row closed, as it was while she was a daughter.
+  task open_the_mother {
+    restart on @mother_id
+
+    if not @open_ids.has(@mother_id) { @open_ids.push(@mother_id) }
+  }
 
   <p class="hint">
     "Sisters differ a little. Choose whom to follow, and the camera stays with her."
@@ -54,7 +62,9 @@ pub view Family() {
     items={@items}
     label="Everyone in the drop"
     selected={@selected}
+    open={@open_ids}
     selects_branches={true}
+    on.open={@open_ids = value}
     on.select={choose(value)}
   >
     view text(row) {
