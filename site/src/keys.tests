@@ -51,3 +51,11 @@ test "the help lists the keys, which do nothing while it's open" {
   tab.click("Back to the drop")
   expect tab.count(role(:dialog)) == 0 and tab.is_disabled("Rinse")
 }
+
+// That's a laptop's window at 200% zoom.
+test "the help says how to move the lamp by the keys in a narrow window" {
+  tab = visit()
+  tab.resize(640, 400)
+  tab.click("How it works")
+  expect tab.has_text(role(:dialog), "Lamp left")
+}
