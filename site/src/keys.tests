@@ -59,3 +59,11 @@ test "the help says how to move the lamp by the keys in a narrow window" {
   tab.click("How it works")
   expect tab.has_text(role(:dialog), "Lamp left")
 }
+
+test "every key is listed, and fits, in a window of any width" {
+  tab = visit()
+  tab.resize(each(320, 760, 761, 1280), 600)
+  tab.click("How it works")
+  expect commands.all(command => tab.has_text(role(:dialog), command.label))
+  expect not tab.overflows_horizontally(role(:dialog))
+}
