@@ -28,3 +28,10 @@ li {
     column-gap: 1.5rem;
   }
 }
+
+/* A phone has no use for them, but a narrow or zoomed window may have only a keyboard. */
+@media (max-width: 760px) and (hover: none) and (pointer: coarse) {
+  .keys {
+    display: none;
+  }
+}

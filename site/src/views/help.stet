@@ -32,7 +32,7 @@ pub view Help() {
         "Drag to move the lamp, tap the water to feed, and tap a globe, scroll or pinch to zoom."
         " The drop waits for you between visits."
       </p>
-      <shortcuts.Sheet class="wide-only keys" commands={keys.commands}/>
+      <shortcuts.Sheet class="keys" commands={keys.commands}/>
       <button class="primary" on.click={@is_open = false}>"Back to the drop"</button>
     </dialog.Dialog>
   }
