@@ -5,7 +5,9 @@ import ../life/globe { Globe }
 import ../life/promises { adds_fresh_ids, copies_among, is_outgrown }
 import ./anatomy
 import ./geometry { Circle, Vector }
-import ./roster { accounts_for_all, are_ids_sound, copies_in, has_each_once, has_same_globes }
+import ./roster {
+  accounts_for_all, are_ids_sound, copies_in, has_each_once, has_same_globes, keeps_following,
+}
 import ./sightings { keeps_sightings }
 import ./swimmer { Swimmer, jostle }
 import ./water { Water }
@@ -160,6 +162,10 @@ pub fn Pond.advance(edit self, seconds: F64) -> ignorable List<Departure> {
   claim accounts_for_all(old @swimmers, @swimmers, result, old @next_id, @next_id)
   claim every gone in result { (gone.fate == :opened) == is_outgrown(gone.swimmer.globe) }
 
+  // The one who's followed never swims off, and a crowd thins no further than comfort.
+  claim keeps_following(old @swimmers, @swimmers, result)
+  claim @swimmers.size >= min(old @swimmers.size, comfortable_count)
+
   var departures = List<Departure>()
   steps = (seconds / moment_seconds).ceil().to_int_clamped(1, 100_000)
   for _ in 0..steps {
@@ -195,10 +201,15 @@ fn Pond.drift(edit self, seconds: F64) {
 fn Pond.live_a_moment(edit self) -> List<Departure> {
   claim accounts_for_all(old @swimmers, @swimmers, result, old @next_id, @next_id)
   claim every gone in result { (gone.fate == :opened) == is_outgrown(gone.swimmer.globe) }
+  claim keeps_following(old @swimmers, @swimmers, result)
+  claim @swimmers.size >= min(old @swimmers.size, comfortable_count)
 
   var departures = List<Departure>()
   @moments += 1
   for i in 0..@swimmers.size {
+    invariant keeps_following(old @swimmers, @swimmers, departures)
+    invariant i > 0 or @swimmers[0].globe.id == (old @swimmers)[0].globe.id
+
     if @tend(i) is some(mother) {
       departures.push(Departure {
         swimmer: mother,
@@ -212,6 +223,8 @@ fn Pond.live_a_moment(edit self) -> List<Departure> {
   // A crowd thins out over a few seconds, and not all at once.
   if @moments % 10 == 0 {
     for _ in 0..(@swimmers.size - comfortable_count).ceil_div(3) {
+      invariant keeps_following(old @swimmers, @swimmers, departures)
+
       straggler = @swimmers.remove(@straggler())
       departures.push(Departure { swimmer: straggler, fate: :left, seconds: @seconds })
     }
@@ -224,6 +237,9 @@ fn Pond.live_a_moment(edit self) -> List<Departure> {
 // list, and on the watched line that's the watched daughter. Returns the mother, if she opened.
 fn Pond.tend(edit self, index: Int) -> Swimmer? {
   claim if result is some(mother) { is_outgrown(mother.globe) }
+  claim if result is some(mother) { mother.globe.id == (old @swimmers)[index].globe.id }
+  claim @watched().globe.id == (old @swimmers)[0].globe.id or (index == 0 and result is not none)
+  claim @swimmers.size >= old @swimmers.size
   claim every id: Int {
     copies_in(@swimmers, id) + Int(result?.globe.id == id)
       == copies_in(old @swimmers, id) + Int(old @next_id <= id < @next_id)
@@ -252,6 +268,8 @@ fn Pond.tend(edit self, index: Int) -> Swimmer? {
 
 // The swimmer who's furthest from the lamp, apart from the watched one and her sisters.
 fn Pond.straggler(self) -> Int {
+  claim if @swimmers.size > 1 { result > 0 }
+
   var furthest = @swimmers.size - 1, distance = -1.0
   for i, swimmer in @swimmers {
     away = swimmer.position.distance_to(@water.lamp)

@@ -32,6 +32,14 @@ pub spec fn accounts_for_all(
   }
 }
 
+// The first swimmer is the one who's followed. She's still first, unless she has opened.
+pub spec fn keeps_following(was: [Swimmer], now: [Swimmer], gone: [Departure]) -> Bool {
+  now[0].globe.id == was[0].globe.id
+    or gone.any(
+      it => it.swimmer.globe.id == was[0].globe.id and it.fate == :opened and it.was_watched
+    )
+}
+
 pub spec fn has_same_globes(was: [Swimmer], now: [Swimmer]) -> Bool {
   now.size == was.size and every i in 0..was.size { identical(now[i].globe, was[i].globe) }
 }
