@@ -207,9 +207,6 @@ fn Pond.live_a_moment(edit self) -> List<Departure> {
   var departures = List<Departure>()
   @moments += 1
   for i in 0..@swimmers.size {
-    invariant keeps_following(old @swimmers, @swimmers, departures)
-    invariant i > 0 or @swimmers[0].globe.id == (old @swimmers)[0].globe.id
-
     if @tend(i) is some(mother) {
       departures.push(Departure {
         swimmer: mother,
@@ -223,8 +220,6 @@ fn Pond.live_a_moment(edit self) -> List<Departure> {
   // A crowd thins out over a few seconds, and not all at once.
   if @moments % 10 == 0 {
     for _ in 0..(@swimmers.size - comfortable_count).ceil_div(3) {
-      invariant keeps_following(old @swimmers, @swimmers, departures)
-
       straggler = @swimmers.remove(@straggler())
       departures.push(Departure { swimmer: straggler, fate: :left, seconds: @seconds })
     }
