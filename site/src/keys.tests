@@ -66,4 +66,5 @@ test "every key is listed, and fits, in a window of any width" {
   tab.click("How it works")
   expect commands.all(command => tab.has_text(role(:dialog), command.label))
   expect not tab.overflows_horizontally(role(:dialog))
+  expect tab.bounding_box(css("dialog h2")).y > 0.0
 }

@@ -11,7 +11,8 @@ pub view Help() {
   </button>
   if @is_open {
     <dialog.Dialog class="help" aria-label="How it works" on.close={@is_open = false}>
-      <h2>"Three generations in one globe"</h2>
+      // The focus would otherwise go to the last button, and scroll a short window past the top.
+      <h2 tabindex="-1" autofocus>"Three generations in one globe"</h2>
       <p>
         "Volvox is a rolling ball of pond cells that grows its young inside itself. Light shines"
         " through them all. Food reaches the unborn only through their mother."
