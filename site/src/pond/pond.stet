@@ -165,6 +165,7 @@ pub fn Pond.advance(edit self, seconds: F64) -> ignorable List<Departure> {
   // The one who's followed never swims off, and a crowd thins no further than comfort.
   claim keeps_following(old @swimmers, @swimmers, result)
   claim @swimmers.size >= min(old @swimmers.size, comfortable_count)
+  claim @swimmers.size >= comfortable_count or every gone in result { gone.fate != :left }
 
   var departures = List<Departure>()
   steps = (seconds / moment_seconds).ceil().to_int_clamped(1, 100_000)
@@ -203,6 +204,7 @@ fn Pond.live_a_moment(edit self) -> List<Departure> {
   claim every gone in result { (gone.fate == :opened) == is_outgrown(gone.swimmer.globe) }
   claim keeps_following(old @swimmers, @swimmers, result)
   claim @swimmers.size >= min(old @swimmers.size, comfortable_count)
+  claim @swimmers.size >= comfortable_count or every gone in result { gone.fate != :left }
 
   var departures = List<Departure>()
   @moments += 1
