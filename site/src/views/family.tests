@@ -15,6 +15,16 @@ test "the tree lists the swimmers, and the watched one's daughters" {
   expect rows[1].starts_with("Oselle 5 buds · 1,") and rows[1].ends_with(" cells")
 }
 
+test "a swimmer's row names her strength, and an unborn globe's names none" {
+  tab = visit()
+  tab.click("Pause")
+  tab.click("Family")
+  rows = tab.texts(role(:treeitem))
+  expect rows[6] == "Tamara 7 buds · 2,050 cells · strength 17"
+  expect rows.filter(row => row.contains("strength")).map(row => row.cut(' ').0)
+    == ["Marina", "Tamara", "Osilda", "Haluna"]
+}
+
 test "choosing a daughter, and then one of hers, moves the line and the camera to them" {
   tab = visit()
   tab.click("Pause")
