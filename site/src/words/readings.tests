@@ -30,6 +30,22 @@ test "a fixed trait names the care that it was formed in, and not today's" {
   expect summary(freed[0].young[0], 100)[0] == "fixed: 8 buds, dim, rich"
 }
 
+// The words that stand with each figure of a row, which has no headings to explain them.
+fn captions(globe: Globe) -> List<Text> {
+  traits_so_far(globe).split_text(" · ").list().map(part => {
+    part.words().list().filter(word => not word[0].is_digit()).join(" ")
+  })
+}
+
+test "every figure in a row says which trait it is" (buds: Percent, size: Percent, moments: u8) {
+  var next_id: Size = 0
+  var mother = Globe.wild(buds, size, edit next_id)
+  for _ in 0..moments { mother.live_a_moment(70, 50) }
+  expect captions(mother) == ["buds", "cells", "strength"]
+  expect captions(mother.young[0]) == ["buds", "cells"]
+  expect captions(mother.young[0].young[0]) == ["buds"]
+}
+
 test "the room's figure counts every daughter, and is at 99 or 100 just before she opens" {
   var mother = wild(), next_id: Size = 100, shown = 0
   while mother.release(edit next_id) is none {
