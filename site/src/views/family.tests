@@ -11,7 +11,7 @@ test "the tree lists the swimmers, and the watched one's daughters" {
   rows = tab.texts(role(:treeitem))
   expect rows.map(row => row.cut(' ').0)
     == ["Marina", "Oselle", "Tamora", "Velia", "Brenette", "Jununa", "Tamara", "Osilda", "Haluna"]
-  expect rows[0].starts_with("Marina 5 buds · 2,800 cells · ") and rows[0].ends_with(" of 100")
+  expect rows[0] == "Marina 5 buds · 2,800 cells · strength 27"
   expect rows[1].starts_with("Oselle 5 buds · 1,") and rows[1].ends_with(" cells")
 }
 

@@ -24,10 +24,14 @@ pub fn trait_amount(globe: Globe, stage: Stage) -> Text {
   }
 }
 
-// Her traits, without those that haven't begun.
+// Her traits, without those that haven't begun. There are no headings, so each names itself.
 pub fn traits_so_far(globe: Globe) -> Text {
   begun = Stage.all.filter(stage => Int(stage) <= Int(globe.stage))
-  begun.map(stage => trait_amount(globe, stage)).join(" · ")
+  begun.map(stage => named_amount(globe, stage)).join(" · ")
+}
+
+fn named_amount(globe: Globe, stage: Stage) -> Text {
+  if stage == :swimmer { "strength {globe.power()}" } else { trait_amount(globe, stage) }
 }
 
 table light_word(light: Percent) -> Str {
