@@ -1,7 +1,7 @@
 // What the page tests share.
 import test_tabs { BrowserTab, css, open_blank_tab, open_tab, wait }
 import ./pond/pond { Pond }
-import ./saves { Kept, decode }
+import ./saves { Kept, decode, encode }
 
 // Four frames a second is the fewest at which the pond keeps up with the clock.
 pub fn visit(browser: Str = "tab") -> BrowserTab {
@@ -11,12 +11,21 @@ pub fn visit(browser: Str = "tab") -> BrowserTab {
 }
 
 // Opens the page on this saved text, and paused, as it is for someone who prefers little motion.
-pub fn visit_with(saved: Str) -> BrowserTab {
+pub fn visit_with(saved: Str, by_touch: Bool = false) -> BrowserTab {
   tab = open_blank_tab()
+  if by_touch { tab.add_touch_screen() }
   tab.set_reduced_motion(true)
   tab.store(:local, "drop", saved)
   tab.visit("/")
   tab.set_frame_rate(4)
+  tab
+}
+
+// The drop of a first visit, paused at once, with the camera settled on Marina.
+pub fn visit_first_drop(width: Int = 1280, height: Int = 800, by_touch: Bool = false) -> BrowserTab {
+  tab = visit_with(encode(Kept { pond: Pond() }), by_touch: by_touch)
+  tab.resize(width, height)
+  wait(4s)
   tab
 }
 

@@ -1,0 +1,77 @@
+// What the page tests see in the picture. All of it is read from the pixels that were painted.
+import test_tabs { BoundingBox, BrowserTab, TestColor, css }
+import math { tau }
+import ./pond/geometry { Circle, Vector, toward }
+
+// Positions here are from the canvas's top left corner.
+pub fn color(tab: BrowserTab, at: Vector) -> TestColor { tab.color_at(css("canvas"), at.x, at.y) }
+
+// The water and a swimmer's fringe are bluer than this, and the lamp is redder.
+pub fn is_green(shade: TestColor) -> Bool { shade.g - shade.b >= 14 and shade.g > shade.r }
+
+// The wall of the globe that the camera is on, found from above her and from below.
+pub fn wall_in_view(tab: BrowserTab) -> Circle {
+  picture = tab.bounding_box(css("canvas"))
+  x = picture.width / 2.0
+  var top = 0.0, bottom = picture.height - 1.0
+  while top < bottom and not is_green(color(tab, Vector { x, y: top })) { top += 1.0 }
+  while top < bottom and not is_green(color(tab, Vector { x, y: bottom })) { bottom -= 1.0 }
+  Circle { center: Vector { x, y: (top + bottom) / 2.0 }, radius: (bottom - top) / 2.0 }
+}
+
+// The middle of each of the young that are painted inside a wall, clockwise.
+pub fn young_in(tab: BrowserTab, wall: Circle) -> List<Vector> {
+  bare = greenness(tab, List.filled_by(9, i => wall.center + toward(F64(i)) * (wall.radius * 0.1)))
+  patches(wall, spoke => greenness(tab, spoke) > bare + 8)
+}
+
+// Each wall that the eye looks through adds to this, and the lamp's gleam adds nothing. The median
+// leaves out cells and crumbs, and a bud counts as more than any wall.
+fn greenness(tab: BrowserTab, points: [Vector]) -> Int {
+  shades = points.map(point => color(tab, point))
+  amounts = shades.map(shade => if is_rosy(shade) { 255 } else { shade.g - shade.b - shade.r / 4 })
+  amounts.sorted()[points.size / 2]
+}
+
+fn is_rosy(shade: TestColor) -> Bool { shade.r > shade.g and shade.b > shade.g - 30 }
+
+// Goes round the ring where a globe keeps her young, and finds the middle of each stretch of it
+// whose spokes are marked.
+fn patches(wall: Circle, is_marked: fn([Vector]) -> Bool) -> List<Vector> {
+  steps = 72
+  marks = List.filled_by(steps, i => {
+    way = toward(tau * F64(i) / F64(steps)) * wall.radius
+    is_marked(List.filled_by(7, j => wall.center + way * (0.57 + 0.02 * F64(j))))
+  })
+
+  var middles = List<Vector>()
+  for first in 0..steps {
+    if not marks[first] or marks[(first + steps - 1) % steps] { continue }
+    var last = first
+    while marks[(last + 1) % steps] { last += 1 }
+
+    // Even one of eight takes up a twentieth of the ring.
+    if last - first < 2 { continue }
+    middles.push(wall.center + toward(tau * F64(first + last) / F64(2 * steps)) * (wall.radius * 0.63))
+  }
+
+  middles
+}
+
+// Whether all of a circle is in the picture, with no control or notice over it.
+pub fn is_in_sight(tab: BrowserTab, circle: Circle) -> Bool {
+  picture = tab.bounding_box(css("canvas"))
+  (center, radius) = (circle.center, circle.radius)
+  in_window = Circle { center: center + Vector { x: picture.x, y: picture.y }, radius }
+  covers = tab.bounding_boxes(css(".trail, .suggestion, .dock, .toast, .bench"))
+  radius <= center.x <= picture.width - radius
+    and radius <= center.y <= picture.height - radius
+    and not covers.any(box => touches(box, in_window))
+}
+
+fn touches(box: BoundingBox, circle: Circle) -> Bool {
+  circle.has(Vector {
+    x: circle.center.x.clamp(box.x, box.x + box.width),
+    y: circle.center.y.clamp(box.y, box.y + box.height),
+  })
+}
