@@ -1,14 +1,20 @@
 // The page on a phone, either way up.
-import test_tabs { BrowserTab, css, wait }
+import test_tabs { BrowserTab, css, role, wait }
 import ./notebook/goals { Goal }
 import ./notebook/notebook { Find, Notebook }
-import ./pond/geometry { Circle }
+import ./pond/geometry { Circle, Vector }
 import ./pond/pond { Pond }
 import ./saves { Kept, encode }
-import ./sight { is_in_sight, wall_in_view, young_in }
-import ./visitor { line, tap_at, visit_first_drop, visit_with, zoomed_on }
+import ./sight { color, is_in_sight, wall_in_view, young_in }
+import ./visitor { alone, tap_at, visit_first_drop, visit_with, wild, zoomed_on }
 
 with test_tabs
+
+// The smallest each way up, some common ones, and each side of the widths where the styles change.
+const phones: List<(Int, Int)> = [
+  (320, 568), (360, 640), (390, 760), (401, 568), (430, 932), (640, 320), (667, 375), (760, 390),
+  (761, 320), (844, 390), (956, 440),
+]
 
 // The longest fringe adds a fifth to her width.
 fn expect_mother_in_sight(tab: BrowserTab) {
@@ -58,4 +64,98 @@ test "a phone that's turned shows the same moment, and a tap finds Tamora where 
 test "the dimmer can be slid on the narrowest touch screen" {
   tab = visit_first_drop(320, 568, by_touch: true)
   expect tab.bounding_box("Lamp brightness").width >= 50.0
+}
+
+test "a mother of any size is in sight on any phone" {
+  set_time_limit(120s)
+  (size, by_touch) = each((0, true), (100, true), (0, false), (100, false), (50, true))
+  tab = visit_with(encode(Kept { pond: alone(wild(34, size)) }), by_touch: by_touch)
+  wait(4s)
+  for (width, height) in phones {
+    tab.resize(width, height)
+    wait(300ms)
+    expect_mother_in_sight(tab)
+  }
+}
+
+test "no hint covers the largest mother, or moves her" {
+  set_time_limit(120s)
+  goal = each(Goal.all)
+  kept = Kept { pond: alone(wild(34, 100)), notebook: lacking(goal) }
+  tab = visit_with(encode(kept), by_touch: true)
+  for (width, height) in [(320, 568), (640, 320)] {
+    tab.resize(width, height)
+    wait(3s)
+    paused = wall_in_view(tab)
+    tab.click("Resume")
+    wait(300ms)
+    expect tab.texts(css(".suggestion")) == [goal.how]
+    expect_mother_in_sight(tab)
+    expect wall_in_view(tab).center.distance_to(paused.center) <= 1.0
+    tab.click("Pause")
+  }
+}
+
+test "in the whole drop, no control hides a mother at its very top or bottom" {
+  set_time_limit(120s)
+  pond = alone(wild(34, 100), at: Vector { y: each(-840.0, 840.0) })
+  tab = visit_with(encode(Kept { pond }), by_touch: true)
+  tab.click("Drop")
+  wait(2s)
+  for (width, height) in phones {
+    tab.resize(width, height)
+    wait(300ms)
+    wall = wall_in_view(tab)
+    expect wall.radius > 10.0 and is_in_sight(tab, wall)
+  }
+}
+
+// Whether each match is in the window, large enough to aim at, and clear of the others.
+fn are_in_reach(tab: BrowserTab, selector: Str, width: Int, height: Int) -> Bool {
+  boxes = tab.bounding_boxes(css(selector))
+  boxes.all(box => {
+    0.0 <= box.x <= F64(width) - box.width
+      and 0.0 <= box.y <= F64(height) - box.height
+      and min(box.width, box.height) >= 16.0
+      and boxes.count(other => other.overlaps(box)) == 1
+  })
+}
+
+// Quilanthe has the longest name, and her row in the tree is as long as one can be.
+test "every tool and tab is in reach on any phone, and nothing scrolls sideways" {
+  set_time_limit(120s)
+  var mother = wild(100, 100, first_id: 164)
+  while mother.power() < 100 { mother.live_a_moment(100, 0) }
+  tab = visit_with(encode(Kept { pond: alone(mother) }), by_touch: each(true, false))
+  for (width, height) in phones {
+    tab.resize(width, height)
+    expect are_in_reach(tab, ".trail button, .suggestion, .dock :is(button, input)", width, height)
+    expect tab.bounding_box("Lamp brightness").width >= 50.0
+    for paper in ["Traits", "Family", "Field notes", "Diary"] {
+      tab.click(role(:tab, paper))
+      expect tab.texts(css("[role=tab][aria-selected=true]")) == [paper]
+      expect not tab.overflows_horizontally(css("html, .bench, .dock, .trail, .family"))
+    }
+  }
+}
+
+test "in every layout, a tap picks the daughter under it, and the lamp stays under a finger" {
+  set_time_limit(120s)
+  (width, height) = each((320, 568), (430, 932), (640, 320), (844, 390), (768, 1024), (1280, 800))
+  tab = visit_first_drop(width, height, by_touch: true)
+  wall = wall_in_view(tab)
+  daughters = young_in(tab, wall).sorted_by(it => (it - wall.center).angle())
+  for i, name in ["Brenette", "Jununa", "Oselle", "Tamora", "Velia"] {
+    tap_at(tab, daughters[i].x, daughters[i].y)
+    expect zoomed_on(tab) == [name] and tab.is_disabled("Rinse")
+    tab.click("Marina")
+  }
+
+  tab.finger_down(css("canvas"), wall.center.x, wall.center.y)
+  for way in [Vector { x: -0.9, y: -0.8 }, Vector { x: 0.9, y: 0.8 }] {
+    finger = wall.center + way * wall.radius
+    tab.finger_move(css("canvas"), finger.x, finger.y)
+    wait(300ms)
+    expect color(tab, finger).r > 220
+  }
 }

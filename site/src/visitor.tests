@@ -1,6 +1,11 @@
 // What the page tests share.
 import test_tabs { BrowserTab, css, open_blank_tab, open_tab, wait }
-import ./pond/pond { Pond }
+import ./life/care { Percent }
+import ./life/globe { Globe }
+import ./pond/geometry { Vector }
+import ./pond/pond { Pond, SavedPond }
+import ./pond/swimmer { Swimmer }
+import ./pond/water { Water }
 import ./saves { Kept, decode, encode }
 
 // Four frames a second is the fewest at which the pond keeps up with the clock.
@@ -42,6 +47,19 @@ pub fn about_to_open(is_watched: Bool) -> Pond {
   ahead.advance(1.0)
   while ahead.advance(1.0).is_empty() { tended.advance(1.0) }
   tended
+}
+
+// A drop with only this swimmer, full grown, in the dark.
+pub fn alone(globe: Globe, at: Vector = Vector { x: -250.0 }) -> Pond {
+  var water = Water()
+  water.brightness = 0
+  saved = SavedPond { water, swimmers: [Swimmer.wild(globe, at)], next_id: 10_000 }
+  Pond.from_stand_in(saved) else panic("she should have opened")
+}
+
+pub fn wild(buds: Percent, size: Percent, first_id: Size = 0) -> Globe {
+  var next_id = first_id
+  Globe.wild(buds, size, edit next_id)
 }
 
 pub fn line(tab: BrowserTab) -> List<Text> { tab.texts(css(".generation h2")) }
