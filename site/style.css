@@ -59,9 +59,45 @@ main {
   .toasts {
     --toasts-inset: auto 0.5rem 0.5rem 0.5rem;
   }
+}
+
+/* On a phone, each control has a place of its own, and the camera keeps to the clearing between
+   them. That has to be 224 pixels each way for the smallest mother to be 150 across. The hint's row
+   holds two lines, so that the picture doesn't jump when the hint changes. */
+@media (max-width: 760px), (max-height: 520px) {
+  :root {
+    --bench-height: clamp(25dvh, 100dvh - 24.5rem, 43dvh);
+  }
 
   main {
-    grid-template-columns: minmax(0, 1fr);
-    grid-template-rows: minmax(0, 57fr) minmax(0, 43fr);
+    position: relative;
+    grid-template:
+      [picture-start] "trail" auto
+      "clearing" minmax(0, 1fr)
+      "hint" minmax(2.8rem, auto)
+      "dock" auto [picture-end]
+      "bench" var(--bench-height)
+      / [picture-start] minmax(0, 1fr) [picture-end];
+  }
+
+  .eyepiece {
+    display: contents;
+  }
+}
+
+/* Held sideways, it has no height to spare, so the hint and the tools go under the bench. */
+@media (max-height: 520px) and (min-width: 560px) {
+  :root {
+    --bench-width: min(24rem, 50vw);
+  }
+
+  main {
+    grid-template:
+      [picture-start] "trail bench" auto
+      "clearing bench" minmax(0, 1fr)
+      "clearing hint" minmax(2.8rem, auto)
+      "clearing dock" auto [picture-end]
+      / [picture-start] minmax(0, 1fr) [picture-end] var(--bench-width);
+    background: var(--night);
   }
 }

@@ -34,12 +34,12 @@ pub var is_hurried = false
 var is_tending = false
 
 // The camera goes by the keeper's own time, so it still glides while the pond is paused.
-pub fn pass_time(seconds: F64) {
+pub fn pass_time(seconds: F64, is_phone: Bool) {
   if not @is_paused {
     advance_pond(if @is_hurried { seconds * hurried_speed } else { seconds })
   }
 
-  @camera.follow(@pond, seconds)
+  @camera.follow(@pond, seconds, is_phone: is_phone)
   note_finds()
   if has_news() { save() }
 }

@@ -126,7 +126,8 @@ test "every tool and tab is in reach on any phone, and nothing scrolls sideways"
   set_time_limit(120s)
   var mother = wild(100, 100, first_id: 164)
   while mother.power() < 100 { mother.live_a_moment(100, 0) }
-  tab = visit_with(encode(Kept { pond: alone(mother) }), by_touch: each(true, false))
+  kept = Kept { pond: alone(mother), notebook: lacking(:dewdrop) }
+  tab = visit_with(encode(kept), by_touch: each(true, false))
   for (width, height) in phones {
     tab.resize(width, height)
     expect are_in_reach(tab, ".trail button, .suggestion, .dock :is(button, input)", width, height)

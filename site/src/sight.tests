@@ -1,6 +1,6 @@
 // What the page tests see in the picture. All of it is read from the pixels that were painted.
-import test_tabs { BoundingBox, BrowserTab, TestColor, css }
 import math { tau }
+import test_tabs { BoundingBox, BrowserTab, TestColor, css }
 import ./pond/geometry { Circle, Vector, toward }
 
 // Positions here are from the canvas's top left corner.
@@ -52,7 +52,9 @@ fn patches(wall: Circle, is_marked: fn([Vector]) -> Bool) -> List<Vector> {
 
     // Even one of eight takes up a twentieth of the ring.
     if last - first < 2 { continue }
-    middles.push(wall.center + toward(tau * F64(first + last) / F64(2 * steps)) * (wall.radius * 0.63))
+    middles.push(
+      wall.center + toward(tau * F64(first + last) / F64(2 * steps)) * (wall.radius * 0.63)
+    )
   }
 
   middles

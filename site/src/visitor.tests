@@ -27,7 +27,11 @@ pub fn visit_with(saved: Str, by_touch: Bool = false) -> BrowserTab {
 }
 
 // The drop of a first visit, paused at once, with the camera settled on Marina.
-pub fn visit_first_drop(width: Int = 1280, height: Int = 800, by_touch: Bool = false) -> BrowserTab {
+pub fn visit_first_drop(
+  width: Int = 1280,
+  height: Int = 800,
+  by_touch: Bool = false,
+) -> BrowserTab {
   tab = visit_with(encode(Kept { pond: Pond() }), by_touch: by_touch)
   tab.resize(width, height)
   wait(4s)

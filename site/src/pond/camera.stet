@@ -7,13 +7,19 @@ import ./water { drop_radius }
 // A depth of 0 shows the whole drop, and 1, 2 and 3 show each generation of the watched line.
 pub const deepest = 3
 
+// The water that's shown round a swimmer. On a phone it's only a little more than the longest
+// fringe, since the smallest mother has to fill most of the view there.
+const roomy_margin = 75.0
+const phone_margin = 36.0
+
 // The circle to keep in view at each whole depth.
-fn shots(pond: Pond) -> [Circle; 4] {
+fn shots(pond: Pond, is_phone: Bool = false) -> [Circle; 4] {
   swimmer = pond.watched()
   [_, daughter, granddaughter] = pond.line_circles()
 
   // The camera draws back for a few seconds after a birth, to show her sisters rolling out too.
-  margin = 75.0 + 130.0 * (1.0 - ease((swimmer.age - 3.0) / 4.0))
+  settled_margin = if is_phone { phone_margin } else { roomy_margin }
+  margin = mix(205.0, settled_margin, ease((swimmer.age - 3.0) / 4.0))
   [
     Circle { center: Vector {}, radius: drop_radius * 1.04 },
     Circle { center: swimmer.position, radius: margin + anatomy.unfolded_radius(swimmer.globe) },
@@ -24,9 +30,9 @@ fn shots(pond: Pond) -> [Circle; 4] {
 
 // The scale changes at an even rate, and the center keeps pace with it, so that the inner circle
 // never leaves the view on the way in.
-fn shot_at(pond: Pond, depth: F64) -> Circle {
+fn shot_at(pond: Pond, depth: F64, is_phone: Bool = false) -> Circle {
   level = depth.floor().to_int_clamped(0, deepest - 1)
-  all = shots(pond)
+  all = shots(pond, is_phone: is_phone)
   (outer, inner) = (all[level], all[level + 1])
   radius = mix(outer.radius.ln(), inner.radius.ln(), depth - F64(level)).exp()
   left_to_go = (radius - inner.radius) / (outer.radius - inner.radius)
@@ -67,9 +73,9 @@ pub fn Camera.move_out_a_generation(edit self) {
   @wanted_depth = max(min(@wanted_depth, 1.0), @wanted_depth - 1.0)
 }
 
-pub fn Camera.follow(edit self, pond: Pond, seconds: F64) {
+pub fn Camera.follow(edit self, pond: Pond, seconds: F64, is_phone: Bool = false) {
   @depth = mix(@wanted_depth, @depth, (-3.0 * seconds).exp())
-  target = shot_at(pond, @depth)
+  target = shot_at(pond, @depth, is_phone: is_phone)
   if subject_of(pond) != @subject_id {
     @subject_id = subject_of(pond)
     @lag = @shot.center - target.center
@@ -82,11 +88,17 @@ pub fn Camera.follow(edit self, pond: Pond, seconds: F64) {
   @shot = Circle { center: target.center + @lag, radius: target.radius * @scale_lag.exp() }
 }
 
-// How the drop maps onto a picture of some size, in pixels.
-pub data Viewport { shot: Circle, width: F64, height: F64 }
+// How the drop maps onto a picture of some size, in pixels. The shot keeps out of the strips at the
+// picture's `top` and `bottom`, which are for a phone's controls.
+pub data Viewport { shot: Circle, width: F64, height: F64, top: F64 = 0.0, bottom: F64 = 0.0 }
 
-pub fn Viewport.middle(self) -> Vector { Vector { x: @width / 2.0, y: @height / 2.0 } }
-pub fn Viewport.half_span(self) -> F64 { max(1.0, min(@width, @height) / 2.0) }
+fn Viewport.clear_height(self) -> F64 { @height - @top - @bottom }
+
+pub fn Viewport.middle(self) -> Vector {
+  Vector { x: @width / 2.0, y: @top + @clear_height() / 2.0 }
+}
+
+pub fn Viewport.half_span(self) -> F64 { max(1.0, min(@width, @clear_height()) / 2.0) }
 pub fn Viewport.scale(self) -> F64 { @half_span() / @shot.radius }
 
 pub fn Viewport.to_pixels(self, point: Vector) -> Vector {
@@ -103,6 +115,6 @@ pub fn Viewport.project(self, circle: Circle) -> Circle {
 
 // Whether any of a circle that's given in pixels could be in the picture.
 pub fn Viewport.shows(self, circle: Circle) -> Bool {
-  away = circle.center - @middle()
+  away = circle.center - Vector { x: @width, y: @height } / 2.0
   away.x.abs() < @width / 2.0 + circle.radius and away.y.abs() < @height / 2.0 + circle.radius
 }

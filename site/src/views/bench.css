@@ -38,9 +38,36 @@ header p {
   padding: 0;
 }
 
-@media (max-width: 760px) {
+@media (max-width: 760px), (max-height: 520px) {
   .bench {
-    border-inline-start: 0;
-    border-top: 1px solid var(--line);
+    grid-area: bench;
+    border: solid var(--line);
+    border-width: 1px 0 0;
+  }
+}
+
+@media (max-height: 520px) and (min-width: 560px) {
+  .bench {
+    border-width: 0 0 1px 1px;
+  }
+}
+
+/* Here the bench has given up some of its height to the picture or the tools. */
+@media (max-width: 760px) and (max-height: 680px), (max-height: 520px) {
+  .bench {
+    gap: 0.1rem;
+    padding-top: 0.1rem;
+  }
+
+  header {
+    align-items: center;
+  }
+
+  h1 {
+    font-size: 1.2rem;
+  }
+
+  header p {
+    display: none;
   }
 }

@@ -51,8 +51,33 @@ button[aria-pressed="true"] {
 
 @media (max-width: 760px), (max-height: 520px) {
   .dock {
-    bottom: 0.5rem;
+    position: relative;
+    inset: auto;
+    grid-area: dock;
     gap: 0.1rem;
+    margin-bottom: 0.5rem;
     padding: 0.3rem;
+  }
+}
+
+/* A touch screen's buttons are large, and here they'd leave the dimmer no room. */
+@media (max-width: 400px), (max-height: 520px) and (min-width: 560px) {
+  .dock {
+    gap: 0;
+    max-width: calc(100% - 0.5rem);
+  }
+
+  .dimmer {
+    gap: 0.3rem;
+    padding-inline: 0.3rem;
+  }
+
+  .feed {
+    padding-inline: 0.5rem;
+    font-size: 0.85rem;
+  }
+
+  .feed :global(svg) {
+    display: none;
   }
 }

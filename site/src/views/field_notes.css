@@ -51,7 +51,11 @@ h2 span {
 
 @media (max-width: 760px), (max-height: 520px) {
   .suggestion {
-    bottom: 3.5rem;
+    position: relative;
+    inset: auto;
+    grid-area: hint;
+    align-self: end;
+    margin-bottom: 0.2rem;
     max-width: calc(100% - 1rem);
     padding: 0.15rem 0.6rem;
     font-size: 0.85rem;

@@ -1,5 +1,6 @@
 // The view through the eyepiece, and the keeper's hands on it.
 import browser
+import page { Rect }
 import extra/gestures
 import ../keeper
 import ../paint/scene
@@ -19,13 +20,22 @@ var hand: Vector? = none
 var has_pinched = false
 var is_over_globe = false
 
-fn viewport(width: F64, height: F64) -> Viewport {
-  Viewport { shot: keeper.camera.shot, width, height }
+fn box_of(selector: Str) -> Rect { page.rect(selector) else panic("the stage is always drawn") }
+
+// Painting, taps and drags all go by this. The styles decide how much of the picture is clear.
+fn viewport() -> Viewport {
+  (picture, clearing) = (box_of("canvas"), box_of(".clearing"))
+  top = clearing.y - picture.y
+  Viewport {
+    shot: keeper.camera.shot,
+    width: picture.width,
+    height: picture.height,
+    top,
+    bottom: picture.height - clearing.height - top,
+  }
 }
 
-fn point_of(event: PointerEvent) -> Vector {
-  viewport(event.width, event.height).to_drop(Vector { x: event.x, y: event.y })
-}
+fn point_of(event: PointerEvent) -> Vector { viewport().to_drop(Vector { x: event.x, y: event.y }) }
 
 fn globe_under(event: PointerEvent) -> Size? {
   picking.globe_at(keeper.pond, point_of(event), keeper.camera.level())
@@ -62,9 +72,12 @@ fn animate(canvas: HTMLCanvasElement) {
   var last_frame = await Window.next_frame()
   loop {
     now = await Window.next_frame()
-    keeper.pass_time(min((now - last_frame) / 1000.0, longest_frame_seconds))
+
+    // Only a phone keeps a strip of the picture for the trail.
+    is_phone = viewport().top > 0.0
+    keeper.pass_time(min((now - last_frame) / 1000.0, longest_frame_seconds), is_phone)
     last_frame = now
-    port = viewport(F64(canvas.client_width), F64(canvas.client_height))
+    port = viewport()
     if @hand is some(pixel) { keeper.move_lamp(port.to_drop(pixel)) }
     sharpen(canvas, pen, port)
     scene.paint(pen, port, keeper.pond, keeper.departed, keeper.camera.level())
@@ -97,4 +110,5 @@ pub view Stage() {
     on.pointercancel={cancel(event)}
     on.wheel.prevent={keeper.zoom_by(gestures.wheel(event, always_zooms: true).scale)}
   ></canvas>
+  <div class="clearing"></div>
 }

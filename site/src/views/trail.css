@@ -25,7 +25,10 @@ button[aria-pressed="true"] {
 
 @media (max-width: 760px), (max-height: 520px) {
   .trail {
-    top: 0.5rem;
+    position: relative;
+    inset: auto;
+    grid-area: trail;
+    margin-top: 0.5rem;
   }
 
   button {
