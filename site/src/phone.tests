@@ -6,7 +6,7 @@ import ./pond/geometry { Circle, Vector }
 import ./pond/pond { Pond }
 import ./saves { Kept, encode }
 import ./sight { color, is_in_sight, wall_in_view, young_in }
-import ./visitor { alone, tap_at, visit_first_drop, visit_with, wild, zoomed_on }
+import ./visitor { about_to_open, alone, tap_at, visit_first_drop, visit_with, wild, zoomed_on }
 
 with test_tabs
 
@@ -159,4 +159,22 @@ test "in every layout, a tap picks the daughter under it, and the lamp stays und
     wait(300ms)
     expect color(tab, finger).r > 220
   }
+}
+
+// Marina has just opened, and the drop is paused again.
+fn let_her_open(tab: BrowserTab) {
+  tab.click("Resume")
+  wait(2500ms)
+  tab.click("Pause")
+}
+
+test "the notices of an opening can be read beside the picture on a phone held sideways" {
+  tab = visit_with(encode(Kept { pond: about_to_open(true) }))
+  tab.resize(844, 390)
+  let_her_open(tab)
+  expect tab.has_text(css(".toast"), "Field note: An opening")
+  expect tab.has_text(css(".toast"), "Marina has opened")
+  picture = tab.bounding_box(css("canvas"))
+  expect tab.bounding_boxes(css(".toast")).all(notice => not notice.overlaps(picture))
+  expect are_in_reach(tab, ".toast", 844, 390)
 }
