@@ -6,7 +6,9 @@ import ./pond/geometry { Circle, Vector }
 import ./pond/pond { Pond }
 import ./saves { Kept, encode }
 import ./sight { color, is_in_sight, wall_in_view, young_in }
-import ./visitor { about_to_open, alone, tap_at, visit_first_drop, visit_with, wild, zoomed_on }
+import ./visitor {
+  about_to_open, alone, just_before_opening, tap_at, visit_first_drop, visit_with, wild, zoomed_on,
+}
 
 with test_tabs
 
@@ -177,4 +179,22 @@ test "the notices of an opening can be read beside the picture on a phone held s
   picture = tab.bounding_box(css("canvas"))
   expect tab.bounding_boxes(css(".toast")).all(notice => not notice.overlaps(picture))
   expect are_in_reach(tab, ".toast", 844, 390)
+}
+
+// Three show at once, and a warning comes on top of those.
+test "on any phone, the most notices that can show are all clear of the picture and the tools" {
+  set_time_limit(120s)
+  var pond = alone(wild(100, 100, first_id: 164))
+  pond.water.brightness = 100
+  pond.water.move_lamp(pond.watched().position)
+  damaged = encode(Kept { pond: just_before_opening(pond) }).replace(`"diary":[]`, `"diary":1`)
+  tab = visit_with(damaged, by_touch: each(true, false))
+  let_her_open(tab)
+  expect tab.count(css(".toast")) == 4 and tab.has_text(css(".toast"), "Quilanthe has opened")
+  for (width, height) in phones {
+    tab.resize(width, height)
+    picture = tab.bounding_box(css("canvas"))
+    expect tab.bounding_boxes(css(".toast")).all(notice => not notice.overlaps(picture))
+    expect are_in_reach(tab, ".toast, .suggestion, .dock", width, height)
+  }
 }

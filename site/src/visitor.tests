@@ -47,7 +47,11 @@ pub fn saved_in(tab: BrowserTab) -> Kept {
 pub fn about_to_open(is_watched: Bool) -> Pond {
   var tended = Pond()
   if not is_watched { _ = tended.watch(tended.swimmers[3].globe.id) }
-  var ahead = copy tended
+  just_before_opening(tended)
+}
+
+pub fn just_before_opening(pond: Pond) -> Pond {
+  var tended = copy pond, ahead = copy pond
   ahead.advance(1.0)
   while ahead.advance(1.0).is_empty() { tended.advance(1.0) }
   tended
