@@ -55,12 +55,6 @@ main {
   color: var(--lamp);
 }
 
-@media (max-width: 760px) {
-  .toasts {
-    --toasts-inset: auto 0.5rem 0.5rem 0.5rem;
-  }
-}
-
 /* On a phone, each control has a place of its own, and the camera keeps to the clearing between
    them. That has to be 224 pixels each way for the smallest mother to be 150 across. The hint's row
    holds two lines, so that the picture doesn't jump when the hint changes. */
@@ -73,7 +67,7 @@ main {
     position: relative;
     grid-template:
       [picture-start] "trail" auto
-      "clearing" minmax(0, 1fr)
+      "clearing" minmax(7rem, 1fr)
       "hint" minmax(2.8rem, auto)
       "dock" auto [picture-end]
       "bench" var(--bench-height)
@@ -83,12 +77,23 @@ main {
   .eyepiece {
     display: contents;
   }
+
+  /* Notices lie over the bench, and scroll before they'd spill out of it. The list sets a limit of
+     its own inline. */
+  .toasts {
+    --toasts-inset: auto 0.5rem 0.25rem 0.5rem;
+    width: auto;
+    max-width: none;
+    max-height: calc(var(--bench-height) - 0.25rem) !important;
+    overflow-y: auto;
+  }
 }
 
 /* Held sideways, it has no height to spare, so the hint and the tools go under the bench. */
 @media (max-height: 520px) and (min-width: 560px) {
   :root {
     --bench-width: min(24rem, 50vw);
+    --bench-height: calc(100dvh - 7rem);
   }
 
   main {
@@ -99,5 +104,20 @@ main {
       "clearing dock" auto [picture-end]
       / [picture-start] minmax(0, 1fr) [picture-end] var(--bench-width);
     background: var(--night);
+  }
+
+  .toasts {
+    --toasts-inset: 0.25rem 0.5rem auto auto;
+    width: calc(var(--bench-width) - 1rem);
+  }
+}
+
+/* Four notices have to fit on the shortest bench. */
+@media (max-width: 760px) and (max-height: 680px), (max-height: 520px) {
+  .toast {
+    margin-top: 0.15rem;
+    padding: 0.15rem 0.15rem 0.15rem 0.6rem;
+    font-size: 0.8rem;
+    line-height: 1.2;
   }
 }
