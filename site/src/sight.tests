@@ -60,6 +60,36 @@ fn patches(wall: Circle, is_marked: fn([Vector]) -> Bool) -> List<Vector> {
   middles
 }
 
+// The lamp's marker with its rays, if its disk is painted within 160 pixels of this point.
+pub fn marker_near(tab: BrowserTab, point: Vector) -> Circle? {
+  picture = tab.bounding_box(css("canvas"))
+  nearby = grid(point, 20, 8.0)
+    .filter(it => 8.0 < it.x < picture.width - 8.0 and 8.0 < it.y < picture.height - 8.0)
+    .sorted_by(it => it.distance_to(point).to_int_clamped(0, 1000))
+  var center = try nearby.first_where(it => grid(it, 1, 1.0).all(spot => is_lamplit(tab, spot)))
+  for _ in 0..2 {
+    var total = Vector {}
+    disk = grid(center, 4, 2.0).filter(spot => is_lamplit(tab, spot))
+    for spot in disk { total += spot }
+    center = total / F64(disk.size)
+  }
+
+  Circle { center, radius: 14.0 }
+}
+
+// A square of points that reaches this many steps from its middle.
+fn grid(middle: Vector, steps: Int, pitch: F64) -> List<Vector> {
+  side = 2 * steps + 1
+  List.filled_by(side * side, i => {
+    middle + Vector { x: F64(i % side - steps), y: F64(i / side - steps) } * pitch
+  })
+}
+
+fn is_lamplit(tab: BrowserTab, at: Vector) -> Bool {
+  shade = color(tab, at)
+  shade.r >= 175 and 120 <= shade.b <= 200 and (shade.r - shade.g).abs() < 25
+}
+
 // Whether all of a circle is in the picture, with no control or notice over it.
 pub fn is_in_sight(tab: BrowserTab, circle: Circle) -> Bool {
   picture = tab.bounding_box(css("canvas"))
