@@ -60,11 +60,12 @@ fn patches(wall: Circle, is_marked: fn([Vector]) -> Bool) -> List<Vector> {
   middles
 }
 
-// The lamp's marker with its rays, if its disk is painted within 160 pixels of this point.
+// The lamp's marker with its rays, if its disk shows within 160 pixels of this point. The lamp's
+// own glow is as pale, so what's painted behind a control isn't looked at.
 pub fn marker_near(tab: BrowserTab, point: Vector) -> Circle? {
-  picture = tab.bounding_box(css("canvas"))
+  clearing = clearing_of(tab)
   nearby = grid(point, 20, 8.0)
-    .filter(it => 8.0 < it.x < picture.width - 8.0 and 8.0 < it.y < picture.height - 8.0)
+    .filter(center => clearing.has(Circle { center, radius: 9.0 }))
     .sorted_by(it => it.distance_to(point).to_int_clamped(0, 1000))
   var center = try nearby.first_where(it => grid(it, 1, 1.0).all(spot => is_lamplit(tab, spot)))
   for _ in 0..2 {
@@ -91,14 +92,23 @@ fn is_lamplit(tab: BrowserTab, at: Vector) -> Bool {
 }
 
 // Whether all of a circle is in the picture, with no control or notice over it.
-pub fn is_in_sight(tab: BrowserTab, circle: Circle) -> Bool {
-  picture = tab.bounding_box(css("canvas"))
+pub fn is_in_sight(tab: BrowserTab, circle: Circle) -> Bool { clearing_of(tab).has(circle) }
+
+data Clearing { picture: BoundingBox, covers: List<BoundingBox> }
+
+fn clearing_of(tab: BrowserTab) -> Clearing {
+  Clearing {
+    picture: tab.bounding_box(css("canvas")),
+    covers: tab.bounding_boxes(css(".trail, .suggestion, .dock, .toast, .bench")),
+  }
+}
+
+fn Clearing.has(self, circle: Circle) -> Bool {
   (center, radius) = (circle.center, circle.radius)
-  in_window = Circle { center: center + Vector { x: picture.x, y: picture.y }, radius }
-  covers = tab.bounding_boxes(css(".trail, .suggestion, .dock, .toast, .bench"))
-  radius <= center.x <= picture.width - radius
-    and radius <= center.y <= picture.height - radius
-    and not covers.any(box => touches(box, in_window))
+  in_window = Circle { center: center + Vector { x: @picture.x, y: @picture.y }, radius }
+  radius <= center.x <= @picture.width - radius
+    and radius <= center.y <= @picture.height - radius
+    and not @covers.any(box => touches(box, in_window))
 }
 
 fn touches(box: BoundingBox, circle: Circle) -> Bool {

@@ -1,21 +1,19 @@
 // What the keeper's instruments add to the picture.
 import browser
 import math { tau }
+import page { Rect }
 import ../pond/anatomy
 import ../pond/geometry { Circle, Vector, toward }
+import ../pond/marker
 import ../pond/pond { Pond }
 import ../pond/water { Water }
 import ../words/names { name_of }
 import ./brush { Brush, lamplight, white }
 
-// When the lamp is out of the picture, a smaller one waits at the edge, on the side where it is.
-pub fn paint_lamp(brush: Brush, water: Water) {
+// When the lamp is out of the picture or behind one of `covers`, a smaller one waits in sight.
+pub fn paint_lamp(brush: Brush, water: Water, covers: [Rect]) {
   lamp = brush.port.to_pixels(water.lamp)
-  at = Vector {
-    x: min(max(lamp.x, 20.0), brush.port.width - 20.0),
-    y: min(max(lamp.y, 20.0), brush.port.height - 20.0),
-  }
-
+  at = marker.place(brush.port, lamp, covers)
   size = if at == lamp { 11.0 } else { 6.0 }
   glare = F64(water.brightness) / 100.0
   brush.glow(Circle { center: at, radius: size }, lamplight, [(0.0, glare), (1.0, glare * 0.8)])

@@ -1,5 +1,6 @@
 // One whole picture of the drop.
 import browser
+import page { Rect }
 import ../pond/camera { Viewport }
 import ../pond/pond { Departure, Pond }
 import ../pond/geometry { ease }
@@ -17,6 +18,7 @@ pub fn paint(
   pond: Pond,
   departed: [Departure],
   level: Int,
+  covers: [Rect],
 ) {
   brush = Brush { pen, port, pixel_ratio: pen.get_transform().a, seconds: pond.seconds }
   pen.line_cap = :round
@@ -26,7 +28,7 @@ pub fn paint(
   for swimmer in pond.swimmers[1..] { paint_neighbor(brush, swimmer, pond.water) }
   globes.paint_swimmer(brush, pond.watched(), pond.water)
   marks.paint_next_in_line(brush, pond, level)
-  marks.paint_lamp(brush, pond.water)
+  marks.paint_lamp(brush, pond.water, covers)
 }
 
 // Close up, the others are fainter and coarser, so that the watched family stands out. That's much

@@ -5,7 +5,7 @@ import extra/gestures
 import ../keeper
 import ../paint/scene
 import ../pond/camera { Viewport }
-import ../pond/geometry { Vector }
+import ../pond/geometry { Circle, Vector }
 import ../pond/picking
 
 // A hidden tab gets no frames, so a longer gap than this isn't counted.
@@ -33,6 +33,17 @@ fn viewport() -> Viewport {
     top,
     bottom: picture.height - clearing.height - top,
   }
+}
+
+// What lies over the picture, for the lamp's marker to keep clear of. A lamp that's being dragged
+// across the picture stays under the hand, whatever is there.
+fn covers(port: Viewport) -> List<Rect> {
+  if @hand is some(center) and port.shows(Circle { center, radius: 0.0 }) { return [] }
+  picture = box_of("canvas")
+  [".trail", ".suggestion", ".dock", ".toasts:has(.toast)"]
+    .filter_map(selector => page.rect(selector))
+    .filter(box => box.overlaps(picture))
+    .map(box => Rect { ..box, x: box.x - picture.x, y: box.y - picture.y })
 }
 
 fn point_of(event: PointerEvent) -> Vector { viewport().to_drop(Vector { x: event.x, y: event.y }) }
@@ -80,7 +91,7 @@ fn animate(canvas: HTMLCanvasElement) {
     port = viewport()
     if @hand is some(pixel) { keeper.move_lamp(port.to_drop(pixel)) }
     sharpen(canvas, pen, port)
-    scene.paint(pen, port, keeper.pond, keeper.departed, keeper.camera.level())
+    scene.paint(pen, port, keeper.pond, keeper.departed, keeper.camera.level(), covers(port))
   }
 }
 
