@@ -1,10 +1,13 @@
 // The picture is true to the family. These tests go by the pixels that the page paints.
+import math { tau }
 import test_tabs { BrowserTab, css, role, wait }
 import ./life/globe { Globe, growth_per_bud }
-import ./pond/geometry { Circle, Vector }
+import ./pond/geometry { Circle, Vector, toward }
+import ./pond/pond { Departure, Fate, Pond, SavedPond }
+import ./pond/swimmer { Swimmer }
 import ./saves { Kept, encode }
-import ./sight { wall_in_view, young_in }
-import ./visitor { alone, number, visit_first_drop, visit_with, wild }
+import ./sight { color, wall_in_view, young_in }
+import ./visitor { about_to_open, alone, number, visit_first_drop, visit_with, wild }
 
 with test_tabs
 
@@ -59,4 +62,122 @@ test "a granddaughter is painted with as many buds as her card says" {
   tab = visit_alone(mother)
   expect number(tab, ".granddaughter .forming .amount") == count
   expect count_inside(tab, 3) == count
+}
+
+// Where a swimmer is in a picture of the whole drop.
+fn in_whole_drop(swimmer: Swimmer) -> Circle {
+  scale = 400.0 / 1040.0
+  Circle { center: middle + swimmer.position * scale, radius: swimmer.circle().radius * scale }
+}
+
+fn visit_whole(pond: Pond) -> BrowserTab {
+  tab = visit_with(encode(Kept { pond }))
+  tab.click("Drop")
+  wait(3s)
+  tab
+}
+
+fn ring(circle: Circle, count: Int) -> List<Vector> {
+  List.filled_by(count, i => circle.center + toward(tau * F64(i) / F64(count)) * circle.radius)
+}
+
+// Whether this circle is greener than the water beyond it, all the way round.
+fn is_painted(tab: BrowserTab, wall: Circle) -> Bool {
+  inside = ring(Circle { ..wall, radius: wall.radius - 1.0 }, 12)
+  outside = ring(Circle { ..wall, radius: wall.radius * 1.25 }, 12)
+  List.filled_by(12, i => color(tab, inside[i]).g - color(tab, outside[i]).g).all(it => it > 20)
+}
+
+test "in the whole first drop, Marina, Tamara, Osilda and Haluna are each painted in their places" {
+  tab = visit_whole(Pond())
+  places = [(352.0, 423.0, 49.0), (521.0, 300.0, 42.0), (233.0, 327.0, 33.0), (594.0, 562.0, 55.0)]
+  for (x, y, radius) in places {
+    expect is_painted(tab, Circle { center: Vector { x, y }, radius })
+  }
+}
+
+// Wild swimmers at these places. The first is followed, and the last is the first to leave.
+fn drop_of(places: [Vector]) -> Pond {
+  swimmers =
+    List.filled_by(places.size, i => Swimmer.wild(wild(34, 20, first_id: 100 * i), places[i]))
+  Pond.from_stand_in(SavedPond { swimmers, next_id: 10_000 }) else panic("two share an id")
+}
+
+// That's one too many.
+fn crowd() -> Pond {
+  drop_of(ring(Circle { center: Vector {}, radius: 750.0 }, 12) + [Vector { x: 100.0, y: -180.0 }])
+}
+
+test "every swimmer of a crowd is painted in her place" {
+  pond = crowd()
+  tab = visit_whole(pond)
+  for swimmer in pond.swimmers { expect is_painted(tab, in_whole_drop(swimmer)) }
+}
+
+// The followed one's radius is 96, so a unit of the drop is 400 / 171 pixels, and the wall of one
+// who's 230 to her right is at 762. Close up, a neighbor is faint.
+test "close up, a neighbor who's partly in view is painted" {
+  tab = visit_with(encode(Kept { pond: drop_of([Vector { x: 500.0 }, Vector { x: 730.0 }]) }))
+  wait(4s)
+  (wall, water) = (Vector { x: 763.0, y: 400.0 }, Vector { x: 722.0, y: 400.0 })
+  expect color(tab, wall).g > color(tab, water).g + 25
+}
+
+fn next_departure(pond: Pond, fate: Fate) -> Departure {
+  var ahead = copy pond
+  loop {
+    if ahead.advance(0.25).first_where(gone => gone.fate == fate) is some(gone) { return gone }
+  }
+}
+
+// How much greener each point is for one who has gone, this long after she went. The departed
+// aren't saved, so a reload gives the same picture without her.
+fn traces_of(gone: Departure, pond: Pond, later: F64, points: [Vector]) -> List<Int> {
+  tab = visit_whole(pond)
+  tab.click("Resume")
+  wait(Duration.from_ms(((gone.seconds - pond.seconds + later) * 1000.0).to_int_clamped(0, 60_000)))
+  tab.click("Pause")
+  wait(1s)
+  with_her = points.map(at => color(tab, at).g)
+  tab.reload()
+  tab.click("Drop")
+  wait(4s)
+  List.filled_by(points.size, i => with_her[i] - color(tab, points[i]).g)
+}
+
+test "a mother's torn wall is seen a second after she opens, and is gone after six" {
+  set_time_limit(120s)
+  pond = about_to_open(each(true, false))
+  gone = next_departure(pond, :opened)
+  wall = in_whole_drop(gone.swimmer)
+
+  // Each spoke crosses the band that the shreds draw back through, at every pixel.
+  spokes = ring(Circle { center: Vector {}, radius: 1.0 }, 24)
+  points =
+    spokes.flat_map(way => List.filled_by(28, i => wall.center + way * (wall.radius + F64(i))))
+  later = each(1.0, 6.0)
+  traces = traces_of(gone, pond, later, points)
+  if later == 1.0 {
+    expect traces.chunks(28).list().count(spoke => spoke.any(amount => amount > 70)) >= 11
+  } else {
+    expect traces.all(amount => amount.abs() <= 2)
+  }
+}
+
+test "a swimmer who leaves a crowd is still seen after a second, and is gone after six" {
+  set_time_limit(120s)
+  pond = crowd()
+  gone = next_departure(pond, :left)
+  wall = in_whole_drop(gone.swimmer)
+
+  // She swims straight out from the middle, and this is every second pixel of her way to the rim.
+  way = toward(gone.swimmer.position.angle())
+  points = List.filled_by(170, i => wall.center + way * (2.0 * F64(i) - wall.radius))
+  later = each(1.0, 6.0)
+  traces = traces_of(gone, pond, later, points)
+  if later == 1.0 {
+    expect traces[..48].count(amount => amount > 5) >= 30
+  } else {
+    expect traces.all(amount => amount.abs() <= 2)
+  }
 }
