@@ -18,11 +18,11 @@ const phones: List<(Int, Int)> = [
   (761, 320), (844, 390), (956, 440),
 ]
 
-// The longest fringe adds a fifth to her width.
+// The longest fringe adds 22% to her width.
 fn expect_mother_in_sight(tab: BrowserTab) {
   wall = wall_in_view(tab)
   expect wall.radius * 2.0 >= 150.0
-  expect is_in_sight(tab, Circle { ..wall, radius: wall.radius * 1.2 })
+  expect is_in_sight(tab, Circle { ..wall, radius: wall.radius * 1.22 })
 }
 
 // A notebook in which this is the only thing left to try, so that it's the hint.

@@ -181,3 +181,45 @@ test "a swimmer who leaves a crowd is still seen after a second, and is gone aft
     expect traces.all(amount => amount.abs() <= 2)
   }
 }
+
+// Whether strands cross this circle. They're paler than the water on either side of them, and
+// there are too few motes to pass for them.
+fn has_strands(tab: BrowserTab, circle: Circle) -> Bool {
+  reds = ring(circle, 251).map(at => color(tab, at).r)
+  water = reds.sorted()[125]
+  reds.count(red => red > water + 15) >= 5
+}
+
+// How many pixels her fringe reaches beyond her wall.
+fn fringe_reach(tab: BrowserTab, wall: Circle) -> F64 {
+  var reached = 0.0, beyond = 96.0
+  while beyond - reached > 1.0 {
+    halfway = (reached + beyond) / 2.0
+    circle = Circle { ..wall, radius: wall.radius + halfway }
+    if has_strands(tab, circle) { reached = halfway } else { beyond = halfway }
+  }
+
+  reached
+}
+
+test "a stronger swimmer has a longer fringe, and the strongest three times the weakest's" {
+  set_time_limit(120s)
+  var mother = wild(34, 100), reaches = List<F64>()
+  for strength in [10, 55, 100] {
+    while mother.power() < strength { mother.live_a_moment(100, 0) }
+    tab = visit_alone(mother)
+    expect number(tab, ".swimmer .forming .amount") == strength
+
+    // With 4,000 cells, her wall is this wide at any strength.
+    wall = Circle { center: middle, radius: 268.0 }
+    expect wall_in_view(tab).radius.is_near(wall.radius, 2.0)
+    reaches.push(fringe_reach(tab, wall))
+    tab.close()
+  }
+
+  expect 0.0 < reaches[0] < reaches[1] < reaches[2]
+  expect reaches[2] >= 3.0 * reaches[0]
+
+  // A phone leaves her just this much room.
+  expect reaches[2] <= 0.22 * 268.0
+}

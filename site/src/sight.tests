@@ -7,7 +7,7 @@ import ./pond/geometry { Circle, Vector, toward }
 pub fn color(tab: BrowserTab, at: Vector) -> TestColor { tab.color_at(css("canvas"), at.x, at.y) }
 
 // The water and a swimmer's fringe are bluer than this, and the lamp is redder.
-pub fn is_green(shade: TestColor) -> Bool { shade.g - shade.b >= 14 and shade.g > shade.r }
+fn is_green(shade: TestColor) -> Bool { shade.g - shade.b >= 14 and shade.g > shade.r }
 
 // The wall of the globe that the camera is on, found from above her and from below.
 pub fn wall_in_view(tab: BrowserTab) -> Circle {
