@@ -2,8 +2,9 @@
 import json { Json }
 import ../life/care { Care, Percent }
 import ../life/globe { Globe }
-import ../life/promises { adds_fresh_ids, copies_among, is_outgrown }
+import ../life/promises { adds_fresh_ids, copies_among, copies_within, is_outgrown }
 import ./anatomy
+import ./berth
 import ./geometry { Circle, Vector }
 import ./roster {
   accounts_for_all, are_ids_sound, copies_in, has_each_once, has_same_globes, keeps_following,
@@ -29,7 +30,7 @@ pub type Pond {
   pub readonly swimmers: List<Swimmer> where it.size > 0,
   // The globe that the keeper last chose. The watched line runs through her.
   favorite_id: Size = 0,
-  next_id: Size,
+  pub readonly next_id: Size,
   pub readonly seconds: F64 = 0.0,
   since_moment: F64 = 0.0,
   moments: Size = 0,
@@ -38,8 +39,9 @@ pub type Pond {
   claim every swimmer in @swimmers { not is_outgrown(swimmer.globe) }
   // Nobody is in two places, and an id is never given twice.
   claim has_each_once(@swimmers, @next_id)
-  // However long it runs, no globe moves to another parent or changes a trait that was fixed.
-  claim every method {
+  // However long it runs, no globe moves to another parent or changes a trait that was fixed. Of
+  // one who's let in, only whoever held her meanwhile can say that.
+  claim every method except [let_in] {
     @next_id >= old @next_id and keeps_sightings(old @swimmers, @swimmers, old @next_id)
   }
 
@@ -155,6 +157,39 @@ pub fn Pond.watch(edit self, id: Size) -> Int? {
   }
 
   @line().find_where(globe => globe.id == id)
+}
+
+// Takes out the watched swimmer. Whoever was nearest to her is watched next.
+pub fn Pond.take_out(edit self) -> Swimmer {
+  require @swimmers.size > 1
+  claim identical(result, (old @swimmers)[0]) and @next_id == old @next_id
+  claim is_permutation(@swimmers, (old @swimmers)[1..])
+
+  taken = @swimmers.remove(0)
+  distances = @swimmers.map(swimmer => swimmer.position.distance_to(taken.position))
+  var nearest = 0
+  for i, distance in distances {
+    if distance < distances[nearest] { nearest = i }
+  }
+
+  @swimmers.swap(0, nearest)
+  taken
+}
+
+// She appears by the lamp, and the watched line runs through her to the globe with `favorite_id`.
+pub fn Pond.let_in(edit self, take newcomer: Swimmer, favorite_id: Size) {
+  proved require not is_outgrown(newcomer.globe)
+  proved require every id: Int {
+    copies_in(@swimmers, id) + copies_within(newcomer.globe, id) <= Int(id < @next_id)
+  }
+
+  claim identical(@swimmers[0], Swimmer { ..newcomer, position: @swimmers[0].position })
+  claim identical(@swimmers[1..], old @swimmers) and @next_id == old @next_id
+
+  others = @swimmers.map(swimmer => swimmer.circle())
+  position = berth.near(@water.lamp, newcomer.circle().radius, others)
+  @swimmers.insert(0, Swimmer { ..newcomer, position })
+  @favorite_id = favorite_id
 }
 
 // Lets time pass, and returns those who opened or left meanwhile.

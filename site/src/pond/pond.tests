@@ -29,6 +29,25 @@ test "looking back at the mother doesn't forget the chosen granddaughter" {
   expect pond.path() == (4, 1)
 }
 
+test "when a swimmer is taken out, the one who was nearest to her is watched" {
+  var pond = Pond()
+  (first, nearest) = each((0, 2), (1, 0), (2, 0), (3, 1))
+  _ = pond.watch(Pond().swimmers[first].globe.id)
+  expect pond.take_out() == Pond().swimmers[first]
+  expect pond.watched() == Pond().swimmers[nearest] and pond.swimmers.size == 3
+}
+
+test "a swimmer who's let in is watched, with the granddaughter that's named, and is by the lamp" {
+  var pond = Pond()
+  marina = pond.take_out()
+  pond.water.move_lamp(pond.watched().position)
+  pond.let_in(marina, marina.globe.young[3].young[2].id)
+  expect pond.watched().globe == marina.globe and pond.path() == (3, 2)
+
+  // Osilda is under the lamp. Their radiuses are 87 and 127.
+  expect 214.0 < pond.watched().position.distance_to(pond.water.lamp) < 240.0
+}
+
 test "a globe that isn't in the drop can't be watched" {
   var pond = Pond()
   expect pond.watch(99_999) is none
