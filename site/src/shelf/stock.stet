@@ -1,0 +1,108 @@
+// Every globe that the keeper has: the drop and the shelf of jars. Only this file moves a family
+// from one to the other.
+import ../pond/pond { Departure, Pond }
+import ../pond/roster { are_ids_sound }
+import ../pond/swimmer { Swimmer }
+import ../pond/water { Water }
+import ./jar { Jar, Shelf, empty_shelf, swimmers_on }
+import ./whereabouts { copies_held, differs_only_at, keeps_sightings_everywhere, stands_still }
+
+pub type Refusal = every_jar_taken | last_swimmer
+
+pub type Stock { pub readonly pond: Pond, pub readonly shelf: Shelf }
+  // Nobody is in two places, and no id is given twice, in this drop or a later one.
+  claim every id: Int { copies_held(self, id) <= Int(id < @pond.next_id) }
+  claim every method { stands_still(old @shelf, @shelf) }
+  // No globe moves to another parent or changes a fixed trait, whatever jars and drops she's been
+  // in.
+  claim every method { keeps_sightings_everywhere(old self, self) }
+
+// It's none if they share an id, or if a jar has one that the drop is still to give out.
+pub fn Stock.of(take pond: Pond, take shelf: Shelf = empty_shelf) -> Stock? {
+  claim if result is some(stock) {
+    identical(stock.pond, pond) and identical(stock.shelf, shelf)
+  }
+
+  if not are_ids_sound(pond.swimmers + swimmers_on(shelf), pond.next_id) { return none }
+  Stock { pond, shelf }
+}
+
+pub fn Stock.advance(edit self, seconds: F64) -> ignorable List<Departure> {
+  claim identical(@shelf, old @shelf)
+
+  @pond.advance(seconds)
+}
+
+pub fn Stock.watch(edit self, id: Size) -> Int? {
+  claim identical(@shelf, old @shelf)
+
+  @pond.watch(id)
+}
+
+pub fn Stock.change_water(edit self, change: fn(edit Water)) {
+  claim identical(@shelf, old @shelf)
+
+  change(edit @pond.water)
+}
+
+// Moves the watched swimmer to the first empty jar, and returns its place.
+pub fn Stock.keep(edit self, seal: Size) -> Int {
+  spec is_full = every jar in old @shelf { jar is not none }
+  claim fails == (is_full or old @pond.swimmers.size == 1)
+  claim if fails { identical(self, old self) }
+  claim every id: Int { copies_held(self, id) == copies_held(old self, id) }
+  claim if succeeds {
+    (old @shelf)[result] is none
+      and (every i in 0..result { (old @shelf)[i] is not none })
+      and differs_only_at(old @shelf, @shelf, result)
+      and @shelf[result] is some(jar)
+      and identical(jar.swimmer, (old @pond.swimmers)[0])
+  }
+
+  place = @shelf.find_where(jar => jar is none) else fail Refusal.every_jar_taken
+  if @pond.swimmers.size == 1 { fail Refusal.last_swimmer }
+  favorite_id = @pond.line()[2].id
+  @shelf[place] = Jar(@pond.take_out(), favorite_id, seal)
+  place
+}
+
+// Returns false if that jar is no longer on the shelf.
+pub fn Stock.put_back(edit self, jar: Jar) -> Bool {
+  claim result == (old @shelf).has(jar)
+  claim if not result { identical(self, old self) }
+  claim every id: Int { copies_held(self, id) == copies_held(old self, id) }
+
+  // She's as she went in, apart from where she is.
+  claim if (old @shelf).find(jar) is some(place) and (old @shelf)[place] is some(kept) {
+    @shelf[place] is none
+      and differs_only_at(old @shelf, @shelf, place)
+      and identical(@pond.swimmers[0], Swimmer {
+        ..kept.swimmer,
+        position: @pond.swimmers[0].position,
+      })
+      and identical(@pond.swimmers[1..], old @pond.swimmers)
+  }
+
+  place = @shelf.find_where(it => it == jar) else return false
+  emptied = @shelf[place].take() else panic("it was just found")
+  @pond.let_in(emptied.swimmer, emptied.favorite_id)
+  true
+}
+
+// Returns false if that jar is no longer on the shelf.
+pub fn Stock.pour_away(edit self, jar: Jar) -> Bool {
+  claim result == (old @shelf).has(jar) and identical(@pond, old @pond)
+  claim every i, was in old @shelf { identical(@shelf[i], was) or was == jar }
+  claim not @shelf.has(jar)
+
+  place = @shelf.find_where(it => it == jar) else return false
+  @shelf[place] = none
+  true
+}
+
+// Its ids go on from the last drop's. Skipping some gives the wild ones other names and knacks.
+pub fn Stock.draw_fresh_drop(edit self, skipped_ids: Size) {
+  claim identical(@shelf, old @shelf)
+
+  @pond = Pond(@pond.next_id + skipped_ids)
+}

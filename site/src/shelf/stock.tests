@@ -1,0 +1,136 @@
+import ../life/globe { Globe }
+import ../pond/geometry { Vector }
+import ../words/names { name_of }
+
+// The first drop, once this many have been kept. They go in the order Marina, Osilda, Tamara.
+pub fn first_stock(kept: Int = 0) -> Stock {
+  var stock = Stock.of(Pond()) else panic("an empty shelf suits any drop")
+  for _ in 0..kept {
+    _ = stock.keep(0) catch _ { panic("there are only four") }
+  }
+
+  stock
+}
+
+pub fn jar_at(stock: Stock, place: Int) -> Jar { stock.shelf[place] else panic("it's empty") }
+
+fn names_on(stock: Stock) -> List<Text> {
+  stock.shelf.map(jar => jar.map(it => name_of(it.swimmer.globe.id)) else "")
+}
+
+test "each goes in the first empty jar, and the last swimmer stays" {
+  var stock = first_stock(3)
+  expect names_on(stock) == ["Marina", "Osilda", "Tamara", "", "", ""]
+  expect stock.keep(0) fails Refusal.last_swimmer
+  expect stock == first_stock(3)
+  expect stock.put_back(jar_at(stock, 1))
+  _ = stock.watch(first_stock(3).pond.watched().globe.id)
+  expect stock.keep(0) == 1
+  expect names_on(stock) == ["Marina", "Haluna", "Tamara", "", "", ""]
+}
+
+test "if every jar is taken and she's the last too, the refusal is for the jars" {
+  var stock = first_stock(3)
+  stock.draw_fresh_drop(0)
+  for place in 3..6 { expect stock.keep(0) == place }
+  expect stock.keep(0) fails Refusal.every_jar_taken
+  expect stock.pour_away(jar_at(stock, 1))
+  expect stock.keep(0) fails Refusal.last_swimmer
+}
+
+test "a jar whose family has been out and back isn't the one that was meant" {
+  var stock = first_stock(1)
+  expect stock.put_back(jar_at(stock, 0))
+  _ = stock.keep(1)
+  meant = jar_at(stock, 0)
+  expect stock.put_back(meant)
+  _ = stock.keep(2)
+  expect jar_at(stock, 0).swimmer == meant.swimmer
+  expect not stock.put_back(meant) and not stock.pour_away(meant)
+}
+
+test "in another drop, a family grows just as it would have at home in the same care" {
+  var home = first_stock(), away = first_stock(1)
+  away.draw_fresh_drop(each(0, 1, 500))
+  away.advance(each(0.0, 100.0))
+  expect away.put_back(jar_at(away, 0))
+  home.change_water(water => water.brightness = 0)
+  away.change_water(water => water.brightness = 0)
+  expect first_opening(edit away) == first_opening(edit home)
+}
+
+fn first_opening(edit stock: Stock) -> Globe {
+  loop {
+    if stock.advance(0.1).first_where(gone => gone.was_watched) is some(gone) {
+      return gone.swimmer.globe
+    }
+  }
+}
+
+test "a newcomer's sisters stay in a crowd, wild ones from another drop too" {
+  var stock = first_stock(1)
+  stock.draw_fresh_drop(0)
+  while stock.pond.swimmers.size < 12 { stock.advance(0.1) }
+  wild_ids = stock.pond.swimmers.filter(it => it.mother_id is none).map(it => it.globe.id)
+  furthest = stock.pond.swimmers.first_where(it => it.mother_id is none) else panic("none is wild")
+  stock.change_water(water => water.move_lamp(furthest.position * -100.0))
+  expect stock.put_back(jar_at(stock, 0))
+  left = stock.advance(1.0).filter(gone => gone.fate == :left)
+  expect left.size > 0 and left.all(gone => not wild_ids.has(gone.swimmer.globe.id))
+}
+
+type Deed =
+  | keep
+  | put_back(u8)
+  | pour_away(u8)
+  | fresh_drop(u8)
+  | watch(u8)
+  | lamp(i8, i8)
+  | wait(u8)
+
+// What an observer would write down of a family as it goes in a jar.
+data Label { swimmer: Swimmer, line: [Globe; 3] }
+
+fn everyone_in(globe: Globe) -> List<Size> {
+  [globe.id] + globe.young.flat_map(child => everyone_in(child))
+}
+
+test "whatever the keeper does, the shelf is as a plain model says" (deeds: [Deed; 14]) {
+  set_time_limit(120s)
+  var stock = first_stock(), labels: [Label?; 6] = [none; 6]
+  for deed in deeds {
+    was = copy stock.pond
+    match deed {
+      :keep => {
+        free = labels.find_where(label => label is none)
+        if free is some(place) and was.swimmers.size > 1 {
+          expect stock.keep(0) == place
+          labels[place] = Label { swimmer: was.watched(), line: was.line() }
+          nearest = was.swimmers[1..].min_by(it => it.position.distance_to(was.watched().position))
+          expect stock.pond.watched() == nearest
+        } else {
+          expect stock.keep(0) fails _
+        }
+      }
+      :put_back(pick) => if labels[pick % 6].take() is some(label) {
+        expect stock.put_back(jar_at(stock, pick % 6))
+        expect stock.pond.line() == label.line and stock.pond.swimmers[1..] == was.swimmers
+        expect Swimmer { ..stock.pond.watched(), position: label.swimmer.position } == label.swimmer
+      }
+      :pour_away(pick) => if labels[pick % 6].take() is not none {
+        expect stock.pour_away(jar_at(stock, pick % 6)) and stock.pond == was
+      }
+      :fresh_drop(skipped) => stock.draw_fresh_drop(skipped)
+      :watch(pick) => {
+        ids = was.swimmers.flat_map(it => everyone_in(it.globe))
+        _ = stock.watch(ids[Int(pick) * 7 % ids.size])
+      }
+      :lamp(x, y) => stock.change_water(it => it.move_lamp(Vector { x: F64(x), y: F64(y) } * 9.0))
+      :wait(time) => stock.advance(F64(time) / 4.0)
+    }
+
+    expect stock.shelf.map(jar => jar?.swimmer) == labels.map(label => label?.swimmer)
+    ids = (stock.pond.swimmers + swimmers_on(stock.shelf)).flat_map(it => everyone_in(it.globe))
+    expect Set.of(ids).size == ids.size
+  }
+}
