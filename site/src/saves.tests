@@ -1,6 +1,9 @@
 import json { Tree }
 import ./notebook/notebook { Find }
 import ./pond/camera { Camera, Viewport }
+import ./pond/geometry { Vector }
+import ./shelf/stock { first_stock }
+import ./words/names { name_of }
 
 const first_version: Str = embed "pond/golden/first_version.json"
 
@@ -121,5 +124,90 @@ test "nothing that the page saves is refused, from the smallest newborns to the 
   while kept.pond.watched().generation < 5 {
     kept.pond.water.add_pinch(kept.pond.watched().position)
     if kept.pond.advance(0.1).any(gone => gone.was_watched) { expect decode(encode(kept)) == kept }
+  }
+}
+
+pub fn kept_of(stock: Stock) -> Kept { Kept { pond: stock.pond, shelf: stock.shelf } }
+
+// Marina, Osilda and Tamara are in jars, Haluna is in the drop, and there's a field note.
+fn three_jars() -> Kept {
+  Kept { ..kept_of(first_stock(kept: 3)), notebook: sample().notebook }
+}
+
+expect decode(encode(three_jars())) == three_jars()
+
+test "a save from before there were jars has an empty shelf" {
+  expect decode("\{\"pond\":{first_version}}") == Kept { pond: sample().pond, shelf: empty_shelf }
+}
+
+// Ids 0 and 5 are in jar 1, 90 is in jar 2, and 101 and 105 are Haluna's family's.
+const wrong_values: List<Text> = junk + ["0", "5", "90", "101", "105", "999999999999", "1e308"]
+
+test "whatever is wrong with a saved drop or notebook, no jar is lost" {
+  set_time_limit(120s)
+  kept = three_jars()
+  for text in damaged(kept, each("pond", "notebook"), wrong_values[each(0..wrong_values.size)]) {
+    restored = restored_from(text)
+    expect restored.shelf == kept.shelf and lost_jars(text).is_empty()
+    expect Stock.of(restored.pond, shelf: restored.shelf) is not none
+  }
+}
+
+test "whatever is wrong with a saved jar, all else is kept, and the jar is refused or can be used" {
+  set_time_limit(120s)
+  kept = three_jars()
+
+  // The first of these has junk for a shelf, and the rest have it in the first jar.
+  for text in damaged(kept, "shelf", wrong_values[each(0..wrong_values.size)])[1..] {
+    restored = restored_from(text)
+    expect restored.pond == kept.pond and restored.notebook == kept.notebook
+    expect restored.shelf[1..] == kept.shelf[1..]
+    var stock = Stock.of(restored.pond, shelf: restored.shelf) else panic("they don't suit")
+    if restored.shelf[0] is some(jar) {
+      expect stock.put_back(jar)
+      stock.advance(0.5)
+      expect_can_be_drawn(stock.pond)
+    } else {
+      expect lost_jars(text) == [0] or text.contains(`"shelf":[null,`)
+    }
+  }
+}
+
+test "junk for a shelf costs only the jars" {
+  kept = three_jars()
+  text = damaged(kept, "shelf", junk[each(0..junk.size)])[0]
+  expect decode(text) is none and salvage(text) == Kept { ..kept, shelf: empty_shelf }
+}
+
+test "a jar is refused if its mother should have opened, or if it's a copy of an earlier one" {
+  var kept = three_jars()
+  bulk = swimmers_on(kept.shelf)[1].globe.young[0].bulk
+  expect lost_jars(encode(kept).replace("\"bulk\":{bulk},", `"bulk":2000000,`)) == [1]
+  kept.shelf[4] = kept.shelf[0]
+  expect decode(encode(kept)) is none and salvage(encode(kept)) == three_jars()
+}
+
+test "a drop that would give a jarred globe's id again is refused, and the jar isn't" {
+  var stock = first_stock()
+  _ = stock.watch(101)
+  _ = stock.keep(0)
+  text = encode(kept_of(stock)).replace(`"next_id":122`, `"next_id":121`)
+  expect decode(text) is none and salvage(text).shelf == stock.shelf
+}
+
+// All that can be seen of the swimmers, apart from their ids.
+fn looks_of(pond: Pond) -> List<(Text, Int, Int, Vector)> {
+  pond.swimmers.map(
+    it => (name_of(it.globe.id), it.globe.power(), it.globe.brood_bulk(), it.position)
+  )
+}
+
+test "the drop that takes a damaged one's place is the first drop again, and lives as that does" {
+  var first = Pond(), again = salvage(damaged(three_jars(), "pond", "null")[0]).pond
+  expect again.watched().globe.id != first.watched().globe.id
+  for _ in 0..10 {
+    expect looks_of(again) == looks_of(first) and again.line_circles() == first.line_circles()
+    first.advance(10.0)
+    again.advance(10.0)
   }
 }

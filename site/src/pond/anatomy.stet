@@ -39,8 +39,8 @@ fn first_area(sisters: Int) -> F64 { F64(room_per_cell) / F64(first_share(sister
 
 // Each brood wheels slowly, at its own rate.
 fn brood_angle(parent: Globe, seconds: F64) -> F64 {
-  rate = 0.03 + 0.04 * scatter(parent.id, 1)
-  scatter(parent.id) * tau + seconds * if parent.id % 2 == 0 { rate } else { -rate }
+  rate = 0.03 + 0.04 * scatter(parent.seed(), 1)
+  scatter(parent.seed()) * tau + seconds * if parent.id % 2 == 0 { rate } else { -rate }
 }
 
 // Sisters sit in a ring, at the distance that leaves the most room for each to grow.

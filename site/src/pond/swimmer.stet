@@ -28,7 +28,7 @@ pub data Swimmer {
 pub Swimmer is Json
 
 pub fn Swimmer.wild(take globe: FreeGlobe, position: Vector) -> Swimmer {
-  heading = scatter(globe.id, 2) * tau
+  heading = scatter(globe.seed(), 2) * tau
   Swimmer { globe, position, heading, age: rolling_seconds + unfolding_seconds }
 }
 
@@ -74,7 +74,7 @@ pub fn Swimmer.swim(edit self, water: Water, seconds: F64) {
 fn Swimmer.steer(edit self, to_lamp: Vector, brightness: F64, power: F64, seconds: F64) {
   error = (to_lamp.angle() - @heading + pi).floor_mod(tau) - pi
   pull = error.clamp(-1.0, 1.0) * brightness.sqrt() * (0.45 + 0.9 * power)
-  wander = 0.3 * (@age * 0.35 + scatter(@globe.id, 3) * tau).sin() * (1.0 - 0.7 * brightness)
+  wander = 0.3 * (@age * 0.35 + scatter(@globe.seed(), 3) * tau).sin() * (1.0 - 0.7 * brightness)
   @heading = (@heading + (pull + wander) * seconds).floor_mod(tau)
 }
 
