@@ -7,11 +7,14 @@ import ./pond/camera { Camera }
 import ./pond/geometry { Vector }
 import ./pond/pond { Departure, Pond }
 import ./pond/swimmer { Swimmer }
-import ./saves { Kept, decode, encode, salvage }
-import ./words/readings { describe_opening }
+import ./saves { Kept, decode, encode, lost_jars, salvage }
+import ./shelf/stock { Stock }
+import ./words/names { name_of }
+import ./words/readings { describe_damage, describe_opening, describe_refusal }
 
 const hurried_speed = 4.0
 const storage_key = "drop"
+const seal_count = 1_000_000_000
 
 live kept = storage.slot(
   storage_key,
@@ -21,7 +24,9 @@ live kept = storage.slot(
   on.outside_change: yield_to_other_tab(),
 )
 
-pub var pond = as_it_was_left().pond
+var stock = stock_of(as_it_was_left())
+pub live pond = @stock.pond
+pub live shelf = @stock.shelf
 pub var notebook = as_it_was_left().notebook
 pub var camera = Camera(@pond)
 
@@ -45,7 +50,7 @@ pub fn pass_time(seconds: F64, is_phone: Bool) {
 }
 
 fn advance_pond(seconds: F64) {
-  for gone in @pond.advance(seconds) {
+  for gone in @stock.advance(seconds) {
     if gone.was_watched { follow_opening(gone.swimmer) }
     @departed.push(gone)
   }
@@ -72,11 +77,14 @@ fn announce(find: Find) { toasts.show("Field note: {find.goal.title}", kind: :su
 pub fn toggle_pause() { @is_paused = not @is_paused }
 pub fn toggle_hurry() { @is_hurried = not @is_hurried }
 
-pub fn set_brightness(brightness: Int) { @pond.water.brightness = brightness.clamp(0, 100) }
-pub fn feed_at(point: Vector) { @pond.water.add_pinch(point) }
+pub fn set_brightness(brightness: Int) {
+  @stock.change_water(water => water.brightness = brightness.clamp(0, 100))
+}
+
+pub fn feed_at(point: Vector) { @stock.change_water(water => water.add_pinch(point)) }
 pub fn feed_watched() { feed_at(@pond.watched().position) }
-pub fn rinse() { @pond.water.rinse() }
-pub fn move_lamp(to: Vector) { @pond.water.move_lamp(to) }
+pub fn rinse() { @stock.change_water(water => water.rinse()) }
+pub fn move_lamp(to: Vector) { @stock.change_water(water => water.move_lamp(to)) }
 
 pub fn zoom_to(level: Int) { @camera.go_to(F64(level)) }
 
@@ -84,24 +92,44 @@ pub fn zoom_to(level: Int) { @camera.go_to(F64(level)) }
 pub fn zoom_by(factor: F64) { @camera.go_to(@camera.wanted_depth + factor.log2() / 2.0) }
 
 pub fn look_at(id: Size) {
-  if @pond.watch(id) is some(place) { zoom_to(place + 1) }
+  if @stock.watch(id) is some(place) { zoom_to(place + 1) }
 }
 
-// The field notes and the diary are kept.
+pub fn keep_watched() {
+  mother = copy @pond.watched()
+  name = name_of(mother.globe.id)
+  place = @stock.keep(Random.below(seal_count)) catch refusal {
+    return toasts.show(describe_refusal(refusal, name))
+  }
+
+  draw_back_to_mother()
+  save()
+  toasts.show("{name} is in jar {place + 1}.")
+}
+
+fn draw_back_to_mother() { @camera.go_to(min(@camera.wanted_depth, 1.0)) }
+
+// The jars, the field notes and the diary are kept.
 pub fn draw_fresh_drop() {
-  @pond = Pond(Random.below(1000))
+  @stock.draw_fresh_drop(Random.below(1000))
   @camera = Camera(@pond)
   @departed.clear()
   save()
 }
 
 fn as_it_was_left() -> Kept {
-  if @kept.is_unreadable { salvage(Storage.get(:local, storage_key) else "") } else { @kept.value }
+  if @kept.is_unreadable { salvage(saved_text()) } else { @kept.value }
+}
+
+fn saved_text() -> Text { Storage.get(:local, storage_key) else "" }
+
+fn stock_of(saved: Kept) -> Stock {
+  Stock.of(saved.pond, shelf: saved.shelf) else panic("that was checked as it was read")
 }
 
 task tell_of_damage {
   if @kept.is_unreadable {
-    toasts.show("Part of what was saved couldn’t be read, so it starts afresh.", kind: :warning)
+    toasts.show(describe_damage(lost_jars(saved_text())), kind: :warning)
   }
 }
 
@@ -114,7 +142,7 @@ fn has_news() -> Bool {
 fn save() {
   // A tab that was frozen may have missed another's saves, and has to yield to those first.
   @kept.read_again()
-  now = Kept { pond: @pond, notebook: @notebook }
+  now = Kept { pond: @pond, notebook: @notebook, shelf: @shelf }
 
   // The slot takes a value even if the browser had no room for it.
   is_owed = @is_tending and @kept.has_failed
@@ -148,6 +176,6 @@ fn yield_to_other_tab() {
 
   @is_tending = false
   @notebook = theirs.notebook
-  @pond = theirs.pond
+  @stock = stock_of(theirs)
   @departed.clear()
 }

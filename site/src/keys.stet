@@ -4,7 +4,17 @@ import widgets/shortcuts { Command }
 import ./keeper
 import ./pond/geometry { Vector }
 
-pub type Order = lamp(x: F64, y: F64) | dimmer(Int) | zoom(Int) | feed | rinse | pause | hurry
+pub type Order =
+  | lamp(x: F64, y: F64)
+  | dimmer(Int)
+  | zoom(Int)
+  | feed
+  | rinse
+  | keep
+  | pause
+  | hurry
+
+const keep_key = "j"
 
 pub const commands: List<Command<Order>> = [
   Command { id: :lamp(-1.0, 0.0), label: "Lamp left", keys: "left" },
@@ -15,6 +25,7 @@ pub const commands: List<Command<Order>> = [
   Command { id: :dimmer(10), label: "Brighter", keys: "b" },
   Command { id: :feed, label: "Add nutrients", keys: "n" },
   Command { id: :rinse, label: "Rinse", keys: "r" },
+  Command { id: :keep, label: "Keep in a jar", keys: keep_key },
   Command { id: :zoom(1), label: "Zoom in", keys: "i" },
   Command { id: :zoom(-1), label: "Zoom out", keys: "o" },
   Command { id: :pause, label: "Pause or resume", keys: "p" },
@@ -35,7 +46,21 @@ pub fn press(event: KeyEvent) {
     :zoom(change) => keeper.zoom_to(keeper.camera.level() + change)
     :feed => keeper.feed_watched()
     :rinse => keeper.rinse()
+    :keep => keep(event)
     :pause => keeper.toggle_pause()
     :hurry => keeper.toggle_hurry()
   }
+}
+
+// The tree takes every letter as the start of a name, but it's also where a keeper chooses whom to
+// keep.
+pub fn press_in_tree(event: KeyEvent) {
+  if shortcuts.keys_of(event) != keep_key { return }
+  event.prevent_default()
+  keep(event)
+}
+
+// A key that's held down would fill the shelf.
+fn keep(event: KeyEvent) {
+  if not event.repeat { keeper.keep_watched() }
 }

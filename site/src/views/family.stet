@@ -2,6 +2,7 @@
 import extra/tree_view { Item }
 import widgets/dialog
 import ../keeper
+import ../keys
 import ../life/globe { Globe }
 import ../pond/pond { Pond }
 import ../words/names { name_of }
@@ -30,7 +31,7 @@ fn choose(id: Str) {
 }
 
 fn start_over() {
-  detail = "These globes go back to the pond, and four wild ones take their place. Your field notes and diary are kept."
+  detail = "These globes go back to the pond, and four wild ones take their place. Your shelf of jars, field notes and diary are kept."
   if await dialog.confirm(
     "Draw a fresh drop?",
     detail: detail,
@@ -66,6 +67,7 @@ pub view Family() {
     selects_branches={true}
     on.open={@open_ids = value}
     on.select={choose(value)}
+    on.keydown={keys.press_in_tree(event)}
   >
     view text(row) {
       <span>{row.label}</span>" "<span class="traits">{row.detail}</span>

@@ -7,6 +7,14 @@
   background: var(--glass);
 }
 
+header {
+  display: flex;
+  flex-wrap: wrap;
+  align-items: center;
+  justify-content: space-between;
+  gap: 0.3rem;
+}
+
 h2 {
   margin: 0;
   font: 1.2rem/1.2 var(--font-heading);

@@ -2,6 +2,7 @@
 import icons { Icon }
 import ../keeper
 import ../words/readings { Reading, TraitReading, crowding, reading_of, role_of, trait_name }
+import ./jars { KeepButton }
 
 pub view Generations() {
   live light = keeper.pond.watched_care().light
@@ -12,7 +13,10 @@ pub view Generations() {
 
 view Card(card: Reading) {
   <article class="generation {card.stage.name}">
-    <h2><span class="role">{role_of(card.stage)}</span>" "{card.name}</h2>
+    <header>
+      <h2><span class="role">{role_of(card.stage)}</span>" "{card.name}</h2>
+      if card.stage == :swimmer { <KeepButton/> }
+    </header>
     <dl>
       for shown in card.traits { <TraitCell shown={shown}/> }
     </dl>

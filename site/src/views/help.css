@@ -24,7 +24,7 @@ li {
   .keys {
     display: grid;
     grid-auto-flow: column;
-    grid-template: repeat(4, auto) / repeat(3, 1fr);
+    grid-template: repeat(5, auto) / repeat(3, 1fr);
     column-gap: 1.5rem;
   }
 }

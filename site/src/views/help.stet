@@ -33,6 +33,10 @@ pub view Help() {
         "Drag to move the lamp, tap the water to feed, and tap a globe, scroll or pinch to zoom."
         " The drop waits for you between visits."
       </p>
+      <p>
+        "Time stands still in a jar. Keep a mother there with all her unborn, and put her back later,"
+        " in this drop or a fresh one."
+      </p>
       <shortcuts.Sheet class="keys" commands={keys.commands}/>
       <button class="primary" on.click={@is_open = false}>"Back to the drop"</button>
     </dialog.Dialog>

@@ -1,6 +1,7 @@
 // What the page says about a globe.
 import ../life/care { Care, Percent, Stage, full_growth }
 import ../life/globe { Globe, most_buds }
+import ../shelf/stock { Refusal }
 import ./names { name_of }
 
 pub table role_of(stage: Stage) -> Str {
@@ -129,4 +130,16 @@ pub fn forecast(care: Care, line: [Globe; 3]) -> Text {
 pub fn describe_opening(mother: Globe, heir: Globe) -> Text {
   "{name_of(mother.id)} has opened. {name_of(heir.id)} rolls out with {trait_amount(heir, :daughter)}"
     + " and {heir.young.size} daughters of her own."
+}
+
+pub fn describe_refusal(refusal: Refusal, name: Str) -> Text {
+  match refusal {
+    :every_jar_taken => "Every jar is taken, so {name} stays in the drop."
+    :last_swimmer => "{name} is the drop’s last swimmer, so she stays."
+  }
+}
+
+pub fn describe_damage(lost_jars: [Int]) -> Text {
+  "Part of what was saved couldn’t be read, so it starts afresh."
+    + lost_jars.map(place => " Jar {place + 1} is empty.").join("")
 }

@@ -1,0 +1,98 @@
+// Keeping a family in a jar, as the keeper does it.
+import test_tabs { BrowserTab, css, role, wait }
+import ./notebook/notebook { Notebook }
+import ./pond/pond { Pond }
+import ./saves { Kept, encode, kept_of }
+import ./shelf/stock { first_stock }
+import ./visitor { line, saved_in, visit, visit_with, zoomed_on }
+import ./words/names { name_of }
+
+with test_tabs
+
+// The first drop, paused, once this many have been kept.
+pub fn visit_having_kept(count: Int) -> BrowserTab {
+  visit_with(encode(kept_of(first_stock(kept: count))))
+}
+
+pub fn saved_jars(tab: BrowserTab) -> List<Text> {
+  saved_in(tab).shelf.map(jar => jar.map(it => name_of(it.swimmer.globe.id)) else "")
+}
+
+pub fn last_notice(tab: BrowserTab) -> Text {
+  (tab.texts(css(".toast")).first() else "").replace(" ×", "")
+}
+
+pub fn choose(tab: BrowserTab, names: [Str]) {
+  tab.click("Family")
+  for name in names { tab.click(css("[role=treeitem]", showing: name)) }
+}
+
+test "at any zoom, the card's button and J each keep Marina at once, and Osilda is followed" {
+  set_time_limit(120s)
+  tab = visit_having_kept(0)
+  stop = each("Drop", "Marina", "Oselle", "Fenis")
+  tab.click(stop)
+  if each(true, false) { tab.click("Keep in a jar") } else { tab.press("j") }
+  expect last_notice(tab) == "Marina is in jar 1." and line(tab)[0] == "Mother Osilda"
+  expect zoomed_on(tab) == [if stop == "Drop" { "Drop" } else { "Osilda" }]
+  saved = saved_in(tab)
+  expect saved.shelf[0]?.swimmer == Pond().watched() and saved.pond.swimmers.size == 3
+  expect saved.notebook.diary.is_empty() and tab.is_visible("Resume")
+}
+
+test "J keeps her straight after she's chosen in the tree" {
+  tab = visit_having_kept(0)
+  choose(tab, ["Brenette", "Ondony"])
+  expect tab.is_focused(css("[role=tree]"))
+  tab.press("j")
+  expect saved_jars(tab) == ["Marina", "", "", "", "", ""]
+
+  // Now no name in the tree begins with J.
+  tab.press("j")
+  expect saved_jars(tab) == ["Marina", "Osilda", "", "", "", ""]
+}
+
+test "a newborn is kept from a running drop, which runs on" {
+  var pond = Pond()
+  while pond.watched().generation < 2 { pond.advance(0.1) }
+  tab = visit_with(encode(Kept { pond }))
+  tab.click("Resume")
+  wait(500ms)
+  tab.press("j")
+  jarred = saved_in(tab).shelf[0] else panic("she wasn't kept")
+  expect name_of(jarred.swimmer.globe.id) == "Oselle" and jarred.swimmer.age < 1.0
+  wait(6s)
+  expect saved_in(tab).shelf[0] == jarred and saved_in(tab).pond.seconds > pond.seconds + 1.0
+}
+
+test "the last swimmer is refused, and nothing changes" {
+  tab = visit_having_kept(0)
+  for _ in 0..3 { tab.press("j") }
+  before = saved_in(tab)
+  tab.press("j")
+  expect last_notice(tab) == "Haluna is the drop’s last swimmer, so she stays."
+  expect saved_jars(tab) == ["Marina", "Osilda", "Tamara", "", "", ""] and saved_in(tab) == before
+}
+
+test "a J that's held down keeps only one" {
+  tab = visit_having_kept(0)
+  tab.key_down("j")
+  for _ in 0..3 { tab.key_repeat("j") }
+  tab.key_up("j")
+  expect saved_jars(tab) == ["Marina", "", "", "", "", ""]
+}
+
+test "a fresh drop keeps the shelf, as its dialog says" {
+  tab = visit_having_kept(3)
+  tab.click("Family")
+  tab.click("Draw a fresh drop")
+  expect tab.has_text(css("dialog"), "Your shelf of jars, field notes and diary are kept.")
+  tab.click("Let them go")
+  expect saved_in(tab).shelf == first_stock(kept: 3).shelf and saved_in(tab).pond.swimmers.size == 4
+}
+
+test "the help lists J" {
+  tab = visit()
+  tab.click("How it works")
+  expect tab.texts(css(".keys"))[0].contains("Keep in a jar J")
+}
