@@ -3,6 +3,7 @@ import storage
 import widgets/toasts
 import ./notebook/notebook { Find }
 import ./paint/departures { fading_seconds }
+import ./paint/lifts { Lift, lifting_seconds }
 import ./pond/camera { Camera }
 import ./pond/geometry { Vector }
 import ./pond/pond { Departure, Pond }
@@ -30,8 +31,9 @@ pub live shelf = @stock.shelf
 pub var notebook = as_it_was_left().notebook
 pub var camera = Camera(@pond)
 
-// Those who have just opened or left, and can still be seen.
+// Those who have just opened, left or been kept, and can still be seen.
 pub var departed = List<Departure>()
+pub var lifted = List<Lift>()
 pub var is_paused = Window.matches_media("(prefers-reduced-motion: reduce)")
 pub var is_hurried = false
 
@@ -45,6 +47,8 @@ pub fn pass_time(seconds: F64, is_phone: Bool) {
   }
 
   @camera.follow(@pond, seconds, is_phone: is_phone)
+  for edit lift in @lifted { lift.age += seconds }
+  @lifted.retain(lift => lift.age < lifting_seconds)
   note_finds()
   if has_news() { save() }
 }
@@ -102,6 +106,7 @@ pub fn keep_watched() {
     return toasts.show(describe_refusal(refusal, name))
   }
 
+  @lifted.push(Lift { swimmer: mother, shot: @camera.shot })
   draw_back_to_mother()
   save()
   toasts.show("{name} is in jar {place + 1}.")
@@ -114,6 +119,7 @@ pub fn draw_fresh_drop() {
   @stock.draw_fresh_drop(Random.below(1000))
   @camera = Camera(@pond)
   @departed.clear()
+  @lifted.clear()
   save()
 }
 
@@ -178,4 +184,5 @@ fn yield_to_other_tab() {
   @notebook = theirs.notebook
   @stock = stock_of(theirs)
   @departed.clear()
+  @lifted.clear()
 }

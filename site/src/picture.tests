@@ -223,3 +223,32 @@ test "a stronger swimmer has a longer fringe, and the strongest three times the 
   // A phone leaves her just this much room.
   expect reaches[2] <= 0.22 * 268.0
 }
+
+// Those who were kept aren't in the drop that's saved, so a reload gives the picture without her.
+test "at any zoom, paused or not, one who's kept is seen after a second, and is gone after five" {
+  set_time_limit(120s)
+  (stop, is_running) = each(("Drop", false), ("Drop", true), ("Marina", false), ("Fenis", false))
+  tab = visit_first_drop()
+  tab.click(stop)
+  wait(4s)
+  if is_running { tab.press("p") }
+  tab.press("j")
+  wait(1s)
+
+  // She has risen 80 pixels, and from close up she has shrunk, about the middle of the picture.
+  wall = match stop {
+    "Drop" => Circle { center: Vector { x: 352.0, y: 343.0 }, radius: 49.0 }
+    "Marina" => Circle { center: Vector { x: 448.0, y: 320.0 }, radius: 114.0 }
+    else => Circle { center: Vector { x: 365.0, y: 328.0 }, radius: 114.0 }
+  }
+
+  expect young_in(tab, wall).size == 5
+  if is_running { tab.press("p") }
+  wait(4s)
+  way_up = List.filled_by(40, i => Vector { x: wall.center.x, y: 10.0 * F64(i) })
+  left = way_up.map(at => color(tab, at).r)
+  tab.reload()
+  if stop == "Drop" { tab.click("Drop") }
+  wait(5s)
+  expect List.filled_by(40, i => left[i] - color(tab, way_up[i]).r).all(amount => amount <= 5)
+}

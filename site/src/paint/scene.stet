@@ -10,6 +10,7 @@ import ./backdrop
 import ./brush { Brush }
 import ./departures
 import ./globes
+import ./lifts { Lift, paint_lift }
 import ./marks
 
 pub fn paint(
@@ -17,6 +18,7 @@ pub fn paint(
   port: Viewport,
   pond: Pond,
   departed: [Departure],
+  lifted: [Lift],
   level: Int,
   covers: [Rect],
 ) {
@@ -28,6 +30,7 @@ pub fn paint(
   for swimmer in pond.swimmers[1..] { paint_neighbor(brush, swimmer, pond.water) }
   globes.paint_swimmer(brush, pond.watched(), pond.water)
   marks.paint_next_in_line(brush, pond, level)
+  for lift in lifted { paint_lift(brush, lift, pond.water) }
   marks.paint_lamp(brush, pond.water, covers)
 }
 

@@ -91,7 +91,8 @@ fn animate(canvas: HTMLCanvasElement) {
     port = viewport()
     if @hand is some(pixel) { keeper.move_lamp(port.to_drop(pixel)) }
     sharpen(canvas, pen, port)
-    scene.paint(pen, port, keeper.pond, keeper.departed, keeper.camera.level(), covers(port))
+    level = keeper.camera.level()
+    scene.paint(pen, port, keeper.pond, keeper.departed, keeper.lifted, level, covers(port))
   }
 }
 
