@@ -10,6 +10,7 @@ import ./views/trail { Trail }
 
 // The keeper's globes are let go only after a yes.
 claim before keeper.draw_fresh_drop() { dialog.confirm returned true }
+claim before keeper.pour_away(_) { dialog.confirm returned true }
 
 view Page() {
   <main class="dark" on.keydown={keys.press(event)}>

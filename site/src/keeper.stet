@@ -9,6 +9,7 @@ import ./pond/geometry { Vector }
 import ./pond/pond { Departure, Pond }
 import ./pond/swimmer { Swimmer }
 import ./saves { Kept, decode, encode, lost_jars, salvage }
+import ./shelf/jar { Jar }
 import ./shelf/stock { Stock }
 import ./words/names { name_of }
 import ./words/readings { describe_damage, describe_opening, describe_refusal }
@@ -110,6 +111,19 @@ pub fn keep_watched() {
   draw_back_to_mother()
   save()
   toasts.show("{name} is in jar {place + 1}.")
+}
+
+pub fn put_back(jar: Jar) {
+  if not @stock.put_back(jar) { return }
+  id = jar.swimmer.globe.id
+  @lifted.retain(lift => lift.swimmer.globe.id != id)
+  draw_back_to_mother()
+  save()
+  toasts.show("{name_of(id)} is back in the drop.")
+}
+
+pub fn pour_away(jar: Jar) {
+  if @stock.pour_away(jar) { save() }
 }
 
 fn draw_back_to_mother() { @camera.go_to(min(@camera.wanted_depth, 1.0)) }

@@ -1,6 +1,5 @@
 // Keeping a family in a jar, as the keeper does it.
 import test_tabs { BrowserTab, css, role, wait }
-import ./notebook/notebook { Notebook }
 import ./pond/pond { Pond }
 import ./saves { Kept, encode, kept_of }
 import ./shelf/stock { first_stock }

@@ -64,8 +64,9 @@ pub fn Globe.power(self) -> Int {
   least_strength + @strength.growth * (100 - least_strength) / full_growth
 }
 
-// Globes whose ids differ by this are twins, with one name, the same knacks and the same ways. Names
-// repeat every 696 ids and knacks every 31, and it takes weeks of hurrying to give out this many.
+// Globes whose ids differ by this are twins, with one name, the same knacks and the same ways.
+// Names repeat every 696 ids and knacks every 31, and it takes weeks of hurrying to give out this
+// many.
 pub const id_cycle = 696 * 31 * 5000
 
 // What decides her own ways, such as how she wanders.

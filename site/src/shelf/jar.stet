@@ -15,7 +15,7 @@ pub type Jar {
   // The granddaughter that the keeper had chosen.
   pub readonly favorite_id: Size,
   // It's new at each keeping, so a family that has been out and back is in a different Jar.
-  seal: Size,
+  pub readonly seal: Size,
   // If a saved jar and the saved drop disagree about an id, this tells which of them is damaged.
   checksum: Size,
 }

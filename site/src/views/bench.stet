@@ -6,12 +6,14 @@ import ./family { Family }
 import ./field_notes { FieldNotes }
 import ./generations { Generations }
 import ./help { Help }
+import ./jars { Jars }
 
 table Paper | title: Str {
   line      | "Traits"
   family    | "Family"
   notes     | "Field notes"
   diary     | "Diary"
+  jars      | "Jars"
 }
 
 pub view Bench() {
@@ -41,6 +43,7 @@ pub view Bench() {
         :family => <Family/>
         :notes => <FieldNotes/>
         :diary => <Diary/>
+        :jars => <Jars/>
       }
     </tabs.Panel>
   </aside>

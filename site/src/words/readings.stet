@@ -31,7 +31,7 @@ pub fn traits_so_far(globe: Globe) -> Text {
   begun.map(stage => named_amount(globe, stage)).join(" · ")
 }
 
-fn named_amount(globe: Globe, stage: Stage) -> Text {
+pub fn named_amount(globe: Globe, stage: Stage) -> Text {
   if stage == :swimmer { "strength {globe.power()}" } else { trait_amount(globe, stage) }
 }
 
