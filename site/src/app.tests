@@ -80,5 +80,5 @@ test "random play doesn't break it" {
   tab = visit()
   tab.resize(800, 500)
   tab.run_random_steps(40)
-  expect tab.count(css("canvas")) == 1
+  expect tab.count(css(".eyepiece canvas")) == 1
 }

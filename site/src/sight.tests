@@ -4,14 +4,14 @@ import test_tabs { BoundingBox, BrowserTab, TestColor, css }
 import ./pond/geometry { Circle, Vector, toward }
 
 // Positions here are from the canvas's top left corner.
-pub fn color(tab: BrowserTab, at: Vector) -> TestColor { tab.color_at(css("canvas"), at.x, at.y) }
+pub fn color(tab: BrowserTab, at: Vector) -> TestColor { tab.color_at(css(".eyepiece canvas"), at.x, at.y) }
 
 // The water and a swimmer's fringe are bluer than this, and the lamp is redder.
 fn is_green(shade: TestColor) -> Bool { shade.g - shade.b >= 14 and shade.g > shade.r }
 
 // The wall of the globe that the camera is on, found from above her and from below.
 pub fn wall_in_view(tab: BrowserTab) -> Circle {
-  picture = tab.bounding_box(css("canvas"))
+  picture = tab.bounding_box(css(".eyepiece canvas"))
   x = picture.width / 2.0
   var top = 0.0, bottom = picture.height - 1.0
   while top < bottom and not is_green(color(tab, Vector { x, y: top })) { top += 1.0 }
@@ -37,7 +37,7 @@ fn is_rosy(shade: TestColor) -> Bool { shade.r > shade.g and shade.b > shade.g -
 
 // Goes round the ring where a globe keeps her young, and finds the middle of each stretch of it
 // whose spokes are marked.
-fn patches(wall: Circle, is_marked: fn([Vector]) -> Bool) -> List<Vector> {
+pub fn patches(wall: Circle, is_marked: fn([Vector]) -> Bool) -> List<Vector> {
   steps = 72
   marks = List.filled_by(steps, i => {
     way = toward(tau * F64(i) / F64(steps)) * wall.radius
@@ -98,7 +98,7 @@ data Clearing { picture: BoundingBox, covers: List<BoundingBox> }
 
 fn clearing_of(tab: BrowserTab) -> Clearing {
   Clearing {
-    picture: tab.bounding_box(css("canvas")),
+    picture: tab.bounding_box(css(".eyepiece canvas")),
     covers: tab.bounding_boxes(css(".trail, .suggestion, .dock, .toast, .bench")),
   }
 }

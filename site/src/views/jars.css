@@ -22,6 +22,71 @@
   text-align: center;
 }
 
+.stand {
+  position: relative;
+  margin-bottom: 0.3rem;
+  padding: 1.1rem 0.3rem 0.6rem;
+  background: linear-gradient(#8a6238, #6b4826 30%, #432b15) bottom / 100% 0.6rem no-repeat;
+  box-shadow: 0 0.35rem 0.35rem -0.25rem #000a;
+}
+
+.plate {
+  position: absolute;
+  bottom: -0.1rem;
+  left: calc(50% - 0.6rem);
+  width: 1.2rem;
+  border-radius: 0.15rem;
+  background: #d8b86e;
+  color: #2a1700;
+  font: 700 0.62rem/0.8rem var(--font-heading);
+}
+
+.glass {
+  --edge: #aae6e240;
+  position: relative;
+  display: grid;
+  align-items: end;
+  max-width: 7.5rem;
+  aspect-ratio: 1 / 1.08;
+  margin-inline: auto;
+  border: 1.5px solid var(--edge);
+  border-radius: 30% 30% 16% 16% / 22% 22% 14% 14%;
+  background:
+    radial-gradient(3% 26% at 9% 48%, #ffffff38, transparent),
+    linear-gradient(90deg, #aae6e214, transparent 25% 75%, #aae6e214),
+    var(--water, none);
+}
+
+/* The neck, and a full jar's cork. */
+.glass::before,
+.glass:has(canvas)::after {
+  content: "";
+  position: absolute;
+  inset: auto 25% 100%;
+  height: 0.45rem;
+  border: 1.5px solid var(--edge);
+  border-radius: 0.2rem;
+}
+
+.glass:has(canvas) {
+  --edge: #aae6e290;
+  --water: linear-gradient(transparent 9%, #aae6e270 9% 10.5%, #0b4452 10.5%, #04202a);
+  box-shadow: 0 0 1rem #40d69630;
+}
+
+.glass:has(canvas)::after {
+  inset: auto 29% calc(100% + 0.45rem);
+  border: none;
+  border-radius: 0.2rem 0.2rem 0 0;
+  background: linear-gradient(90deg, #8f6539, #cfa46c 35%, #87592f);
+}
+
+canvas {
+  display: block;
+  width: 100%;
+  height: auto;
+}
+
 h2,
 .vacancy {
   margin: 0;

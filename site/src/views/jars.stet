@@ -1,7 +1,9 @@
 // The shelf of jars.
+import browser
 import widgets/dialog
 import ../keeper
 import ../life/care { Stage }
+import ../paint/portraits { paint_portrait }
 import ../shelf/jar { Jar }
 import ../words/names { name_of }
 import ../words/readings { crowding, named_amount }
@@ -26,6 +28,7 @@ pub view Jars() {
         if jar is some(taken) {
           <Contents key={taken.seal} jar={taken} number={place + 1}/>
         } else {
+          <Glass number={place + 1}/>
           <p class="vacancy">"Empty"</p>
         }
       </article>
@@ -33,10 +36,27 @@ pub view Jars() {
   </div>
 }
 
+// A jar on its stretch of the plank.
+view Glass(number: Int, children: view()) {
+  <div class="stand">
+    <div class="glass">children()</div>
+    <span class="plate" aria-hidden="true">"{number}"</span>
+  </div>
+}
+
 view Contents(jar: Jar, number: Int) {
   mother = jar.swimmer.globe
   name = name_of(mother.id)
 
+  <Glass number={number}>
+    <canvas
+      width="390"
+      height="390"
+      role="img"
+      aria-label="{name}, with her {mother.young.size} daughters inside"
+      on.mount={paint_portrait(element, jar.swimmer)}
+    ></canvas>
+  </Glass>
   <h2>{name}</h2>
   <ul class="figures">
     for stage in Stage.all {

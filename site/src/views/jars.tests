@@ -1,10 +1,14 @@
 import json
 import test_tabs { BrowserTab, css, role, wait }
 import ../keeping { choose, last_notice, saved_jars, visit_having_kept }
+import ../pond/geometry { Circle, Vector }
 import ../pond/pond { Pond }
-import ../saves { encode, kept_of }
+import ../pond/swimmer { Swimmer }
+import ../saves { Kept, encode, kept_of }
+import ../shelf/jar { empty_shelf }
 import ../shelf/stock { Stock, first_stock }
-import ../visitor { saved_in, visit_with }
+import ../sight { patches }
+import ../visitor { saved_in, visit_with, wild }
 
 with test_tabs
 
@@ -122,4 +126,49 @@ test "a jar whose mother is a daughter short is refused, and all else stays" {
   tab.click("Jars")
   expect names_shown(tab) == ["Marina", "Empty", "Tamara", "Empty", "Empty", "Empty"]
   expect trail(tab)[0] == "Haluna"
+}
+
+// The first jar's mother, as it's painted: how wide she is, and how many young are inside her.
+fn portrait(tab: BrowserTab) -> (F64, Int) {
+  canvas = css(".jar canvas")
+  half = tab.bounding_box(canvas).width / 2.0
+  var radius = half - 1.0
+  while radius > 0.0 and tab.color_at(canvas, half + radius, half).a < 128 { radius -= 0.5 }
+  young = patches(Circle { center: Vector { x: half, y: half }, radius }, spoke => {
+    shades = spoke.map(at => tab.color_at(canvas, at.x, at.y))
+
+    // The canvas is clear behind her. This is about 6 in her own jelly, and 25 in a daughter.
+    shades.count(shade => (shade.g - shade.b) * shade.a / 255 > 17) > spoke.size / 2
+  })
+
+  (2.0 * radius, young.size)
+}
+
+fn visit_jarred(mother: Swimmer) -> BrowserTab {
+  var shelf = empty_shelf
+  shelf[0] = Jar(mother, 0, 0)
+  tab = visit_with(encode(Kept { pond: Pond(1000), shelf }))
+  tab.click("Jars")
+  tab
+}
+
+test "a jar is painted with as many daughters as its mother has, even if she's newborn" {
+  set_time_limit(120s)
+  (buds, count) = each((0, 3), (17, 4), (34, 5), (50, 6), (67, 7), (84, 8))
+  grown = Swimmer.wild(wild(buds, 50), Vector {})
+  tab = visit_jarred(
+    if count == 4 { Swimmer { ..grown, age: 0.0, birth_radius: 9.0 } } else { grown }
+  )
+  expect portrait(tab).1 == count
+}
+
+test "a mother with more cells is painted larger in her jar" {
+  var widths = List<F64>()
+  for size in [0, 100] {
+    tab = visit_jarred(Swimmer.wild(wild(34, size), Vector {}))
+    widths.push(portrait(tab).0)
+    tab.close()
+  }
+
+  expect 55.0 < widths[0] < widths[1] * 0.85
 }

@@ -24,7 +24,7 @@ fn box_of(selector: Str) -> Rect { page.rect(selector) else panic("the stage is 
 
 // Painting, taps and drags all go by this. The styles decide how much of the picture is clear.
 fn viewport() -> Viewport {
-  (picture, clearing) = (box_of("canvas"), box_of(".clearing"))
+  (picture, clearing) = (box_of(".eyepiece canvas"), box_of(".clearing"))
   top = clearing.y - picture.y
   Viewport {
     shot: keeper.camera.shot,
@@ -39,7 +39,7 @@ fn viewport() -> Viewport {
 // across the picture stays under the hand, whatever is there.
 fn covers(port: Viewport) -> List<Rect> {
   if @hand is some(center) and port.shows(Circle { center, radius: 0.0 }) { return [] }
-  picture = box_of("canvas")
+  picture = box_of(".eyepiece canvas")
   [".trail", ".suggestion", ".dock", ".toasts:has(.toast)"]
     .filter_map(selector => page.rect(selector))
     .filter(box => box.overlaps(picture))
