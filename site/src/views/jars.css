@@ -9,8 +9,10 @@
   flex: none;
 }
 
+/* An unfolded jar's list goes under its row, and the jars after it keep their places. */
 .shelf {
   display: grid;
+  grid-auto-flow: dense;
   grid-template-columns: repeat(3, minmax(0, 1fr));
   row-gap: 0.7rem;
 }
@@ -106,6 +108,7 @@ li {
 }
 
 .figures {
+  margin-bottom: 0.2rem;
   color: var(--faint);
   font-size: 0.76rem;
   font-variant-numeric: tabular-nums;
@@ -116,4 +119,65 @@ li {
 .jar button {
   margin-inline: 0.25rem;
   padding-inline: 0;
+}
+
+.jar .ghost {
+  color: var(--faint);
+}
+
+.jar [aria-expanded="true"] {
+  background: var(--glass);
+  color: var(--foreground);
+}
+
+/* A screen reader's words are placed from here, so that they scroll with the bench. */
+.best {
+  position: relative;
+  color: var(--tone);
+  font-weight: 600;
+}
+
+.star {
+  width: 0.9em;
+  height: 0.9em;
+  fill: currentColor;
+  vertical-align: -0.08em;
+}
+
+.best .star {
+  margin-inline-end: 0.2em;
+}
+
+.brood {
+  grid-column: 1 / -1;
+  padding: 0.6rem 0.75rem;
+  border: 1px solid var(--line);
+  border-radius: 0.9rem;
+  background: var(--glass);
+}
+
+h3 {
+  margin: 0;
+  color: var(--lamp);
+  font: italic 1rem var(--font-heading);
+}
+
+.daughter {
+  margin: 0.5rem 0 0.1rem;
+  font: 1rem var(--font-heading);
+}
+
+.granddaughters {
+  display: grid;
+  grid-template-columns: repeat(auto-fill, minmax(6.6rem, 1fr));
+  column-gap: 0.4rem;
+  padding-inline-start: 0.6rem;
+  border-inline-start: 2px solid var(--line);
+  font-size: 0.8rem;
+}
+
+.traits {
+  color: var(--faint);
+  font: 0.76rem var(--font-sans);
+  white-space: nowrap;
 }

@@ -1,12 +1,15 @@
 // The shelf of jars.
 import browser
+import icons { Icon }
 import widgets/dialog
 import ../keeper
 import ../life/care { Stage }
+import ../life/globe { Globe }
 import ../paint/portraits { paint_portrait }
+import ../shelf/comparing { is_best }
 import ../shelf/jar { Jar }
 import ../words/names { name_of }
-import ../words/readings { crowding, named_amount }
+import ../words/readings { best_words, crowding, named_amount, traits_so_far }
 
 pub view KeepButton() {
   <button class="small" aria-keyshortcuts="J" on.click={keeper.keep_watched()}>
@@ -18,22 +21,47 @@ pub view Jars() {
   live name = name_of(keeper.pond.watched().globe.id)
 
   <div class="intake">
-    <p class="hint">"You’re following {@name}. In a jar, time stands still."</p>
+    <p class="hint">
+      "You’re following {@name}."
+      <br/>
+      if keeper.shelf.count(jar => jar is not none) >= 2 {
+        <Icon class="star" name={icons.star}/>" marks the best on the shelf."
+      } else {
+        "In a jar, time stands still."
+      }
+    </p>
     <KeepButton/>
   </div>
   <div class="shelf">
     for place, jar in keeper.shelf key place {
-      // The focus comes here when a button goes with its family.
-      <article class="jar" tabindex="-1" aria-label="Jar {place + 1}">
-        if jar is some(taken) {
-          <Contents key={taken.seal} jar={taken} number={place + 1}/>
-        } else {
-          <Glass number={place + 1}/>
-          <p class="vacancy">"Empty"</p>
-        }
-      </article>
+      <Place jar={jar} number={place + 1}/>
     }
   </div>
+}
+
+view Place(jar: Jar?, number: Int) {
+  // The next family in this place starts folded.
+  var unfolded_seal: Size? = none
+  live is_unfolded = jar is not none and jar?.seal == @unfolded_seal
+
+  // The focus comes here when a button goes with its family.
+  <article class="jar" tabindex="-1" aria-label="Jar {number}">
+    if jar is some(taken) {
+      <Contents key={taken.seal} jar={taken} number={number}/>
+      <button
+        class="ghost small"
+        aria-label="Unfold jar {number}"
+        aria-expanded={@is_unfolded}
+        on.click={@unfolded_seal = if @is_unfolded { none } else { taken.seal }}
+      >
+        "Unfold" <Icon name={if @is_unfolded { icons.chevron_up } else { icons.chevron_down }}/>
+      </button>
+    } else {
+      <Glass number={number}/>
+      <p class="vacancy">"Empty"</p>
+    }
+  </article>
+  if @is_unfolded and jar is some(taken) { <Brood mother={taken.swimmer.globe} number={number}/> }
 }
 
 // A jar on its stretch of the plank.
@@ -59,9 +87,7 @@ view Contents(jar: Jar, number: Int) {
   </Glass>
   <h2>{name}</h2>
   <ul class="figures">
-    for stage in Stage.all {
-      <li class="of-{stage.name}">{named_amount(mother, stage)}</li>
-    }
+    for stage in Stage.all { <Figure mother={mother} stage={stage}/> }
     <li>"{crowding(mother)}% full"</li>
   </ul>
   <button class="small" aria-label="Put back {name}, jar {number}" on.click={keeper.put_back(jar)}>
@@ -74,6 +100,38 @@ view Contents(jar: Jar, number: Int) {
   >
     "Pour away"
   </button>
+}
+
+view Figure(mother: Globe, stage: Stage) {
+  live is_marked = is_best(mother, stage, keeper.shelf)
+
+  <li class="of-{stage.name}" class.best={@is_marked}>
+    if @is_marked { <Icon class="star" name={icons.star}/> }
+    {named_amount(mother, stage)}
+    if @is_marked { <span class="sr-only">", {best_words(stage)}"</span> }
+  </li>
+}
+
+view Brood(mother: Globe, number: Int) {
+  <section class="brood">
+    <h3>"Inside {name_of(mother.id)}, jar {number}"</h3>
+    <ul>
+      for daughter in mother.young key daughter.id {
+        <li>
+          <p class="daughter"><Unborn globe={daughter}/></p>
+          <ul class="granddaughters">
+            for granddaughter in daughter.young key granddaughter.id {
+              <li><Unborn globe={granddaughter}/></li>
+            }
+          </ul>
+        </li>
+      }
+    </ul>
+  </section>
+}
+
+view Unborn(globe: Globe) {
+  {name_of(globe.id)}" "<span class="traits">{traits_so_far(globe)}</span>
 }
 
 fn ask_to_pour(take jar: Jar, number: Int) {

@@ -35,6 +35,12 @@ pub fn named_amount(globe: Globe, stage: Stage) -> Text {
   if stage == :swimmer { "strength {globe.power()}" } else { trait_amount(globe, stage) }
 }
 
+pub table best_words(stage: Stage) -> Str {
+  :swimmer       => "the greatest strength"
+  :daughter      => "the most cells"
+  :granddaughter => "the most buds"
+}
+
 table light_word(light: Percent) -> Str {
   0..=35  => "dim"
   36..=64 => "half-lit"
