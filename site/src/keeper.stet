@@ -66,7 +66,7 @@ fn advance_pond(seconds: F64) {
 
 fn follow_opening(mother: Swimmer) {
   @camera.move_out_a_generation()
-  for find in @notebook.record(mother) { announce(find) }
+  for find in @notebook.record(mother, is_incomer: @pond.is_incomer(mother)) { announce(find) }
   toasts.show(describe_opening(mother.globe, @pond.watched().globe), duration: 7s)
 }
 

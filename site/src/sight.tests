@@ -4,7 +4,9 @@ import test_tabs { BoundingBox, BrowserTab, TestColor, css }
 import ./pond/geometry { Circle, Vector, toward }
 
 // Positions here are from the canvas's top left corner.
-pub fn color(tab: BrowserTab, at: Vector) -> TestColor { tab.color_at(css(".eyepiece canvas"), at.x, at.y) }
+pub fn color(tab: BrowserTab, at: Vector) -> TestColor {
+  tab.color_at(css(".eyepiece canvas"), at.x, at.y)
+}
 
 // The water and a swimmer's fringe are bluer than this, and the lamp is redder.
 fn is_green(shade: TestColor) -> Bool { shade.g - shade.b >= 14 and shade.g > shade.r }

@@ -1,4 +1,4 @@
-// Things for the keeper to try. The first few teach the tools, and the last takes three afternoons.
+// Things for the keeper to try. The first few teach the tools, and the last two take the longest.
 import json { Json }
 import ../pond/pond { Pond }
 import ../pond/swimmer { Swimmer }
@@ -13,6 +13,7 @@ pub table Goal | title: Str         | how: Str {
   full_house   | "A full house"     | "See a globe born with 8 daughters. Dim the lamp and feed her grandmother."
   dewdrop      | "A dewdrop"        | "See a daughter born with under 1,200 cells."
   paragon      | "Three afternoons" | "Give one globe 7 buds, then 3,000 cells, then a strength of 80."
+  heirloom     | "An heirloom"      | "Keep a mother in a jar, put her back in a fresh drop, and see her open."
 }
 
 pub Goal is Json
@@ -32,7 +33,7 @@ pub fn Goal.is_met_by(self, swimmer: Swimmer) -> Bool {
   mother = swimmer.globe
   was_born_here = swimmer.mother_id is not none
   match self {
-    :lamp | :meal | :depth => false
+    :lamp | :meal | :depth | :heirloom => false
     :opening => was_born_here
     :racer => mother.power() >= 90
     :giant => was_born_here and mother.cell_count() >= 3400

@@ -30,12 +30,19 @@ pub fn Notebook.new_finds(self, pond: Pond, level: Int) -> List<Find> {
   met.map(goal => Find { goal, globe_id: pond.watched().globe.id })
 }
 
-// Writes her in the diary, and returns the finds that came of her last moments.
-pub fn Notebook.record(edit self, opened: Swimmer) -> ignorable List<Find> {
+// Writes her in the diary, and returns the finds that came of her last moments. An incomer is one
+// who was born or found in another drop.
+pub fn Notebook.record(
+  edit self,
+  opened: Swimmer,
+  is_incomer: Bool = false,
+) -> ignorable List<Find> {
   // A mother in the diary has the field notes that she earned, and no others.
   claim every goal: Goal {
     @finds.any(find => find.goal == goal)
-      == ((old @finds).any(find => find.goal == goal) or goal.is_met_by(opened))
+      == ((old @finds).any(find => find.goal == goal)
+        or goal.is_met_by(opened)
+        or (goal == :heirloom and is_incomer))
   }
 
   mother = opened.globe
@@ -48,7 +55,10 @@ pub fn Notebook.record(edit self, opened: Swimmer) -> ignorable List<Find> {
   })
 
   if @diary.size > longest_diary { _ = @diary.remove(0) }
-  met = Goal.all.filter(goal => @find_of(goal) is none and goal.is_met_by(opened))
+  met = Goal.all.filter(goal => {
+    @find_of(goal) is none and if goal == :heirloom { is_incomer } else { goal.is_met_by(opened) }
+  })
+
   earned = met.map(goal => Find { goal, globe_id: mother.id })
   @finds.extend(earned)
   earned

@@ -30,6 +30,8 @@ pub type Pond {
   pub readonly swimmers: List<Swimmer> where it.size > 0,
   // The globe that the keeper last chose. The watched line runs through her.
   favorite_id: Size = 0,
+  // This drop has given out the ids from the one to just before the other.
+  first_id: Size = 0,
   pub readonly next_id: Size,
   pub readonly seconds: F64 = 0.0,
   since_moment: F64 = 0.0,
@@ -52,6 +54,7 @@ pub data SavedPond {
   water: Water = Water(),
   swimmers: List<Swimmer> where it.size > 0,
   favorite_id: Size = 0,
+  first_id: Size = 0,
   next_id: Size,
   seconds: F64 = 0.0,
   since_moment: F64 = 0.0,
@@ -62,17 +65,18 @@ pub SavedPond is Json
 
 pub Pond is StandIn {
   fn stand_in(self) -> SavedPond {
-    Pond { water, swimmers, favorite_id, next_id, seconds, since_moment, moments } = self
-    SavedPond { water, swimmers, favorite_id, next_id, seconds, since_moment, moments }
+    Pond { water, swimmers, favorite_id, first_id, next_id, seconds, since_moment, moments } = self
+    SavedPond { water, swimmers, favorite_id, first_id, next_id, seconds, since_moment, moments }
   }
 
   rejection = "must have each globe once, and no mother who should have opened"
 
   fn from_stand_in(take saved: SavedPond) -> Pond? {
-    SavedPond { water, swimmers, favorite_id, next_id, seconds, since_moment, moments } = take saved
+    SavedPond { water, swimmers, favorite_id, first_id, next_id, seconds, since_moment, moments } =
+      take saved
     if not are_ids_sound(swimmers, next_id) { return none }
     if swimmers.any(swimmer => swimmer.globe.brood_bulk() > swimmer.globe.room()) { return none }
-    Pond { water, swimmers, favorite_id, next_id, seconds, since_moment, moments }
+    Pond { water, swimmers, favorite_id, first_id, next_id, seconds, since_moment, moments }
   }
 }
 
@@ -90,7 +94,7 @@ pub fn Pond.new(first_id: Size = 0) -> Pond {
     wild_swimmer(0, 10, 170, Vector { x: -560.0, y: -190.0 }, edit next_id),
     wild_swimmer(20, 85, 30, Vector { x: 380.0, y: 420.0 }, edit next_id),
   ]
-  Pond { swimmers, next_id }
+  Pond { swimmers, first_id, next_id }
 }
 
 // She has already lived for `moments`, so that the four don't all open together.
@@ -114,6 +118,12 @@ pub fn Pond.watched(self) -> read Swimmer { @swimmers[0] }
 
 pub fn Pond.watched_care(self) -> Care {
   Care { light: @water.light_at(@watched().position), food: @watched().globe.food() }
+}
+
+// Whether she was born or found in an earlier drop. That's when her granddaughters got their ids.
+// Her own won't tell, since she may have come here unborn.
+pub fn Pond.is_incomer(self, swimmer: Swimmer) -> Bool {
+  swimmer.globe.young[0].young[0].id < @first_id
 }
 
 // Which daughter of the watched swimmer is on the watched line, and which of that one's young.

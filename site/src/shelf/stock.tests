@@ -67,6 +67,21 @@ fn first_opening(edit stock: Stock) -> Globe {
   }
 }
 
+test "only a mother from another drop is an incomer, and not her daughters until they move on" {
+  var stock = first_stock(kept: 2)
+  expect stock.put_back(jar_at(stock, 1)) and not stock.pond.is_incomer(stock.pond.watched())
+  stock.draw_fresh_drop(each(0, 999))
+  expect stock.put_back(jar_at(stock, 0))
+  expect stock.pond.swimmers.map(it => stock.pond.is_incomer(it))
+    == [true, false, false, false, false]
+  _ = first_opening(edit stock)
+  expect not stock.pond.swimmers.any(it => stock.pond.is_incomer(it))
+  _ = stock.keep(0)
+  expect not stock.pond.is_incomer(jar_at(stock, 0).swimmer)
+  stock.draw_fresh_drop(0)
+  expect stock.pond.is_incomer(jar_at(stock, 0).swimmer)
+}
+
 test "a newcomer's sisters stay in a crowd, wild ones from another drop too" {
   var stock = first_stock(1)
   stock.draw_fresh_drop(0)

@@ -26,7 +26,7 @@ test "the suggestions lead a newcomer through the tools, and each is noted once"
   expect tab.has_text(css(".suggestion"), "outgrow her")
   expect tab.count(css(".toast"), showing: "Three deep") == 1
   tab.click("Field notes")
-  expect tab.texts(css(".tally")) == ["3 of 9 seen"]
+  expect tab.texts(css(".tally")) == ["3 of 10 seen"]
   expect tab.texts(css(".found h2")) == [
     "Toward the light · seen with Marina",
     "A meal for three · seen with Marina",

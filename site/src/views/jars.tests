@@ -66,7 +66,7 @@ test "after a hurried minute and a reload, Marina comes back as she was, and goe
   born = saved.pond.swimmers.filter(it => it.mother_id == 0).map(it => it.globe.id).sorted()
   expect born.map(id => name_of(id)) == ["Oselle", "Tamora", "Velia", "Brenette", "Jununa"]
   expect saved.notebook.diary[diary.size..].map(entry => entry.name) == ["Marina"]
-  expect trail(tab)[..2] == ["Brenette", "Ondony"]
+  expect trail(tab)[..2] == ["Brenette", "Ondony"] and saved.notebook.find_of(:heirloom) is none
 }
 
 test "a full shelf refuses J, and a jar is poured away only after a yes" {

@@ -1,0 +1,107 @@
+// Marina is kept, the saved drop is damaged, and she's put back beside the Marina of the new one.
+import test_tabs { BrowserTab, css, role, wait }
+import ./keeping { last_notice }
+import ./notebook/goals { Goal }
+import ./notebook/notebook { Find, Notebook }
+import ./pond/anatomy
+import ./pond/geometry { Vector }
+import ./pond/pond { Pond }
+import ./saves { Kept, encode, kept_of }
+import ./shelf/stock { first_stock }
+import ./views/jars { trail }
+import ./visitor { saved_in, tap_at, visit_with }
+import ./words/names { name_of }
+
+with test_tabs
+
+fn visit_both_marinas() -> BrowserTab {
+  tab = visit_with(encode(kept_of(first_stock(kept: 1))).replace(`"next_id":122`, `"next_id":-1`))
+  expect last_notice(tab) == "Part of what was saved couldn’t be read, so it starts afresh."
+  expect trail(tab) == ["Marina", "Oselle", "Fenis"]
+  tab.click("Jars")
+  expect tab.texts(css(".figures")) == ["5 buds 2,800 cells strength 27 57% full"]
+  tab.click("Put back Marina, jar 1")
+  tab
+}
+
+// Whether the mother who's followed is the one from the jar.
+fn follows_the_first(tab: BrowserTab) -> Bool {
+  tab.hide()
+  tab.show()
+  saved_in(tab).pond.watched().globe.id == 0
+}
+
+// Rows are in the order of their ids, so hers comes first.
+fn choose_marina(tab: BrowserTab, is_from_jar: Bool) {
+  tab.click("Family")
+  tab.press_in(css("[role=tree]"), "home")
+  if not is_from_jar {
+    for _ in 0..if follows_the_first(tab) { 6 } else { 1 } { tab.press("down") }
+  }
+
+  tab.press("enter")
+}
+
+test "both Marinas outlast a reload, and each, or her Oselle, can be chosen in the tree" {
+  tab = visit_both_marinas()
+  tab.reload()
+  expect saved_in(tab).pond.swimmers.map(it => name_of(it.globe.id))
+    == ["Marina", "Marina", "Tamara", "Osilda", "Haluna"]
+  for is_from_jar in [false, true] {
+    choose_marina(tab, is_from_jar)
+    expect trail(tab)[0] == "Marina" and follows_the_first(tab) == is_from_jar
+    tab.click(css("[role=treeitem]", showing: "Oselle"))
+    expect tab.texts(css(".trail [aria-pressed=true]")) == ["Oselle"]
+    expect follows_the_first(tab) == is_from_jar
+  }
+}
+
+test "each Marina, and then her Oselle, can be chosen by a tap" {
+  set_time_limit(120s)
+  tab = visit_both_marinas()
+  marinas = saved_in(tab).pond.swimmers[..2]
+  for i in [1, 0] {
+    tab.click("Drop")
+    wait(3s)
+    at = Vector { x: 448.0, y: 400.0 } + marinas[i].position * (400.0 / 1040.0)
+    tab.click("Traits")
+    tap_at(tab, at.x, at.y)
+    wait(3s)
+
+    // Oselle lies straight to the right of her mother's middle.
+    tap_at(tab, 598.0, 400.0)
+    expect tab.texts(css(".trail [aria-pressed=true]")) == ["Oselle"]
+    expect follows_the_first(tab) == (i == 0)
+  }
+}
+
+test "following the one from the jar to her opening earns An heirloom, and the other doesn't" {
+  set_time_limit(120s)
+  tab = visit_both_marinas()
+  is_from_jar = each(true, false)
+  choose_marina(tab, is_from_jar)
+  tab.click("Field notes")
+  for key in ["n", "h", "p"] { tab.press(key) }
+  wait(1s)
+  expect not tab.has_text(css(".found"), "An heirloom")
+  while trail(tab)[0] == "Marina" { wait(500ms) }
+
+  // Meanwhile the other opens too, unwatched, and then the daughter who's followed.
+  while trail(tab)[0] == "Oselle" { wait(500ms) }
+  expect tab.texts(css(".found h2")).has("An heirloom · seen with Marina") == is_from_jar
+  expect (saved_in(tab).notebook.find_of(:heirloom) is not none) == is_from_jar
+}
+
+test "a save from before there were jars, with every note of its day, has 9 of 10 and no jar taken" {
+  finds = Goal.all[..9].map(goal => Find { goal, globe_id: 0 })
+  today = encode(Kept { pond: Pond(), notebook: Notebook { finds } })
+  before =
+    today.replace(`"first_id":0,`, "").replace(`,"shelf":[null,null,null,null,null,null]`, "")
+  expect not before.contains("shelf") and not before.contains("first_id")
+  tab = visit_with(before)
+  tab.click("Field notes")
+  expect tab.texts(css(".tally")) == ["9 of 10 seen"] and tab.count(css(".toast")) == 0
+  expect tab.texts(css(".goals h2"))[9] == "An heirloom"
+  tab.click("Jars")
+  expect tab.count(css(".vacancy")) == 6
+}
