@@ -9,7 +9,7 @@ import ./views/stage { Stage }
 import ./views/trail { Trail }
 
 // The keeper's globes are let go only after a yes.
-claim before keeper.draw_fresh_drop() { dialog.confirm returned true }
+claim before keeper.draw_fresh_drop(_) { dialog.confirm returned true }
 claim before keeper.pour_away(_) { dialog.confirm returned true }
 
 view Page() {

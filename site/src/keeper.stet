@@ -9,7 +9,7 @@ import ./pond/geometry { Vector }
 import ./pond/pond { Departure, Pond }
 import ./pond/swimmer { Swimmer }
 import ./saves { Kept, decode, encode, lost_jars, salvage }
-import ./shelf/jar { Jar }
+import ./shelf/jar { Jar, Shelf }
 import ./shelf/stock { Stock }
 import ./words/names { name_of }
 import ./words/readings { describe_damage, describe_opening, describe_refusal }
@@ -100,8 +100,13 @@ pub fn look_at(id: Size) {
   if @stock.watch(id) is some(place) { zoom_to(place + 1) }
 }
 
+// This tab may not have heard the other's last save, so each change to the shelf reads that first.
+// If what the keeper saw is out of date, nothing is done.
 pub fn keep_watched() {
+  meant_id = @pond.watched().globe.id
+  @kept.read_again()
   mother = copy @pond.watched()
+  if mother.globe.id != meant_id { return tell_too_late() }
   name = name_of(mother.globe.id)
   place = @stock.keep(Random.below(seal_count)) catch refusal {
     return toasts.show(describe_refusal(refusal, name))
@@ -114,7 +119,8 @@ pub fn keep_watched() {
 }
 
 pub fn put_back(jar: Jar) {
-  if not @stock.put_back(jar) { return }
+  @kept.read_again()
+  if not @stock.put_back(jar) { return tell_too_late() }
   id = jar.swimmer.globe.id
   @lifted.retain(lift => lift.swimmer.globe.id != id)
   draw_back_to_mother()
@@ -123,13 +129,19 @@ pub fn put_back(jar: Jar) {
 }
 
 pub fn pour_away(jar: Jar) {
-  if @stock.pour_away(jar) { save() }
+  @kept.read_again()
+  if @stock.pour_away(jar) { save() } else { tell_too_late() }
 }
+
+fn tell_too_late() { toasts.show("Another tab got there first, so nothing was done.") }
 
 fn draw_back_to_mother() { @camera.go_to(min(@camera.wanted_depth, 1.0)) }
 
-// The jars, the field notes and the diary are kept.
-pub fn draw_fresh_drop() {
+// The jars, the field notes and the diary are kept. `promised` is the shelf as it was when the keeper
+// was told so, and a family that has been put back since would be lost.
+pub fn draw_fresh_drop(promised: Shelf) {
+  @kept.read_again()
+  if @shelf != promised { return tell_too_late() }
   @stock.draw_fresh_drop(Random.below(1000))
   @camera = Camera(@pond)
   @departed.clear()

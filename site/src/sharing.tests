@@ -1,0 +1,125 @@
+// Two tabs share one shelf.
+import test_tabs { BrowserTab, css, open_blank_tab, wait }
+import ./keeping { choose, last_notice, saved_jars, visit_having_kept }
+import ./saves { encode, kept_of }
+import ./shelf/stock { Stock, first_stock, jar_at }
+import ./views/jars { names_shown, trail }
+import ./visitor { saved_in, visit_with }
+import ./words/names { name_of }
+
+with test_tabs
+
+const too_late = "Another tab got there first, so nothing was done."
+
+fn open_another() -> BrowserTab {
+  tab = open_blank_tab()
+  tab.set_reduced_motion(true)
+  tab.visit("/")
+  tab.set_frame_rate(4)
+  tab
+}
+
+test "a yes for Marina doesn't pour away Haluna, whom the other tab has put in her jar" {
+  (first, second) = (visit_having_kept(1), open_another())
+  for tab in [first, second] { tab.click("Jars") }
+  first.click("Pour away Marina, jar 1")
+  second.click("Put back Marina, jar 1")
+  choose(second, ["Haluna"])
+  second.press("j")
+  wait(1s)
+  if first.is_visible("Pour her away") { first.click("Pour her away") }
+  wait(1s)
+  for tab in [first, second] {
+    tab.click("Jars")
+    expect names_shown(tab) == ["Haluna", "Empty", "Empty", "Empty", "Empty", "Empty"]
+    tab.click("Family")
+    expect tab.count(css("[role=treeitem]"), showing: "Marina") == 1
+  }
+}
+
+test "two tabs that take turns at the shelf lose nobody" {
+  (first, second) = (visit_having_kept(0), open_another())
+  for tab in [first, second, first] {
+    tab.press("j")
+    wait(300ms)
+  }
+
+  second.click("Jars")
+  second.click("Put back Osilda, jar 2")
+  wait(300ms)
+  expect saved_jars(first) == ["Marina", "", "Tamara", "", "", ""] and trail(first)[0] == "Osilda"
+  expect saved_in(first).pond.swimmers.map(it => name_of(it.globe.id)) == ["Osilda", "Haluna"]
+}
+
+// The other tab's save, which this one may have been too slow or too frozen to hear.
+fn save_elsewhere(tab: BrowserTab, theirs: Stock, is_heard: Bool = false) {
+  tab.store(:local, "drop", encode(kept_of(theirs)), is_heard: is_heard)
+}
+
+fn expect_nothing_done(tab: BrowserTab, theirs: Stock) {
+  wait(6s)
+  expect saved_in(tab).pond == theirs.pond and saved_in(tab).shelf == theirs.shelf
+}
+
+// Marina has been poured away, put back, or put back and then kept again in the same jar.
+fn marina_moved() -> Stock {
+  var theirs = first_stock(kept: 1)
+  way = each("poured", "put back", "kept again")
+  marina = jar_at(theirs, 0)
+  expect if way == "poured" { theirs.pour_away(marina) } else { theirs.put_back(marina) }
+  if way == "kept again" { expect theirs.keep(1) == 0 }
+  theirs
+}
+
+test "Put back does nothing if the other tab has moved her" {
+  set_time_limit(120s)
+  tab = visit_having_kept(1)
+  tab.click("Jars")
+  theirs = marina_moved()
+  save_elsewhere(tab, theirs)
+  tab.click("Put back Marina, jar 1")
+  expect last_notice(tab) == too_late
+  expect_nothing_done(tab, theirs)
+}
+
+test "nor does a yes to pouring her away" {
+  set_time_limit(120s)
+  tab = visit_having_kept(1)
+  tab.click("Jars")
+  tab.click("Pour away Marina, jar 1")
+  theirs = marina_moved()
+  save_elsewhere(tab, theirs)
+  tab.click("Pour her away")
+  expect last_notice(tab) == too_late
+  expect_nothing_done(tab, theirs)
+}
+
+test "nor does a yes to a fresh drop, which was to have left her safe in her jar" {
+  set_time_limit(120s)
+  tab = visit_having_kept(1)
+  tab.click("Family")
+  tab.click("Draw a fresh drop")
+  var theirs = first_stock(kept: 1)
+  expect theirs.put_back(jar_at(theirs, 0))
+  save_elsewhere(tab, theirs, is_heard: each(true, false))
+  tab.click("Let them go")
+  expect last_notice(tab) == too_late
+  expect_nothing_done(tab, theirs)
+}
+
+test "a J for Marina, whom the other tab has kept, neither copies her nor keeps Osilda" {
+  tab = visit_having_kept(0)
+  save_elsewhere(tab, first_stock(kept: 1))
+  tab.press("j")
+  expect last_notice(tab) == too_late
+  expect_nothing_done(tab, first_stock(kept: 1))
+}
+
+test "a press for a family that the other tab hasn't moved adds to what that tab did" {
+  tab = visit_having_kept(1)
+  tab.click("Jars")
+  save_elsewhere(tab, first_stock(kept: 3))
+  tab.click("Put back Marina, jar 1")
+  expect saved_jars(tab) == ["", "Osilda", "Tamara", "", "", ""]
+  expect saved_in(tab).pond.swimmers.map(it => name_of(it.globe.id)) == ["Marina", "Haluna"]
+}
