@@ -42,7 +42,7 @@ test "it fits a phone, with the picture and every tool in sight" {
   tab = visit()
   tab.click("Pause")
   tab.resize(each(320, 390), 700)
-  for paper in ["Traits", "Family", "Field notes", "Diary"] {
+  for paper in ["Traits", "Family", "Field notes", "Diary", "Jars"] {
     tab.click(paper)
     expect not tab.overflows_horizontally(css("html, .bench, .dock"))
   }

@@ -95,3 +95,14 @@ test "the help lists J" {
   tab.click("How it works")
   expect tab.texts(css(".keys"))[0].contains("Keep in a jar J")
 }
+
+test "families that are kept while the browser is full are saved once there's room" {
+  tab = visit_having_kept(1)
+  tab.set_storage_full(true)
+  for _ in 0..2 { tab.press("j") }
+  expect saved_jars(tab) == ["Marina", "", "", "", "", ""]
+  tab.set_storage_full(false)
+  wait(5s)
+  expect saved_jars(tab) == ["Marina", "Osilda", "Tamara", "", "", ""]
+  expect saved_in(tab).pond.swimmers.size == 1
+}

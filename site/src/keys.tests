@@ -68,3 +68,19 @@ test "every key is listed, and fits, in a window of any width" {
   expect not tab.overflows_horizontally(role(:dialog))
   expect tab.bounding_box(css("dialog h2")).y > 0.0
 }
+
+test "the shelf can be worked by the keys alone, and the focus stays at a jar that's emptied" {
+  tab = visit()
+  for key in ["p", "j", "j"] { tab.press(key) }
+  tab.press_in(role(:tab, "Traits"), "end")
+  while not tab.is_focused("Put back Marina, jar 1") { tab.press("tab") }
+  tab.press("enter")
+  expect zoomed_on(tab) == ["Marina"] and tab.is_focused(css("[aria-label='Jar 1']"))
+  for key in ["tab", "tab", "tab", "space"] { tab.press(key) }
+  expect tab.is_visible("Inside Osilda, jar 2")
+  for key in ["shift+tab", "enter", "j", "escape"] { tab.press(key) }
+  expect tab.count(css(".vacancy")) == 5 and tab.is_focused("Pour away Osilda, jar 2")
+  tab.press("enter")
+  tab.press_in("Pour her away", "enter")
+  expect tab.count(css(".vacancy")) == 6 and tab.is_focused(css("[aria-label='Jar 2']"))
+}

@@ -4,7 +4,9 @@ import ./notebook/goals { Goal }
 import ./notebook/notebook { Find, Notebook }
 import ./pond/geometry { Circle, Vector }
 import ./pond/pond { Pond }
+import ./pond/swimmer { Swimmer }
 import ./saves { Kept, encode }
+import ./shelf/jar { Jar, empty_shelf }
 import ./sight { color, is_in_sight, wall_in_view, young_in }
 import ./visitor {
   about_to_open, alone, just_before_opening, tap_at, visit_first_drop, visit_with, wild, zoomed_on,
@@ -43,7 +45,7 @@ test "Marina and her five daughters are in sight on a small phone, under the lon
   wait(500ms)
   expect tab.texts(css(".suggestion")) == [longest.how]
   expect_mother_in_sight(tab)
-  for paper in ["Traits", "Family", "Field notes", "Diary"] {
+  for paper in ["Traits", "Family", "Field notes", "Diary", "Jars"] {
     tab.click(paper)
     expect not tab.overflows_horizontally(css("html, .bench, .dock"))
   }
@@ -134,7 +136,7 @@ test "every tool and tab is in reach on any phone, and nothing scrolls sideways"
     tab.resize(width, height)
     expect are_in_reach(tab, ".trail button, .suggestion, .dock :is(button, input)", width, height)
     expect tab.bounding_box("Lamp brightness").width >= 50.0
-    for paper in ["Traits", "Family", "Field notes", "Diary"] {
+    for paper in ["Traits", "Family", "Field notes", "Diary", "Jars"] {
       tab.click(role(:tab, paper))
       expect tab.texts(css("[role=tab][aria-selected=true]")) == [paper]
       expect not tab.overflows_horizontally(css("html, .bench, .dock, .trail, .family"))
@@ -196,5 +198,37 @@ test "on any phone, the most notices that can show are all clear of the picture 
     picture = tab.bounding_box(css("canvas"))
     expect tab.bounding_boxes(css(".toast")).all(notice => not notice.overlaps(picture))
     expect are_in_reach(tab, ".toast, .suggestion, .dock", width, height)
+  }
+}
+
+// Six of the largest families, all with the longest name and a star on every figure.
+fn fullest_shelf() -> Kept {
+  var shelf = empty_shelf
+  for place in 0..6 {
+    var mother = wild(100, 100, first_id: 164 + 696 * place)
+    while mother.power() < 100 { mother.live_a_moment(100, 0) }
+    shelf[place] = Jar(Swimmer.wild(mother, Vector {}), 0, place)
+  }
+
+  Kept { pond: Pond(5036), shelf }
+}
+
+test "on any phone, the fullest shelf fits, and a jar can be unfolded, emptied and filled by touch" {
+  set_time_limit(240s)
+  tab = visit_with(encode(fullest_shelf()), by_touch: true)
+  tab.tap("Jars")
+  tab.tap("Unfold jar 6")
+  expect tab.count(css(".granddaughters li")) == 64 and tab.count(css(".best")) == 18
+  for (width, height) in phones {
+    tab.resize(width, height)
+    expect not tab.overflows_horizontally(css("html, .bench, [role=tablist], .jar, .figures li"))
+    expect not tab.overflows_horizontally(css(".jar h2, .jar button, .brood li"))
+    expect tab.bounding_box(css("main")).y == 0.0
+    tab.tap("Put back Quilanthe, jar 6")
+    wait(6s)
+    expect tab.count(css(".vacancy")) == 1
+    tab.tap("Keep in a jar")
+    wait(6s)
+    tab.tap("Unfold jar 6")
   }
 }

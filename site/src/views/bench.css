@@ -71,3 +71,11 @@ header p {
     display: none;
   }
 }
+
+/* A touch screen's tabs are large, and with their usual gaps the last would be out of sight. */
+@media (max-width: 400px), (max-height: 520px) and (min-width: 560px) {
+  .bench :global([role="tablist"]) {
+    justify-content: space-between;
+    gap: 0.3rem;
+  }
+}
