@@ -133,12 +133,14 @@ pub fn pour_away(jar: Jar) {
   if @stock.pour_away(jar) { save() } else { tell_too_late() }
 }
 
-fn tell_too_late() { toasts.show("Another tab got there first, so nothing was done.") }
+fn tell_too_late() {
+  toasts.show("Another tab got there first, so nothing was done.")
+}
 
 fn draw_back_to_mother() { @camera.go_to(min(@camera.wanted_depth, 1.0)) }
 
-// The jars, the field notes and the diary are kept. `promised` is the shelf as it was when the keeper
-// was told so, and a family that has been put back since would be lost.
+// The jars, the field notes and the diary are kept. `promised` is the shelf as it was when the
+// keeper was told so, and a family that has been put back since would be lost.
 pub fn draw_fresh_drop(promised: Shelf) {
   @kept.read_again()
   if @shelf != promised { return tell_too_late() }

@@ -87,6 +87,9 @@ pub proof fn is_restored_whole(pond: Pond) {
 
 // A fresh drop has four wild swimmers. `first_id` decides their names and their knacks.
 pub fn Pond.new(first_id: Size = 0) -> Pond {
+  claim accounts_for_all([], result.swimmers, [], first_id, result.next_id)
+  claim result.next_id >= first_id
+
   var next_id = first_id
   swimmers: List<Swimmer> = [
     wild_swimmer(34, 60, 230, Vector { x: -250.0, y: 60.0 }, edit next_id),

@@ -39,7 +39,7 @@ spec fn is_within(seen: Sighting, globe: Globe, parent_id: Int?) -> Bool {
     or any child in globe.young { is_within(seen, child, globe.id) }
 }
 
-spec fn is_among(seen: Sighting, swimmers: [Swimmer]) -> Bool {
+pub spec fn is_among(seen: Sighting, swimmers: [Swimmer]) -> Bool {
   any swimmer in swimmers { is_within(seen, swimmer.globe, none) }
 }
 
@@ -129,6 +129,19 @@ pub proof fn kept_in_an_opening(mother: Globe, freed: [Globe], next_id: Int) {
   claim every seen: Sighting {
     if seen.globe.id < next_id and agrees(seen, mother) {
       every globe in freed { agrees(seen, globe) }
+    }
+  }
+}
+
+// Swimmers whose ids all came later can contradict no sighting of those who were there before.
+pub proof fn kept_by_strangers(strangers: [Swimmer], first_id: Int) {
+  require every id: Int { id >= first_id or copies_in(strangers, id) == 0 }
+  claim every seen: Sighting { seen.globe.id >= first_id or all_agree(seen, strangers) }
+
+  prove every seen: Sighting { seen.globe.id >= first_id or all_agree(seen, strangers) } by {
+    prove seen.globe.id >= first_id or copies_in(strangers, seen.globe.id) == 0
+    prove every swimmer in strangers { agrees_if_single(seen, swimmer.globe, none) } by {
+      single_agrees(seen, swimmer.globe, none)
     }
   }
 }

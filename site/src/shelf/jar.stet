@@ -2,7 +2,9 @@
 import json { Json }
 import ../life/globe { Globe }
 import ../life/promises { is_outgrown }
+import ../pond/roster { copies_in }
 import ../pond/swimmer { Swimmer }
+import ./whereabouts { copies_on }
 
 pub const jar_count = 6
 
@@ -31,10 +33,27 @@ pub fn Jar.new(take swimmer: Swimmer, favorite_id: Size, seal: Size) -> Jar {
   Jar { swimmer, favorite_id, seal, checksum }
 }
 
-fn checksum_of(globe: Globe) -> Size {
-  (globe.id + globe.young.sum(child => checksum_of(child))) % 999_999_937
+const checksum_modulus = 999_999_937
+
+fn checksum_of(mother: Globe) -> Size {
+  var sum: Size = mother.id % checksum_modulus
+  for daughter in mother.young {
+    sum = (sum + daughter.id) % checksum_modulus
+    for granddaughter in daughter.young { sum = (sum + granddaughter.id) % checksum_modulus }
+  }
+
+  sum
 }
 
 pub fn swimmers_on(shelf: Shelf) -> List<Swimmer> {
-  shelf.filter_map(jar => jar.map(it => it.swimmer))
+  claim every id: Int { copies_in(result, id) == copies_on(shelf, id) }
+
+  var swimmers = List<Swimmer>()
+  for at, jar in shelf {
+    invariant every id: Int { copies_in(swimmers, id) == copies_on(shelf[..at], id) }
+
+    if jar is some(taken) { swimmers.push(taken.swimmer) }
+  }
+
+  swimmers
 }

@@ -1,11 +1,14 @@
 // Every globe that the keeper has: the drop and the shelf of jars. Only this file moves a family
 // from one to the other.
 import ../pond/pond { Departure, Pond }
-import ../pond/roster { are_ids_sound }
+import ../pond/roster { accounts_for_all, are_ids_sound, copies_in }
+import ../pond/sightings
 import ../pond/swimmer { Swimmer }
 import ../pond/water { Water }
 import ./jar { Jar, Shelf, empty_shelf, swimmers_on }
-import ./whereabouts { copies_held, differs_only_at, keeps_sightings_everywhere, stands_still }
+import ./whereabouts {
+  copies_held, copies_on, differs_only_at, keeps_sightings_everywhere, stands_still,
+}
 
 pub type Refusal = every_jar_taken | last_swimmer
 
@@ -19,6 +22,10 @@ pub type Stock { pub readonly pond: Pond, pub readonly shelf: Shelf }
 
 // It's none if they share an id, or if a jar has one that the drop is still to give out.
 pub fn Stock.of(take pond: Pond, take shelf: Shelf = empty_shelf) -> Stock? {
+  claim (result is not none) == every id: Int {
+    copies_in(pond.swimmers, id) + copies_on(shelf, id) <= Int(id < pond.next_id)
+  }
+
   claim if result is some(stock) {
     identical(stock.pond, pond) and identical(stock.shelf, shelf)
   }
@@ -29,18 +36,25 @@ pub fn Stock.of(take pond: Pond, take shelf: Shelf = empty_shelf) -> Stock? {
 
 pub fn Stock.advance(edit self, seconds: F64) -> ignorable List<Departure> {
   claim identical(@shelf, old @shelf)
+  claim accounts_for_all(
+    old @pond.swimmers,
+    @pond.swimmers,
+    result,
+    old @pond.next_id,
+    @pond.next_id,
+  )
 
   @pond.advance(seconds)
 }
 
 pub fn Stock.watch(edit self, id: Size) -> Int? {
-  claim identical(@shelf, old @shelf)
+  claim identical(@shelf, old @shelf) and is_permutation(@pond.swimmers, old @pond.swimmers)
 
   @pond.watch(id)
 }
 
 pub fn Stock.change_water(edit self, change: fn(edit Water)) {
-  claim identical(@shelf, old @shelf)
+  claim identical(@shelf, old @shelf) and identical(@pond.swimmers, old @pond.swimmers)
 
   change(edit @pond.water)
 }
@@ -57,6 +71,7 @@ pub fn Stock.keep(edit self, seal: Size) -> Int {
       and differs_only_at(old @shelf, @shelf, result)
       and @shelf[result] is some(jar)
       and identical(jar.swimmer, (old @pond.swimmers)[0])
+      and is_permutation(@pond.swimmers, (old @pond.swimmers)[1..])
   }
 
   place = @shelf.find_where(jar => jar is none) else fail Refusal.every_jar_taken
@@ -92,8 +107,10 @@ pub fn Stock.put_back(edit self, jar: Jar) -> Bool {
 // Returns false if that jar is no longer on the shelf.
 pub fn Stock.pour_away(edit self, jar: Jar) -> Bool {
   claim result == (old @shelf).has(jar) and identical(@pond, old @pond)
-  claim every i, was in old @shelf { identical(@shelf[i], was) or was == jar }
-  claim not @shelf.has(jar)
+  claim match (old @shelf).find(jar) {
+    some(place) => @shelf[place] is none and differs_only_at(old @shelf, @shelf, place)
+    none => identical(@shelf, old @shelf)
+  }
 
   place = @shelf.find_where(it => it == jar) else return false
   @shelf[place] = none
@@ -105,4 +122,5 @@ pub fn Stock.draw_fresh_drop(edit self, skipped_ids: Size) {
   claim identical(@shelf, old @shelf)
 
   @pond = Pond(@pond.next_id + skipped_ids)
+  proof sightings.kept_by_strangers(@pond.swimmers, old @pond.next_id)
 }
