@@ -120,6 +120,7 @@ pub fn Stock.pour_away(edit self, jar: Jar) -> Bool {
 // Its ids go on from the last drop's. Skipping some gives the wild ones other names and knacks.
 pub fn Stock.draw_fresh_drop(edit self, skipped_ids: Size) {
   claim identical(@shelf, old @shelf)
+  claim every id in 0..old @pond.next_id { copies_in(@pond.swimmers, id) == 0 }
 
   @pond = Pond(@pond.next_id + skipped_ids)
   proof sightings.kept_by_strangers(@pond.swimmers, old @pond.next_id)
