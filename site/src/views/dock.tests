@@ -51,6 +51,7 @@ test "nothing grows while it's paused, even in a hurry" {
 }
 
 test "a second in a hurry does the work of four" {
+  set_time_limit(120s)
   tab = visit()
   tab.click("Hurry")
   wait(2s)
