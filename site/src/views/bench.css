@@ -30,6 +30,17 @@ header p {
   font-size: 0.85rem;
 }
 
+/* The focus ring is drawn inside a tab, so each has room beside its letters. The row reaches out by
+   as much, to keep the first word in line with what's above it. */
+.bench :global([role="tablist"]) {
+  gap: 0.45rem;
+  margin-inline: -0.4rem;
+}
+
+.bench :global([role="tab"]) {
+  padding-inline: 0.4rem;
+}
+
 .paper {
   display: grid;
   grid-template-columns: minmax(0, 1fr);
@@ -72,10 +83,16 @@ header p {
   }
 }
 
-/* A touch screen's tabs are large, and with their usual gaps the last would be out of sight. */
+/* A touch screen's tabs are large, and with their usual gaps the last would be out of sight. So
+   they share out whatever room there is. */
 @media (max-width: 400px), (max-height: 520px) and (min-width: 560px) {
   .bench :global([role="tablist"]) {
-    justify-content: space-between;
-    gap: 0.3rem;
+    gap: 0;
+  }
+
+  .bench :global([role="tab"]) {
+    flex-grow: 1;
+    justify-content: center;
+    padding-inline: 0.25rem;
   }
 }

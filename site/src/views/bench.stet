@@ -35,7 +35,7 @@ pub view Bench() {
       selected={@paper}
       on.select={@paper = value}
     >
-      view label(tab) { {tab.title} }
+      view label(tab) { <span>{tab.title}</span> }
     </tabs.Tabs>
     <tabs.Panel id="papers" class="paper">
       match @paper {
