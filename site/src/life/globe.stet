@@ -17,6 +17,9 @@ pub const least_strength = 10
 // A globe of one cell would cover 1,000 units of bulk. This many of those would be room inside.
 pub const room_per_cell = 520
 
+// In one moment, a daughter swells by no more than one part in this many.
+pub const swelling_parts = 250
+
 // The bulk that a daughter starts with, in the smallest mother with the most daughters.
 const least_bulk = fewest_cells * room_per_cell / first_share(most_buds)
 

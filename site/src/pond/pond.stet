@@ -2,6 +2,7 @@
 import json { Json }
 import ../life/care { Care, Percent }
 import ../life/globe { Globe }
+import ../life/mark { Mark }
 import ../life/promises { adds_fresh_ids, copies_among, copies_within, is_outgrown }
 import ./anatomy
 import ./berth
@@ -205,8 +206,9 @@ pub fn Pond.let_in(edit self, take newcomer: Swimmer, favorite_id: Size) {
   @favorite_id = favorite_id
 }
 
-// Lets time pass, and returns those who opened or left meanwhile.
-pub fn Pond.advance(edit self, seconds: F64) -> ignorable List<Departure> {
+// Lets time pass, and returns those who opened or left meanwhile. It stops short if the watched
+// swimmer reaches the mark.
+pub fn Pond.advance(edit self, seconds: F64, until: Mark? = none) -> ignorable List<Departure> {
   claim accounts_for_all(old @swimmers, @swimmers, result, old @next_id, @next_id)
   claim every gone in result { (gone.fate == :opened) == is_outgrown(gone.swimmer.globe) }
 
@@ -223,6 +225,7 @@ pub fn Pond.advance(edit self, seconds: F64) -> ignorable List<Departure> {
     // The count balances after every step, and so after any number of them.
     invariant accounts_for_all(old @swimmers, @swimmers, departures, old @next_id, @next_id)
 
+    if until is some(mark) and mark.is_reached_by(@watched().globe) { break }
     @drift(seconds / F64(steps))
     if @since_moment >= moment_seconds {
       @since_moment -= moment_seconds

@@ -1,5 +1,6 @@
 // Every globe that the keeper has: the drop and the shelf of jars. Only this file moves a family
 // from one to the other.
+import ../life/mark { Mark }
 import ../pond/pond { Departure, Pond }
 import ../pond/roster { accounts_for_all, are_ids_sound, copies_in }
 import ../pond/sightings
@@ -12,7 +13,12 @@ import ./whereabouts {
 
 pub type Refusal = every_jar_taken | last_swimmer
 
-pub type Stock { pub readonly pond: Pond, pub readonly shelf: Shelf }
+pub type Stock {
+  pub readonly pond: Pond,
+  pub readonly shelf: Shelf,
+  // When the watched swimmer is to be kept. It's for her alone, and is never saved.
+  pub readonly mark: Mark? = none,
+}
   // Nobody is in two places, and no id is given twice, in this drop or a later one.
   claim every id: Int { copies_held(self, id) <= Int(id < @pond.next_id) }
   claim every method { stands_still(old @shelf, @shelf) }
@@ -34,6 +40,13 @@ pub fn Stock.of(take pond: Pond, take shelf: Shelf = empty_shelf) -> Stock? {
   Stock { pond, shelf }
 }
 
+pub fn Stock.set_mark(edit self, mark: Mark?) { @mark = mark }
+
+pub fn Stock.is_at_mark(self) -> Bool {
+  @mark is some(mark) and mark.is_reached_by(@pond.watched().globe)
+}
+
+// Time stops at the mark, and goes no further until she has been kept or the mark taken away.
 pub fn Stock.advance(edit self, seconds: F64) -> ignorable List<Departure> {
   claim identical(@shelf, old @shelf)
   claim accounts_for_all(
@@ -44,13 +57,16 @@ pub fn Stock.advance(edit self, seconds: F64) -> ignorable List<Departure> {
     @pond.next_id,
   )
 
-  @pond.advance(seconds)
+  @pond.advance(seconds, until: @mark)
 }
 
 pub fn Stock.watch(edit self, id: Size) -> Int? {
   claim identical(@shelf, old @shelf) and is_permutation(@pond.swimmers, old @pond.swimmers)
 
-  @pond.watch(id)
+  mother_id = @pond.watched().globe.id
+  place = @pond.watch(id)
+  if @pond.watched().globe.id != mother_id { @mark = none }
+  place
 }
 
 pub fn Stock.change_water(edit self, change: fn(edit Water)) {
@@ -78,6 +94,7 @@ pub fn Stock.keep(edit self, seal: Size) -> Int {
   if @pond.swimmers.size == 1 { fail Refusal.last_swimmer }
   favorite_id = @pond.line()[2].id
   @shelf[place] = Jar(@pond.take_out(), favorite_id, seal)
+  @mark = none
   place
 }
 
@@ -101,6 +118,7 @@ pub fn Stock.put_back(edit self, jar: Jar) -> Bool {
   place = @shelf.find_where(it => it == jar) else return false
   emptied = @shelf[place].take() else panic("it was just found")
   @pond.let_in(emptied.swimmer, emptied.favorite_id)
+  @mark = none
   true
 }
 
@@ -123,5 +141,6 @@ pub fn Stock.draw_fresh_drop(edit self, skipped_ids: Size) {
   claim every id in 0..old @pond.next_id { copies_in(@pond.swimmers, id) == 0 }
 
   @pond = Pond(@pond.next_id + skipped_ids)
+  @mark = none
   proof sightings.kept_by_strangers(@pond.swimmers, old @pond.next_id)
 }

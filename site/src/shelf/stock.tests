@@ -1,6 +1,7 @@
 import ../life/globe { Globe }
 import ../pond/geometry { Vector }
 import ../words/names { name_of }
+import ../words/readings { crowding }
 
 // The first drop, once this many have been kept. They go in the order Marina, Osilda, Tamara.
 pub fn first_stock(kept: Int = 0) -> Stock {
@@ -94,7 +95,48 @@ test "a newcomer's sisters stay in a crowd, wild ones from another drop too" {
   expect left.size > 0 and left.all(gone => not wild_ids.has(gone.swimmer.globe.id))
 }
 
+test "however much time passes at once, it stops with Marina at her mark, and stays stopped" {
+  (mark, shown) = each((Mark.three_quarters, 75), (Mark.nine_tenths, 90), (Mark.full, 99))
+  seconds = each(1.0 / 60.0, 1.0, 500.0)
+  var stock = first_stock()
+  if each(false, true) {
+    stock.change_water(water => water.add_pinch(Pond().watched().position))
+  }
+
+  stock.set_mark(mark)
+  while not stock.is_at_mark() { stock.advance(seconds) }
+  mother = copy stock.pond.watched().globe
+  expect name_of(mother.id) == "Marina" and crowding(mother) == shown
+  stopped = copy stock
+  expect stock.advance(seconds).is_empty() and stock == stopped
+}
+
+// Nobody's daughters swell faster than those of one who's fed all along in the brightest light.
+test "a mother of any line is caught at 100%, within half a second of her opening" {
+  var stock = first_stock()
+  stock.draw_fresh_drop(each(0, 7, 500))
+  stock.change_water(water => water.brightness = 100)
+  for _ in 0..4 {
+    stock.set_mark(:full)
+    while not stock.is_at_mark() {
+      at = stock.pond.watched().position
+      stock.change_water(water => water.add_pinch(at))
+      expect stock.advance(3.0).all(gone => not gone.was_watched)
+    }
+
+    stock.set_mark(none)
+    expect stock.advance(0.5).any(gone => gone.was_watched)
+  }
+}
+
+test "a mark that isn't reached changes nothing in the drop" {
+  var marked = first_stock(), plain = first_stock()
+  marked.set_mark(:full)
+  expect marked.advance(20.0) == plain.advance(20.0) and marked.pond == plain.pond
+}
+
 type Deed =
+  | mark(Mark?)
   | keep
   | put_back(u8)
   | pour_away(u8)
@@ -110,12 +152,18 @@ fn everyone_in(globe: Globe) -> List<Size> {
   [globe.id] + globe.young.flat_map(child => everyone_in(child))
 }
 
-test "whatever the keeper does, the shelf is as a plain model says" (deeds: [Deed; 14]) {
+test "whatever the keeper does, the shelf and the mark are as a plain model says" (
+  deeds: [Deed; 16],
+) {
   set_time_limit(120s)
-  var stock = first_stock(), labels: [Label?; 6] = [none; 6]
+  var stock = first_stock(), labels: [Label?; 6] = [none; 6], mark: Mark? = none
   for deed in deeds {
     was = copy stock.pond
     match deed {
+      :mark(chosen) => {
+        stock.set_mark(chosen)
+        mark = chosen
+      }
       :keep => {
         free = labels.find_where(label => label is none)
         if free is some(place) and was.swimmers.size > 1 {
@@ -141,9 +189,18 @@ test "whatever the keeper does, the shelf is as a plain model says" (deeds: [Dee
         _ = stock.watch(ids[Int(pick) * 7 % ids.size])
       }
       :lamp(x, y) => stock.change_water(it => it.move_lamp(Vector { x: F64(x), y: F64(y) } * 9.0))
-      :wait(time) => stock.advance(F64(time) / 4.0)
+      :wait(time) => {
+        stock.advance(F64(time) / 4.0)
+        if mark is some(it) {
+          expect stock.pond.watched().globe.id == was.watched().globe.id
+          expect crowding(stock.pond.watched().globe)
+            <= max(it.percent, crowding(was.watched().globe))
+        }
+      }
     }
 
+    if stock.pond.watched().globe.id != was.watched().globe.id { mark = none }
+    expect stock.mark == mark
     expect stock.shelf.map(jar => jar?.swimmer) == labels.map(label => label?.swimmer)
     ids = (stock.pond.swimmers + swimmers_on(stock.shelf)).flat_map(it => everyone_in(it.globe))
     expect Set.of(ids).size == ids.size
