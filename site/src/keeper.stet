@@ -1,6 +1,7 @@
 // The page's state, and all that the keeper can do to it.
 import storage
 import widgets/toasts
+import ./life/mark { Mark }
 import ./notebook/notebook { Find }
 import ./paint/departures { fading_seconds }
 import ./paint/lifts { Lift, lifting_seconds }
@@ -29,6 +30,7 @@ live kept = storage.slot(
 var stock = stock_of(as_it_was_left())
 pub live pond = @stock.pond
 pub live shelf = @stock.shelf
+pub live mark = @stock.mark
 pub var notebook = as_it_was_left().notebook
 pub var camera = Camera(@pond)
 
@@ -44,7 +46,7 @@ var is_tending = false
 // The camera goes by the keeper's own time, so it still glides while the pond is paused.
 pub fn pass_time(seconds: F64, is_phone: Bool) {
   if not @is_paused {
-    advance_pond(if @is_hurried { seconds * hurried_speed } else { seconds })
+    run_pond(if @is_hurried { seconds * hurried_speed } else { seconds })
   }
 
   @camera.follow(@pond, seconds, is_phone: is_phone)
@@ -52,6 +54,19 @@ pub fn pass_time(seconds: F64, is_phone: Bool) {
   @lifted.retain(lift => lift.age < lifting_seconds)
   note_finds()
   if has_news() { save() }
+}
+
+// The pond stops at a mark, however long the frame, and has the rest of its time afterward.
+fn run_pond(seconds: F64) {
+  end = @pond.seconds + seconds
+  advance_pond(seconds)
+  if not @stock.is_at_mark() { return }
+  rest = max(0.0, end - @pond.seconds)
+
+  // Her last moments may have earned a field note.
+  note_finds()
+  keep_if_at_mark()
+  if not @is_paused { advance_pond(rest) }
 }
 
 fn advance_pond(seconds: F64) {
@@ -103,10 +118,31 @@ pub fn look_at(id: Size) {
 // This tab may not have heard the other's last save, so each change to the shelf reads that first.
 // If what the keeper saw is out of date, nothing is done.
 pub fn keep_watched() {
+  if is_still_watched() { move_to_jar() } else { tell_too_late() }
+}
+
+pub fn set_mark(chosen: Mark?) {
+  if not is_still_watched() { return tell_too_late() }
+  @stock.set_mark(chosen)
+  keep_if_at_mark()
+}
+
+// If another tab turns out to have taken over, the mark has gone with this one's drop.
+fn keep_if_at_mark() {
+  @kept.read_again()
+  if not @stock.is_at_mark() { return }
+  @stock.set_mark(none)
+  move_to_jar()
+}
+
+fn is_still_watched() -> Bool {
   meant_id = @pond.watched().globe.id
   @kept.read_again()
+  @pond.watched().globe.id == meant_id
+}
+
+fn move_to_jar() {
   mother = copy @pond.watched()
-  if mother.globe.id != meant_id { return tell_too_late() }
   name = name_of(mother.globe.id)
   place = @stock.keep(Random.below(seal_count)) catch refusal {
     return toasts.show(describe_refusal(refusal, name))

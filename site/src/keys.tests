@@ -1,5 +1,7 @@
-import test_tabs { css, role }
-import ./visitor { number, visit, zoomed_on }
+import test_tabs { BrowserTab, css, role }
+import ./keeping { saved_jars }
+import ./marking { mark_shown, no_jars, only_marina, set_mark, visit_filled_to }
+import ./visitor { number, saved_in, visit, zoomed_on }
 
 with test_tabs
 
@@ -83,4 +85,38 @@ test "the shelf can be worked by the keys alone, and the focus stays at a jar th
   tab.press("enter")
   tab.press_in("Pour her away", "enter")
   expect tab.count(css(".vacancy")) == 6 and tab.is_focused(css("[aria-label='Jar 2']"))
+}
+
+fn tab_to_the_mark(tab: BrowserTab) {
+  tab.focus(role(:tab, "Traits"))
+  while not tab.is_focused(css("#mark")) { tab.press("tab") }
+}
+
+test "passing over 75% on the way to 90% keeps nobody, and picking it keeps her at once" {
+  set_time_limit(120s)
+  tab = visit_filled_to(80)
+  before = saved_in(tab).pond
+  tab_to_the_mark(tab)
+  for key in [each("enter", "space", "down"), "down", "down", "enter"] { tab.press(key) }
+  expect mark_shown(tab) == "90% full" and saved_jars(tab) == no_jars
+  for key in ["enter", "up", each("escape", "tab")] { tab.press(key) }
+  expect mark_shown(tab) == "90% full" and saved_jars(tab) == no_jars
+
+  tab_to_the_mark(tab)
+  for key in ["enter", "up", "enter"] { tab.press(key) }
+  expect saved_in(tab).shelf[0]?.swimmer == before.watched() and mark_shown(tab) == "Never"
+  expect tab.is_visible("Resume") and tab.is_focused(css("#mark"))
+  expect saved_in(tab).pond.water == before.water
+}
+
+test "the letters work their tools while the mark's choice has the focus" {
+  tab = visit_filled_to(80)
+  set_mark(tab, "90% full")
+  expect tab.is_focused(css("#mark"))
+  for key in ["n", "d", "h", "p"] { tab.press(key) }
+  expect tab.is_enabled("Rinse") and tab.value("Lamp brightness") == "80"
+  expect tab.attribute("Hurry", "aria-pressed") == "true" and tab.is_visible("Pause")
+  expect tab.count(role(:menuitemradio)) == 0 and mark_shown(tab) == "90% full"
+  tab.press("j")
+  expect saved_jars(tab) == only_marina
 }

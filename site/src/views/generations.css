@@ -102,3 +102,29 @@ dt {
   color: var(--lamp);
   font-variant-numeric: tabular-nums;
 }
+
+.gauge {
+  position: relative;
+}
+
+.notch {
+  position: absolute;
+  inset-block: -4px;
+  width: 3px;
+  border-radius: 2px;
+  background: var(--amber);
+  box-shadow: 0 0 0 1px var(--glass);
+  translate: -50%;
+}
+
+.mark-choice {
+  display: flex;
+  align-items: center;
+  justify-content: end;
+  gap: 0.5rem;
+}
+
+#mark-label {
+  color: var(--faint);
+  font-size: 0.78rem;
+}

@@ -1,6 +1,8 @@
 // A card for each generation of the watched line. The traits that are forming make a staircase.
 import icons { Icon }
+import widgets/menus
 import ../keeper
+import ../life/mark { Mark }
 import ../words/readings { Reading, TraitReading, crowding, reading_of, role_of, trait_name }
 import ./jars { KeepButton }
 
@@ -20,7 +22,10 @@ view Card(card: Reading) {
     <dl>
       for shown in card.traits { <TraitCell shown={shown}/> }
     </dl>
-    if card.stage == :swimmer { <Room/> }
+    if card.stage == :swimmer {
+      <Room/>
+      <MarkChoice/>
+    }
   </article>
 }
 
@@ -43,6 +48,32 @@ view Room() {
 
   <div class="room">
     <p>"Her daughters fill " <strong>"{@filled}%"</strong> " of her room. Past 100, she opens."</p>
-    <div class="bar" aria-hidden="true"><span style.width="{@filled}%"></span></div>
+    <div class="gauge" aria-hidden="true">
+      <div class="bar"><span style.width="{@filled}%"></span></div>
+      if keeper.mark is some(mark) { <div class="notch" style.left="{mark.percent}%"></div> }
+    </div>
   </div>
+}
+
+fn label_of(choice: Mark?) -> Text { choice.map(mark => "{mark.percent}% full") else "Never" }
+
+// A plain <select> takes each choice that the arrow keys pass over, which could keep her. Stet's
+// Select opens at any letter, so P and H would stop working just after a mark is set.
+view MarkChoice() {
+  <div class="mark-choice">
+    <span id="mark-label">"Keep her at"</span>
+    <menus.Menu id="mark" class="small" aria-labelledby="mark-label mark" popup_label="Keep her at">
+      view label() { {label_of(keeper.mark)}<Icon name={icons.chevron_down}/> }
+      <MarkItem choice={none}/>
+      for mark in Mark.all { <MarkItem choice={mark}/> }
+    </menus.Menu>
+  </div>
+}
+
+view MarkItem(choice: Mark?) {
+  live is_chosen = choice == keeper.mark
+
+  <menus.RadioItem checked={@is_chosen} autofocus={@is_chosen} on.click={keeper.set_mark(choice)}>
+    {label_of(choice)}
+  </menus.RadioItem>
 }

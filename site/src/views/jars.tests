@@ -14,7 +14,7 @@ with test_tabs
 
 pub fn names_shown(tab: BrowserTab) -> List<Text> { tab.texts(css(".jar :is(h2, .vacancy)")) }
 
-fn figures_of(tab: BrowserTab, number: Int) -> List<Text> {
+pub fn figures_of(tab: BrowserTab, number: Int) -> List<Text> {
   tab.texts(css(".jar[aria-label='Jar {number}'] .figures li"))
 }
 
