@@ -10,7 +10,7 @@ import ./pond/geometry { Vector }
 import ./pond/pond { Departure, Pond }
 import ./pond/swimmer { Swimmer }
 import ./saves { Kept, decode, encode, lost_jars, salvage }
-import ./shelf/jar { Jar, Shelf }
+import ./shelf/jar { Jar }
 import ./shelf/stock { Stock }
 import ./words/names { name_of }
 import ./words/readings { describe_damage, describe_opening, describe_refusal }
@@ -42,6 +42,9 @@ pub var is_hurried = false
 
 // Whether the latest save was this tab's own.
 var is_tending = false
+
+// How often another tab has been found to have changed the shelf.
+pub var outside_shelf_changes = 0
 
 // The camera goes by the keeper's own time, so it still glides while the pond is paused.
 pub fn pass_time(seconds: F64, is_phone: Bool) {
@@ -175,11 +178,12 @@ fn tell_too_late() {
 
 fn draw_back_to_mother() { @camera.go_to(min(@camera.wanted_depth, 1.0)) }
 
-// The jars, the field notes and the diary are kept. `promised` is the shelf as it was when the
-// keeper was told so, and a family that has been put back since would be lost.
-pub fn draw_fresh_drop(promised: Shelf) {
+// The jars, the field notes and the diary are kept. `changes_then` is the count as it was when the
+// keeper was told so, and a family that has been put back since would be lost. A mark may have
+// filled a jar meanwhile, but that loses nobody.
+pub fn draw_fresh_drop(changes_then: Int) {
   @kept.read_again()
-  if @shelf != promised { return tell_too_late() }
+  if @outside_shelf_changes != changes_then { return tell_too_late() }
   @stock.draw_fresh_drop(Random.below(1000))
   @camera = Camera(@pond)
   @departed.clear()
@@ -245,6 +249,7 @@ fn yield_to_other_tab() {
   }
 
   @is_tending = false
+  if theirs.shelf != @shelf { @outside_shelf_changes += 1 }
   @notebook = theirs.notebook
   @stock = stock_of(theirs)
   @departed.clear()

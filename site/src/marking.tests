@@ -205,3 +205,38 @@ test "a field note that she earns in her last frame isn't lost" {
   hurry_for(tab, 2s)
   expect saved_jars(tab) == only_marina and saved_in(tab).notebook.find_of(:meal)?.globe_id == 0
 }
+
+test "a list that was opened for Marina closes when she's kept or opens, so no pick is for the next" {
+  tab = visit_filled_to(97)
+  is_marked = each(true, false)
+  if is_marked { set_mark(tab, "100% full") }
+  tab.click("Resume")
+  tab.click(css("#mark"))
+  wait(500ms)
+  expect tab.count(role(:menuitemradio)) == 4
+  wait(2500ms)
+  expect trail(tab)[0] == if is_marked { "Osilda" } else { "Oselle" }
+  expect tab.count(role(:menuitemradio)) == 0 and tab.is_focused(css("#mark"))
+}
+
+test "if she's kept while a fresh drop is being asked about, the yes counts and her jar stays" {
+  tab = visit_filled_to(88)
+  set_mark(tab, "90% full")
+  for step in ["Resume", "Family", "Draw a fresh drop"] { tab.click(step) }
+  wait(2s)
+  expect saved_jars(tab) == only_marina
+  tab.click("Let them go")
+  expect saved_in(tab).pond.swimmers.size == 4 and saved_jars(tab) == only_marina
+  expect last_notice(tab) == "Marina is in jar 1."
+}
+
+test "a mark outlasts saves that fail, and her jar is saved once there's room" {
+  tab = visit_filled_to(80)
+  set_mark(tab, "90% full")
+  tab.set_storage_full(true)
+  hurry_for(tab, 8s)
+  expect trail(tab)[0] == "Osilda" and saved_jars(tab) == no_jars
+  tab.set_storage_full(false)
+  tab.hide()
+  expect saved_jars(tab) == only_marina
+}

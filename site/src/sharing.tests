@@ -1,10 +1,11 @@
 // Two tabs share one shelf.
 import test_tabs { BrowserTab, css, open_blank_tab, wait }
 import ./keeping { choose, last_notice, saved_jars, visit_having_kept }
+import ./marking { mark_shown, no_jars, set_mark, visit_filled_to }
 import ./saves { encode, kept_of }
 import ./shelf/stock { Stock, first_stock, jar_at }
 import ./views/jars { names_shown, trail }
-import ./visitor { saved_in, visit_with }
+import ./visitor { number, saved_in, visit_with }
 import ./words/names { name_of }
 
 with test_tabs
@@ -122,4 +123,64 @@ test "a press for a family that the other tab hasn't moved adds to what that tab
   tab.click("Put back Marina, jar 1")
   expect saved_jars(tab) == ["", "Osilda", "Tamara", "", "", ""]
   expect saved_in(tab).pond.swimmers.map(it => name_of(it.globe.id)) == ["Marina", "Haluna"]
+}
+
+test "a mark is gone after a reload, and when another tab takes over" {
+  set_time_limit(120s)
+  first = visit_having_kept(0)
+  set_mark(first, "75% full")
+  first.reload()
+  expect mark_shown(first) == "Never"
+  set_mark(first, "75% full")
+  second = open_another()
+  second.click("Resume")
+  wait(15s)
+  expect number(second, ".room strong") > 75
+  expect mark_shown(first) == "Never" and mark_shown(second) == "Never"
+  expect saved_jars(first) == no_jars
+}
+
+test "a mark keeps nobody if the other tab turns out to have taken over just before it's reached" {
+  set_time_limit(120s)
+  tab = visit_filled_to(74)
+  set_mark(tab, "75% full")
+  tab.click("Resume")
+  wait(250ms)
+  expect mark_shown(tab) == "75% full"
+
+  // There Marina is short of the mark, past it, or in a jar.
+  var theirs = first_stock(kept: each(0, 1))
+  theirs.advance(each(0.0, 15.0))
+  save_elsewhere(tab, theirs)
+  wait(1500ms)
+  expect mark_shown(tab) == "Never" and tab.is_visible("Resume")
+  expect_nothing_done(tab, theirs)
+}
+
+test "a mark for Marina, whom the other tab has kept, isn't set for Osilda" {
+  tab = visit_having_kept(0)
+  save_elsewhere(tab, first_stock(kept: 1))
+  set_mark(tab, "75% full")
+  expect last_notice(tab) == too_late and mark_shown(tab) == "Never"
+}
+
+test "a mark that's set in a tab that was behind is for Marina as the other tab left her" {
+  tab = visit_filled_to(80)
+  save_elsewhere(tab, first_stock())
+  set_mark(tab, "75% full")
+  wait(6s)
+  expect mark_shown(tab) == "75% full" and saved_jars(tab) == no_jars
+}
+
+test "a yes to a fresh drop doesn't lose one whom the mark kept, and the other tab put back" {
+  tab = visit_filled_to(88)
+  set_mark(tab, "90% full")
+  for step in ["Resume", "Family", "Draw a fresh drop"] { tab.click(step) }
+  wait(2s)
+  var theirs = Stock.of(saved_in(tab).pond, shelf: saved_in(tab).shelf) else panic("it was saved")
+  expect theirs.put_back(jar_at(theirs, 0))
+  save_elsewhere(tab, theirs)
+  tab.click("Let them go")
+  expect last_notice(tab) == too_late
+  expect_nothing_done(tab, theirs)
 }

@@ -32,14 +32,14 @@ fn choose(id: Str) {
 
 fn start_over() {
   detail = "These globes go back to the pond, and four wild ones take their place. Your shelf of jars, field notes and diary are kept."
-  promised = copy keeper.shelf
+  changes_then = keeper.outside_shelf_changes
   if await dialog.confirm(
     "Draw a fresh drop?",
     detail: detail,
     accept: "Let them go",
     is_destructive: true,
   ) {
-    keeper.draw_fresh_drop(promised)
+    keeper.draw_fresh_drop(changes_then)
   }
 }
 

@@ -60,6 +60,15 @@ fn label_of(choice: Mark?) -> Text { choice.map(mark => "{mark.percent}% full") 
 // A plain <select> takes each choice that the arrow keys pass over, which could keep her. Stet's
 // Select opens at any letter, so P and H would stop working just after a mark is set.
 view MarkChoice() {
+  live mother_id = keeper.pond.watched().globe.id
+
+  // A pick that was meant for her mustn't keep the next mother.
+  task close_as_she_goes {
+    restart on @mother_id
+
+    menus.close_menu()
+  }
+
   <div class="mark-choice">
     <span id="mark-label">"Keep her at"</span>
     <menus.Menu id="mark" class="small" aria-labelledby="mark-label mark" popup_label="Keep her at">
