@@ -240,3 +240,9 @@ test "a mark outlasts saves that fail, and her jar is saved once there's room" {
   tab.hide()
   expect saved_jars(tab) == only_marina
 }
+
+test "the help mentions it" {
+  tab = visit_having_kept(0)
+  tab.click("How it works")
+  expect tab.has_text(role(:dialog), "Set “Keep her at” on her card")
+}

@@ -1,5 +1,7 @@
 // The page on a phone, either way up.
 import test_tabs { BrowserTab, css, role, wait }
+import ./keeping { saved_jars }
+import ./marking { mark_shown, only_marina }
 import ./notebook/goals { Goal }
 import ./notebook/notebook { Find, Notebook }
 import ./pond/geometry { Circle, Vector }
@@ -11,6 +13,7 @@ import ./sight { color, is_in_sight, wall_in_view, young_in }
 import ./visitor {
   about_to_open, alone, just_before_opening, tap_at, visit_first_drop, visit_with, wild, zoomed_on,
 }
+import ./words/readings { crowding }
 
 with test_tabs
 
@@ -231,4 +234,26 @@ test "on any phone, the fullest shelf fits, and a jar can be unfolded, emptied a
     wait(6s)
     tab.tap("Unfold jar 6")
   }
+}
+
+test "on any phone, every mark is in reach, and can be set by touch" {
+  set_time_limit(240s)
+  var pond = Pond()
+  while crowding(pond.watched().globe) < 80 { pond.advance(0.1) }
+  tab = visit_with(encode(Kept { pond }), by_touch: true)
+  for (width, height) in phones {
+    tab.resize(width, height)
+    for choice in ["90% full", "Never", "100% full"] {
+      tab.tap(css("#mark"))
+      expect are_in_reach(tab, "[role=menuitemradio]", width, height)
+      tab.tap(role(:menuitemradio, choice))
+      expect mark_shown(tab) == choice
+    }
+
+    expect not tab.overflows_horizontally(css("html, .bench, .generation, .mark-choice"))
+  }
+
+  tab.tap(css("#mark"))
+  tab.tap(role(:menuitemradio, "75% full"))
+  expect saved_jars(tab) == only_marina
 }

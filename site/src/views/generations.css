@@ -120,7 +120,7 @@ dt {
 .mark-choice {
   display: flex;
   align-items: center;
-  justify-content: end;
+  justify-content: space-between;
   gap: 0.5rem;
 }
 

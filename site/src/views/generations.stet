@@ -1,5 +1,6 @@
 // A card for each generation of the watched line. The traits that are forming make a staircase.
 import icons { Icon }
+import widgets/floating
 import widgets/menus
 import ../keeper
 import ../life/mark { Mark }
@@ -71,7 +72,8 @@ view MarkChoice() {
 
   <div class="mark-choice">
     <span id="mark-label">"Keep her at"</span>
-    <menus.Menu id="mark" class="small" aria-labelledby="mark-label mark" popup_label="Keep her at">
+    // A phone that's held sideways has no room for the whole list above or below.
+    <menus.Menu id="mark" class="small" aria-labelledby="mark-label mark" popup_label="Keep her at" placement={floating.Placement { side: :left }}>
       view label() { {label_of(keeper.mark)}<Icon name={icons.chevron_down}/> }
       <MarkItem choice={none}/>
       for mark in Mark.all { <MarkItem choice={mark}/> }
