@@ -2,8 +2,9 @@
 // file can write a Globe's fields, nothing else can break them.
 import json { Json }
 import ./promises {
-  adds_fresh_ids, copies_within, food_within, grows_only_on_food, is_fed_through_parents,
-  is_outgrown, is_promoted, is_set_free, keeps_settled_traits, same_globes_same_copies,
+  adds_fresh_ids, copies_within, fills_slowly, food_within, grows_only_on_food,
+  is_fed_through_parents, is_outgrown, is_promoted, is_set_free, keeps_settled_traits,
+  same_globes_same_copies,
 }
 import ./care { Care, Percent, Stage, Trait, full_growth }
 
@@ -93,6 +94,7 @@ pub fn Globe.live_a_moment(edit self, light: Percent, water: Percent) -> ignorab
   require @stage == :swimmer
   claim food_within(self) == food_within(old self) + result
   claim if water == 0 { result == 0 }
+  claim fills_slowly(old self, self)
   claim every id: Int { copies_within(self, id) == copies_within(old self, id) } by {
     same_globes_same_copies(old self, self, id)
   }
@@ -112,13 +114,16 @@ fn Globe.appetite(self, source: Int) -> Size {
 // by then, so food soaks inward by one generation at a time.
 fn Globe.develop(edit self, light: Percent) {
   claim food_within(self) == food_within(old self)
-  claim @bulk >= old @bulk
+  claim @bulk >= old @bulk and @bulk * swelling_parts <= old @bulk * (swelling_parts + 1)
+  claim fills_slowly(old self, self)
 
   @grow(light)
   fullness = @larder * 1000 / @stage.capacity
   spec before = self
   for at, edit child in @young {
     invariant @larder <= before.larder and food_within(self) == food_within(before)
+    invariant @young[..at].sum(it => it.bulk) * swelling_parts
+      <= before.young[..at].sum(it => it.bulk) * (swelling_parts + 1)
     invariant every i in 0..at {
       keeps_settled_traits(before.young[i], @young[i])
         and food_within(@young[i]) >= food_within(before.young[i])

@@ -1,7 +1,7 @@
 // The page's rules, as comparisons of a globe before and after. globe.stet claims them, and they're
 // never run.
 import ./care { Stage, Trait }
-import ./globe { Globe, room_per_cell }
+import ./globe { Globe, room_per_cell, swelling_parts }
 
 // How many globes have this id, of her and those inside her.
 pub spec fn copies_within(globe: Globe, id: Int) -> Int {
@@ -51,6 +51,27 @@ pub spec fn grows_only_on_food(was: Globe, now: Globe) -> Bool {
 // Her daughters' combined size is more than the room inside her.
 pub spec fn is_outgrown(mother: Globe) -> Bool {
   mother.young.sum(child => child.bulk) > mother.cell_count() * room_per_cell
+}
+
+spec fn bulk_inside(mother: Globe) -> Int { mother.young.sum(child => child.bulk) }
+
+pub spec fn percent_full(mother: Globe) -> Int { bulk_inside(mother) * 100 / mother.room() }
+
+// The most that her daughters can swell in a moment would be too much for her.
+pub spec fn is_brimming(mother: Globe) -> Bool {
+  bulk_inside(mother) * (swelling_parts + 1) / swelling_parts > mother.room()
+}
+
+// Her young have had a moment's swelling at most, and if she's a mother, her room is the same.
+pub spec fn fills_slowly(was: Globe, now: Globe) -> Bool {
+  now.id == was.id
+    and (was.stage != :swimmer or now.room() == was.room())
+    and bulk_inside(now) * swelling_parts <= bulk_inside(was) * (swelling_parts + 1)
+}
+
+// She hasn't opened, and is no fuller than this percent, unless she already was.
+pub spec fn is_held_at(percent: Int, was: Globe, now: Globe) -> Bool {
+  now.id == was.id and percent_full(now) <= max(percent, percent_full(was))
 }
 
 // Her trait of this stage is the same, and so is the figure that the page shows for it.

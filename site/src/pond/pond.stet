@@ -3,7 +3,9 @@ import json { Json }
 import ../life/care { Care, Percent }
 import ../life/globe { Globe }
 import ../life/mark { Mark }
-import ../life/promises { adds_fresh_ids, copies_among, copies_within, is_outgrown }
+import ../life/promises {
+  adds_fresh_ids, copies_among, copies_within, fills_slowly, is_brimming, is_held_at, is_outgrown,
+}
 import ./anatomy
 import ./berth
 import ./geometry { Circle, Vector }
@@ -216,6 +218,9 @@ pub fn Pond.advance(edit self, seconds: F64, until: Mark? = none) -> ignorable L
   claim keeps_following(old @swimmers, @swimmers, result)
   claim @swimmers.size >= min(old @swimmers.size, comfortable_count)
   claim @swimmers.size >= comfortable_count or every gone in result { gone.fate != :left }
+  claim if until is some(mark) {
+    is_held_at(mark.percent, (old @swimmers)[0].globe, @swimmers[0].globe)
+  }
 
   var departures = List<Departure>()
   steps = (seconds / moment_seconds).ceil().to_int_clamped(1, 100_000)
@@ -256,10 +261,19 @@ fn Pond.live_a_moment(edit self) -> List<Departure> {
   claim keeps_following(old @swimmers, @swimmers, result)
   claim @swimmers.size >= min(old @swimmers.size, comfortable_count)
   claim @swimmers.size >= comfortable_count or every gone in result { gone.fate != :left }
+  claim if not is_brimming((old @swimmers)[0].globe) {
+    fills_slowly((old @swimmers)[0].globe, @swimmers[0].globe)
+  }
 
   var departures = List<Departure>()
   @moments += 1
   for i in 0..@swimmers.size {
+    invariant if not is_brimming((old @swimmers)[0].globe) {
+      fills_slowly((old @swimmers)[0].globe, @swimmers[0].globe)
+    }
+
+    invariant if i == 0 { identical(@swimmers, old @swimmers) }
+
     if @tend(i) is some(mother) {
       departures.push(Departure {
         swimmer: mother,
@@ -287,6 +301,11 @@ fn Pond.tend(edit self, index: Int) -> Swimmer? {
   claim if result is some(mother) { is_outgrown(mother.globe) }
   claim if result is some(mother) { mother.globe.id == (old @swimmers)[index].globe.id }
   claim @watched().globe.id == (old @swimmers)[0].globe.id or (index == 0 and result is not none)
+  claim if index > 0 { identical(@swimmers[0], (old @swimmers)[0]) }
+  claim if index == 0 and not is_brimming((old @swimmers)[0].globe) {
+    fills_slowly((old @swimmers)[0].globe, @swimmers[0].globe)
+  }
+
   claim @swimmers.size >= old @swimmers.size
   claim every id: Int {
     copies_in(@swimmers, id) + Int(result?.globe.id == id)

@@ -1,6 +1,7 @@
 // Every globe that the keeper has: the drop and the shelf of jars. Only this file moves a family
 // from one to the other.
 import ../life/mark { Mark }
+import ../life/promises { is_held_at }
 import ../pond/pond { Departure, Pond }
 import ../pond/roster { accounts_for_all, are_ids_sound, copies_in }
 import ../pond/sightings
@@ -25,6 +26,11 @@ pub type Stock {
   // No globe moves to another parent or changes a fixed trait, whatever jars and drops she's been
   // in.
   claim every method { keeps_sightings_everywhere(old self, self) }
+  // A mark never passes to another mother, and never comes back once it has gone.
+  claim every method except [set_mark] {
+    @mark is none
+      or (@mark == old @mark and @pond.watched().globe.id == old @pond.watched().globe.id)
+  }
 
 // It's none if they share an id, or if a jar has one that the drop is still to give out.
 pub fn Stock.of(take pond: Pond, take shelf: Shelf = empty_shelf) -> Stock? {
@@ -33,14 +39,18 @@ pub fn Stock.of(take pond: Pond, take shelf: Shelf = empty_shelf) -> Stock? {
   }
 
   claim if result is some(stock) {
-    identical(stock.pond, pond) and identical(stock.shelf, shelf)
+    identical(stock.pond, pond) and identical(stock.shelf, shelf) and stock.mark is none
   }
 
   if not are_ids_sound(pond.swimmers + swimmers_on(shelf), pond.next_id) { return none }
   Stock { pond, shelf }
 }
 
-pub fn Stock.set_mark(edit self, mark: Mark?) { @mark = mark }
+pub fn Stock.set_mark(edit self, mark: Mark?) {
+  claim @mark == mark and identical(@pond, old @pond) and identical(@shelf, old @shelf)
+
+  @mark = mark
+}
 
 pub fn Stock.is_at_mark(self) -> Bool {
   @mark is some(mark) and mark.is_reached_by(@pond.watched().globe)
@@ -48,7 +58,11 @@ pub fn Stock.is_at_mark(self) -> Bool {
 
 // Time stops at the mark, and goes no further until she has been kept or the mark taken away.
 pub fn Stock.advance(edit self, seconds: F64) -> ignorable List<Departure> {
-  claim identical(@shelf, old @shelf)
+  claim identical(@shelf, old @shelf) and @mark == old @mark
+  claim if @mark is some(mark) {
+    is_held_at(mark.percent, old @pond.watched().globe, @pond.watched().globe)
+  }
+
   claim accounts_for_all(
     old @pond.swimmers,
     @pond.swimmers,
@@ -62,6 +76,7 @@ pub fn Stock.advance(edit self, seconds: F64) -> ignorable List<Departure> {
 
 pub fn Stock.watch(edit self, id: Size) -> Int? {
   claim identical(@shelf, old @shelf) and is_permutation(@pond.swimmers, old @pond.swimmers)
+  claim if @pond.watched().globe.id == old @pond.watched().globe.id { @mark == old @mark }
 
   mother_id = @pond.watched().globe.id
   place = @pond.watch(id)
@@ -71,6 +86,7 @@ pub fn Stock.watch(edit self, id: Size) -> Int? {
 
 pub fn Stock.change_water(edit self, change: fn(edit Water)) {
   claim identical(@shelf, old @shelf) and identical(@pond.swimmers, old @pond.swimmers)
+  claim @mark == old @mark
 
   change(edit @pond.water)
 }
@@ -79,7 +95,7 @@ pub fn Stock.change_water(edit self, change: fn(edit Water)) {
 pub fn Stock.keep(edit self, seal: Size) -> Int {
   spec is_full = every jar in old @shelf { jar is not none }
   claim fails == (is_full or old @pond.swimmers.size == 1)
-  claim if fails { identical(self, old self) }
+  claim if fails { identical(self, old self) } else { @mark is none }
   claim every id: Int { copies_held(self, id) == copies_held(old self, id) }
   claim if succeeds {
     (old @shelf)[result] is none
@@ -124,7 +140,7 @@ pub fn Stock.put_back(edit self, jar: Jar) -> Bool {
 
 // Returns false if that jar is no longer on the shelf.
 pub fn Stock.pour_away(edit self, jar: Jar) -> Bool {
-  claim result == (old @shelf).has(jar) and identical(@pond, old @pond)
+  claim result == (old @shelf).has(jar) and identical(@pond, old @pond) and @mark == old @mark
   claim match (old @shelf).find(jar) {
     some(place) => @shelf[place] is none and differs_only_at(old @shelf, @shelf, place)
     none => identical(@shelf, old @shelf)

@@ -73,7 +73,13 @@ view MarkChoice() {
   <div class="mark-choice">
     <span id="mark-label">"Keep her at"</span>
     // A phone that's held sideways has no room for the whole list above or below.
-    <menus.Menu id="mark" class="small" aria-labelledby="mark-label mark" popup_label="Keep her at" placement={floating.Placement { side: :left }}>
+    <menus.Menu
+      id="mark"
+      class="small"
+      aria-labelledby="mark-label mark"
+      popup_label="Keep her at"
+      placement={floating.Placement { side: :left }}
+    >
       view label() { {label_of(keeper.mark)}<Icon name={icons.chevron_down}/> }
       <MarkItem choice={none}/>
       for mark in Mark.all { <MarkItem choice={mark}/> }
