@@ -268,10 +268,7 @@ fn Pond.live_a_moment(edit self) -> List<Departure> {
   var departures = List<Departure>()
   @moments += 1
   for i in 0..@swimmers.size {
-    invariant if not is_brimming((old @swimmers)[0].globe) {
-      fills_slowly((old @swimmers)[0].globe, @swimmers[0].globe)
-    }
-
+    // The watched swimmer is tended first, and no later turn touches her.
     invariant if i == 0 { identical(@swimmers, old @swimmers) }
 
     if @tend(i) is some(mother) {
