@@ -11,6 +11,7 @@ import ./berth
 import ./geometry { Circle, Vector }
 import ./roster {
   accounts_for_all, are_ids_sound, copies_in, has_each_once, has_same_globes, keeps_following,
+  keeps_those_put_back, put_back_among,
 }
 import ./sightings { keeps_sightings }
 import ./swimmer { Swimmer, jostle }
@@ -199,12 +200,17 @@ pub fn Pond.let_in(edit self, take newcomer: Swimmer, favorite_id: Size) {
     copies_in(@swimmers, id) + copies_within(newcomer.globe, id) <= Int(id < @next_id)
   }
 
-  claim identical(@swimmers[0], Swimmer { ..newcomer, position: @swimmers[0].position })
+  claim identical(@swimmers[0], Swimmer {
+    ..newcomer,
+    position: @swimmers[0].position,
+    was_put_back: true,
+  })
+
   claim identical(@swimmers[1..], old @swimmers) and @next_id == old @next_id
 
   others = @swimmers.map(swimmer => swimmer.circle())
   position = berth.near(@water.lamp, newcomer.circle().radius, others)
-  @swimmers.insert(0, Swimmer { ..newcomer, position })
+  @swimmers.insert(0, Swimmer { ..newcomer, position, was_put_back: true })
   @favorite_id = favorite_id
 }
 
@@ -214,8 +220,10 @@ pub fn Pond.advance(edit self, seconds: F64, until: Mark? = none) -> ignorable L
   claim accounts_for_all(old @swimmers, @swimmers, result, old @next_id, @next_id)
   claim every gone in result { (gone.fate == :opened) == is_outgrown(gone.swimmer.globe) }
 
-  // The one who's followed never swims off, and a crowd thins no further than comfort.
+  // The one who's followed never swims off, nor does one who was put back, and a crowd thins no
+  // further than comfort.
   claim keeps_following(old @swimmers, @swimmers, result)
+  claim keeps_those_put_back(old @swimmers, @swimmers, result)
   claim @swimmers.size >= min(old @swimmers.size, comfortable_count)
   claim @swimmers.size >= comfortable_count or every gone in result { gone.fate != :left }
   claim if until is some(mark) {
@@ -244,6 +252,7 @@ pub fn Pond.advance(edit self, seconds: F64, until: Mark? = none) -> ignorable L
 fn Pond.drift(edit self, seconds: F64) {
   claim @next_id == old @next_id and has_same_globes(old @swimmers, @swimmers)
   claim every id: Int { copies_in(@swimmers, id) == copies_in(old @swimmers, id) }
+  claim keeps_those_put_back(old @swimmers, @swimmers, [])
 
   @seconds += seconds
 
@@ -259,6 +268,7 @@ fn Pond.live_a_moment(edit self) -> List<Departure> {
   claim accounts_for_all(old @swimmers, @swimmers, result, old @next_id, @next_id)
   claim every gone in result { (gone.fate == :opened) == is_outgrown(gone.swimmer.globe) }
   claim keeps_following(old @swimmers, @swimmers, result)
+  claim keeps_those_put_back(old @swimmers, @swimmers, result)
   claim @swimmers.size >= min(old @swimmers.size, comfortable_count)
   claim @swimmers.size >= comfortable_count or every gone in result { gone.fate != :left }
   claim if not is_brimming((old @swimmers)[0].globe) {
@@ -270,6 +280,7 @@ fn Pond.live_a_moment(edit self) -> List<Departure> {
   for i in 0..@swimmers.size {
     // The watched swimmer is tended first, and no later turn touches her.
     invariant if i == 0 { identical(@swimmers, old @swimmers) }
+    invariant keeps_those_put_back(old @swimmers, @swimmers, departures)
 
     if @tend(i) is some(mother) {
       departures.push(Departure {
@@ -284,6 +295,8 @@ fn Pond.live_a_moment(edit self) -> List<Departure> {
   // A crowd thins out over a few seconds, and not all at once.
   if @moments % 10 == 0 {
     for _ in 0..(@swimmers.size - comfortable_count).ceil_div(3) {
+      invariant keeps_those_put_back(old @swimmers, @swimmers, departures)
+
       straggler = @swimmers.remove(@straggler())
       departures.push(Departure { swimmer: straggler, fate: :left, seconds: @seconds })
     }
@@ -309,6 +322,11 @@ fn Pond.tend(edit self, index: Int) -> Swimmer? {
       == copies_in(old @swimmers, id) + Int(old @next_id <= id < @next_id)
   }
 
+  claim every id: Int {
+    put_back_among(@swimmers, id) + Int(result?.globe.id == id and result?.was_put_back == true)
+      == put_back_among(old @swimmers, id)
+  }
+
   at = @swimmers[index].position
   spec was = @swimmers[index].globe
   @swimmers[index].globe.live_a_moment(@water.light_at(at), @water.richness_at(at))
@@ -321,6 +339,7 @@ fn Pond.tend(edit self, index: Int) -> Swimmer? {
   for i, globe in freed {
     invariant every id: Int { copies_in(newborns, id) == copies_among(freed[..i], id) }
     invariant every j in 0..i { identical(newborns[j].globe, freed[j]) }
+    invariant every id: Int { put_back_among(newborns, id) == 0 }
 
     newborns.push(mother.bear(globe, i, @seconds))
   }

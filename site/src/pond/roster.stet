@@ -40,6 +40,25 @@ pub spec fn keeps_following(was: [Swimmer], now: [Swimmer], gone: [Departure]) -
     )
 }
 
+// How many of these swimmers have this id and were put back.
+pub spec fn put_back_among(swimmers: [Swimmer], id: Int) -> Int {
+  swimmers.sum(swimmer => Int(swimmer.was_put_back and swimmer.globe.id == id))
+}
+
+spec fn put_back_opened(departures: [Departure], id: Int) -> Int {
+  departures.sum(
+    gone => Int(gone.fate == :opened and gone.swimmer.was_put_back and gone.swimmer.globe.id == id)
+  )
+}
+
+// Each who had been put back is still there as one, unless she has opened, and nobody else has
+// become one.
+pub spec fn keeps_those_put_back(was: [Swimmer], now: [Swimmer], gone: [Departure]) -> Bool {
+  every id: Int {
+    put_back_among(now, id) + put_back_opened(gone, id) == put_back_among(was, id)
+  }
+}
+
 pub spec fn has_same_globes(was: [Swimmer], now: [Swimmer]) -> Bool {
   now.size == was.size and every i in 0..was.size { identical(now[i].globe, was[i].globe) }
 }

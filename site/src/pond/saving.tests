@@ -12,7 +12,9 @@ fn is_refused_with(old_text: Str, new_text: Str) -> Bool {
 
 test "a drop that the first version saved is read as it was" {
   expect json.encode_deep(json.decode<Pond>(saved))
-    == saved.trim().replace(`"next_id":`, `"first_id":0,"next_id":`)
+    == saved.trim()
+      .replace(`"next_id":`, `"first_id":0,"next_id":`)
+      .replace(`}],"favorite_id":`, `,"was_put_back":false}],"favorite_id":`)
 }
 
 test "a saved drop is refused if a trait has begun before its stage" {

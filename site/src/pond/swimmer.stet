@@ -23,6 +23,8 @@ pub data Swimmer {
   roll: F64 = 0.0,
   age: F64 = 0.0,
   birth_radius: F64 = 0.0,
+  // One who has been put back from a jar never swims off. Her daughters don't inherit that.
+  was_put_back: Bool = false,
 }
 
 pub Swimmer is Json

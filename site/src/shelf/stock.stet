@@ -3,7 +3,9 @@
 import ../life/mark { Mark }
 import ../life/promises { is_held_at }
 import ../pond/pond { Departure, Pond }
-import ../pond/roster { accounts_for_all, are_ids_sound, copies_in }
+import ../pond/roster {
+  accounts_for_all, are_ids_sound, copies_in, keeps_those_put_back, put_back_among,
+}
 import ../pond/sightings
 import ../pond/swimmer { Swimmer }
 import ../pond/water { Water }
@@ -26,6 +28,13 @@ pub type Stock {
   // No globe moves to another parent or changes a fixed trait, whatever jars and drops she's been
   // in.
   claim every method { keeps_sightings_everywhere(old self, self) }
+  // A mother who was put back leaves the drop only as these three say: by opening, by being kept,
+  // or with a fresh drop.
+  claim every method except [advance, keep, draw_fresh_drop] {
+    every id: Int {
+      put_back_among(@pond.swimmers, id) >= put_back_among(old @pond.swimmers, id)
+    }
+  }
   // A mark never passes to another mother, and never comes back once it has gone.
   claim every method except [set_mark] {
     @mark is none
@@ -63,6 +72,7 @@ pub fn Stock.advance(edit self, seconds: F64) -> ignorable List<Departure> {
     is_held_at(mark.percent, old @pond.watched().globe, @pond.watched().globe)
   }
 
+  claim keeps_those_put_back(old @pond.swimmers, @pond.swimmers, result)
   claim accounts_for_all(
     old @pond.swimmers,
     @pond.swimmers,
@@ -120,13 +130,14 @@ pub fn Stock.put_back(edit self, jar: Jar) -> Bool {
   claim if not result { identical(self, old self) }
   claim every id: Int { copies_held(self, id) == copies_held(old self, id) }
 
-  // She's as she went in, apart from where she is.
+  // She's as she went in, apart from where she is, and that she's now one who was put back.
   claim if (old @shelf).find(jar) is some(place) and (old @shelf)[place] is some(kept) {
     @shelf[place] is none
       and differs_only_at(old @shelf, @shelf, place)
       and identical(@pond.swimmers[0], Swimmer {
         ..kept.swimmer,
         position: @pond.swimmers[0].position,
+        was_put_back: true,
       })
       and identical(@pond.swimmers[1..], old @pond.swimmers)
   }

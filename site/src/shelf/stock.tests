@@ -95,6 +95,50 @@ test "a newcomer's sisters stay in a crowd, wild ones from another drop too" {
   expect left.size > 0 and left.all(gone => not wild_ids.has(gone.swimmer.globe.id))
 }
 
+// The first drop, at the first moment when it's crowded.
+fn first_crowd() -> Stock {
+  var stock = first_stock()
+  while stock.pond.swimmers.size <= 12 { stock.advance(0.1) }
+  stock
+}
+
+fn keep_and_put_back(edit stock: Stock, id: Size) {
+  _ = stock.watch(id)
+  place = stock.keep(0)
+  expect stock.put_back(jar_at(stock, place))
+}
+
+// Lets a second pass. A third of the excess leave, if there are that many who may, and they're
+// those furthest from the lamp.
+fn expect_thinning(edit stock: Stock, put_back_ids: [Size]) {
+  for _ in 0..10 {
+    left = stock.advance(0.1).filter(gone => gone.fate == :left).map(gone => gone.swimmer)
+    pond = stock.pond
+    everyone = pond.swimmers + left
+    free = everyone
+      .filter(it => it.mother_id != pond.watched().mother_id and not put_back_ids.has(it.globe.id))
+      .sorted_by(it => -it.position.distance_to(pond.water.lamp))
+    is_due = pond.stand_in().moments % 10 == 0
+    count = if is_due { (everyone.size - 12).ceil_div(3).clamp(0, free.size) } else { 0 }
+    expect left == free[..count]
+  }
+}
+
+test "whoever is put back in a crowd stays, whoever is followed, and others leave in her place" (
+  picks: List<u8>,
+  followed: u8,
+  lamp: (i8, i8),
+) {
+  set_time_limit(120s)
+  var stock = first_crowd()
+  ids = stock.pond.swimmers.map(it => it.globe.id)
+  put_back_ids = picks.map(pick => ids[pick % ids.size])
+  for id in put_back_ids { keep_and_put_back(edit stock, id) }
+  _ = stock.watch(ids[followed % ids.size])
+  stock.change_water(it => it.move_lamp(Vector { x: F64(lamp.0), y: F64(lamp.1) } * 9.0))
+  for _ in 0..80 { expect_thinning(edit stock, put_back_ids) }
+}
+
 test "however much time passes at once, it stops with Marina at her mark, and stays stopped" {
   (mark, shown) = each((Mark.three_quarters, 75), (Mark.nine_tenths, 90), (Mark.full, 99))
   seconds = each(1.0 / 60.0, 1.0, 500.0)
@@ -178,7 +222,8 @@ test "whatever the keeper does, the shelf and the mark are as a plain model says
       :put_back(pick) => if labels[pick % 6].take() is some(label) {
         expect stock.put_back(jar_at(stock, pick % 6))
         expect stock.pond.line() == label.line and stock.pond.swimmers[1..] == was.swimmers
-        expect Swimmer { ..stock.pond.watched(), position: label.swimmer.position } == label.swimmer
+        position = stock.pond.watched().position
+        expect stock.pond.watched() == Swimmer { ..label.swimmer, position, was_put_back: true }
       }
       :pour_away(pick) => if labels[pick % 6].take() is not none {
         expect stock.pour_away(jar_at(stock, pick % 6)) and stock.pond == was
