@@ -1,14 +1,17 @@
 // A mother who has been put back, in a crowded drop.
-import test_tabs { BrowserTab, role, wait }
+import test_tabs { BrowserTab, css, role, wait }
 import ./keeping { choose }
-import ./pond/pond { Pond }
-import ./saves { encode, kept_of }
+import ./pond/pond { Departure, Pond }
+import ./saves { decode, encode, kept_of }
 import ./shelf/stock { first_stock }
-import ./views/jars { trail }
+import ./views/jars { names_shown, trail }
 import ./visitor { saved_in, visit_with }
 import ./words/names { name_of }
 
 with test_tabs
+
+// Marina and Osilda are in jars, as the page saved them before it recorded who was put back.
+const older_save: Str = embed "pond/golden/two_jars.json"
 
 // Marina was kept from the first drop, which has since run for 80 seconds.
 fn visit_crowd() -> BrowserTab {
@@ -32,11 +35,16 @@ fn pond_of(tab: BrowserTab) -> Pond {
 
 fn names_in(tab: BrowserTab) -> List<Text> { pond_of(tab).swimmers.map(it => name_of(it.globe.id)) }
 
-// Runs the drop until Marina is no longer in it, and by then her five daughters have to be.
-fn expect_marina_to_open(tab: BrowserTab) {
-  while names_in(tab).has("Marina") { wait(250ms) }
-  expect pond_of(tab).swimmers.count(it => it.mother_id == 0) == 5
-  expect saved_in(tab).notebook.diary.all(entry => entry.name != "Marina")
+// The page runs for two seconds. The rest of her life is played from its save, which is quicker.
+fn resume_and_expect_marina_to_open(tab: BrowserTab) {
+  tab.click("Resume")
+  wait(2s)
+  var pond = pond_of(tab)
+  expect pond.swimmers.any(it => it.globe.id == 0)
+  var last = List<Departure>()
+  while pond.swimmers.any(it => it.globe.id == 0) { last = pond.advance(0.1) }
+  expect last.any(gone => gone.swimmer.globe.id == 0 and gone.fate == :opened)
+  expect (pond.swimmers + last.map(gone => gone.swimmer)).count(it => it.mother_id == 0) == 5
 }
 
 test "Marina and Tamessa are both put back in a crowd, and Marina stays until she opens" {
@@ -45,10 +53,12 @@ test "Marina and Tamessa are both put back in a crowd, and Marina stays until sh
   tab.press("j")
   for step in ["Jars", "Put back Marina, jar 1", "Put back Tamessa, jar 2"] { tab.click(step) }
   expect has_swimmers(tab, 13)
-  tab.click("Resume")
-  wait(2s)
-  expect has_swimmers(tab, 12) and names_in(tab).has("Marina") and names_in(tab).has("Tamessa")
-  expect_marina_to_open(tab)
+  resume_and_expect_marina_to_open(tab)
+  expect has_swimmers(tab, 12) and names_in(tab).has("Tamessa")
+  tab.click("Hurry")
+  wait(8s)
+  expect not names_in(tab).has("Marina")
+  expect saved_in(tab).notebook.diary.all(entry => entry.name != "Marina")
 }
 
 test "she stays while another is followed, after a reload, and far from the lamp" {
@@ -66,7 +76,29 @@ test "she stays while another is followed, after a reload, and far from the lamp
     }
   }
 
-  tab.click("Resume")
   expect trail(tab)[0] == "Tamessa"
-  expect_marina_to_open(tab)
+  resume_and_expect_marina_to_open(tab)
+}
+
+test "an older save loads whole, and a family from one of its jars stays in a crowd too" {
+  set_time_limit(120s)
+  tab = visit_with(older_save)
+  expect tab.count(css(".toast")) == 0 and trail(tab)[0] == "Tamara" and has_swimmers(tab, 2)
+  tab.click("Field notes")
+  expect tab.texts(css(".found h2"))
+    == ["An opening · seen with Tamessa", "A racer · seen with Osilda"]
+  tab.click("Diary")
+  expect tab.has_text(css(".diary"), "Osilda")
+  tab.click("Jars")
+  expect names_shown(tab)[..3] == ["Marina", "Osilda", "Empty"]
+
+  var later = decode(older_save) else panic("the page has just read it")
+  while later.pond.swimmers.size < 12 { later.pond.advance(1.0) }
+  tab.store(:local, "drop", encode(later))
+  followed = trail(tab)[0]
+  tab.click("Put back Marina, jar 1")
+  choose(tab, [followed])
+  tab.reload()
+  tab.set_frame_rate(4)
+  resume_and_expect_marina_to_open(tab)
 }

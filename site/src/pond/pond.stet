@@ -297,7 +297,8 @@ fn Pond.live_a_moment(edit self) -> List<Departure> {
     for _ in 0..(@swimmers.size - comfortable_count).ceil_div(3) {
       invariant keeps_those_put_back(old @swimmers, @swimmers, departures)
 
-      straggler = @swimmers.remove(@straggler())
+      index = @straggler() else break
+      straggler = @swimmers.remove(index)
       departures.push(Departure { swimmer: straggler, fate: :left, seconds: @seconds })
     }
   }
@@ -349,16 +350,16 @@ fn Pond.tend(edit self, index: Int) -> Swimmer? {
   mother
 }
 
-// The swimmer who's furthest from the lamp, apart from the watched one and her sisters.
-fn Pond.straggler(self) -> Int {
-  claim if @swimmers.size > 1 { result > 0 }
+// The swimmer who's furthest from the lamp, apart from the watched one, her sisters and those who
+// were put back. It's none if there's nobody else.
+fn Pond.straggler(self) -> Int? {
+  claim if result is some(index) { index > 0 and not @swimmers[index].was_put_back }
 
-  var furthest = @swimmers.size - 1, distance = -1.0
+  var furthest: Int? = none, distance = -1.0
   for i, swimmer in @swimmers {
+    if swimmer.mother_id == @watched().mother_id or swimmer.was_put_back { continue }
     away = swimmer.position.distance_to(@water.lamp)
-    if swimmer.mother_id != @watched().mother_id and away > distance {
-      (furthest, distance) = (i, away)
-    }
+    if away > distance { (furthest, distance) = (i, away) }
   }
 
   furthest

@@ -1,5 +1,6 @@
 import ../life/globe { Globe }
 import ../pond/geometry { Vector }
+import ../pond/pond { SavedPond }
 import ../words/names { name_of }
 import ../words/readings { crowding }
 
@@ -137,6 +138,39 @@ test "whoever is put back in a crowd stays, whoever is followed, and others leav
   _ = stock.watch(ids[followed % ids.size])
   stock.change_water(it => it.move_lamp(Vector { x: F64(lamp.0), y: F64(lamp.1) } * 9.0))
   for _ in 0..80 { expect_thinning(edit stock, put_back_ids) }
+}
+
+// Six wild mothers have been put back, in a drop of eight newborn sisters, and one of those is
+// followed.
+fn six_among_eight_sisters() -> Stock {
+  var stock = first_stock(kept: 3), next_id: Size = 10_000
+  stock.draw_fresh_drop(0)
+  for _ in 0..3 { _ = stock.keep(0) }
+  grandmother = Swimmer.wild(Globe.wild(100, 50, edit next_id), Vector {})
+  pond =
+    Pond.from_stand_in(SavedPond { swimmers: [grandmother], next_id }) else panic("she's sound")
+  stock = Stock.of(pond, shelf: stock.shelf) else panic("her ids come later")
+  _ = first_opening(edit stock)
+  sister_id = stock.pond.watched().globe.id
+  for place in 0..6 { expect stock.put_back(jar_at(stock, place)) }
+  _ = stock.watch(sister_id)
+  stock
+}
+
+test "a crowd stays if nobody may leave, until one who was put back opens and her daughters do" {
+  var stock = six_among_eight_sisters()
+  sister_id = stock.pond.watched().globe.id
+  put_back_ids = stock.pond.swimmers.filter(it => it.mother_id is none).map(it => it.globe.id)
+  expect put_back_ids.size == 6 and stock.pond.swimmers.size == 14
+  var ahead = copy stock
+  while ahead.advance(0.1).is_empty() { stock = copy ahead }
+  expect stock.pond.swimmers.size == 14 and ahead.pond.swimmers.size > 14
+
+  daughter_ids = ahead.pond.swimmers.filter(it => it.age == 0.0).map(it => it.globe.id)
+  expect_thinning(edit stock, put_back_ids)
+  expect stock.pond.swimmers.count(it => daughter_ids.has(it.globe.id)) < daughter_ids.size
+  for _ in 0..3 { expect_thinning(edit stock, put_back_ids) }
+  expect stock.pond.watched().globe.id == sister_id
 }
 
 test "however much time passes at once, it stops with Marina at her mark, and stays stopped" {

@@ -35,8 +35,8 @@ pub view Help() {
       </p>
       <p>
         "Time stands still in a jar. Keep a mother there with all her unborn, and put her back later,"
-        " in this drop or a fresh one. Set “Keep her at” on her card, and she’s kept for you when"
-        " she’s that full, even in a hurry."
+        " in this drop or a fresh one, from which she’ll never swim away. Set “Keep her at” on her"
+        " card, and she’s kept for you when she’s that full, even in a hurry."
       </p>
       <shortcuts.Sheet class="keys" commands={keys.commands}/>
       <button class="primary" on.click={@is_open = false}>"Back to the drop"</button>
