@@ -205,7 +205,7 @@ test "on any phone, the most notices that can show are all clear of the picture 
 }
 
 // Six of the largest families, all with the longest name and a star on every figure.
-fn fullest_shelf() -> Kept {
+pub fn fullest_shelf() -> Kept {
   var shelf = empty_shelf
   for place in 0..6 {
     var mother = wild(100, 100, first_id: 164 + 696 * place)
