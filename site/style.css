@@ -25,15 +25,19 @@ body {
   background: var(--night);
 }
 
+/* Nothing here can make the page scroll. A box whose overflow is only hidden would still scroll to
+   follow the focus. */
 main {
+  position: relative;
   display: grid;
   grid-template-columns: minmax(0, 1fr) 24rem;
   height: 100dvh;
+  overflow: clip;
 }
 
 .eyepiece {
   position: relative;
-  overflow: hidden;
+  overflow: clip;
 }
 
 .hint {
@@ -64,10 +68,9 @@ main {
   }
 
   main {
-    position: relative;
     grid-template:
       [picture-start] "trail" auto
-      "clearing" minmax(7rem, 1fr)
+      "clearing" minmax(0, 1fr)
       "hint" minmax(2.8rem, auto)
       "dock" auto [picture-end]
       "bench" var(--bench-height)

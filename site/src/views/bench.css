@@ -1,9 +1,12 @@
+/* A screen reader's words are placed from here, so that they scroll with the bench. */
 .bench {
+  position: relative;
   display: flex;
   flex-direction: column;
   gap: 0.6rem;
   padding: 0.9rem 1rem;
   overflow-y: auto;
+  overscroll-behavior-y: contain;
   border-inline-start: 1px solid var(--line);
   background: var(--deep);
 }

@@ -130,9 +130,7 @@ li {
   color: var(--foreground);
 }
 
-/* A screen reader's words are placed from here, so that they scroll with the bench. */
 .best {
-  position: relative;
   color: var(--tone);
   font-weight: 600;
 }
