@@ -30,13 +30,14 @@ body {
 main {
   position: relative;
   display: grid;
-  grid-template-columns: minmax(0, 1fr) 24rem;
+  grid-template-columns: minmax(320px, 1fr) minmax(0, 24rem);
   height: 100dvh;
   overflow: clip;
 }
 
 .eyepiece {
   position: relative;
+  container-type: inline-size;
   overflow: clip;
 }
 
@@ -46,8 +47,11 @@ main {
   font-size: 0.82rem;
 }
 
+/* Notices scroll before they'd reach the tools. The list sets a limit of its own inline. */
 .toasts {
   --toasts-inset: 4.2rem auto auto 1rem;
+  max-height: calc(100dvh - 9rem) !important;
+  overflow-y: auto;
 }
 
 .toast {
@@ -81,14 +85,12 @@ main {
     display: contents;
   }
 
-  /* Notices lie over the bench, and scroll before they'd spill out of it. The list sets a limit of
-     its own inline. */
+  /* Notices lie over the bench, and scroll before they'd spill out of it. */
   .toasts {
     --toasts-inset: auto 0.5rem 0.25rem 0.5rem;
     width: auto;
     max-width: none;
     max-height: calc(var(--bench-height) - 0.25rem) !important;
-    overflow-y: auto;
   }
 }
 

@@ -1,6 +1,12 @@
-.dock {
+/* The dock goes by the room that it has here, measured in the keeper's size of text. */
+.tray {
   position: absolute;
   inset: auto 0 1rem;
+  container-type: inline-size;
+  pointer-events: none;
+}
+
+.dock {
   display: flex;
   align-items: center;
   gap: 0.3rem;
@@ -11,6 +17,7 @@
   border: 1px solid var(--line);
   border-radius: 2rem;
   background: var(--veil);
+  pointer-events: auto;
 }
 
 button {
@@ -50,18 +57,26 @@ button[aria-pressed="true"] {
 }
 
 @media (max-width: 760px), (max-height: 520px) {
-  .dock {
+  .tray {
     position: relative;
     inset: auto;
     grid-area: dock;
+  }
+
+  .dock {
     gap: 0.1rem;
     margin-bottom: 0.5rem;
     padding: 0.3rem;
   }
 }
 
+@container (max-width: 27rem) {
+  .wide-only { display: none }
+  .narrow-only { display: inline }
+}
+
 /* A touch screen's buttons are large, and here they'd leave the dimmer no room. */
-@media (max-width: 400px), (max-height: 520px) and (min-width: 560px) {
+@container (max-width: 25rem) {
   .dock {
     gap: 0;
     max-width: calc(100% - 0.5rem);
@@ -79,5 +94,22 @@ button[aria-pressed="true"] {
 
   .feed :global(svg) {
     display: none;
+  }
+}
+
+/* With larger text there's less room still, so only the letters and the icons grow. */
+@container (width < 20rem) {
+  .dimmer {
+    gap: 4px;
+    padding-inline: 3px;
+  }
+
+  .icon {
+    width: 40px;
+    min-width: 0;
+  }
+
+  .feed {
+    padding-inline: 6px;
   }
 }

@@ -8,50 +8,52 @@ pub view Dock() {
   live is_plain = keeper.pond.water.pinches.is_empty()
   live pause_label = if keeper.is_paused { "Resume" } else { "Pause" }
 
-  <div class="dock" role="group" aria-label="Tools">
-    <div class="dimmer">
-      <Icon name={icons.sun}/>
-      <input
-        type="range"
-        aria-label="Lamp brightness"
-        min="0"
-        max="100"
-        step="5"
-        value={@brightness}
-        on.keydown={if event.key.starts_with("Arrow") { event.stop_propagation() }}
-        on.input={keeper.set_brightness(value)}
-      />
+  <div class="tray">
+    <div class="dock" role="group" aria-label="Tools">
+      <div class="dimmer">
+        <Icon name={icons.sun}/>
+        <input
+          type="range"
+          aria-label="Lamp brightness"
+          min="0"
+          max="100"
+          step="5"
+          value={@brightness}
+          on.keydown={if event.key.starts_with("Arrow") { event.stop_propagation() }}
+          on.input={keeper.set_brightness(value)}
+        />
+      </div>
+      <button class="feed" aria-label="Add nutrients" on.click={keeper.feed_watched()}>
+        <Icon name={icons.pipette}/><span class="wide-only">"Add nutrients"</span>
+        <span class="narrow-only">"Nutrients"</span>
+      </button>
+      <button
+        class="ghost icon"
+        aria-label="Rinse"
+        data-tip="Rinse the nutrients away"
+        disabled={@is_plain}
+        on.click={keeper.rinse()}
+      >
+        <Icon name={icons.droplets}/>
+      </button>
+      <button
+        class="ghost icon"
+        aria-label={@pause_label}
+        data-tip={@pause_label}
+        on.click={keeper.toggle_pause()}
+      >
+        <Icon name={if keeper.is_paused { icons.play } else { icons.pause }}/>
+      </button>
+      <button
+        class="ghost icon"
+        aria-label="Hurry"
+        data-tip="Four times as fast"
+        aria-pressed={keeper.is_hurried}
+        on.click={keeper.toggle_hurry()}
+      >
+        <Icon name={icons.fast_forward}/>
+      </button>
+      <tooltips.Tooltips/>
     </div>
-    <button class="feed" aria-label="Add nutrients" on.click={keeper.feed_watched()}>
-      <Icon name={icons.pipette}/><span class="wide-only">"Add nutrients"</span>
-      <span class="narrow-only">"Nutrients"</span>
-    </button>
-    <button
-      class="ghost icon"
-      aria-label="Rinse"
-      data-tip="Rinse the nutrients away"
-      disabled={@is_plain}
-      on.click={keeper.rinse()}
-    >
-      <Icon name={icons.droplets}/>
-    </button>
-    <button
-      class="ghost icon"
-      aria-label={@pause_label}
-      data-tip={@pause_label}
-      on.click={keeper.toggle_pause()}
-    >
-      <Icon name={if keeper.is_paused { icons.play } else { icons.pause }}/>
-    </button>
-    <button
-      class="ghost icon"
-      aria-label="Hurry"
-      data-tip="Four times as fast"
-      aria-pressed={keeper.is_hurried}
-      on.click={keeper.toggle_hurry()}
-    >
-      <Icon name={icons.fast_forward}/>
-    </button>
-    <tooltips.Tooltips/>
   </div>
 }
