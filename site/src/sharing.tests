@@ -2,10 +2,11 @@
 import test_tabs { BrowserTab, css, open_blank_tab, wait }
 import ./keeping { choose, last_notice, saved_jars, visit_having_kept }
 import ./marking { mark_shown, no_jars, set_mark, visit_filled_to }
-import ./saves { encode, kept_of }
+import ./pond/pond { Pond }
+import ./saves { Kept, encode, kept_of }
 import ./shelf/stock { Stock, first_stock, jar_at }
 import ./views/jars { names_shown, trail }
-import ./visitor { number, saved_in, visit_with }
+import ./visitor { number, saved_in, visit, visit_with }
 import ./words/names { name_of }
 
 with test_tabs
@@ -183,4 +184,33 @@ test "a yes to a fresh drop doesn't lose one whom the mark kept, and the other t
   tab.click("Let them go")
   expect last_notice(tab) == too_late
   expect_nothing_done(tab, theirs)
+}
+
+const paused_here = "Another tab is tending this drop, so it’s paused here."
+
+// The second window runs, and the first has paused for it.
+fn two_windows_on(pond: Pond) -> (BrowserTab, BrowserTab) {
+  first = visit_with(encode(Kept { pond }))
+  first.click("Resume")
+  wait(1s)
+  first.set_reduced_motion(false)
+  second = visit()
+  wait(1s)
+  expect first.is_visible("Resume") and last_notice(first) == paused_here
+  (first, second)
+}
+
+test "a field note that follows a keeping in the second window doesn't stop that window" {
+  set_time_limit(120s)
+  var pond = Pond()
+  _ = pond.watch(101)
+  pond.advance(42.0)
+  (first, second) = two_windows_on(pond)
+  if each(true, false) { second.press("j") } else { set_mark(second, "75% full") }
+  wait(1s)
+  expect saved_jars(second)[0] == "Haluna" and trail(second)[0] == "Junola"
+  expect second.count(css(".toast"), showing: "Another tab") == 0
+  wait(9s)
+  expect second.is_visible("Pause") and first.is_visible("Resume")
+  expect saved_in(second).notebook.finds.count(find => find.goal == :opening) == 1
 }
