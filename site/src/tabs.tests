@@ -1,5 +1,6 @@
 // The page in one tab, while the test plays the part of another.
-import test_tabs { BrowserTab, css, wait }
+import test_tabs { BrowserTab, css, role, wait }
+import ./pond/pond { Pond }
 import ./saves { Kept, encode }
 import ./visitor { line, saved_in, visit }
 import ./words/names { name_of }
@@ -125,4 +126,45 @@ test "no occasion to save writes over a save that this tab hasn't heard of" {
 
   expect saved_in(tab).pond.seconds >= theirs.pond.seconds
   expect saved_in(tab).notebook.diary == theirs.notebook.diary
+}
+
+// What another tab might leave under the drop's key. The drops meet goals that their notebooks
+// don't have yet, and after those come a save that this tab can't read, and none at all.
+fn odd_saves() -> List<Text?> {
+  var pond = Pond(), saves = List<Text?>()
+  for (brightness, is_fed) in [(100, false), (0, true), (0, true), (100, true), (100, true)] {
+    pond.water.brightness = brightness
+    for _ in 0..10 {
+      if is_fed { pond.water.add_pinch(pond.watched().position) }
+      pond.water.move_lamp(pond.watched().position)
+      pond.advance(4.0)
+    }
+
+    saves.push(encode(Kept { pond }))
+  }
+
+  saves + [some(`{"pond":`), none]
+}
+
+test "a tab that isn't touched writes nothing, whatever it hears and whatever it was doing" {
+  set_time_limit(120s)
+  tab = visit_and_settle()
+  steps: List<Text> = each(
+    [],
+    ["Pause"],
+    ["Fenis", "Hurry"],
+    ["Family", "Add nutrients"],
+    [css("#mark"), role(:menuitemradio, "100% full")],
+  )
+  for step in steps { tab.click(step) }
+  wait(500ms)
+  is_heard = each(true, false)
+  for theirs in odd_saves() {
+    tab.store(:local, "drop", theirs, is_heard: is_heard)
+    wait(5500ms)
+    tab.hide()
+    tab.show()
+    wait(500ms)
+    expect tab.stored(:local, "drop") == theirs and tab.is_visible("Resume")
+  }
 }
