@@ -9,6 +9,7 @@ import ./pond/camera { Camera }
 import ./pond/geometry { Vector }
 import ./pond/pond { Departure, Pond }
 import ./pond/swimmer { Swimmer }
+import ./pond/water { Water }
 import ./saves { Kept, decode, encode, lost_jars, salvage }
 import ./shelf/jar { Jar }
 import ./shelf/stock { Stock }
@@ -40,8 +41,12 @@ pub var lifted = List<Lift>()
 pub var is_paused = Window.matches_media("(prefers-reduced-motion: reduce)")
 pub var is_hurried = false
 
-// Whether the latest save was this tab's own.
-var is_tending = false
+// A tab that stands by only shows another's saves, so it earns no field notes and saves nothing.
+// Once the keeper opens, resumes or uses a tab, it's ready, and takes over at its first change. It's
+// tending while the latest save is its own.
+type Duty = standing_by | ready | tending
+
+var duty = Duty.ready
 
 // How often another tab has been found to have changed the shelf.
 pub var outside_shelf_changes = 0
@@ -55,6 +60,7 @@ pub fn pass_time(seconds: F64, is_phone: Bool) {
   @camera.follow(@pond, seconds, is_phone: is_phone)
   for edit lift in @lifted { lift.age += seconds }
   @lifted.retain(lift => lift.age < lifting_seconds)
+  if @duty == :standing_by { return }
   note_finds()
   if has_news() { save() }
 }
@@ -97,22 +103,41 @@ fn note_finds() {
 
 fn announce(find: Find) { toasts.show("Field note: {find.goal.title}", kind: :success) }
 
-pub fn toggle_pause() { @is_paused = not @is_paused }
-pub fn toggle_hurry() { @is_hurried = not @is_hurried }
-
-pub fn set_brightness(brightness: Int) {
-  @stock.change_water(water => water.brightness = brightness.clamp(0, 100))
+fn get_ready() {
+  if @duty == :standing_by { @duty = :ready }
 }
 
-pub fn feed_at(point: Vector) { @stock.change_water(water => water.add_pinch(point)) }
-pub fn feed_watched() { feed_at(@pond.watched().position) }
-pub fn rinse() { @stock.change_water(water => water.rinse()) }
-pub fn move_lamp(to: Vector) { @stock.change_water(water => water.move_lamp(to)) }
+pub fn toggle_pause() {
+  get_ready()
+  @is_paused = not @is_paused
+}
 
-pub fn zoom_to(level: Int) { @camera.go_to(F64(level)) }
+pub fn toggle_hurry() { @is_hurried = not @is_hurried }
+
+fn change_water(change: fn(edit Water)) {
+  get_ready()
+  @stock.change_water(change)
+}
+
+pub fn set_brightness(brightness: Int) {
+  change_water(water => water.brightness = brightness.clamp(0, 100))
+}
+
+pub fn feed_at(point: Vector) { change_water(water => water.add_pinch(point)) }
+pub fn feed_watched() { feed_at(@pond.watched().position) }
+pub fn rinse() { change_water(water => water.rinse()) }
+pub fn move_lamp(to: Vector) { change_water(water => water.move_lamp(to)) }
+
+// Looking can earn a field note.
+fn zoom(depth: F64) {
+  get_ready()
+  @camera.go_to(depth)
+}
+
+pub fn zoom_to(level: Int) { zoom(F64(level)) }
 
 // One generation is about four times as wide as the next.
-pub fn zoom_by(factor: F64) { @camera.go_to(@camera.wanted_depth + factor.log2() / 2.0) }
+pub fn zoom_by(factor: F64) { zoom(@camera.wanted_depth + factor.log2() / 2.0) }
 
 pub fn look_at(id: Size) {
   if @stock.watch(id) is some(place) { zoom_to(place + 1) }
@@ -153,7 +178,7 @@ fn move_to_jar() {
 
   @lifted.push(Lift { swimmer: mother, shot: @camera.shot })
   draw_back_to_mother()
-  save()
+  take_over()
   toasts.show("{name} is in jar {place + 1}.")
 }
 
@@ -163,13 +188,13 @@ pub fn put_back(jar: Jar) {
   id = jar.swimmer.globe.id
   @lifted.retain(lift => lift.swimmer.globe.id != id)
   draw_back_to_mother()
-  save()
+  take_over()
   toasts.show("{name_of(id)} is back in the drop.")
 }
 
 pub fn pour_away(jar: Jar) {
   @kept.read_again()
-  if @stock.pour_away(jar) { save() } else { tell_too_late() }
+  if @stock.pour_away(jar) { take_over() } else { tell_too_late() }
 }
 
 fn tell_too_late() {
@@ -188,7 +213,7 @@ pub fn draw_fresh_drop(changes_then: Int) {
   @camera = Camera(@pond)
   @departed.clear()
   @lifted.clear()
-  save()
+  take_over()
 }
 
 fn as_it_was_left() -> Kept {
@@ -210,19 +235,25 @@ task tell_of_damage {
 // What's written in the notebook can't wait for the next regular save. Nor can this tab's first
 // change to the drop, since that's what tells any other tab to stand by.
 fn has_news() -> Bool {
-  @notebook != @kept.value.notebook or (not @is_tending and @pond != @kept.value.pond)
+  @notebook != @kept.value.notebook or (@duty == :ready and @pond != @kept.value.pond)
+}
+
+fn take_over() {
+  get_ready()
+  save()
 }
 
 fn save() {
   // A tab that was frozen may have missed another's saves, and has to yield to those first.
   @kept.read_again()
+  if @duty == :standing_by { return }
   now = Kept { pond: @pond, notebook: @notebook, shelf: @shelf }
 
   // The slot takes a value even if the browser had no room for it.
-  is_owed = @is_tending and @kept.has_failed
+  is_owed = @duty == :tending and @kept.has_failed
   if now == @kept.value and not is_owed { return }
   @kept.set(now)
-  @is_tending = true
+  @duty = :tending
 }
 
 task save_regularly {
@@ -242,13 +273,14 @@ task save_on_leaving {
 // Two tabs that both ran the drop would undo each other's generations, so this one stands by. But
 // if it has only just been opened or resumed, it carries on from the other's last save.
 fn yield_to_other_tab() {
+  if @duty == :ready and @is_paused { @duty = :standing_by }
   theirs = @kept.found else return
-  if @is_tending and not @is_paused {
+  if @duty == :tending and not @is_paused {
     @is_paused = true
     toasts.show("Another tab is tending this drop, so it’s paused here.")
   }
 
-  @is_tending = false
+  @duty = if @is_paused { :standing_by } else { :ready }
   if theirs.shelf != @shelf { @outside_shelf_changes += 1 }
   @notebook = theirs.notebook
   @stock = stock_of(theirs)

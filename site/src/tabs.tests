@@ -158,13 +158,14 @@ test "a tab that isn't touched writes nothing, whatever it hears and whatever it
   )
   for step in steps { tab.click(step) }
   wait(500ms)
+  tab.set_frame_rate(1)
   is_heard = each(true, false)
   for theirs in odd_saves() {
     tab.store(:local, "drop", theirs, is_heard: is_heard)
-    wait(5500ms)
+    wait(5s)
     tab.hide()
     tab.show()
-    wait(500ms)
+    wait(1s)
     expect tab.stored(:local, "drop") == theirs and tab.is_visible("Resume")
   }
 }
