@@ -1,11 +1,11 @@
 // Two tabs share one shelf.
 import test_tabs { BrowserTab, css, open_blank_tab, wait }
 import ./keeping { choose, last_notice, saved_jars, visit_having_kept }
-import ./marking { mark_shown, no_jars, set_mark, visit_filled_to }
+import ./marking { mark_shown, no_jars, only_marina, set_mark, visit_filled_to }
 import ./pond/pond { Pond }
 import ./saves { Kept, encode, kept_of }
 import ./shelf/stock { Stock, first_stock, jar_at }
-import ./views/jars { names_shown, trail }
+import ./views/jars { figures_of, names_shown, trail }
 import ./visitor { number, saved_in, visit, visit_with }
 import ./words/names { name_of }
 
@@ -213,4 +213,28 @@ test "a field note that follows a keeping in the second window doesn't stop that
   wait(9s)
   expect second.is_visible("Pause") and first.is_visible("Resume")
   expect saved_in(second).notebook.finds.count(find => find.goal == :opening) == 1
+}
+
+test "a mark that's set in the paused window takes the drop over, and stays until the other does" {
+  set_time_limit(120s)
+  (first, second) = two_windows_on(Pond())
+  set_mark(first, "90% full")
+  wait(500ms)
+  expect second.is_visible("Resume") and last_notice(second) == paused_here
+  wait(10s)
+  expect first.is_visible("Resume") and mark_shown(first) == "90% full"
+
+  is_resumed_there = each(true, false)
+  resumed = if is_resumed_there { first } else { second }
+  for tool in ["Hurry", "Resume"] { resumed.click(tool) }
+  if is_resumed_there {
+    wait(6s)
+    first.click("Jars")
+    expect saved_jars(first) == only_marina and figures_of(first, 1)[3] == "90% full"
+  } else {
+    wait(500ms)
+    expect mark_shown(first) == "Never" and mark_shown(second) == "Never"
+    wait(7s)
+    expect saved_in(second).notebook.diary.map(entry => entry.name) == ["Marina"]
+  }
 }
