@@ -1,13 +1,18 @@
 // Two tabs share one shelf.
-import test_tabs { BrowserTab, css, open_blank_tab, wait }
+import test_tabs { BrowserTab, css, open_blank_tab, role, wait }
 import ./keeping { choose, last_notice, saved_jars, visit_having_kept }
+import ./life/mark { Mark }
 import ./marking { mark_shown, no_jars, only_marina, set_mark, visit_filled_to }
+import ./notebook/goals { Goal }
+import ./notebook/notebook { Find, Notebook }
+import ./pond/geometry { Vector }
 import ./pond/pond { Pond }
 import ./saves { Kept, encode, kept_of }
 import ./shelf/stock { Stock, first_stock, jar_at }
 import ./views/jars { figures_of, names_shown, trail }
 import ./visitor { number, saved_in, visit, visit_with }
 import ./words/names { name_of }
+import ./words/readings { crowding }
 
 with test_tabs
 
@@ -236,5 +241,52 @@ test "a mark that's set in the paused window takes the drop over, and stays unti
     expect mark_shown(first) == "Never" and mark_shown(second) == "Never"
     wait(7s)
     expect saved_in(second).notebook.diary.map(entry => entry.name) == ["Marina"]
+  }
+}
+
+fn pick(choice: Str) -> List<Text> { [css("#mark"), role(:menuitemradio, choice)] }
+
+// Osilda is past 75%, and so is kept at once by that mark.
+fn with_a_jar_and_a_pinch() -> Stock {
+  var stock = first_stock(kept: 1)
+  while crowding(stock.pond.watched().globe) < 80 { stock.advance(0.5) }
+  stock.change_water(water => water.add_pinch(Vector {}))
+  stock
+}
+
+// Another tab stops just when what's stored changes.
+test "in a tab that stands by, every change takes the drop over at once, and no mere look does" {
+  set_time_limit(240s)
+  changes: List<List<Text>> = [
+    ["Resume"],
+    ["Add nutrients"],
+    ["Rinse"],
+    ["Keep in a jar"],
+    ["Jars", "Put back Marina, jar 1"],
+    ["Jars", "Pour away Marina, jar 1", "Pour her away"],
+    ["Family", "Draw a fresh drop", "Let them go"],
+  ]
+  looks: List<List<Text>> = [["Drop"], ["Hurry"], ["Diary"], pick("Never")]
+  theirs = with_a_jar_and_a_pinch()
+  notebook = Notebook { finds: Goal.all.map(goal => Find { goal, globe_id: 0 }) }
+  text = encode(Kept { ..kept_of(theirs), notebook })
+  tab = visit_having_kept(0)
+  for steps in looks + Mark.all.map(mark => pick("{mark.percent}% full")) + changes {
+    tab.store(:local, "drop", text)
+    tab.click("Traits")
+    for step in steps { tab.click(step) }
+    wait(300ms)
+    expect (tab.stored(:local, "drop") == text) == looks.has(steps)
+  }
+}
+
+test "two windows that set marks in turn each take over, and only the last has one" {
+  set_time_limit(120s)
+  (first, second) = two_windows_on(Pond())
+  for (setter, other) in [(first, second), (second, first), (first, second)] {
+    set_mark(setter, "90% full")
+    wait(300ms)
+    expect mark_shown(setter) == "90% full" and mark_shown(other) == "Never"
+    expect setter.is_visible("Resume") and other.is_visible("Resume")
   }
 }
