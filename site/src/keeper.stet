@@ -33,6 +33,7 @@ pub live pond = @stock.pond
 pub live shelf = @stock.shelf
 pub live mark = @stock.mark
 pub var notebook = as_it_was_left().notebook
+var marks_set = as_it_was_left().marks_set
 pub var camera = Camera(@pond)
 
 // Those who have just opened, left or been kept, and can still be seen.
@@ -42,8 +43,8 @@ pub var is_paused = Window.matches_media("(prefers-reduced-motion: reduce)")
 pub var is_hurried = false
 
 // A tab that stands by only shows another's saves, so it earns no field notes and saves nothing.
-// Once the keeper opens, resumes or uses a tab, it's ready, and takes over at its first change. It's
-// tending while the latest save is its own.
+// Once the keeper opens, resumes or uses a tab, it's ready, and takes over at its first change.
+// It's tending while the latest save is its own.
 type Duty = standing_by | ready | tending
 
 var duty = Duty.ready
@@ -152,6 +153,9 @@ pub fn keep_watched() {
 pub fn set_mark(chosen: Mark?) {
   if not is_still_watched() { return tell_too_late() }
   @stock.set_mark(chosen)
+  if chosen is none { return }
+  @marks_set += 1
+  take_over()
   keep_if_at_mark()
 }
 
@@ -247,7 +251,7 @@ fn save() {
   // A tab that was frozen may have missed another's saves, and has to yield to those first.
   @kept.read_again()
   if @duty == :standing_by { return }
-  now = Kept { pond: @pond, notebook: @notebook, shelf: @shelf }
+  now = Kept { pond: @pond, notebook: @notebook, shelf: @shelf, marks_set: @marks_set }
 
   // The slot takes a value even if the browser had no room for it.
   is_owed = @duty == :tending and @kept.has_failed
@@ -283,6 +287,7 @@ fn yield_to_other_tab() {
   @duty = if @is_paused { :standing_by } else { :ready }
   if theirs.shelf != @shelf { @outside_shelf_changes += 1 }
   @notebook = theirs.notebook
+  @marks_set = theirs.marks_set
   @stock = stock_of(theirs)
   @departed.clear()
   @lifted.clear()

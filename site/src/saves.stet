@@ -14,7 +14,14 @@ import ./shelf/stock { Stock }
 const largest_number = 1e12
 
 // No time passes in between.
-pub data Kept { pond: Pond, notebook: Notebook = Notebook {}, shelf: Shelf = empty_shelf }
+pub data Kept {
+  pond: Pond,
+  notebook: Notebook = Notebook {},
+  shelf: Shelf = empty_shelf,
+  // A mark isn't saved, but another tab only hears of a save that differs from the last.
+  marks_set: Size = 0,
+}
+
 pub Kept is Json
 
 pub fn encode(value: Kept) -> Text {
