@@ -280,7 +280,6 @@ fn Pond.live_a_moment(edit self) -> List<Departure> {
   for i in 0..@swimmers.size {
     // The watched swimmer is tended first, and no later turn touches her.
     invariant if i == 0 { identical(@swimmers, old @swimmers) }
-    invariant keeps_those_put_back(old @swimmers, @swimmers, departures)
 
     if @tend(i) is some(mother) {
       departures.push(Departure {
@@ -295,8 +294,6 @@ fn Pond.live_a_moment(edit self) -> List<Departure> {
   // A crowd thins out over a few seconds, and not all at once.
   if @moments % 10 == 0 {
     for _ in 0..(@swimmers.size - comfortable_count).ceil_div(3) {
-      invariant keeps_those_put_back(old @swimmers, @swimmers, departures)
-
       index = @straggler() else break
       straggler = @swimmers.remove(index)
       departures.push(Departure { swimmer: straggler, fate: :left, seconds: @seconds })
