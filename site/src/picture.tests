@@ -96,10 +96,12 @@ test "in the whole first drop, Marina, Tamara, Osilda and Haluna are each painte
   }
 }
 
-// Wild swimmers at these places. The first is followed, and the last is the first to leave.
+// Swimmers at these places. The first is followed, and all but the last are her wild sisters, so
+// only the last may leave.
 fn drop_of(places: [Vector]) -> Pond {
-  swimmers =
+  var swimmers =
     List.filled_by(places.size, i => Swimmer.wild(wild(34, 20, first_id: 100 * i), places[i]))
+  swimmers[places.size - 1].mother_id = 9_999
   Pond.from_stand_in(SavedPond { swimmers, next_id: 10_000 }) else panic("two share an id")
 }
 
