@@ -106,3 +106,41 @@ test "families that are kept while the browser is full are saved once there's ro
   expect saved_jars(tab) == ["Marina", "Osilda", "Tamara", "", "", ""]
   expect saved_in(tab).pond.swimmers.size == 1
 }
+
+test "J in the tree keeps the mother who's followed, and not the one whose row the keys are on" {
+  tab = visit_having_kept(0)
+  choose(tab, ["Marina"])
+  tab.press("end")
+  row_id = tab.attribute(css("[role=tree]"), "aria-activedescendant") else panic("no row has them")
+  expect tab.has_text(css("[id='{row_id}']"), "Haluna")
+  tab.press("j")
+  expect saved_jars(tab) == ["Marina", "", "", "", "", ""] and zoomed_on(tab) == ["Osilda"]
+  expect tab.count(css("[role=treeitem]"), showing: "Haluna") == 1
+  for _ in 0..2 { tab.press("j") }
+  expect tab.is_visible(role(:img, "A drop of pond water with 1 swimmer"))
+}
+
+test "putting her back draws the camera out to her from a granddaughter, but not in from the drop" {
+  tab = visit_having_kept(0)
+  tab.press("j")
+  (before, after) = each(("Junanthe", "Marina"), ("Drop", "Drop"))
+  for step in [before, "Jars", "Put back Marina, jar 1"] { tab.click(step) }
+  expect tab.texts(css(".trail button")) == ["Drop", "Marina", "Oselle", "Fenis"]
+  expect zoomed_on(tab) == [after]
+}
+
+test "a fresh drop has its own water and zoom, and leaves Pause and Hurry as they were" {
+  tab = visit_having_kept(0)
+  tab.type("Lamp brightness", "20")
+  for step in ["Add nutrients", "Hurry", "Fenis", "Family", "Draw a fresh drop", "Let them go"] {
+    tab.click(step)
+  }
+
+  expect tab.is_visible(role(:img, "A drop of pond water with 4 swimmers"))
+  expect tab.value("Lamp brightness") == "90" and tab.is_disabled("Rinse")
+  mother = saved_in(tab).pond.watched().globe
+  expect mother.id != 0 and zoomed_on(tab) == [name_of(mother.id)]
+  expect tab.is_visible("Resume") and tab.attribute("Hurry", "aria-pressed") == "true"
+  tab.reload()
+  expect tab.attribute("Hurry", "aria-pressed") == "false"
+}

@@ -1,5 +1,5 @@
-import test_tabs { css, wait }
-import ../visitor { line, number, visit }
+import test_tabs { BrowserTab, css, wait }
+import ../visitor { line, number, visit, visit_first_drop }
 
 with test_tabs
 
@@ -22,4 +22,21 @@ test "the diary is empty at first, and then has the traits that the mother ended
 
   // She gains about 2 in the last second, after her card was read.
   expect 0 <= (cells[4].to_int() else 0) - power <= 3
+}
+
+// Each row's number and name.
+fn rows(tab: BrowserTab) -> List<Text> {
+  tab.texts(css(".diary td")).chunks(5).list().map(cells => "{cells[0]} {cells[1]}")
+}
+
+test "the latest mother is listed first, and each keeps her number when they're sorted by name" {
+  set_time_limit(240s)
+  tab = visit_first_drop()
+  for step in ["Diary", "Hurry", "Resume"] { tab.click(step) }
+  while rows(tab).size < 3 { wait(1s) }
+  expect rows(tab) == ["3 Fenis", "2 Oselle", "1 Marina"]
+  tab.click("Mother")
+  expect rows(tab) == ["3 Fenis", "1 Marina", "2 Oselle"]
+  tab.click("Mother")
+  expect rows(tab) == ["2 Oselle", "1 Marina", "3 Fenis"]
 }

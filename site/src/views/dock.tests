@@ -1,5 +1,5 @@
 import test_tabs { css, role, wait }
-import ../visitor { number, visit }
+import ../visitor { number, visit, visit_first_drop }
 
 with test_tabs
 
@@ -68,4 +68,13 @@ test "the keeper is told when the family is far from the lamp, and not when it's
   expect not tab.is_visible("They’re far from the lamp.")
   for _ in 0..8 { tab.press_in(role(:button, "Resume"), "right") }
   expect tab.is_visible("They’re far from the lamp.")
+}
+
+test "plain water in the dark is dim and lean, which does little for anyone" {
+  tab = visit_first_drop()
+  tab.type("Lamp brightness", "0")
+  tab.click("Resume")
+  wait(10s)
+  expect tab.texts(css(".report h2")) == ["Dim, lean"]
+  expect tab.texts(css(".forecast")) == ["This does little for any of the three."]
 }

@@ -1,7 +1,9 @@
 import test_tabs { css, wait }
+import ../keeping { choose }
+import ../notebook/notebook { Find, Notebook }
 import ../pond/pond { Pond }
 import ../saves { Kept, encode }
-import ../visitor { line, saved_in, visit, visit_with }
+import ../visitor { line, saved_in, visit, visit_first_drop, visit_with }
 
 with test_tabs
 
@@ -58,4 +60,34 @@ test "a mother who reaches a note's figure in her last moment earns it" {
   expect tab.count(css(".toast"), showing: "A racer") == 1
   tab.click("Field notes")
   expect tab.texts(css(".found h2")).has("A racer · seen with {name_of(9)}")
+}
+
+test "a daughter whose mother opened unseen earns An opening, with no notice and no diary entry" {
+  set_time_limit(120s)
+  tab = visit_first_drop()
+  choose(tab, ["Haluna"])
+  tab.click("Resume")
+  for _ in 0..30 {
+    wait(1s)
+    expect tab.count(css(".toast")) == 0
+  }
+
+  tab.click("Pause")
+  expect tab.count(css("[role=treeitem]"), showing: "Marina") == 0
+  choose(tab, ["Oselle"])
+  wait(500ms)
+  tab.click("Field notes")
+  expect tab.texts(css(".found h2")) == ["An opening · seen with Oselle"]
+  tab.click("Diary")
+  expect tab.has_text(css(".paper"), "When a mother you’re following opens")
+}
+
+test "with all ten notes earned, the only hint is that it's paused" {
+  notebook = Notebook { finds: Goal.all.map(goal => Find { goal, globe_id: 0 }) }
+  tab = visit_with(encode(Kept { pond: Pond(), notebook }))
+  for step in ["Field notes", "Resume"] { tab.click(step) }
+  wait(1s)
+  expect tab.texts(css(".tally")) == ["10 of 10 seen"] and tab.count(css(".suggestion")) == 0
+  tab.click("Pause")
+  expect tab.texts(css(".suggestion")) == ["Paused. Nothing grows until you resume."]
 }

@@ -233,3 +233,17 @@ test "mothers whose figures read the same are both marked" {
   expect marked(tab)
     == [["5 buds", "2,500 cells", "strength 10"], [], [], [], [], ["5 buds", "strength 10"]]
 }
+
+test "two jars whose mothers' ids were changed are both named as lost, and the one between stays" {
+  tab = visit_having_kept(0)
+  for _ in 0..3 { tab.press("j") }
+  text = tab.stored(:local, "drop") else panic("nothing is saved")
+  edited = text.replace(`"id":0,`, `"id":999,`).replace(`"id":31,`, `"id":998,`)
+  tab.store(:local, "drop", edited, is_heard: false)
+  tab.reload()
+  expect last_notice(tab)
+    == "Part of what was saved couldn’t be read, so it starts afresh. Jar 1 is empty. Jar 3 is empty."
+  tab.click("Jars")
+  expect names_shown(tab) == ["Empty", "Osilda", "Empty", "Empty", "Empty", "Empty"]
+  expect trail(tab)[0] == "Haluna"
+}
