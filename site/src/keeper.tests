@@ -1,6 +1,7 @@
 import test_tabs { BrowserTab, css, role, wait }
 import ./notebook/notebook { Find, Notebook }
-import ./saves { sample }
+import ./pond/pond { Pond }
+import ./saves { Kept, encode, sample }
 import ./visitor { about_to_open, line, number, saved_in, visit, visit_with }
 
 with test_tabs

@@ -2,6 +2,7 @@
 import browser
 import widgets/shortcuts { Command }
 import ./keeper
+import ./keeper/tending
 import ./pond/geometry { Vector }
 
 pub type Order =
@@ -41,13 +42,13 @@ pub fn press(event: KeyEvent) {
   if browser.event_of(event.handle)?.default_prevented == true { return }
   order = @listener.press(event, commands) else return
   match order {
-    :lamp(x, y) => keeper.move_lamp(keeper.pond.water.lamp + Vector { x, y } * lamp_step)
-    :dimmer(change) => keeper.set_brightness(keeper.pond.water.brightness + change)
+    :lamp(x, y) => keeper.move_lamp(tending.pond.water.lamp + Vector { x, y } * lamp_step)
+    :dimmer(change) => keeper.set_brightness(tending.pond.water.brightness + change)
     :zoom(change) => keeper.zoom_to(keeper.camera.level() + change)
     :feed => keeper.feed_watched()
     :rinse => keeper.rinse()
     :keep => keep(event)
-    :pause => keeper.toggle_pause()
+    :pause => tending.toggle_pause()
     :hurry => keeper.toggle_hurry()
   }
 }

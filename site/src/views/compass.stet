@@ -1,15 +1,15 @@
 // A map of light against food, which shows where today's care lies and which trait that favors.
-import ../keeper
+import ../keeper/tending
 import ../words/readings { describe_care, favored_stage, forecast }
 
 pub view Compass() {
-  live care = keeper.pond.watched_care()
+  live care = tending.pond.watched_care()
   live favored = favored_stage(@care)
-  live words = forecast(@care, keeper.pond.line())
+  live words = forecast(@care, tending.pond.line())
 
   // Close up, the lamp may be out of sight, and then nothing else shows why a bright one is no
   // help.
-  live is_in_shade = keeper.pond.water.is_in_shade(keeper.pond.watched().position)
+  live is_in_shade = tending.pond.water.is_in_shade(tending.pond.watched().position)
 
   <section class="compass" aria-label="Today’s care">
     <div class="map" aria-hidden="true">

@@ -1,5 +1,5 @@
 import extra/data_table
-import ../keeper
+import ../keeper/tending
 import ../notebook/notebook { Entry }
 
 pub view Diary() {
@@ -10,7 +10,7 @@ pub view Diary() {
     data_table.column("cells", "Cells", width: 62, numeric: true),
     data_table.column("strength", "Strength", width: 84, numeric: true),
   ]
-  live entries = keeper.notebook.diary
+  live entries = tending.notebook.diary
   live table = data_table.table(
     @entries,
     entry => "{entry.number}",

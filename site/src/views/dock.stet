@@ -2,11 +2,12 @@
 import icons { Icon }
 import widgets/tooltips
 import ../keeper
+import ../keeper/tending
 
 pub view Dock() {
-  live brightness: Int = keeper.pond.water.brightness
-  live is_plain = keeper.pond.water.pinches.is_empty()
-  live pause_label = if keeper.is_paused { "Resume" } else { "Pause" }
+  live brightness: Int = tending.pond.water.brightness
+  live is_plain = tending.pond.water.pinches.is_empty()
+  live pause_label = if tending.is_paused { "Resume" } else { "Pause" }
 
   <div class="tray">
     <div class="dock" role="group" aria-label="Tools">
@@ -40,9 +41,9 @@ pub view Dock() {
         class="ghost icon"
         aria-label={@pause_label}
         data-tip={@pause_label}
-        on.click={keeper.toggle_pause()}
+        on.click={tending.toggle_pause()}
       >
-        <Icon name={if keeper.is_paused { icons.play } else { icons.pause }}/>
+        <Icon name={if tending.is_paused { icons.play } else { icons.pause }}/>
       </button>
       <button
         class="ghost icon"

@@ -1,7 +1,7 @@
 // Everyone in the drop, as a tree to choose from.
 import extra/tree_view { Item }
-import widgets/dialog
 import ../keeper
+import ../keeper/tending
 import ../keys
 import ../life/globe { Globe }
 import ../pond/pond { Pond }
@@ -30,23 +30,10 @@ fn choose(id: Str) {
   keeper.look_at(id.to_int() else panic("a row's id is a number"))
 }
 
-fn start_over() {
-  detail = "These globes go back to the pond, and four wild ones take their place. Your shelf of jars, field notes and diary are kept."
-  changes_then = keeper.outside_shelf_changes
-  if await dialog.confirm(
-    "Draw a fresh drop?",
-    detail: detail,
-    accept: "Let them go",
-    is_destructive: true,
-  ) {
-    keeper.draw_fresh_drop(changes_then)
-  }
-}
-
 pub view Family() {
-  live items = items_of(keeper.pond)
-  live selected = "{keeper.pond.line()[max(0, keeper.camera.level() - 1)].id}"
-  live mother_id = "{keeper.pond.watched().globe.id}"
+  live items = items_of(tending.pond)
+  live selected = "{tending.pond.line()[max(0, keeper.camera.level() - 1)].id}"
+  live mother_id = "{tending.pond.watched().globe.id}"
   var open_ids = List<Text>()
 
   // Left to itself, the tree would keep her row closed, as it was while she was a daughter.
@@ -74,5 +61,5 @@ pub view Family() {
       <span>{row.label}</span>" "<span class="traits">{row.detail}</span>
     }
   </tree_view.Tree>
-  <button class="small" on.click={await start_over()}>"Draw a fresh drop"</button>
+  <button class="small" on.click={await keeper.ask_for_fresh_drop()}>"Draw a fresh drop"</button>
 }

@@ -1,13 +1,13 @@
 import icons { Icon }
-import ../keeper
+import ../keeper/tending
 import ../notebook/goals { Goal }
 import ../words/names { name_of }
 
 pub view FieldNotes() {
-  <p class="hint tally">"{keeper.notebook.finds.size} of {Goal.all.size} seen"</p>
+  <p class="hint tally">"{tending.notebook.finds.size} of {Goal.all.size} seen"</p>
   <ul class="goals">
     for goal in Goal.all {
-      find = keeper.notebook.find_of(goal)
+      find = tending.notebook.find_of(goal)
       <li class.found={find is not none}>
         <Icon name={if find is none { icons.circle_dashed } else { icons.circle_check }}/>
         <div>
@@ -24,10 +24,10 @@ pub view FieldNotes() {
 
 // The next thing to try, over the picture.
 pub view Suggestion() {
-  live advice: Text? = if keeper.is_paused {
+  live advice: Text? = if tending.is_paused {
     "Paused. Nothing grows until you resume."
   } else {
-    keeper.notebook.next_goal().map(goal => goal.how)
+    tending.notebook.next_goal().map(goal => goal.how)
   }
 
   if @advice is some(advice) { <p class="suggestion" role="status">{advice}</p> }

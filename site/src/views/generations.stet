@@ -3,13 +3,14 @@ import icons { Icon }
 import widgets/floating
 import widgets/menus
 import ../keeper
+import ../keeper/tending
 import ../life/mark { Mark }
 import ../words/readings { Reading, TraitReading, crowding, reading_of, role_of, trait_name }
 import ./jars { KeepButton }
 
 pub view Generations() {
-  live light = keeper.pond.watched_care().light
-  live cards = keeper.pond.line().map(globe => reading_of(globe, @light))
+  live light = tending.pond.watched_care().light
+  live cards = tending.pond.line().map(globe => reading_of(globe, @light))
 
   for card in @cards { <Card card={card}/> }
 }
@@ -45,13 +46,13 @@ view TraitCell(shown: TraitReading) {
 }
 
 view Room() {
-  live filled = crowding(keeper.pond.watched().globe)
+  live filled = crowding(tending.pond.watched().globe)
 
   <div class="room">
     <p>"Her daughters fill " <strong>"{@filled}%"</strong> " of her room. Past 100, she opens."</p>
     <div class="gauge" aria-hidden="true">
       <div class="bar"><span style.width="{@filled}%"></span></div>
-      if keeper.mark is some(mark) { <div class="notch" style.left="{mark.percent}%"></div> }
+      if tending.mark is some(mark) { <div class="notch" style.left="{mark.percent}%"></div> }
     </div>
   </div>
 }
@@ -61,7 +62,7 @@ fn label_of(choice: Mark?) -> Text { choice.map(mark => "{mark.percent}% full") 
 // A plain <select> takes each choice that the arrow keys pass over, which could keep her. Stet's
 // Select opens at any letter, so P and H would stop working just after a mark is set.
 view MarkChoice() {
-  live mother_id = keeper.pond.watched().globe.id
+  live mother_id = tending.pond.watched().globe.id
 
   // A pick that was meant for her mustn't keep the next mother.
   task close_as_she_goes {
@@ -80,7 +81,9 @@ view MarkChoice() {
       popup_label="Keep her at"
       placement={floating.Placement { side: :left }}
     >
-      view label() { {label_of(keeper.mark)}<Icon name={icons.chevron_down}/> }
+      view label() {
+        {label_of(tending.mark)}<Icon name={icons.chevron_down}/>
+      }
       <MarkItem choice={none}/>
       for mark in Mark.all { <MarkItem choice={mark}/> }
     </menus.Menu>
@@ -88,7 +91,7 @@ view MarkChoice() {
 }
 
 view MarkItem(choice: Mark?) {
-  live is_chosen = choice == keeper.mark
+  live is_chosen = choice == tending.mark
 
   <menus.RadioItem checked={@is_chosen} autofocus={@is_chosen} on.click={keeper.set_mark(choice)}>
     {label_of(choice)}

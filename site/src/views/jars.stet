@@ -3,6 +3,7 @@ import browser
 import icons { Icon }
 import widgets/dialog
 import ../keeper
+import ../keeper/tending
 import ../life/care { Stage }
 import ../life/globe { Globe }
 import ../paint/portraits { paint_portrait }
@@ -18,13 +19,13 @@ pub view KeepButton() {
 }
 
 pub view Jars() {
-  live name = name_of(keeper.pond.watched().globe.id)
+  live name = name_of(tending.pond.watched().globe.id)
 
   <div class="intake">
     <p class="hint">
       "You’re following {@name}."
       <br/>
-      if keeper.shelf.count(jar => jar is not none) >= 2 {
+      if tending.shelf.count(jar => jar is not none) >= 2 {
         <Icon class="star" name={icons.star}/>" marks the best on the shelf."
       } else {
         "In a jar, time stands still."
@@ -33,7 +34,7 @@ pub view Jars() {
     <KeepButton/>
   </div>
   <div class="shelf">
-    for place, jar in keeper.shelf key place {
+    for place, jar in tending.shelf key place {
       <Place jar={jar} number={place + 1}/>
     }
   </div>
@@ -103,7 +104,7 @@ view Contents(jar: Jar, number: Int) {
 }
 
 view Figure(mother: Globe, stage: Stage) {
-  live is_marked = is_best(mother, stage, keeper.shelf)
+  live is_marked = is_best(mother, stage, tending.shelf)
 
   <li class="of-{stage.name}" class.best={@is_marked}>
     if @is_marked { <Icon class="star" name={icons.star}/> }

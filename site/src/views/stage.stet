@@ -3,6 +3,7 @@ import browser
 import page { Rect }
 import extra/gestures
 import ../keeper
+import ../keeper/tending
 import ../paint/scene
 import ../pond/camera { Viewport }
 import ../pond/geometry { Circle, Vector }
@@ -49,7 +50,7 @@ fn covers(port: Viewport) -> List<Rect> {
 fn point_of(event: PointerEvent) -> Vector { viewport().to_drop(Vector { x: event.x, y: event.y }) }
 
 fn globe_under(event: PointerEvent) -> Size? {
-  picking.globe_at(keeper.pond, point_of(event), keeper.camera.level())
+  picking.globe_at(tending.pond, point_of(event), keeper.camera.level())
 }
 
 fn press(event: PointerEvent) {
@@ -92,7 +93,7 @@ fn animate(canvas: HTMLCanvasElement) {
     if @hand is some(pixel) { keeper.move_lamp(port.to_drop(pixel)) }
     sharpen(canvas, pen, port)
     level = keeper.camera.level()
-    scene.paint(pen, port, keeper.pond, keeper.departed, keeper.lifted, level, covers(port))
+    scene.paint(pen, port, tending.pond, keeper.departed, keeper.lifted, level, covers(port))
   }
 }
 
@@ -112,7 +113,7 @@ fn sharpen(canvas: HTMLCanvasElement, pen: CanvasRenderingContext2D, port: Viewp
 pub view Stage() {
   <canvas
     role="img"
-    aria-label="A drop of pond water with {keeper.pond.swimmers.size.with_noun("swimmer", "swimmers")}"
+    aria-label="A drop of pond water with {tending.pond.swimmers.size.with_noun("swimmer", "swimmers")}"
     class.over-globe={@is_over_globe}
     class.holding={@hand is not none}
     on.mount={await animate(element)}

@@ -1,9 +1,10 @@
 // The way in, from the whole drop to the watched granddaughter.
 import ../keeper
+import ../keeper/tending
 import ../words/names { name_of }
 
 pub view Trail() {
-  live stops: List<Text> = ["Drop"] + keeper.pond.line().map(globe => name_of(globe.id))
+  live stops: List<Text> = ["Drop"] + tending.pond.line().map(globe => name_of(globe.id))
   live level = keeper.camera.level()
 
   <nav class="trail" aria-label="Zoom">
