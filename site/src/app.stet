@@ -1,6 +1,6 @@
 import widgets/dialog
 import widgets/toasts
-import ./keeper
+import ./keeper/shelving
 import ./keys
 import ./views/bench { Bench }
 import ./views/dock { Dock }
@@ -9,8 +9,8 @@ import ./views/stage { Stage }
 import ./views/trail { Trail }
 
 // The keeper's globes are let go only after a yes.
-claim before keeper.draw_fresh_drop(_) { dialog.confirm returned true }
-claim before keeper.pour_away(_) { dialog.confirm returned true }
+claim before shelving.draw_fresh_drop(_) { dialog.confirm returned true }
+claim before shelving.pour_away(_) { dialog.confirm returned true }
 
 view Page() {
   <main class="dark" on.keydown={keys.press(event)}>

@@ -1,8 +1,11 @@
 // The keyboard.
 import browser
 import widgets/shortcuts { Command }
-import ./keeper
+import ./keeper/clock
+import ./keeper/eyepiece
+import ./keeper/shelving
 import ./keeper/tending
+import ./keeper/tools
 import ./pond/geometry { Vector }
 
 pub type Order =
@@ -42,14 +45,14 @@ pub fn press(event: KeyEvent) {
   if browser.event_of(event.handle)?.default_prevented == true { return }
   order = @listener.press(event, commands) else return
   match order {
-    :lamp(x, y) => keeper.move_lamp(tending.pond.water.lamp + Vector { x, y } * lamp_step)
-    :dimmer(change) => keeper.set_brightness(tending.pond.water.brightness + change)
-    :zoom(change) => keeper.zoom_to(keeper.camera.level() + change)
-    :feed => keeper.feed_watched()
-    :rinse => keeper.rinse()
+    :lamp(x, y) => tools.move_lamp(tending.pond.water.lamp + Vector { x, y } * lamp_step)
+    :dimmer(change) => tools.set_brightness(tending.pond.water.brightness + change)
+    :zoom(change) => eyepiece.zoom_to(eyepiece.camera.level() + change)
+    :feed => tools.feed_watched()
+    :rinse => tools.rinse()
     :keep => keep(event)
     :pause => tending.toggle_pause()
-    :hurry => keeper.toggle_hurry()
+    :hurry => clock.toggle_hurry()
   }
 }
 
@@ -63,5 +66,5 @@ pub fn press_in_tree(event: KeyEvent) {
 
 // A key that's held down would fill the shelf.
 fn keep(event: KeyEvent) {
-  if not event.repeat { keeper.keep_watched() }
+  if not event.repeat { shelving.keep_watched() }
 }

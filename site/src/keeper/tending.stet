@@ -2,11 +2,11 @@
 // notebook, so no tool can change them without the tab's duty and the save being seen to.
 import storage
 import widgets/toasts
-import ../keeper
 import ../notebook/notebook { Find, Notebook }
 import ../pond/pond { Departure, Pond }
 import ../saves { Kept, decode, encode }
 import ../shelf/stock { Stock }
+import ./eyepiece
 import ./loading { storage_key }
 
 live slot = storage.slot(
@@ -82,7 +82,7 @@ fn hear_other_tab() {
   @notebook = theirs.notebook
   @marks_set = theirs.marks_set
   @stock = stock_of(theirs)
-  keeper.forget_those_gone()
+  eyepiece.forget_those_gone()
 }
 
 // A tab that's slow or frozen may not have heard another's last save. If there's been one, this

@@ -1,8 +1,9 @@
 // The keeper's tools, along the bottom of the eyepiece.
 import icons { Icon }
 import widgets/tooltips
-import ../keeper
+import ../keeper/clock
 import ../keeper/tending
+import ../keeper/tools
 
 pub view Dock() {
   live brightness: Int = tending.pond.water.brightness
@@ -21,10 +22,10 @@ pub view Dock() {
           step="5"
           value={@brightness}
           on.keydown={if event.key.starts_with("Arrow") { event.stop_propagation() }}
-          on.input={keeper.set_brightness(value)}
+          on.input={tools.set_brightness(value)}
         />
       </div>
-      <button class="feed" aria-label="Add nutrients" on.click={keeper.feed_watched()}>
+      <button class="feed" aria-label="Add nutrients" on.click={tools.feed_watched()}>
         <Icon name={icons.pipette}/><span class="wide-only">"Add nutrients"</span>
         <span class="narrow-only">"Nutrients"</span>
       </button>
@@ -33,7 +34,7 @@ pub view Dock() {
         aria-label="Rinse"
         data-tip="Rinse the nutrients away"
         disabled={@is_plain}
-        on.click={keeper.rinse()}
+        on.click={tools.rinse()}
       >
         <Icon name={icons.droplets}/>
       </button>
@@ -49,8 +50,8 @@ pub view Dock() {
         class="ghost icon"
         aria-label="Hurry"
         data-tip="Four times as fast"
-        aria-pressed={keeper.is_hurried}
-        on.click={keeper.toggle_hurry()}
+        aria-pressed={clock.is_hurried}
+        on.click={clock.toggle_hurry()}
       >
         <Icon name={icons.fast_forward}/>
       </button>

@@ -1,7 +1,9 @@
 // Everyone in the drop, as a tree to choose from.
 import extra/tree_view { Item }
-import ../keeper
+import ../keeper/eyepiece
+import ../keeper/shelving
 import ../keeper/tending
+import ../keeper/tools
 import ../keys
 import ../life/globe { Globe }
 import ../pond/pond { Pond }
@@ -27,12 +29,12 @@ fn item_of(globe: Globe, with_young: Bool) -> Item {
 }
 
 fn choose(id: Str) {
-  keeper.look_at(id.to_int() else panic("a row's id is a number"))
+  tools.look_at(id.to_int() else panic("a row's id is a number"))
 }
 
 pub view Family() {
   live items = items_of(tending.pond)
-  live selected = "{tending.pond.line()[max(0, keeper.camera.level() - 1)].id}"
+  live selected = "{tending.pond.line()[max(0, eyepiece.camera.level() - 1)].id}"
   live mother_id = "{tending.pond.watched().globe.id}"
   var open_ids = List<Text>()
 
@@ -61,5 +63,5 @@ pub view Family() {
       <span>{row.label}</span>" "<span class="traits">{row.detail}</span>
     }
   </tree_view.Tree>
-  <button class="small" on.click={await keeper.ask_for_fresh_drop()}>"Draw a fresh drop"</button>
+  <button class="small" on.click={await shelving.ask_for_fresh_drop()}>"Draw a fresh drop"</button>
 }

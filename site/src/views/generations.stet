@@ -2,7 +2,7 @@
 import icons { Icon }
 import widgets/floating
 import widgets/menus
-import ../keeper
+import ../keeper/marking
 import ../keeper/tending
 import ../life/mark { Mark }
 import ../words/readings { Reading, TraitReading, crowding, reading_of, role_of, trait_name }
@@ -93,7 +93,7 @@ view MarkChoice() {
 view MarkItem(choice: Mark?) {
   live is_chosen = choice == tending.mark
 
-  <menus.RadioItem checked={@is_chosen} autofocus={@is_chosen} on.click={keeper.set_mark(choice)}>
+  <menus.RadioItem checked={@is_chosen} autofocus={@is_chosen} on.click={marking.set_mark(choice)}>
     {label_of(choice)}
   </menus.RadioItem>
 }

@@ -2,7 +2,7 @@
 import browser
 import icons { Icon }
 import widgets/dialog
-import ../keeper
+import ../keeper/shelving
 import ../keeper/tending
 import ../life/care { Stage }
 import ../life/globe { Globe }
@@ -13,7 +13,7 @@ import ../words/names { name_of }
 import ../words/readings { best_words, crowding, named_amount, traits_so_far }
 
 pub view KeepButton() {
-  <button class="small" aria-keyshortcuts="J" on.click={keeper.keep_watched()}>
+  <button class="small" aria-keyshortcuts="J" on.click={shelving.keep_watched()}>
     "Keep in a jar"
   </button>
 }
@@ -91,7 +91,11 @@ view Contents(jar: Jar, number: Int) {
     for stage in Stage.all { <Figure mother={mother} stage={stage}/> }
     <li>"{crowding(mother)}% full"</li>
   </ul>
-  <button class="small" aria-label="Put back {name}, jar {number}" on.click={keeper.put_back(jar)}>
+  <button
+    class="small"
+    aria-label="Put back {name}, jar {number}"
+    on.click={shelving.put_back(jar)}
+  >
     "Put back"
   </button>
   <button
@@ -143,6 +147,6 @@ fn ask_to_pour(take jar: Jar, number: Int) {
     accept: "Pour her away",
     is_destructive: true,
   ) {
-    keeper.pour_away(jar)
+    shelving.pour_away(jar)
   }
 }

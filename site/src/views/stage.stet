@@ -2,8 +2,10 @@
 import browser
 import page { Rect }
 import extra/gestures
-import ../keeper
+import ../keeper/clock
+import ../keeper/eyepiece
 import ../keeper/tending
+import ../keeper/tools
 import ../paint/scene
 import ../pond/camera { Viewport }
 import ../pond/geometry { Circle, Vector }
@@ -28,7 +30,7 @@ fn viewport() -> Viewport {
   (picture, clearing) = (box_of(".eyepiece canvas"), box_of(".clearing"))
   top = clearing.y - picture.y
   Viewport {
-    shot: keeper.camera.shot,
+    shot: eyepiece.camera.shot,
     width: picture.width,
     height: picture.height,
     top,
@@ -50,7 +52,7 @@ fn covers(port: Viewport) -> List<Rect> {
 fn point_of(event: PointerEvent) -> Vector { viewport().to_drop(Vector { x: event.x, y: event.y }) }
 
 fn globe_under(event: PointerEvent) -> Size? {
-  picking.globe_at(tending.pond, point_of(event), keeper.camera.level())
+  picking.globe_at(tending.pond, point_of(event), eyepiece.camera.level())
 }
 
 fn press(event: PointerEvent) {
@@ -63,15 +65,15 @@ fn press(event: PointerEvent) {
 fn move(event: PointerEvent) {
   @is_over_globe = globe_under(event) is not none
   motion = @pointers.move(event) else return
-  if @has_pinched { return keeper.zoom_by(motion.scale) }
+  if @has_pinched { return eyepiece.zoom_by(motion.scale) }
   @hand = Vector { x: motion.x, y: motion.y }
-  keeper.move_lamp(point_of(event))
+  tools.move_lamp(point_of(event))
 }
 
 fn lift(event: PointerEvent) {
   @hand = none
   if not @pointers.lift(event) { return }
-  if globe_under(event) is some(id) { keeper.look_at(id) } else { keeper.feed_at(point_of(event)) }
+  if globe_under(event) is some(id) { tools.look_at(id) } else { tools.feed_at(point_of(event)) }
 }
 
 fn cancel(event: PointerEvent) {
@@ -87,13 +89,13 @@ fn animate(canvas: HTMLCanvasElement) {
 
     // Only a phone keeps a strip of the picture for the trail.
     is_phone = viewport().top > 0.0
-    keeper.pass_time(min((now - last_frame) / 1000.0, longest_frame_seconds), is_phone)
+    clock.pass_time(min((now - last_frame) / 1000.0, longest_frame_seconds), is_phone)
     last_frame = now
     port = viewport()
-    if @hand is some(pixel) { keeper.move_lamp(port.to_drop(pixel)) }
+    if @hand is some(pixel) { tools.move_lamp(port.to_drop(pixel)) }
     sharpen(canvas, pen, port)
-    level = keeper.camera.level()
-    scene.paint(pen, port, tending.pond, keeper.departed, keeper.lifted, level, covers(port))
+    level = eyepiece.camera.level()
+    scene.paint(pen, port, tending.pond, eyepiece.departed, eyepiece.lifted, level, covers(port))
   }
 }
 
@@ -121,7 +123,7 @@ pub view Stage() {
     on.pointermove={move(event)}
     on.pointerup={lift(event)}
     on.pointercancel={cancel(event)}
-    on.wheel.prevent={keeper.zoom_by(gestures.wheel(event, always_zooms: true).scale)}
+    on.wheel.prevent={eyepiece.zoom_by(gestures.wheel(event, always_zooms: true).scale)}
   ></canvas>
   <div class="clearing"></div>
 }
