@@ -1,12 +1,13 @@
 import test_tabs { BrowserTab, css, wait }
-import ./visitor { line, number, visit }
+import ./testing/sight { middle }
+import ./testing/visitor { line, number, papers, visit }
 
 with test_tabs
 
 test "the page opens on a green globe in dark water" {
   tab = visit()
   wait(3s)
-  wall = tab.color_at(css("canvas"), 448.0, 650.0)
+  wall = tab.color_at(css("canvas"), middle.x, 650.0)
   water = tab.color_at(css("canvas"), 60.0, 700.0)
   expect wall.g > water.g + 20 and wall.g > wall.r and water.g < 60
 }
@@ -42,7 +43,7 @@ test "it fits a phone, with the picture and every tool in sight" {
   tab = visit()
   tab.click("Pause")
   tab.resize(each(320, 390), 700)
-  for paper in ["Traits", "Family", "Field notes", "Diary", "Jars"] {
+  for paper in papers {
     tab.click(paper)
     expect not tab.overflows_horizontally(css("html, .bench, .dock"))
   }

@@ -1,8 +1,9 @@
 import test_tabs { BrowserTab, css, role, wait }
 import ./notebook/notebook { Find, Notebook }
 import ./pond/pond { Pond }
-import ./saves { Kept, encode, sample }
-import ./visitor { about_to_open, line, number, saved_in, visit, visit_with }
+import ./saves { Kept, encode }
+import ./testing/samples { about_to_open, sample }
+import ./testing/visitor { line, number, saved_in, visit, visit_paused }
 
 with test_tabs
 
@@ -31,7 +32,7 @@ test "a later visit shows what an earlier one made" {
     earlier.advance(5.0)
   }
 
-  tab = visit_with(encode(Kept { pond: earlier }))
+  tab = visit_paused(encode(Kept { pond: earlier }))
   expect line(tab)[0] == "Mother Fenis"
   expect tab.texts(css(".daughter .fixed")) == ["Buds , fixed 8 buds dim, rich"]
   expect tab.texts(css(".swimmer .fixed.of-daughter")) == ["Size , fixed 1,000 cells dim, rich"]
@@ -41,7 +42,7 @@ test "saved text that's damaged, or that breaks the rules, gives a fresh drop" {
   var tended = Pond()
   _ = tended.watch(31)
   text = encode(Kept { pond: tended })
-  tab = visit_with(
+  tab = visit_paused(
     each(
       text.first_bytes(500),
       text.replace(`"stage":"granddaughter"`, `"stage":"swimmer"`),
@@ -56,7 +57,7 @@ test "saved text that's damaged, or that breaks the rules, gives a fresh drop" {
 test "a damaged drop doesn't take the field notes and the diary with it, and the keeper is told" {
   var written = Notebook { finds: [Find { goal: :racer, globe_id: 0 }] }
   written.record(Pond().watched())
-  tab = visit_with(encode(Kept { pond: Pond(), notebook: written }).replace(`"id":7,`, `"id":6,`))
+  tab = visit_paused(encode(Kept { pond: Pond(), notebook: written }).replace(`"id":7,`, `"id":6,`))
   tab.click("Field notes")
   expect tab.texts(css(".found h2")) == ["A racer · seen with Marina"]
   expect tab.has_text(css(".toast"), "couldn’t be read")
@@ -67,7 +68,7 @@ test "a damaged drop doesn't take the field notes and the diary with it, and the
 }
 
 test "a damaged notebook doesn't take the globes with it" {
-  tab = visit_with(encode(sample()).replace(`"racer"`, `"moss"`))
+  tab = visit_paused(encode(sample()).replace(`"racer"`, `"moss"`))
   expect tab.has_text(css(".toast"), "couldn’t be read")
   tab.type("Lamp brightness", "5")
   tab.hide()
@@ -81,7 +82,7 @@ test "a saved number that the page could never have reached doesn't stop it" {
   )
   text = encode(Kept { pond: Pond() })
   expect text.contains(sound)
-  tab = visit_with(text.replace(sound, wrong))
+  tab = visit_paused(text.replace(sound, wrong))
   tab.click("Resume")
   wait(1s)
   filled = number(tab, ".room strong")
@@ -90,12 +91,12 @@ test "a saved number that the page could never have reached doesn't stop it" {
 }
 
 test "nothing is said of damage when the save is sound, or when there's none yet" {
-  tab = if each(true, false) { visit_with(encode(sample())) } else { visit() }
+  tab = if each(true, false) { visit_paused(encode(sample())) } else { visit() }
   expect tab.count(css(".toast"), showing: "couldn’t be read") == 0
 }
 
 test "the followed mother's opening is saved at once, with her entry in the diary" {
-  tab = visit_with(encode(Kept { pond: about_to_open(true) }))
+  tab = visit_paused(encode(Kept { pond: about_to_open(true) }))
   tab.click("Resume")
   wait(3s)
   expect saved_in(tab).pond.watched().generation == 2
@@ -103,7 +104,7 @@ test "the followed mother's opening is saved at once, with her entry in the diar
 }
 
 test "a neighbor's opening is neither announced nor written in the diary" {
-  tab = visit_with(encode(Kept { pond: about_to_open(false) }))
+  tab = visit_paused(encode(Kept { pond: about_to_open(false) }))
   tab.click("Resume")
   wait(3s)
   expect tab.count(css(".toast"), showing: "has opened") == 0
@@ -166,7 +167,7 @@ test "a paused drop whose save failed is saved as the keeper leaves, if there's 
 
 test "whatever was done while the browser was full is saved at the next occasion with room" {
   set_time_limit(120s)
-  tab = visit_with(encode(Kept { pond: about_to_open(true) }))
+  tab = visit_paused(encode(Kept { pond: about_to_open(true) }))
   tab.set_storage_full(true)
   tab.click("Resume")
   tab.type("Lamp brightness", "40")

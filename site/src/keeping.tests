@@ -1,30 +1,15 @@
 // Keeping a family in a jar, as the keeper does it.
-import test_tabs { BrowserTab, css, role, wait }
+import test_tabs { css, role, wait }
 import ./pond/pond { Pond }
-import ./saves { Kept, encode, kept_of }
-import ./shelf/stock { first_stock }
-import ./visitor { line, saved_in, visit, visit_with, zoomed_on }
+import ./saves { Kept, encode }
+import ./testing/samples { first_stock, only_marina }
+import ./testing/visitor {
+  choose, has_swimmers, last_notice, line, saved_in, saved_jars, visit, visit_having_kept,
+  visit_paused, zoomed_on,
+}
 import ./words/names { name_of }
 
 with test_tabs
-
-// The first drop, paused, once this many have been kept.
-pub fn visit_having_kept(count: Int) -> BrowserTab {
-  visit_with(encode(kept_of(first_stock(kept: count))))
-}
-
-pub fn saved_jars(tab: BrowserTab) -> List<Text> {
-  saved_in(tab).shelf.map(jar => jar.map(it => name_of(it.swimmer.globe.id)) else "")
-}
-
-pub fn last_notice(tab: BrowserTab) -> Text {
-  (tab.texts(css(".toast")).first() else "").replace(" ×", "")
-}
-
-pub fn choose(tab: BrowserTab, names: [Str]) {
-  tab.click("Family")
-  for name in names { tab.click(css("[role=treeitem]", showing: name)) }
-}
 
 test "at any zoom, the card's button and J each keep Marina at once, and Osilda is followed" {
   set_time_limit(120s)
@@ -44,7 +29,7 @@ test "J keeps her straight after she's chosen in the tree" {
   choose(tab, ["Brenette", "Ondony"])
   expect tab.is_focused(css("[role=tree]"))
   tab.press("j")
-  expect saved_jars(tab) == ["Marina", "", "", "", "", ""]
+  expect saved_jars(tab) == only_marina
 
   // Now no name in the tree begins with J.
   tab.press("j")
@@ -54,7 +39,7 @@ test "J keeps her straight after she's chosen in the tree" {
 test "a newborn is kept from a running drop, which runs on" {
   var pond = Pond()
   while pond.watched().generation < 2 { pond.advance(0.1) }
-  tab = visit_with(encode(Kept { pond }))
+  tab = visit_paused(encode(Kept { pond }))
   tab.click("Resume")
   wait(500ms)
   tab.press("j")
@@ -78,7 +63,7 @@ test "a J that's held down keeps only one" {
   tab.key_down("j")
   for _ in 0..3 { tab.key_repeat("j") }
   tab.key_up("j")
-  expect saved_jars(tab) == ["Marina", "", "", "", "", ""]
+  expect saved_jars(tab) == only_marina
 }
 
 test "a fresh drop keeps the shelf, as its dialog says" {
@@ -100,7 +85,7 @@ test "families that are kept while the browser is full are saved once there's ro
   tab = visit_having_kept(1)
   tab.set_storage_full(true)
   for _ in 0..2 { tab.press("j") }
-  expect saved_jars(tab) == ["Marina", "", "", "", "", ""]
+  expect saved_jars(tab) == only_marina
   tab.set_storage_full(false)
   wait(5s)
   expect saved_jars(tab) == ["Marina", "Osilda", "Tamara", "", "", ""]
@@ -114,7 +99,7 @@ test "J in the tree keeps the mother who's followed, and not the one whose row t
   row_id = tab.attribute(css("[role=tree]"), "aria-activedescendant") else panic("no row has them")
   expect tab.has_text(css("[id='{row_id}']"), "Haluna")
   tab.press("j")
-  expect saved_jars(tab) == ["Marina", "", "", "", "", ""] and zoomed_on(tab) == ["Osilda"]
+  expect saved_jars(tab) == only_marina and zoomed_on(tab) == ["Osilda"]
   expect tab.count(css("[role=treeitem]"), showing: "Haluna") == 1
   for _ in 0..2 { tab.press("j") }
   expect tab.is_visible(role(:img, "A drop of pond water with 1 swimmer"))
@@ -136,7 +121,7 @@ test "a fresh drop has its own water and zoom, and leaves Pause and Hurry as the
     tab.click(step)
   }
 
-  expect tab.is_visible(role(:img, "A drop of pond water with 4 swimmers"))
+  expect has_swimmers(tab, 4)
   expect tab.value("Lamp brightness") == "90" and tab.is_disabled("Rinse")
   mother = saved_in(tab).pond.watched().globe
   expect mother.id != 0 and zoomed_on(tab) == [name_of(mother.id)]

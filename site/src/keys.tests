@@ -1,7 +1,8 @@
 import test_tabs { BrowserTab, css, role }
-import ./keeping { saved_jars }
-import ./marking { mark_shown, no_jars, only_marina, set_mark, visit_filled_to }
-import ./visitor { number, saved_in, visit, zoomed_on }
+import ./testing/samples { no_jars, only_marina }
+import ./testing/visitor {
+  mark_shown, number, saved_in, saved_jars, set_mark, visit, visit_filled_to, zoomed_on,
+}
 
 with test_tabs
 

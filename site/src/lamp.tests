@@ -2,8 +2,9 @@
 import test_tabs { BrowserTab, css, wait }
 import ./pond/geometry { Circle, Vector, toward }
 import ./saves { Kept, encode }
-import ./sight { color, is_in_sight, marker_near, wall_in_view }
-import ./visitor { alone, visit_first_drop, visit_with, wild }
+import ./testing/samples { alone, wild }
+import ./testing/sight { color, is_in_sight, marker_near, wall_in_view }
+import ./testing/visitor { visit_first_drop, visit_paused }
 
 with test_tabs
 
@@ -43,15 +44,15 @@ test "in any window, the marker is in sight on the lamp's side, whichever that i
   var pond = alone(wild(34, 100), at: Vector {})
   pond.water.brightness = 100
   pond.water.move_lamp(way * 900.0)
-  tab = visit_with(encode(Kept { pond }), by_touch: true)
+  tab = visit_paused(encode(Kept { pond }), by_touch: true)
   wait(2s)
   for (width, height) in [(320, 568), (640, 320), (761, 521), (768, 1024), (1280, 800)] {
     tab.resize(width, height)
     wait(300ms)
     picture = tab.bounding_box(css("canvas"))
-    middle = Vector { x: picture.width, y: picture.height } / 2.0
-    edge = middle + Vector { x: middle.x * way.x.round(), y: middle.y * way.y.round() }
-    away = expect_marker_in_sight(tab, edge).center - middle
+    half = Vector { x: picture.width, y: picture.height } / 2.0
+    edge = half + Vector { x: half.x * way.x.round(), y: half.y * way.y.round() }
+    away = expect_marker_in_sight(tab, edge).center - half
     expect away.x * way.x + away.y * way.y > 0.7 * away.length()
   }
 }

@@ -1,32 +1,17 @@
 // Setting a mark, as the keeper does it.
 import test_tabs { BrowserTab, css, role, wait }
-import ./keeping { choose, last_notice, saved_jars, visit_having_kept }
 import ./notebook/goals { Goal }
 import ./pond/pond { Pond }
-import ./saves { Kept, encode, kept_of }
-import ./shelf/stock { Stock, first_stock, jar_at }
-import ./views/jars { figures_of, names_shown, trail }
-import ./visitor { number, saved_in, visit_with }
+import ./saves { Kept, encode }
+import ./shelf/stock { Stock }
+import ./testing/samples { first_stock, kept_of, no_jars, only_marina }
+import ./testing/visitor {
+  choose, figures_of, has_swimmers, last_notice, mark_clicks, mark_shown, number, saved_in,
+  saved_jars, set_mark, trail, visit_filled_to, visit_having_kept, visit_paused,
+}
 import ./words/readings { crowding }
 
 with test_tabs
-
-pub const no_jars: List<Text> = ["", "", "", "", "", ""]
-pub const only_marina: List<Text> = ["Marina", "", "", "", "", ""]
-
-pub fn set_mark(tab: BrowserTab, choice: Str) {
-  tab.click(css("#mark"))
-  tab.click(role(:menuitemradio, choice))
-}
-
-pub fn mark_shown(tab: BrowserTab) -> Text { tab.texts(css("#mark")).join("") }
-
-// The first drop, paused, once Marina is this full.
-pub fn visit_filled_to(percent: Int) -> BrowserTab {
-  var pond = Pond()
-  while crowding(pond.watched().globe) < percent { pond.advance(0.1) }
-  visit_with(encode(Kept { pond }))
-}
 
 fn hurry_for(tab: BrowserTab, pond_time: Duration) {
   for tool in ["Hurry", "Resume"] { tab.click(tool) }
@@ -44,7 +29,7 @@ test "at 75% Marina is kept as by J, and Osilda passes 75% and stays" {
   wait(2s)
   expect last_notice(tab) == "Marina is in jar 1." and mark_shown(tab) == "Never"
   expect trail(tab)[0] == "Osilda" and saved_jars(tab) == only_marina
-  expect tab.is_visible(role(:img, "A drop of pond water with 3 swimmers"))
+  expect has_swimmers(tab, 3)
   expect saved_in(tab).notebook.diary.is_empty()
 
   tab.click("Hurry")
@@ -114,7 +99,7 @@ test "so do J, putting a family back, a fresh drop and Never, but not zooming" {
     ["Keep in a jar"],
     ["Jars", "Put back Marina, jar 1"],
     ["Family", "Draw a fresh drop", "Let them go"],
-    [css("#mark"), role(:menuitemradio, "Never")],
+    mark_clicks("Never"),
   )
   for step in steps + ["Traits"] { tab.click(step) }
   expect mark_shown(tab) == "Never" and tab.count(css(".notch")) == 0
@@ -148,7 +133,7 @@ fn full_shelf_and_fresh_drop() -> Stock {
 test "a mark can be set by a full shelf, and what counts is whether there's a jar at the time" {
   set_time_limit(120s)
   stock = full_shelf_and_fresh_drop()
-  tab = visit_with(encode(kept_of(stock)))
+  tab = visit_paused(encode(kept_of(stock)))
   name = trail(tab)[0]
   set_mark(tab, "90% full")
   tab.press("j")
@@ -199,7 +184,7 @@ fn fed_just_in_time() -> Pond {
 }
 
 test "a field note that she earns in her last frame isn't lost" {
-  tab = visit_with(encode(Kept { pond: fed_just_in_time() }))
+  tab = visit_paused(encode(Kept { pond: fed_just_in_time() }))
   set_mark(tab, "75% full")
   expect saved_jars(tab) == no_jars
   hurry_for(tab, 2s)

@@ -1,21 +1,18 @@
 // Marina is kept, the saved drop is damaged, and she's put back beside the Marina of the new one.
-import test_tabs { BrowserTab, css, role, wait }
-import ./keeping { last_notice }
+import test_tabs { BrowserTab, css, wait }
 import ./notebook/goals { Goal }
 import ./notebook/notebook { Find, Notebook }
-import ./pond/anatomy
-import ./pond/geometry { Vector }
 import ./pond/pond { Pond }
-import ./saves { Kept, encode, kept_of }
-import ./shelf/stock { first_stock }
-import ./views/jars { trail }
-import ./visitor { saved_in, tap_at, visit_with }
+import ./saves { Kept, encode }
+import ./testing/samples { first_stock, kept_of }
+import ./testing/sight { in_whole_drop, middle }
+import ./testing/visitor { last_notice, pond_in, saved_in, tap_at, trail, visit_paused, zoomed_on }
 import ./words/names { name_of }
 
 with test_tabs
 
 fn visit_both_marinas() -> BrowserTab {
-  tab = visit_with(encode(kept_of(first_stock(kept: 1))).replace(`"next_id":122`, `"next_id":-1`))
+  tab = visit_paused(encode(kept_of(first_stock(kept: 1))).replace(`"next_id":122`, `"next_id":-1`))
   expect last_notice(tab) == "Part of what was saved couldn’t be read, so it starts afresh."
   expect trail(tab) == ["Marina", "Oselle", "Fenis"]
   tab.click("Jars")
@@ -25,11 +22,7 @@ fn visit_both_marinas() -> BrowserTab {
 }
 
 // Whether the mother who's followed is the one from the jar.
-fn follows_the_first(tab: BrowserTab) -> Bool {
-  tab.hide()
-  tab.show()
-  saved_in(tab).pond.watched().globe.id == 0
-}
+fn follows_the_first(tab: BrowserTab) -> Bool { pond_in(tab).watched().globe.id == 0 }
 
 // Rows are in the order of their ids, so hers comes first.
 fn choose_marina(tab: BrowserTab, is_from_jar: Bool) {
@@ -51,7 +44,7 @@ test "both Marinas outlast a reload, and each, or her Oselle, can be chosen in t
     choose_marina(tab, is_from_jar)
     expect trail(tab)[0] == "Marina" and follows_the_first(tab) == is_from_jar
     tab.click(css("[role=treeitem]", showing: "Oselle"))
-    expect tab.texts(css(".trail [aria-pressed=true]")) == ["Oselle"]
+    expect zoomed_on(tab) == ["Oselle"]
     expect follows_the_first(tab) == is_from_jar
   }
 }
@@ -63,14 +56,14 @@ test "each Marina, and then her Oselle, can be chosen by a tap" {
   for i in [1, 0] {
     tab.click("Drop")
     wait(3s)
-    at = Vector { x: 448.0, y: 400.0 } + marinas[i].position * (400.0 / 1040.0)
+    at = in_whole_drop(marinas[i]).center
     tab.click("Traits")
     tap_at(tab, at.x, at.y)
     wait(3s)
 
     // Oselle lies straight to the right of her mother's middle.
-    tap_at(tab, 598.0, 400.0)
-    expect tab.texts(css(".trail [aria-pressed=true]")) == ["Oselle"]
+    tap_at(tab, middle.x + 150.0, middle.y)
+    expect zoomed_on(tab) == ["Oselle"]
     expect follows_the_first(tab) == (i == 0)
   }
 }
@@ -98,7 +91,7 @@ test "a save from before there were jars, with every note of its day, has 9 of 1
   before =
     today.replace(`"first_id":0,`, "").replace(`,"shelf":[null,null,null,null,null,null]`, "")
   expect not before.contains("shelf") and not before.contains("first_id")
-  tab = visit_with(before)
+  tab = visit_paused(before)
   tab.click("Field notes")
   expect tab.texts(css(".tally")) == ["9 of 10 seen"] and tab.count(css(".toast")) == 0
   expect tab.texts(css(".goals h2"))[9] == "An heirloom"

@@ -1,19 +1,18 @@
 // The page on a phone, either way up.
 import test_tabs { BrowserTab, css, role, wait }
-import ./keeping { saved_jars }
-import ./marking { mark_shown, only_marina }
 import ./notebook/goals { Goal }
-import ./notebook/notebook { Find, Notebook }
 import ./pond/geometry { Circle, Vector }
 import ./pond/pond { Pond }
-import ./pond/swimmer { Swimmer }
 import ./saves { Kept, encode }
-import ./shelf/jar { Jar, empty_shelf }
-import ./sight { color, is_in_sight, wall_in_view, young_in }
-import ./visitor {
-  about_to_open, alone, just_before_opening, tap_at, visit_first_drop, visit_with, wild, zoomed_on,
+import ./testing/samples {
+  about_to_open, alone, full_notebook, fullest_shelf, just_before_opening, only_marina, quilanthe,
+  wild,
 }
-import ./words/readings { crowding }
+import ./testing/sight { color, is_in_sight, wall_in_view, young_in }
+import ./testing/visitor {
+  mark_shown, papers, saved_jars, tap_at, visit_filled_to, visit_first_drop, visit_paused,
+  zoomed_on,
+}
 
 with test_tabs
 
@@ -30,16 +29,11 @@ fn expect_mother_in_sight(tab: BrowserTab) {
   expect is_in_sight(tab, Circle { ..wall, radius: wall.radius * 1.22 })
 }
 
-// A notebook in which this is the only thing left to try, so that it's the hint.
-fn lacking(goal: Goal) -> Notebook {
-  Notebook { finds: Goal.all.filter(it => it != goal).map(it => Find { goal: it, globe_id: 0 }) }
-}
-
 test "Marina and her five daughters are in sight on a small phone, under the longest hint too" {
   set_time_limit(120s)
   (width, height) = each((740, 340), (640, 320), (320, 568))
   longest = Goal.all.max_by(goal => goal.how.size) else panic("there are no goals")
-  tab = visit_with(encode(Kept { pond: Pond(), notebook: lacking(longest) }))
+  tab = visit_paused(encode(Kept { pond: Pond(), notebook: full_notebook(lacking: longest) }))
   tab.resize(width, height)
   wait(4s)
   expect_mother_in_sight(tab)
@@ -48,7 +42,7 @@ test "Marina and her five daughters are in sight on a small phone, under the lon
   wait(500ms)
   expect tab.texts(css(".suggestion")) == [longest.how]
   expect_mother_in_sight(tab)
-  for paper in ["Traits", "Family", "Field notes", "Diary", "Jars"] {
+  for paper in papers {
     tab.click(paper)
     expect not tab.overflows_horizontally(css("html, .bench, .dock"))
   }
@@ -76,7 +70,7 @@ test "the dimmer can be slid on the narrowest touch screen" {
 test "a mother of any size is in sight on any phone" {
   set_time_limit(120s)
   (size, by_touch) = each((0, true), (100, true), (0, false), (100, false), (50, true))
-  tab = visit_with(encode(Kept { pond: alone(wild(34, size)) }), by_touch: by_touch)
+  tab = visit_paused(encode(Kept { pond: alone(wild(34, size)) }), by_touch: by_touch)
   wait(4s)
   for (width, height) in phones {
     tab.resize(width, height)
@@ -88,8 +82,8 @@ test "a mother of any size is in sight on any phone" {
 test "no hint covers the largest mother, or moves her" {
   set_time_limit(120s)
   goal = each(Goal.all)
-  kept = Kept { pond: alone(wild(34, 100)), notebook: lacking(goal) }
-  tab = visit_with(encode(kept), by_touch: true)
+  kept = Kept { pond: alone(wild(34, 100)), notebook: full_notebook(lacking: goal) }
+  tab = visit_paused(encode(kept), by_touch: true)
   for (width, height) in [(320, 568), (640, 320)] {
     tab.resize(width, height)
     wait(3s)
@@ -106,7 +100,7 @@ test "no hint covers the largest mother, or moves her" {
 test "in the whole drop, no control hides a mother at its very top or bottom" {
   set_time_limit(120s)
   pond = alone(wild(34, 100), at: Vector { y: each(-840.0, 840.0) })
-  tab = visit_with(encode(Kept { pond }), by_touch: true)
+  tab = visit_paused(encode(Kept { pond }), by_touch: true)
   tab.click("Drop")
   wait(2s)
   for (width, height) in phones {
@@ -131,15 +125,13 @@ fn are_in_reach(tab: BrowserTab, selector: Str, width: Int, height: Int) -> Bool
 // Quilanthe has the longest name, and her row in the tree is as long as one can be.
 test "every tool and tab is in reach on any phone, and nothing scrolls sideways" {
   set_time_limit(120s)
-  var mother = wild(100, 100, first_id: 164)
-  while mother.power() < 100 { mother.live_a_moment(100, 0) }
-  kept = Kept { pond: alone(mother), notebook: lacking(:dewdrop) }
-  tab = visit_with(encode(kept), by_touch: each(true, false))
+  kept = Kept { pond: alone(quilanthe()), notebook: full_notebook(lacking: :dewdrop) }
+  tab = visit_paused(encode(kept), by_touch: each(true, false))
   for (width, height) in phones {
     tab.resize(width, height)
     expect are_in_reach(tab, ".trail button, .suggestion, .dock :is(button, input)", width, height)
     expect tab.bounding_box("Lamp brightness").width >= 50.0
-    for paper in ["Traits", "Family", "Field notes", "Diary", "Jars"] {
+    for paper in papers {
       tab.click(role(:tab, paper))
       expect tab.texts(css("[role=tab][aria-selected=true]")) == [paper]
       expect not tab.overflows_horizontally(css("html, .bench, .dock, .trail, .family"))
@@ -176,7 +168,7 @@ fn let_her_open(tab: BrowserTab) {
 }
 
 test "the notices of an opening can be read beside the picture on a phone held sideways" {
-  tab = visit_with(encode(Kept { pond: about_to_open(true) }))
+  tab = visit_paused(encode(Kept { pond: about_to_open(true) }))
   tab.resize(844, 390)
   let_her_open(tab)
   expect tab.has_text(css(".toast"), "Field note: An opening")
@@ -193,7 +185,7 @@ test "on any phone, the most notices that can show are all clear of the picture 
   pond.water.brightness = 100
   pond.water.move_lamp(pond.watched().position)
   damaged = encode(Kept { pond: just_before_opening(pond) }).replace(`"diary":[]`, `"diary":1`)
-  tab = visit_with(damaged, by_touch: each(true, false))
+  tab = visit_paused(damaged, by_touch: each(true, false))
   let_her_open(tab)
   expect tab.count(css(".toast")) == 4 and tab.has_text(css(".toast"), "Quilanthe has opened")
   for (width, height) in phones {
@@ -204,21 +196,9 @@ test "on any phone, the most notices that can show are all clear of the picture 
   }
 }
 
-// Six of the largest families, all with the longest name and a star on every figure.
-pub fn fullest_shelf() -> Kept {
-  var shelf = empty_shelf
-  for place in 0..6 {
-    var mother = wild(100, 100, first_id: 164 + 696 * place)
-    while mother.power() < 100 { mother.live_a_moment(100, 0) }
-    shelf[place] = Jar(Swimmer.wild(mother, Vector {}), 0, place)
-  }
-
-  Kept { pond: Pond(5036), shelf }
-}
-
 test "on any phone, the fullest shelf fits, and a jar can be unfolded, emptied and filled by touch" {
   set_time_limit(240s)
-  tab = visit_with(encode(fullest_shelf()), by_touch: true)
+  tab = visit_paused(encode(fullest_shelf()), by_touch: true)
   tab.tap("Jars")
   tab.tap("Unfold jar 6")
   expect tab.count(css(".granddaughters li")) == 64 and tab.count(css(".best")) == 18
@@ -238,9 +218,7 @@ test "on any phone, the fullest shelf fits, and a jar can be unfolded, emptied a
 
 test "on any phone, every mark is in reach, and can be set by touch" {
   set_time_limit(240s)
-  var pond = Pond()
-  while crowding(pond.watched().globe) < 80 { pond.advance(0.1) }
-  tab = visit_with(encode(Kept { pond }), by_touch: true)
+  tab = visit_filled_to(80, by_touch: true)
   for (width, height) in phones {
     tab.resize(width, height)
     for choice in ["90% full", "Never", "100% full"] {

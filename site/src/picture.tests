@@ -6,16 +6,14 @@ import ./pond/geometry { Circle, Vector, toward }
 import ./pond/pond { Departure, Fate, Pond, SavedPond }
 import ./pond/swimmer { Swimmer }
 import ./saves { Kept, encode }
-import ./sight { color, wall_in_view, young_in }
-import ./visitor { about_to_open, alone, number, visit_first_drop, visit_with, wild }
+import ./testing/samples { about_to_open, alone, wild }
+import ./testing/sight { color, in_whole_drop, middle, wall_in_view, young_in }
+import ./testing/visitor { number, visit_first_drop, visit_paused }
 
 with test_tabs
 
-// At 1280 by 800, this is the middle of the picture.
-const middle = Vector { x: 448.0, y: 400.0 }
-
 fn visit_alone(mother: Globe) -> BrowserTab {
-  tab = visit_with(encode(Kept { pond: alone(mother) }))
+  tab = visit_paused(encode(Kept { pond: alone(mother) }))
   wait(4s)
   tab
 }
@@ -64,14 +62,8 @@ test "a granddaughter is painted with as many buds as her card says" {
   expect count_inside(tab, 3) == count
 }
 
-// Where a swimmer is in a picture of the whole drop.
-fn in_whole_drop(swimmer: Swimmer) -> Circle {
-  scale = 400.0 / 1040.0
-  Circle { center: middle + swimmer.position * scale, radius: swimmer.circle().radius * scale }
-}
-
 fn visit_whole(pond: Pond) -> BrowserTab {
-  tab = visit_with(encode(Kept { pond }))
+  tab = visit_paused(encode(Kept { pond }))
   tab.click("Drop")
   wait(3s)
   tab
@@ -119,7 +111,7 @@ test "every swimmer of a crowd is painted in her place" {
 // The followed one's radius is 96, so a unit of the drop is 400 / 171 pixels, and the wall of one
 // who's 230 to her right is at 762. Close up, a neighbor is faint.
 test "close up, a neighbor who's partly in view is painted" {
-  tab = visit_with(encode(Kept { pond: drop_of([Vector { x: 500.0 }, Vector { x: 730.0 }]) }))
+  tab = visit_paused(encode(Kept { pond: drop_of([Vector { x: 500.0 }, Vector { x: 730.0 }]) }))
   wait(4s)
   (wall, water) = (Vector { x: 763.0, y: 400.0 }, Vector { x: 722.0, y: 400.0 })
   expect color(tab, wall).g > color(tab, water).g + 25
@@ -240,7 +232,7 @@ test "at any zoom, paused or not, one who's kept is seen after a second, and is 
   // She has risen 80 pixels, and from close up she has shrunk, about the middle of the picture.
   wall = match stop {
     "Drop" => Circle { center: Vector { x: 352.0, y: 343.0 }, radius: 49.0 }
-    "Marina" => Circle { center: Vector { x: 448.0, y: 320.0 }, radius: 114.0 }
+    "Marina" => Circle { center: Vector { x: middle.x, y: 320.0 }, radius: 114.0 }
     else => Circle { center: Vector { x: 365.0, y: 328.0 }, radius: 114.0 }
   }
 

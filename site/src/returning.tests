@@ -1,45 +1,31 @@
 // A mother who has been put back, in a crowded drop.
-import test_tabs { BrowserTab, css, role, wait }
-import ./keeping { choose }
-import ./pond/pond { Departure, Pond }
-import ./saves { decode, encode, kept_of }
-import ./shelf/stock { first_stock }
-import ./views/jars { names_shown, trail }
-import ./visitor { saved_in, visit_with }
+import test_tabs { BrowserTab, css, wait }
+import ./pond/pond { Departure }
+import ./saves { decode, encode }
+import ./testing/samples { first_stock, kept_of, two_jars }
+import ./testing/visitor {
+  choose, has_swimmers, names_shown, pond_in, saved_in, trail, visit_paused,
+}
 import ./words/names { name_of }
 
 with test_tabs
-
-// Marina and Osilda are in jars, as the page saved them before it recorded who was put back.
-const older_save: Str = embed "pond/golden/two_jars.json"
 
 // Marina was kept from the first drop, which has since run for 80 seconds.
 fn visit_crowd() -> BrowserTab {
   var stock = first_stock(kept: 1)
   for _ in 0..320 { stock.advance(0.25) }
-  tab = visit_with(encode(kept_of(stock)))
+  tab = visit_paused(encode(kept_of(stock)))
   expect trail(tab)[0] == "Tamessa" and has_swimmers(tab, 12)
   tab
 }
 
-fn has_swimmers(tab: BrowserTab, count: Int) -> Bool {
-  tab.is_visible(role(:img, "A drop of pond water with {count} swimmers"))
-}
-
-// The drop is saved as it's hidden.
-fn pond_of(tab: BrowserTab) -> Pond {
-  tab.hide()
-  tab.show()
-  saved_in(tab).pond
-}
-
-fn names_in(tab: BrowserTab) -> List<Text> { pond_of(tab).swimmers.map(it => name_of(it.globe.id)) }
+fn names_in(tab: BrowserTab) -> List<Text> { pond_in(tab).swimmers.map(it => name_of(it.globe.id)) }
 
 // The page runs for two seconds. The rest of her life is played from its save, which is quicker.
 fn resume_and_expect_marina_to_open(tab: BrowserTab) {
   tab.click("Resume")
   wait(2s)
-  var pond = pond_of(tab)
+  var pond = pond_in(tab)
   expect pond.swimmers.any(it => it.globe.id == 0)
   var last = List<Departure>()
   while pond.swimmers.any(it => it.globe.id == 0) { last = pond.advance(0.1) }
@@ -82,7 +68,7 @@ test "she stays while another is followed, after a reload, and far from the lamp
 
 test "an older save loads whole, and a family from one of its jars stays in a crowd too" {
   set_time_limit(120s)
-  tab = visit_with(older_save)
+  tab = visit_paused(two_jars)
   expect tab.count(css(".toast")) == 0 and trail(tab)[0] == "Tamara" and has_swimmers(tab, 2)
   tab.click("Field notes")
   expect tab.texts(css(".found h2"))
@@ -92,7 +78,7 @@ test "an older save loads whole, and a family from one of its jars stays in a cr
   tab.click("Jars")
   expect names_shown(tab)[..3] == ["Marina", "Osilda", "Empty"]
 
-  var later = decode(older_save) else panic("the page has just read it")
+  var later = decode(two_jars) else panic("the page has just read it")
   while later.pond.swimmers.size < 12 { later.pond.advance(1.0) }
   tab.store(:local, "drop", encode(later))
   followed = trail(tab)[0]

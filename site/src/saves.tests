@@ -1,19 +1,8 @@
 import json { Tree }
-import ./notebook/notebook { Find }
 import ./pond/camera { Camera, Viewport }
 import ./pond/geometry { Vector }
-import ./shelf/stock { first_stock }
+import ./testing/samples { first_stock, first_version, just_before_opening, kept_of, sample }
 import ./words/names { name_of }
-
-const first_version: Str = embed "pond/golden/first_version.json"
-
-// One family with a pinch of nutrients, a field note and an entry in the diary.
-pub fn sample() -> Kept {
-  pond = json.decode<Pond>(first_version)
-  var notebook = Notebook { finds: [Find { goal: :racer, globe_id: 6 }] }
-  notebook.record(pond.watched())
-  Kept { pond, notebook }
-}
 
 // The saves that have `value` in place of one field, at any depth of the part that's named.
 fn damaged(kept: Kept, part: Str, value: Str) -> List<Text> {
@@ -66,15 +55,6 @@ test "whatever is wrong with a saved notebook, the drop is kept" {
   }
 }
 
-// The sample a second before her opening, or just after it, with a newborn to follow.
-fn near_an_opening(has_opened: Bool) -> Kept {
-  var kept = sample(), ahead = sample().pond
-  ahead.advance(1.0)
-  while ahead.advance(0.1).is_empty() { kept.pond.advance(0.1) }
-  if has_opened { kept.pond = ahead }
-  kept
-}
-
 // A canvas throws at a negative radius, or at a gradient that isn't finite.
 fn expect_can_be_drawn(pond: Pond) {
   circles = pond.swimmers.map(swimmer => swimmer.circle()) + pond.line_circles()
@@ -97,7 +77,13 @@ const odd_numbers: List<Text> = [
 
 test "whatever number is put in a save, the page gets a drop that can be drawn, and lives on" {
   set_time_limit(120s)
-  sound = near_an_opening(each(false, true))
+  var sound = Kept { ..sample(), pond: just_before_opening(sample().pond, step: 0.1) }
+
+  // Just after the opening, there's a newborn to follow.
+  if each(false, true) {
+    while sound.pond.advance(0.1).is_empty() {}
+  }
+
   for text in damaged(sound, each("pond", "notebook"), odd_numbers[each(0..odd_numbers.size)]) {
     var kept = restored_from(text)
     (start, eaten) = (kept.pond.seconds, kept.pond.watched().globe.eaten)
@@ -126,8 +112,6 @@ test "nothing that the page saves is refused, from the smallest newborns to the 
     if kept.pond.advance(0.1).any(gone => gone.was_watched) { expect decode(encode(kept)) == kept }
   }
 }
-
-pub fn kept_of(stock: Stock) -> Kept { Kept { pond: stock.pond, shelf: stock.shelf } }
 
 // Marina, Osilda and Tamara are in jars, Haluna is in the drop, and there's a field note.
 fn three_jars() -> Kept {

@@ -1,8 +1,8 @@
 // Only the panel scrolls.
 import test_tabs { BoundingBox, BrowserTab, css, role }
-import ./phone { fullest_shelf }
 import ./saves { encode }
-import ./visitor { visit_first_drop, visit_with }
+import ./testing/samples { fullest_shelf }
+import ./testing/visitor { papers, visit_first_drop, visit_paused }
 
 with test_tabs
 
@@ -64,13 +64,13 @@ test "in any window, every tab of the panel stops at its end, and nothing else m
   var kept = fullest_shelf()
   for _ in 0..100 { kept.notebook.record(kept.pond.watched()) }
   means = each(Means.all)
-  tab = visit_with(encode(kept), by_touch: means == :finger)
+  tab = visit_paused(encode(kept), by_touch: means == :finger)
   for (width, height) in windows {
     tab.resize(width, height)
     before = places(tab)
     expect before.all(box => box.y >= 0.0 and box.y + box.height <= F64(height) + 0.1)
     panel = tab.bounding_box(css(".bench"))
-    for paper in ["Traits", "Family", "Field notes", "Diary", "Jars"] {
+    for paper in papers {
       // The keys scroll smoothly, in real time, so a click could miss a tab that's still moving.
       tab.press_in(role(:tab, paper), "enter")
       expect tab.texts(css("[role=tab][aria-selected=true]")) == [paper]

@@ -1,16 +1,15 @@
 // Two tabs share one shelf.
-import test_tabs { BrowserTab, css, open_blank_tab, role, wait }
-import ./keeping { choose, last_notice, saved_jars, visit_having_kept }
+import test_tabs { BrowserTab, css, wait }
 import ./life/mark { Mark }
-import ./marking { mark_shown, no_jars, only_marina, set_mark, visit_filled_to }
-import ./notebook/goals { Goal }
-import ./notebook/notebook { Find, Notebook }
 import ./pond/geometry { Vector }
 import ./pond/pond { Pond }
-import ./saves { Kept, encode, kept_of }
-import ./shelf/stock { Stock, first_stock, jar_at }
-import ./views/jars { figures_of, names_shown, trail }
-import ./visitor { number, saved_in, visit, visit_with }
+import ./saves { Kept, encode }
+import ./shelf/stock { Stock }
+import ./testing/samples { first_stock, full_notebook, jar_at, kept_of, no_jars, only_marina }
+import ./testing/visitor {
+  choose, figures_of, last_notice, mark_clicks, mark_shown, names_shown, number, saved_in,
+  saved_jars, set_mark, trail, visit, visit_filled_to, visit_having_kept, visit_paused,
+}
 import ./words/names { name_of }
 import ./words/readings { crowding }
 
@@ -18,16 +17,8 @@ with test_tabs
 
 const too_late = "Another tab got there first, so nothing was done."
 
-fn open_another() -> BrowserTab {
-  tab = open_blank_tab()
-  tab.set_reduced_motion(true)
-  tab.visit("/")
-  tab.set_frame_rate(4)
-  tab
-}
-
 test "a yes for Marina doesn't pour away Haluna, whom the other tab has put in her jar" {
-  (first, second) = (visit_having_kept(1), open_another())
+  (first, second) = (visit_having_kept(1), visit_paused())
   for tab in [first, second] { tab.click("Jars") }
   first.click("Pour away Marina, jar 1")
   second.click("Put back Marina, jar 1")
@@ -45,7 +36,7 @@ test "a yes for Marina doesn't pour away Haluna, whom the other tab has put in h
 }
 
 test "two tabs that take turns at the shelf lose nobody" {
-  (first, second) = (visit_having_kept(0), open_another())
+  (first, second) = (visit_having_kept(0), visit_paused())
   for tab in [first, second, first] {
     tab.press("j")
     wait(300ms)
@@ -138,7 +129,7 @@ test "a mark is gone after a reload, and when another tab takes over" {
   first.reload()
   expect mark_shown(first) == "Never"
   set_mark(first, "75% full")
-  second = open_another()
+  second = visit_paused()
   second.click("Resume")
   wait(15s)
   expect number(second, ".room strong") > 75
@@ -195,7 +186,7 @@ const paused_here = "Another tab is tending this drop, so it’s paused here."
 
 // The second window runs, and the first has paused for it.
 fn two_windows_on(pond: Pond) -> (BrowserTab, BrowserTab) {
-  first = visit_with(encode(Kept { pond }))
+  first = visit_paused(encode(Kept { pond }))
   first.click("Resume")
   wait(1s)
   first.set_reduced_motion(false)
@@ -244,8 +235,6 @@ test "a mark that's set in the paused window takes the drop over, and stays unti
   }
 }
 
-fn pick(choice: Str) -> List<Text> { [css("#mark"), role(:menuitemradio, choice)] }
-
 // Osilda is past 75%, and so is kept at once by that mark.
 fn with_a_jar_and_a_pinch() -> Stock {
   var stock = first_stock(kept: 1)
@@ -266,12 +255,12 @@ test "in a tab that stands by, every change takes the drop over at once, and no 
     ["Jars", "Pour away Marina, jar 1", "Pour her away"],
     ["Family", "Draw a fresh drop", "Let them go"],
   ]
-  looks: List<List<Text>> = [["Drop"], ["Hurry"], ["Diary"], pick("Never")]
+  looks: List<List<Text>> = [["Drop"], ["Hurry"], ["Diary"], mark_clicks("Never")]
   theirs = with_a_jar_and_a_pinch()
-  notebook = Notebook { finds: Goal.all.map(goal => Find { goal, globe_id: 0 }) }
+  notebook = full_notebook()
   text = encode(Kept { ..kept_of(theirs), notebook })
   tab = visit_having_kept(0)
-  for steps in looks + Mark.all.map(mark => pick("{mark.percent}% full")) + changes {
+  for steps in looks + Mark.all.map(mark => mark_clicks("{mark.percent}% full")) + changes {
     tab.store(:local, "drop", text)
     tab.click("Traits")
     for step in steps { tab.click(step) }

@@ -1,8 +1,8 @@
 // The page in one tab, while the test plays the part of another.
-import test_tabs { BrowserTab, css, role, wait }
+import test_tabs { BrowserTab, css, wait }
 import ./pond/pond { Pond }
 import ./saves { Kept, encode }
-import ./visitor { line, saved_in, visit }
+import ./testing/visitor { line, mark_clicks, saved_in, visit }
 import ./words/names { name_of }
 
 with test_tabs
@@ -149,13 +149,8 @@ fn odd_saves() -> List<Text?> {
 test "a tab that isn't touched writes nothing, whatever it hears and whatever it was doing" {
   set_time_limit(120s)
   tab = visit_and_settle()
-  steps: List<Text> = each(
-    [],
-    ["Pause"],
-    ["Fenis", "Hurry"],
-    ["Family", "Add nutrients"],
-    [css("#mark"), role(:menuitemradio, "100% full")],
-  )
+  steps: List<Text> =
+    each([], ["Pause"], ["Fenis", "Hurry"], ["Family", "Add nutrients"], mark_clicks("100% full"))
   for step in steps { tab.click(step) }
   wait(500ms)
   tab.set_frame_rate(1)

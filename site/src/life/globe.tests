@@ -1,9 +1,4 @@
-import ./care { Percent }
-
-fn wild(buds: Percent = 34, size: Percent = 40) -> Globe {
-  var next_id: Size = 0
-  Globe.wild(buds, size, edit next_id)
-}
+import ../testing/samples { wild }
 
 fn Globe.is_ripe(self) -> Bool {
   var next_id: Size = 1000

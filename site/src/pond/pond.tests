@@ -1,4 +1,3 @@
-import json
 import ../life/care { Stage }
 import ./water { drop_radius }
 

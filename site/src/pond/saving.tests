@@ -1,18 +1,16 @@
 // What's read back from a saved drop, which may have been damaged, or changed by hand.
 import json
+import ../testing/samples { first_version }
 import ./pond { Pond }
 
-// One family of thirteen, as the first version of the page saved it.
-const saved: Str = embed "golden/first_version.json"
-
 fn is_refused_with(old_text: Str, new_text: Str) -> Bool {
-  expect saved.contains(old_text)
-  json.try_decode<Pond>(saved.replace(old_text, new_text)) is none
+  expect first_version.contains(old_text)
+  json.try_decode<Pond>(first_version.replace(old_text, new_text)) is none
 }
 
 test "a drop that the first version saved is read as it was" {
-  expect json.encode_deep(json.decode<Pond>(saved))
-    == saved.trim()
+  expect json.encode_deep(json.decode<Pond>(first_version))
+    == first_version.trim()
       .replace(`"next_id":`, `"first_id":0,"next_id":`)
       .replace(`}],"favorite_id":`, `,"was_put_back":false}],"favorite_id":`)
 }
@@ -55,8 +53,9 @@ test "a saved drop is refused if a daughter is too small ever to have been made"
 
 test "a saved drop whose clock is wrong neither stalls nor races" {
   wrong = each("-500", "500")
-  var pond = json.decode<Pond>(saved.replace(`"since_moment":0`, "\"since_moment\":{wrong}"))
-  var sound = json.decode<Pond>(saved)
+  var pond =
+    json.decode<Pond>(first_version.replace(`"since_moment":0`, "\"since_moment\":{wrong}"))
+  var sound = json.decode<Pond>(first_version)
   expect (seconds_to_open(edit pond) - seconds_to_open(edit sound)).abs() < 1.5
 }
 

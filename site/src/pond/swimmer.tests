@@ -1,9 +1,8 @@
-import math
 import ../life/care { Percent }
+import ../testing/samples { wild }
 
 fn swimmer_at(x: F64, buds: Percent = 34, size: Percent = 40) -> Swimmer {
-  var next_id: Size = 0
-  Swimmer.wild(Globe.wild(buds, size, edit next_id), Vector { x })
+  Swimmer.wild(wild(buds, size), Vector { x })
 }
 
 fn Swimmer.swim_for(edit self, water: Water, seconds: Int) {

@@ -1,34 +1,19 @@
 import ../life/globe { Globe }
 import ../pond/geometry { Vector }
 import ../pond/pond { SavedPond }
+import ../testing/samples { first_stock, jar_at, names_on }
 import ../words/names { name_of }
 import ../words/readings { crowding }
 
-// The first drop, once this many have been kept. They go in the order Marina, Osilda, Tamara.
-pub fn first_stock(kept: Int = 0) -> Stock {
-  var stock = Stock.of(Pond()) else panic("an empty shelf suits any drop")
-  for _ in 0..kept {
-    _ = stock.keep(0) catch _ { panic("there are only four") }
-  }
-
-  stock
-}
-
-pub fn jar_at(stock: Stock, place: Int) -> Jar { stock.shelf[place] else panic("it's empty") }
-
-fn names_on(stock: Stock) -> List<Text> {
-  stock.shelf.map(jar => jar.map(it => name_of(it.swimmer.globe.id)) else "")
-}
-
 test "each goes in the first empty jar, and the last swimmer stays" {
   var stock = first_stock(3)
-  expect names_on(stock) == ["Marina", "Osilda", "Tamara", "", "", ""]
+  expect names_on(stock.shelf) == ["Marina", "Osilda", "Tamara", "", "", ""]
   expect stock.keep(0) fails Refusal.last_swimmer
   expect stock == first_stock(3)
   expect stock.put_back(jar_at(stock, 1))
   _ = stock.watch(first_stock(3).pond.watched().globe.id)
   expect stock.keep(0) == 1
-  expect names_on(stock) == ["Marina", "Haluna", "Tamara", "", "", ""]
+  expect names_on(stock.shelf) == ["Marina", "Haluna", "Tamara", "", "", ""]
 }
 
 test "if every jar is taken and she's the last too, the refusal is for the jars" {

@@ -1,5 +1,5 @@
 import test_tabs { css, role }
-import ../visitor { visit_first_drop }
+import ../testing/visitor { papers, visit_first_drop }
 
 with test_tabs
 
@@ -10,7 +10,7 @@ test "each tab's focus ring is clear of its letters, and all five are on one lin
   for (width, height) in [(1280, 800), (401, 568), (320, 568), (640, 320)] {
     tab.resize(width, height)
     tab.press_in(role(:tab, "Traits"), "home")
-    for paper in ["Traits", "Family", "Field notes", "Diary", "Jars"] {
+    for paper in papers {
       expect tab.is_focused(role(:tab, paper))
       ring = tab.bounding_box(role(:tab, paper))
       word = tab.bounding_box(css("[role=tab] span", text: paper))

@@ -1,5 +1,5 @@
 import test_tabs { BrowserTab, css, wait }
-import ../visitor { line, number, visit, visit_first_drop }
+import ../testing/visitor { line, number, visit, visit_first_drop }
 
 with test_tabs
 

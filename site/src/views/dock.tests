@@ -1,5 +1,5 @@
 import test_tabs { css, role, wait }
-import ../visitor { number, visit, visit_first_drop }
+import ../testing/visitor { number, visit, visit_first_drop }
 
 with test_tabs
 

@@ -1,24 +1,19 @@
 import json
-import test_tabs { BrowserTab, css, role, wait }
-import ../keeping { choose, last_notice, saved_jars, visit_having_kept }
+import test_tabs { BrowserTab, css, wait }
 import ../pond/geometry { Circle, Vector }
 import ../pond/pond { Pond }
 import ../pond/swimmer { Swimmer }
-import ../saves { Kept, encode, kept_of }
+import ../saves { Kept, encode }
 import ../shelf/jar { empty_shelf }
-import ../shelf/stock { Stock, first_stock }
-import ../sight { patches }
-import ../visitor { saved_in, visit_with, wild }
-
-with test_tabs
-
-pub fn names_shown(tab: BrowserTab) -> List<Text> { tab.texts(css(".jar :is(h2, .vacancy)")) }
-
-pub fn figures_of(tab: BrowserTab, number: Int) -> List<Text> {
-  tab.texts(css(".jar[aria-label='Jar {number}'] .figures li"))
+import ../shelf/stock { Stock }
+import ../testing/samples { first_stock, kept_of, wild }
+import ../testing/sight { patches }
+import ../testing/visitor {
+  choose, figures_of, has_swimmers, last_notice, names_shown, saved_in, saved_jars, trail,
+  visit_having_kept, visit_paused,
 }
 
-pub fn trail(tab: BrowserTab) -> List<Text> { tab.texts(css(".trail button"))[1..] }
+with test_tabs
 
 fn keep_marina_by_ondony() -> BrowserTab {
   tab = visit_having_kept(0)
@@ -39,7 +34,7 @@ test "the shelf starts with six empty jars, and its own button fills the first" 
 test "Marina's jar gives her figures, and the drop goes on without her" {
   tab = keep_marina_by_ondony()
   expect figures_of(tab, 1) == ["5 buds", "2,800 cells", "strength 27", "57% full"]
-  expect tab.is_visible(role(:img, "A drop of pond water with 3 swimmers"))
+  expect has_swimmers(tab, 3)
   expect trail(tab)[0] == "Osilda" and saved_in(tab).notebook.diary.is_empty()
 }
 
@@ -104,7 +99,7 @@ fn twelve_and_marina() -> Stock {
 }
 
 test "a thirteenth is let in, and within two seconds one who's no sister of hers has left" {
-  tab = visit_with(encode(kept_of(twelve_and_marina())))
+  tab = visit_paused(encode(kept_of(twelve_and_marina())))
   tab.click("Jars")
   tab.click("Put back Marina, jar 1")
   crowd = saved_in(tab).pond.swimmers
@@ -120,7 +115,7 @@ test "a thirteenth is let in, and within two seconds one who's no sister of hers
 test "a jar whose mother is a daughter short is refused, and all else stays" {
   var save = json.parse(encode(kept_of(first_stock(kept: 3)))).tree()
   _ = save.remove_at(["shelf", "1", "swimmer", "globe", "young", "2"])
-  tab = visit_with(save.json())
+  tab = visit_paused(save.json())
   expect last_notice(tab)
     == "Part of what was saved couldn’t be read, so it starts afresh. Jar 2 is empty."
   tab.click("Jars")
@@ -147,7 +142,7 @@ fn portrait(tab: BrowserTab) -> (F64, Int) {
 fn visit_jarred(mother: Swimmer) -> BrowserTab {
   var shelf = empty_shelf
   shelf[0] = Jar(mother, 0, 0)
-  tab = visit_with(encode(Kept { pond: Pond(1000), shelf }))
+  tab = visit_paused(encode(Kept { pond: Pond(1000), shelf }))
   tab.click("Jars")
   tab
 }
@@ -228,7 +223,7 @@ test "mothers whose figures read the same are both marked" {
   var shelf = empty_shelf
   shelf[0] = Jar(Swimmer.wild(wild(34, 50), Vector {}), 0, 0)
   shelf[5] = Jar(Swimmer.wild(wild(49, 20, first_id: 100), Vector {}), 0, 0)
-  tab = visit_with(encode(Kept { pond: Pond(1000), shelf }))
+  tab = visit_paused(encode(Kept { pond: Pond(1000), shelf }))
   tab.click("Jars")
   expect marked(tab)
     == [["5 buds", "2,500 cells", "strength 10"], [], [], [], [], ["5 buds", "strength 10"]]

@@ -1,9 +1,18 @@
 import test_tabs { BrowserTab, css, wait }
-import ../visitor { line, number, tap_at, visit, visit_still_drop, zoomed_on }
+import ../testing/sight { middle }
+import ../testing/visitor { line, number, tap_at, visit, zoomed_on }
 
 with test_tabs
 
-// In the still drop, Marina is at (352, 423) and the lamp at (448, 400).
+// A paused view of the whole drop. Marina is at (352, 423), and the lamp is in the middle.
+fn visit_still_drop() -> BrowserTab {
+  tab = visit()
+  tab.click("Pause")
+  tab.click("Drop")
+  wait(2s)
+  tab
+}
+
 fn is_lamp_at(tab: BrowserTab, x: F64, y: F64) -> Bool {
   wait(300ms)
   tab.color_at(css("canvas"), x, y).r > 220
@@ -11,12 +20,12 @@ fn is_lamp_at(tab: BrowserTab, x: F64, y: F64) -> Bool {
 
 test "a drag carries the lamp, and the light on the family follows its distance" {
   tab = visit_still_drop()
-  expect is_lamp_at(tab, 448.0, 400.0)
-  tab.point_at(css("canvas"), 448.0, 400.0)
+  expect is_lamp_at(tab, middle.x, middle.y)
+  tab.point_at(css("canvas"), middle.x, middle.y)
   tab.pointer_down()
   tab.point_at(css("canvas"), 552.0, 423.0)
   tab.pointer_up()
-  expect is_lamp_at(tab, 552.0, 423.0) and not is_lamp_at(tab, 448.0, 400.0)
+  expect is_lamp_at(tab, 552.0, 423.0) and not is_lamp_at(tab, middle.x, middle.y)
 
   // That's 200 pixels from her, which is just the distance where the light is halved.
   expect number(tab, ".light-level") == 45
@@ -25,8 +34,8 @@ test "a drag carries the lamp, and the light on the family follows its distance"
 
 test "a tap on open water drops nutrients, and leaves the lamp alone" {
   tab = visit_still_drop()
-  tap_at(tab, 448.0, 650.0)
-  expect tab.is_enabled("Rinse") and is_lamp_at(tab, 448.0, 400.0)
+  tap_at(tab, middle.x, 650.0)
+  expect tab.is_enabled("Rinse") and is_lamp_at(tab, middle.x, middle.y)
 }
 
 test "a tap on another swimmer goes to her family, and drops no nutrients" {
@@ -48,7 +57,8 @@ test "the trail zooms to each generation, and the picture shows a granddaughter'
   // Her buds lie on a circle of 131 pixels round the middle. This counts the rosy stretches of it.
   rosy = List.filled_by(24, i => {
     angle = F64(i) * 15.0.to_radians()
-    color = tab.color_at(css("canvas"), 448.0 + 131.0 * angle.cos(), 400.0 + 131.0 * angle.sin())
+    color =
+      tab.color_at(css("canvas"), middle.x + 131.0 * angle.cos(), middle.y + 131.0 * angle.sin())
     color.r > color.g
   })
 
@@ -79,7 +89,7 @@ test "a pinch zooms, and the finger that's left doesn't take the lamp" {
 
 test "a drag that's interrupted lets go of the lamp" {
   tab = visit_still_drop()
-  tab.finger_down(css("canvas"), 448.0, 400.0)
+  tab.finger_down(css("canvas"), middle.x, middle.y)
   tab.finger_move(css("canvas"), 752.0, 423.0)
   tab.cancel_touch()
   tab.click("Marina")
@@ -107,8 +117,11 @@ test "five daughters are painted in the mother, and a tap on one and then on her
   greenness = List.filled_by(10, i => {
     angle = F64(i) * 36.0.to_radians()
     samples = [142.0, 150.0, 158.0].map(distance => {
-      color =
-        tab.color_at(css("canvas"), 448.0 + distance * angle.cos(), 400.0 + distance * angle.sin())
+      color = tab.color_at(
+        css("canvas"),
+        middle.x + distance * angle.cos(),
+        middle.y + distance * angle.sin(),
+      )
       color.g - color.b
     })
 
@@ -125,7 +138,7 @@ test "five daughters are painted in the mother, and a tap on one and then on her
   for i in 0..8 {
     angle = F64(i) * 11.0.to_radians()
     if zoomed_on(tab) == ["Tamora"] {
-      tap_at(tab, 448.0 + 165.0 * angle.cos(), 400.0 + 165.0 * angle.sin())
+      tap_at(tab, middle.x + 165.0 * angle.cos(), middle.y + 165.0 * angle.sin())
     }
   }
 
@@ -135,14 +148,14 @@ test "five daughters are painted in the mother, and a tap on one and then on her
 
 test "a right click drops nothing" {
   tab = visit_still_drop()
-  tab.point_at(css("canvas"), 448.0, 650.0)
+  tab.point_at(css("canvas"), middle.x, 650.0)
   tab.right_click(css("canvas"))
   expect tab.is_disabled("Rinse")
 }
 
 test "a lamp that's held still stays under the hand while the camera moves" {
   tab = visit_still_drop()
-  tab.point_at(css("canvas"), 448.0, 400.0)
+  tab.point_at(css("canvas"), middle.x, middle.y)
   tab.pointer_down()
   tab.point_at(css("canvas"), 752.0, 423.0)
   expect number(tab, ".light-level") == 5

@@ -1,7 +1,4 @@
-fn wild() -> Globe {
-  var next_id: Size = 0
-  Globe.wild(34, 40, edit next_id)
-}
+import ../testing/samples { wild }
 
 fn summary(globe: Globe, light: Percent) -> List<Text> {
   reading_of(globe, light).traits.map(it => "{it.progress.name}: {it.amount}, {it.note}")
@@ -38,8 +35,7 @@ fn captions(globe: Globe) -> List<Text> {
 }
 
 test "every figure in a row says which trait it is" (buds: Percent, size: Percent, moments: u8) {
-  var next_id: Size = 0
-  var mother = Globe.wild(buds, size, edit next_id)
+  var mother = wild(buds, size)
   for _ in 0..moments { mother.live_a_moment(70, 50) }
   expect captions(mother) == ["buds", "cells", "strength"]
   expect captions(mother.young[0]) == ["buds", "cells"]

@@ -1,7 +1,17 @@
 // What the page tests see in the picture. All of it is read from the pixels that were painted.
 import math { tau }
 import test_tabs { BoundingBox, BrowserTab, TestColor, css }
-import ./pond/geometry { Circle, Vector, toward }
+import ../pond/geometry { Circle, Vector, toward }
+import ../pond/swimmer { Swimmer }
+
+// At 1280 by 800, this is the middle of the picture.
+pub const middle = Vector { x: 448.0, y: 400.0 }
+
+// Where a swimmer is in a picture of the whole drop.
+pub fn in_whole_drop(swimmer: Swimmer) -> Circle {
+  scale = middle.y / 1040.0
+  Circle { center: middle + swimmer.position * scale, radius: swimmer.circle().radius * scale }
+}
 
 // Positions here are from the canvas's top left corner.
 pub fn color(tab: BrowserTab, at: Vector) -> TestColor {
@@ -81,10 +91,10 @@ pub fn marker_near(tab: BrowserTab, point: Vector) -> Circle? {
 }
 
 // A square of points that reaches this many steps from its middle.
-fn grid(middle: Vector, steps: Int, pitch: F64) -> List<Vector> {
+fn grid(center: Vector, steps: Int, pitch: F64) -> List<Vector> {
   side = 2 * steps + 1
   List.filled_by(side * side, i => {
-    middle + Vector { x: F64(i % side - steps), y: F64(i / side - steps) } * pitch
+    center + Vector { x: F64(i % side - steps), y: F64(i / side - steps) } * pitch
   })
 }
 
