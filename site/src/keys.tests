@@ -1,7 +1,7 @@
 import test_tabs { BrowserTab, css, role }
 import ./testing/samples { no_jars, only_marina }
 import ./testing/visitor {
-  mark_shown, number, saved_in, saved_jars, set_mark, visit, visit_filled_to, zoomed_on,
+  mark_shown, number, pick_mark, saved_in, saved_jars, visit, visit_filled_to, zoomed_on,
 }
 
 with test_tabs
@@ -112,7 +112,7 @@ test "passing over 75% on the way to 90% keeps nobody, and picking it keeps her 
 
 test "the letters work their tools while the mark's choice has the focus" {
   tab = visit_filled_to(80)
-  set_mark(tab, "90% full")
+  pick_mark(tab, "90% full")
   expect tab.is_focused(css("#mark"))
   for key in ["n", "d", "h", "p"] { tab.press(key) }
   expect tab.is_enabled("Rinse") and tab.value("Lamp brightness") == "80"

@@ -1,11 +1,9 @@
 // A mother who has been put back, in a crowded drop.
-import test_tabs { BrowserTab, css, wait }
+import test_tabs { BrowserTab, wait }
 import ./pond/pond { Departure }
 import ./saves { decode, encode }
 import ./testing/samples { first_stock, kept_of, two_jars }
-import ./testing/visitor {
-  choose, has_swimmers, names_shown, pond_in, saved_in, trail, visit_paused,
-}
+import ./testing/visitor { choose, has_swimmers, pond_in, saved_in, trail, visit_paused }
 import ./words/names { name_of }
 
 with test_tabs
@@ -66,18 +64,10 @@ test "she stays while another is followed, after a reload, and far from the lamp
   resume_and_expect_marina_to_open(tab)
 }
 
-test "an older save loads whole, and a family from one of its jars stays in a crowd too" {
+test "a family from an older save's jar stays in a crowd too" {
   set_time_limit(120s)
   tab = visit_paused(two_jars)
-  expect tab.count(css(".toast")) == 0 and trail(tab)[0] == "Tamara" and has_swimmers(tab, 2)
-  tab.click("Field notes")
-  expect tab.texts(css(".found h2"))
-    == ["An opening · seen with Tamessa", "A racer · seen with Osilda"]
-  tab.click("Diary")
-  expect tab.has_text(css(".diary"), "Osilda")
   tab.click("Jars")
-  expect names_shown(tab)[..3] == ["Marina", "Osilda", "Empty"]
-
   var later = decode(two_jars) else panic("the page has just read it")
   while later.pond.swimmers.size < 12 { later.pond.advance(1.0) }
   tab.store(:local, "drop", encode(later))

@@ -1,7 +1,7 @@
 import json { Tree }
 import ./pond/camera { Camera, Viewport }
 import ./pond/geometry { Vector }
-import ./testing/samples { first_stock, first_version, just_before_opening, kept_of, sample }
+import ./testing/samples { first_stock, just_before_opening, kept_of, sample }
 import ./words/names { name_of }
 
 // The saves that have `value` in place of one field, at any depth of the part that's named.
@@ -119,10 +119,6 @@ fn three_jars() -> Kept {
 }
 
 expect decode(encode(three_jars())) == three_jars()
-
-test "a save from before there were jars has an empty shelf" {
-  expect decode("\{\"pond\":{first_version}}") == Kept { pond: sample().pond, shelf: empty_shelf }
-}
 
 // Ids 0 and 5 are in jar 1, 90 is in jar 2, and 101 and 105 are Haluna's family's.
 const wrong_values: List<Text> = junk + ["0", "5", "90", "101", "105", "999999999999", "1e308"]

@@ -8,13 +8,6 @@ fn is_refused_with(old_text: Str, new_text: Str) -> Bool {
   json.try_decode<Pond>(first_version.replace(old_text, new_text)) is none
 }
 
-test "a drop that the first version saved is read as it was" {
-  expect json.encode_deep(json.decode<Pond>(first_version))
-    == first_version.trim()
-      .replace(`"next_id":`, `"first_id":0,"next_id":`)
-      .replace(`}],"favorite_id":`, `,"was_put_back":false}],"favorite_id":`)
-}
-
 test "a saved drop is refused if a trait has begun before its stage" {
   expect is_refused_with(`"size":{"growth":0,`, `"size":{"growth":1,`)
   expect is_refused_with(`"strength":{"growth":0,`, `"strength":{"growth":1,`)

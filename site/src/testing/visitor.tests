@@ -66,7 +66,7 @@ pub fn tap_at(tab: BrowserTab, x: F64, y: F64) {
 // What to click to pick this under "Keep her at".
 pub fn mark_clicks(choice: Str) -> List<Text> { [css("#mark"), role(:menuitemradio, choice)] }
 
-pub fn set_mark(tab: BrowserTab, choice: Str) {
+pub fn pick_mark(tab: BrowserTab, choice: Str) {
   for target in mark_clicks(choice) { tab.click(target) }
 }
 

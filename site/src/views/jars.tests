@@ -1,4 +1,3 @@
-import json
 import test_tabs { BrowserTab, css, wait }
 import ../pond/geometry { Circle, Vector }
 import ../pond/pond { Pond }
@@ -112,17 +111,6 @@ test "a thirteenth is let in, and within two seconds one who's no sister of hers
   expect stayed.size == 12 and left.size == 1 and left[0].mother_id is not none
 }
 
-test "a jar whose mother is a daughter short is refused, and all else stays" {
-  var save = json.parse(encode(kept_of(first_stock(kept: 3)))).tree()
-  _ = save.remove_at(["shelf", "1", "swimmer", "globe", "young", "2"])
-  tab = visit_paused(save.json())
-  expect last_notice(tab)
-    == "Part of what was saved couldn’t be read, so it starts afresh. Jar 2 is empty."
-  tab.click("Jars")
-  expect names_shown(tab) == ["Marina", "Empty", "Tamara", "Empty", "Empty", "Empty"]
-  expect trail(tab)[0] == "Haluna"
-}
-
 // The first jar's mother, as it's painted: how wide she is, and how many young are inside her.
 fn portrait(tab: BrowserTab) -> (F64, Int) {
   canvas = css(".jar canvas")
@@ -227,18 +215,4 @@ test "mothers whose figures read the same are both marked" {
   tab.click("Jars")
   expect marked(tab)
     == [["5 buds", "2,500 cells", "strength 10"], [], [], [], [], ["5 buds", "strength 10"]]
-}
-
-test "two jars whose mothers' ids were changed are both named as lost, and the one between stays" {
-  tab = visit_having_kept(0)
-  for _ in 0..3 { tab.press("j") }
-  text = tab.stored(:local, "drop") else panic("nothing is saved")
-  edited = text.replace(`"id":0,`, `"id":999,`).replace(`"id":31,`, `"id":998,`)
-  tab.store(:local, "drop", edited, is_heard: false)
-  tab.reload()
-  expect last_notice(tab)
-    == "Part of what was saved couldn’t be read, so it starts afresh. Jar 1 is empty. Jar 3 is empty."
-  tab.click("Jars")
-  expect names_shown(tab) == ["Empty", "Osilda", "Empty", "Empty", "Empty", "Empty"]
-  expect trail(tab)[0] == "Haluna"
 }

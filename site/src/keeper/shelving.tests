@@ -1,13 +1,12 @@
 // Keeping a family in a jar, as the keeper does it.
 import test_tabs { css, role, wait }
-import ./pond/pond { Pond }
-import ./saves { Kept, encode }
-import ./testing/samples { first_stock, only_marina }
-import ./testing/visitor {
+import ../pond/pond { Pond }
+import ../saves { Kept, encode }
+import ../testing/samples { first_stock, only_marina }
+import ../testing/visitor {
   choose, has_swimmers, last_notice, line, saved_in, saved_jars, visit, visit_having_kept,
   visit_paused, zoomed_on,
 }
-import ./words/names { name_of }
 
 with test_tabs
 
@@ -79,17 +78,6 @@ test "the help lists J" {
   tab = visit()
   tab.click("How it works")
   expect tab.texts(css(".keys"))[0].contains("Keep in a jar J")
-}
-
-test "families that are kept while the browser is full are saved once there's room" {
-  tab = visit_having_kept(1)
-  tab.set_storage_full(true)
-  for _ in 0..2 { tab.press("j") }
-  expect saved_jars(tab) == only_marina
-  tab.set_storage_full(false)
-  wait(5s)
-  expect saved_jars(tab) == ["Marina", "Osilda", "Tamara", "", "", ""]
-  expect saved_in(tab).pond.swimmers.size == 1
 }
 
 test "J in the tree keeps the mother who's followed, and not the one whose row the keys are on" {

@@ -1,15 +1,15 @@
 // Setting a mark, as the keeper does it.
 import test_tabs { BrowserTab, css, role, wait }
-import ./notebook/goals { Goal }
-import ./pond/pond { Pond }
-import ./saves { Kept, encode }
-import ./shelf/stock { Stock }
-import ./testing/samples { first_stock, kept_of, no_jars, only_marina }
-import ./testing/visitor {
-  choose, figures_of, has_swimmers, last_notice, mark_clicks, mark_shown, number, saved_in,
-  saved_jars, set_mark, trail, visit_filled_to, visit_having_kept, visit_paused,
+import ../notebook/goals { Goal }
+import ../pond/pond { Pond }
+import ../saves { Kept, encode }
+import ../shelf/stock { Stock }
+import ../testing/samples { first_stock, kept_of, no_jars, only_marina }
+import ../testing/visitor {
+  choose, figures_of, has_swimmers, last_notice, mark_clicks, mark_shown, number, pick_mark,
+  saved_in, saved_jars, trail, visit_filled_to, visit_having_kept, visit_paused,
 }
-import ./words/readings { crowding }
+import ../words/readings { crowding }
 
 with test_tabs
 
@@ -22,7 +22,7 @@ test "at 75% Marina is kept as by J, and Osilda passes 75% and stays" {
   set_time_limit(120s)
   tab = visit_having_kept(0)
   expect mark_shown(tab) == "Never"
-  set_mark(tab, "75% full")
+  pick_mark(tab, "75% full")
   tab.click("Resume")
   wait(11s)
   expect mark_shown(tab) == "75% full" and trail(tab)[0] == "Marina"
@@ -42,7 +42,7 @@ test "at 75% Marina is kept as by J, and Osilda passes 75% and stays" {
 test "she's kept at 90% in a hurry behind another tab of the panel, and comes back with no mark" {
   set_time_limit(120s)
   tab = visit_having_kept(0)
-  set_mark(tab, "90% full")
+  pick_mark(tab, "90% full")
   choose(tab, ["Brenette", "Ondony"])
   hurry_for(tab, 20s)
   expect trail(tab)[0] == "Marina"
@@ -66,7 +66,7 @@ test "at 100% she's kept before she opens, in the longest frames too, and the dr
   set_time_limit(120s)
   tab = visit_filled_to(each(95, 96, 97))
   start = saved_in(tab).pond.seconds
-  set_mark(tab, "100% full")
+  pick_mark(tab, "100% full")
   tab.click("Add nutrients")
   hurry_for(tab, 6s)
   tab.hide()
@@ -80,7 +80,7 @@ test "at 100% she's kept before she opens, in the longest frames too, and the dr
 test "following another swimmer takes the mark away for good" {
   set_time_limit(120s)
   tab = visit_having_kept(0)
-  set_mark(tab, "75% full")
+  pick_mark(tab, "75% full")
   choose(tab, ["Tamara", "Marina"])
   tab.click("Traits")
   expect mark_shown(tab) == "Never" and trail(tab)[0] == "Marina"
@@ -92,7 +92,7 @@ test "following another swimmer takes the mark away for good" {
 test "so do J, putting a family back, a fresh drop and Never, but not zooming" {
   set_time_limit(120s)
   tab = visit_having_kept(1)
-  set_mark(tab, "90% full")
+  pick_mark(tab, "90% full")
   for stop in ["Drop"] + trail(tab) { tab.click(stop) }
   expect mark_shown(tab) == "90% full"
   steps: List<Text> = each(
@@ -109,7 +109,7 @@ test "the last swimmer is refused at her mark, once, and goes on to open" {
   set_time_limit(120s)
   tab = visit_having_kept(0)
   for _ in 0..3 { tab.press("j") }
-  set_mark(tab, "75% full")
+  pick_mark(tab, "75% full")
   hurry_for(tab, 40s)
   expect mark_shown(tab) == "75% full"
   wait(750ms)
@@ -135,7 +135,7 @@ test "a mark can be set by a full shelf, and what counts is whether there's a ja
   stock = full_shelf_and_fresh_drop()
   tab = visit_paused(encode(kept_of(stock)))
   name = trail(tab)[0]
-  set_mark(tab, "90% full")
+  pick_mark(tab, "90% full")
   tab.press("j")
   expect mark_shown(tab) == "90% full"
   wait(6s)
@@ -159,7 +159,7 @@ test "a mark shows at its place on her bar of room" {
   tab = visit_having_kept(0)
   expect tab.count(css(".notch")) == 0
   for percent in [75, 90, 100] {
-    set_mark(tab, "{percent}% full")
+    pick_mark(tab, "{percent}% full")
     (bar, notch) = (tab.bounding_box(css(".room .bar")), tab.bounding_box(css(".notch")))
     expect ((notch.x + notch.width / 2.0 - bar.x) / bar.width * 100.0).is_near(F64(percent), 0.5)
     expect notch.overlaps(bar)
@@ -185,7 +185,7 @@ fn fed_just_in_time() -> Pond {
 
 test "a field note that she earns in her last frame isn't lost" {
   tab = visit_paused(encode(Kept { pond: fed_just_in_time() }))
-  set_mark(tab, "75% full")
+  pick_mark(tab, "75% full")
   expect saved_jars(tab) == no_jars
   hurry_for(tab, 2s)
   expect saved_jars(tab) == only_marina and saved_in(tab).notebook.find_of(:meal)?.globe_id == 0
@@ -194,7 +194,7 @@ test "a field note that she earns in her last frame isn't lost" {
 test "a list that was opened for Marina closes when she's kept or opens, so no pick is for the next" {
   tab = visit_filled_to(97)
   is_marked = each(true, false)
-  if is_marked { set_mark(tab, "100% full") }
+  if is_marked { pick_mark(tab, "100% full") }
   tab.click("Resume")
   tab.click(css("#mark"))
   wait(500ms)
@@ -206,7 +206,7 @@ test "a list that was opened for Marina closes when she's kept or opens, so no p
 
 test "if she's kept while a fresh drop is being asked about, the yes counts and her jar stays" {
   tab = visit_filled_to(88)
-  set_mark(tab, "90% full")
+  pick_mark(tab, "90% full")
   for step in ["Resume", "Family", "Draw a fresh drop"] { tab.click(step) }
   wait(2s)
   expect saved_jars(tab) == only_marina
@@ -217,7 +217,7 @@ test "if she's kept while a fresh drop is being asked about, the yes counts and 
 
 test "a mark outlasts saves that fail, and her jar is saved once there's room" {
   tab = visit_filled_to(80)
-  set_mark(tab, "90% full")
+  pick_mark(tab, "90% full")
   tab.set_storage_full(true)
   hurry_for(tab, 8s)
   expect trail(tab)[0] == "Osilda" and saved_jars(tab) == no_jars

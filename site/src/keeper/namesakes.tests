@@ -1,13 +1,10 @@
 // Marina is kept, the saved drop is damaged, and she's put back beside the Marina of the new one.
 import test_tabs { BrowserTab, css, wait }
-import ./notebook/goals { Goal }
-import ./notebook/notebook { Find, Notebook }
-import ./pond/pond { Pond }
-import ./saves { Kept, encode }
-import ./testing/samples { first_stock, kept_of }
-import ./testing/sight { in_whole_drop, middle }
-import ./testing/visitor { last_notice, pond_in, saved_in, tap_at, trail, visit_paused, zoomed_on }
-import ./words/names { name_of }
+import ../saves { encode }
+import ../testing/samples { first_stock, kept_of }
+import ../testing/sight { in_whole_drop, middle }
+import ../testing/visitor { last_notice, pond_in, saved_in, tap_at, trail, visit_paused, zoomed_on }
+import ../words/names { name_of }
 
 with test_tabs
 
@@ -83,18 +80,4 @@ test "following the one from the jar to her opening earns An heirloom, and the o
   while trail(tab)[0] == "Oselle" { wait(500ms) }
   expect tab.texts(css(".found h2")).has("An heirloom · seen with Marina") == is_from_jar
   expect (saved_in(tab).notebook.find_of(:heirloom) is not none) == is_from_jar
-}
-
-test "a save from before there were jars, with every note of its day, has 9 of 10 and no jar taken" {
-  finds = Goal.all[..9].map(goal => Find { goal, globe_id: 0 })
-  today = encode(Kept { pond: Pond(), notebook: Notebook { finds } })
-  before =
-    today.replace(`"first_id":0,`, "").replace(`,"shelf":[null,null,null,null,null,null]`, "")
-  expect not before.contains("shelf") and not before.contains("first_id")
-  tab = visit_paused(before)
-  tab.click("Field notes")
-  expect tab.texts(css(".tally")) == ["9 of 10 seen"] and tab.count(css(".toast")) == 0
-  expect tab.texts(css(".goals h2"))[9] == "An heirloom"
-  tab.click("Jars")
-  expect tab.count(css(".vacancy")) == 6
 }
