@@ -10,7 +10,7 @@ import ./testing/samples {
 }
 import ./testing/sight { color, is_in_sight, wall_in_view, young_in }
 import ./testing/visitor {
-  mark_shown, papers, saved_jars, tap_at, visit_filled_to, visit_first_drop, visit_paused,
+  mark_shown, papers, saved_jars, tap_at, visit, visit_filled_to, visit_first_drop, visit_paused,
   zoomed_on,
 }
 
@@ -234,4 +234,18 @@ test "on any phone, every mark is in reach, and can be set by touch" {
   tab.tap(css("#mark"))
   tab.tap(role(:menuitemradio, "75% full"))
   expect saved_jars(tab) == only_marina
+}
+
+test "it fits a phone, with the picture and every tool in sight" {
+  tab = visit()
+  tab.click("Pause")
+  tab.resize(each(320, 390), 700)
+  for paper in papers {
+    tab.click(paper)
+    expect not tab.overflows_horizontally(css("html, .bench, .dock"))
+  }
+
+  expect tab.bounding_box(css("canvas")).height > 350.0
+  boxes = tab.bounding_boxes(css(".trail, .suggestion, .dock"))
+  expect boxes.all(box => box.x >= 0.0) and not boxes[1].overlaps(boxes[2])
 }

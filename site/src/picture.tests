@@ -8,9 +8,17 @@ import ./pond/swimmer { Swimmer }
 import ./saves { Kept, encode }
 import ./testing/samples { about_to_open, alone, wild }
 import ./testing/sight { color, in_whole_drop, middle, wall_in_view, young_in }
-import ./testing/visitor { number, visit_first_drop, visit_paused }
+import ./testing/visitor { number, visit, visit_first_drop, visit_paused }
 
 with test_tabs
+
+test "the page opens on a green globe in dark water" {
+  tab = visit()
+  wait(3s)
+  wall = tab.color_at(css("canvas"), middle.x, 650.0)
+  water = tab.color_at(css("canvas"), 60.0, 700.0)
+  expect wall.g > water.g + 20 and wall.g > wall.r and water.g < 60
+}
 
 fn visit_alone(mother: Globe) -> BrowserTab {
   tab = visit_paused(encode(Kept { pond: alone(mother) }))

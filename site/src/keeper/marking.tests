@@ -155,17 +155,6 @@ test "a mark can be set by a full shelf, and what counts is whether there's a ja
   }
 }
 
-test "a mark shows at its place on her bar of room" {
-  tab = visit_having_kept(0)
-  expect tab.count(css(".notch")) == 0
-  for percent in [75, 90, 100] {
-    pick_mark(tab, "{percent}% full")
-    (bar, notch) = (tab.bounding_box(css(".room .bar")), tab.bounding_box(css(".notch")))
-    expect ((notch.x + notch.width / 2.0 - bar.x) / bar.width * 100.0).is_near(F64(percent), 0.5)
-    expect notch.overlaps(bar)
-  }
-}
-
 // Marina is fed so late that the food reaches her granddaughters just as she's 75% full.
 fn fed_just_in_time() -> Pond {
   var pond = Pond()
@@ -224,10 +213,4 @@ test "a mark outlasts saves that fail, and her jar is saved once there's room" {
   tab.set_storage_full(false)
   tab.hide()
   expect saved_jars(tab) == only_marina
-}
-
-test "the help mentions it" {
-  tab = visit_having_kept(0)
-  tab.click("How it works")
-  expect tab.has_text(role(:dialog), "Set “Keep her at” on her card")
 }

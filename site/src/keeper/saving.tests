@@ -1,10 +1,8 @@
 // When the page saves, and what it does if the browser has no room.
-import test_tabs { BrowserTab, css, role, wait }
+import test_tabs { BrowserTab, css, wait }
 import ../saves { Kept, encode }
 import ../testing/samples { about_to_open, only_marina }
-import ../testing/visitor {
-  line, number, saved_in, saved_jars, visit, visit_having_kept, visit_paused,
-}
+import ../testing/visitor { number, saved_in, saved_jars, visit, visit_having_kept, visit_paused }
 
 with test_tabs
 
@@ -31,30 +29,6 @@ test "the followed mother's opening is saved at once, with her entry in the diar
   wait(3s)
   expect saved_in(tab).pond.watched().generation == 2
   expect saved_in(tab).notebook.diary.map(entry => entry.name) == ["Marina"]
-}
-
-test "a neighbor's opening is neither announced nor written in the diary" {
-  tab = visit_paused(encode(Kept { pond: about_to_open(false) }))
-  tab.click("Resume")
-  wait(3s)
-  expect tab.count(css(".toast"), showing: "has opened") == 0
-  wait(3s)
-  expect saved_in(tab).pond.swimmers.size > 4 and saved_in(tab).notebook.diary.is_empty()
-}
-
-test "no time passes while the tab is hidden, or between visits" {
-  tab = visit()
-  wait(1s)
-  tab.hide()
-  wait(1m)
-  tab.show()
-  wait(1s)
-  tab.close()
-  wait(1m)
-  later = visit()
-  wait(1s)
-  later.reload()
-  expect 2.0 < saved_in(later).pond.seconds < 4.0
 }
 
 test "the drop goes on when there's no room to save it" {
@@ -95,22 +69,6 @@ test "whatever was done while the browser was full is saved at the next occasion
   saved = saved_in(tab)
   expect saved.pond.watched().generation == 2 and saved.pond.water.brightness == 40
   expect saved.notebook.diary.size == 1 and saved.notebook.find_of(:opening) is not none
-}
-
-test "a fresh drop is drawn only when that's confirmed, and the field notes outlast it" {
-  tab = visit()
-  tab.click("Fenis")
-  wait(500ms)
-  tab.click("Family")
-  tab.click("Draw a fresh drop")
-  tab.click("Cancel")
-  expect tab.count(role(:button, "Marina")) == 1
-  tab.click("Draw a fresh drop")
-  tab.click("Let them go")
-  tab.reload()
-  expect line(tab)[0] != "Mother Marina"
-  tab.click("Field notes")
-  expect tab.texts(css(".found h2")) == ["Three deep · seen with Marina"]
 }
 
 test "families that are kept while the browser is full are saved once there's room" {

@@ -50,6 +50,15 @@ pub fn visit_filled_to(percent: Int, by_touch: Bool = false) -> BrowserTab {
   visit_paused(encode(Kept { pond: filled_to(percent) }), by_touch: by_touch)
 }
 
+// The Jars tab, once Marina has been kept from the first drop with Brenette and Ondony chosen.
+pub fn keep_marina_by_ondony() -> BrowserTab {
+  tab = visit_having_kept(0)
+  choose(tab, ["Brenette", "Ondony"])
+  tab.press("j")
+  tab.click("Jars")
+  tab
+}
+
 // Using it.
 
 pub fn choose(tab: BrowserTab, names: [Str]) {

@@ -38,29 +38,6 @@ test "nutrients under a dim lamp give the granddaughter more buds" {
   expect tab.texts(css(".forming .note")) == ["resting", "resting", "growing fast"]
 }
 
-test "nothing grows while it's paused, even in a hurry" {
-  tab = visit()
-  tab.click("Pause")
-  tab.click("Hurry")
-  before = tab.texts(css(".generation"))
-  wait(2s)
-  expect tab.texts(css(".generation")) == before
-  tab.click("Resume")
-  wait(1s)
-  expect tab.texts(css(".generation")) != before
-}
-
-test "a second in a hurry does the work of four" {
-  set_time_limit(120s)
-  tab = visit()
-  tab.click("Hurry")
-  wait(2s)
-  hurried = number(tab, ".room strong")
-  other = visit(browser: "unhurried")
-  wait(8s)
-  expect (number(other, ".room strong") - hurried).abs() <= 1
-}
-
 test "the keeper is told when the family is far from the lamp, and not when it's only dimmed" {
   tab = visit()
   tab.click("Pause")

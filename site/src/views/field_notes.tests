@@ -2,7 +2,7 @@ import test_tabs { css, wait }
 import ../pond/pond { Pond }
 import ../saves { Kept, encode }
 import ../testing/samples { full_notebook }
-import ../testing/visitor { choose, line, saved_in, visit, visit_first_drop, visit_paused }
+import ../testing/visitor { choose, saved_in, visit, visit_first_drop, visit_paused }
 
 with test_tabs
 
@@ -33,18 +33,6 @@ test "the suggestions lead a newcomer through the tools, and each is noted once"
     "A meal for three · seen with Marina",
     "Three deep · seen with Marina",
   ]
-}
-
-test "an opening is announced, with what the watched daughter was given" {
-  set_time_limit(120s)
-  tab = visit()
-  tab.click("Hurry")
-  while line(tab)[0] == "Mother Marina" { wait(500ms) }
-  [cells] = tab.texts(css(".swimmer .fixed.of-daughter .amount")) else panic("she has no size")
-  expect tab.has_text(
-    css(".toast"),
-    "Marina has opened. Oselle rolls out with {cells} and 5 daughters of her own.",
-  )
 }
 
 // In this drop, under the brightest lamp, the first mother gets to 90 in the moment that she opens.

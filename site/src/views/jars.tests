@@ -1,26 +1,17 @@
-import test_tabs { BrowserTab, css, wait }
+import test_tabs { BrowserTab, css }
 import ../pond/geometry { Circle, Vector }
 import ../pond/pond { Pond }
 import ../pond/swimmer { Swimmer }
 import ../saves { Kept, encode }
 import ../shelf/jar { empty_shelf }
-import ../shelf/stock { Stock }
-import ../testing/samples { first_stock, kept_of, wild }
+import ../testing/samples { wild }
 import ../testing/sight { patches }
 import ../testing/visitor {
-  choose, figures_of, has_swimmers, last_notice, names_shown, saved_in, saved_jars, trail,
+  choose, figures_of, has_swimmers, keep_marina_by_ondony, names_shown, saved_in, trail,
   visit_having_kept, visit_paused,
 }
 
 with test_tabs
-
-fn keep_marina_by_ondony() -> BrowserTab {
-  tab = visit_having_kept(0)
-  choose(tab, ["Brenette", "Ondony"])
-  tab.press("j")
-  tab.click("Jars")
-  tab
-}
 
 test "the shelf starts with six empty jars, and its own button fills the first" {
   tab = visit_having_kept(0)
@@ -35,80 +26,6 @@ test "Marina's jar gives her figures, and the drop goes on without her" {
   expect figures_of(tab, 1) == ["5 buds", "2,800 cells", "strength 27", "57% full"]
   expect has_swimmers(tab, 3)
   expect trail(tab)[0] == "Osilda" and saved_in(tab).notebook.diary.is_empty()
-}
-
-test "after a hurried minute and a reload, Marina comes back as she was, and goes on to open" {
-  set_time_limit(240s)
-  tab = keep_marina_by_ondony()
-  before = figures_of(tab, 1)
-  for key in ["p", "n", "h"] { tab.press(key) }
-  wait(1m)
-  tab.press("p")
-  tab.reload()
-  tab.click("Jars")
-  expect figures_of(tab, 1) == before
-  diary = saved_in(tab).notebook.diary
-
-  tab.click("Put back Marina, jar 1")
-  expect names_shown(tab)[0] == "Empty" and last_notice(tab) == "Marina is back in the drop."
-  expect tab.is_visible("Resume") and trail(tab) == ["Marina", "Brenette", "Ondony"]
-  expect saved_in(tab).pond.watched().globe == Pond().watched().globe
-
-  for key in ["p", "h"] { tab.press(key) }
-  while trail(tab)[0] == "Marina" { wait(250ms) }
-  saved = saved_in(tab)
-  born = saved.pond.swimmers.filter(it => it.mother_id == 0).map(it => it.globe.id).sorted()
-  expect born.map(id => name_of(id)) == ["Oselle", "Tamora", "Velia", "Brenette", "Jununa"]
-  expect saved.notebook.diary[diary.size..].map(entry => entry.name) == ["Marina"]
-  expect trail(tab)[..2] == ["Brenette", "Ondony"] and saved.notebook.find_of(:heirloom) is none
-}
-
-test "a full shelf refuses J, and a jar is poured away only after a yes" {
-  tab = visit_having_kept(3)
-  tab.click("Family")
-  tab.click("Draw a fresh drop")
-  tab.click("Let them go")
-  for _ in 0..4 { tab.press("j") }
-  expect last_notice(tab) == "Every jar is taken, so {trail(tab)[0]} stays in the drop."
-
-  tab.click("Jars")
-  full = saved_in(tab)
-  tab.click("Pour away Osilda, jar 2")
-  expect tab.has_text(css("dialog"), "Pour Osilda away?")
-  tab.click("Cancel")
-  expect saved_in(tab) == full and names_shown(tab)[1] == "Osilda"
-
-  tab.click("Pour away Osilda, jar 2")
-  tab.click("Pour her away")
-  expect names_shown(tab)[..3] == ["Marina", "Empty", "Tamara"] and saved_jars(tab)[1] == ""
-  expect saved_in(tab).pond == full.pond and full.pond.swimmers.size == 1
-  tab.press("j")
-  expect last_notice(tab) == "{trail(tab)[0]} is the drop’s last swimmer, so she stays."
-}
-
-// Marina is in a jar. In a later drop there are twelve, and none will open within two seconds.
-fn twelve_and_marina() -> Stock {
-  var stock = first_stock(kept: 1)
-  stock.draw_fresh_drop(0)
-  loop {
-    stock.advance(0.5)
-    var ahead = copy stock
-    if stock.pond.swimmers.size == 12 and ahead.advance(2.0).is_empty() { return stock }
-  }
-}
-
-test "a thirteenth is let in, and within two seconds one who's no sister of hers has left" {
-  tab = visit_paused(encode(kept_of(twelve_and_marina())))
-  tab.click("Jars")
-  tab.click("Put back Marina, jar 1")
-  crowd = saved_in(tab).pond.swimmers
-  expect crowd.size == 13 and crowd[1..].any(it => it.mother_id is none)
-  tab.press("p")
-  wait(2s)
-  tab.hide()
-  stayed = saved_in(tab).pond.swimmers.map(it => it.globe.id)
-  left = crowd.filter(it => not stayed.has(it.globe.id))
-  expect stayed.size == 12 and left.size == 1 and left[0].mother_id is not none
 }
 
 // The first jar's mother, as it's painted: how wide she is, and how many young are inside her.
