@@ -1,7 +1,7 @@
 // The keeper never loses the lamp.
 import test_tabs { BrowserTab, css, wait }
 import ./pond/geometry { Circle, Vector, toward }
-import ./saves { Kept, encode }
+import ./saves { Save, encode }
 import ./testing/samples { alone, wild }
 import ./testing/sight { color, is_in_sight, marker_near, wall_in_view }
 import ./testing/visitor { visit_first_drop, visit_paused }
@@ -44,7 +44,7 @@ test "in any window, the marker is in sight on the lamp's side, whichever that i
   var pond = alone(wild(34, 100), at: Vector {})
   pond.water.brightness = 100
   pond.water.move_lamp(way * 900.0)
-  tab = visit_paused(encode(Kept { pond }), by_touch: true)
+  tab = visit_paused(encode(Save { pond }), by_touch: true)
   wait(2s)
   for (width, height) in [(320, 568), (640, 320), (761, 521), (768, 1024), (1280, 800)] {
     tab.resize(width, height)

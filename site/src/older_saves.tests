@@ -4,7 +4,7 @@ import test_tabs { css }
 import ./notebook/goals { Goal }
 import ./notebook/notebook { Find, Notebook }
 import ./pond/pond { Pond }
-import ./saves { Kept, decode, encode }
+import ./saves { Save, decode, encode }
 import ./shelf/jar { empty_shelf }
 import ./testing/samples { first_version, sample, two_jars }
 import ./testing/visitor { has_swimmers, names_shown, trail, visit_paused }
@@ -17,12 +17,12 @@ test "a drop that the first version saved is read as it was" {
 }
 
 test "a save from before there were jars has an empty shelf" {
-  expect decode("\{\"pond\":{first_version}}") == Kept { pond: sample().pond, shelf: empty_shelf }
+  expect decode("\{\"pond\":{first_version}}") == Save { pond: sample().pond, shelf: empty_shelf }
 }
 
 test "a save from before there were jars, with every note of its day, has 9 of 10" with test_tabs {
   finds = Goal.all[..9].map(goal => Find { goal, globe_id: 0 })
-  today = encode(Kept { pond: Pond(), notebook: Notebook { finds } })
+  today = encode(Save { pond: Pond(), notebook: Notebook { finds } })
   before =
     today.replace(`"first_id":0,`, "").replace(`,"shelf":[null,null,null,null,null,null]`, "")
   expect not before.contains("shelf") and not before.contains("first_id")

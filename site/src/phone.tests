@@ -3,7 +3,7 @@ import test_tabs { BrowserTab, css, role, wait }
 import ./notebook/goals { Goal }
 import ./pond/geometry { Circle, Vector }
 import ./pond/pond { Pond }
-import ./saves { Kept, encode }
+import ./saves { Save, encode }
 import ./testing/samples {
   about_to_open, alone, full_notebook, fullest_shelf, just_before_opening, only_marina, quilanthe,
   wild,
@@ -33,7 +33,7 @@ test "Marina and her five daughters are in sight on a small phone, under the lon
   set_time_limit(120s)
   (width, height) = each((740, 340), (640, 320), (320, 568))
   longest = Goal.all.max_by(goal => goal.how.size) else panic("there are no goals")
-  tab = visit_paused(encode(Kept { pond: Pond(), notebook: full_notebook(lacking: longest) }))
+  tab = visit_paused(encode(Save { pond: Pond(), notebook: full_notebook(lacking: longest) }))
   tab.resize(width, height)
   wait(4s)
   expect_mother_in_sight(tab)
@@ -70,7 +70,7 @@ test "the dimmer can be slid on the narrowest touch screen" {
 test "a mother of any size is in sight on any phone" {
   set_time_limit(120s)
   (size, by_touch) = each((0, true), (100, true), (0, false), (100, false), (50, true))
-  tab = visit_paused(encode(Kept { pond: alone(wild(34, size)) }), by_touch: by_touch)
+  tab = visit_paused(encode(Save { pond: alone(wild(34, size)) }), by_touch: by_touch)
   wait(4s)
   for (width, height) in phones {
     tab.resize(width, height)
@@ -82,8 +82,8 @@ test "a mother of any size is in sight on any phone" {
 test "no hint covers the largest mother, or moves her" {
   set_time_limit(120s)
   goal = each(Goal.all)
-  kept = Kept { pond: alone(wild(34, 100)), notebook: full_notebook(lacking: goal) }
-  tab = visit_paused(encode(kept), by_touch: true)
+  save = Save { pond: alone(wild(34, 100)), notebook: full_notebook(lacking: goal) }
+  tab = visit_paused(encode(save), by_touch: true)
   for (width, height) in [(320, 568), (640, 320)] {
     tab.resize(width, height)
     wait(3s)
@@ -100,7 +100,7 @@ test "no hint covers the largest mother, or moves her" {
 test "in the whole drop, no control hides a mother at its very top or bottom" {
   set_time_limit(120s)
   pond = alone(wild(34, 100), at: Vector { y: each(-840.0, 840.0) })
-  tab = visit_paused(encode(Kept { pond }), by_touch: true)
+  tab = visit_paused(encode(Save { pond }), by_touch: true)
   tab.click("Drop")
   wait(2s)
   for (width, height) in phones {
@@ -125,8 +125,8 @@ fn are_in_reach(tab: BrowserTab, selector: Str, width: Int, height: Int) -> Bool
 // Quilanthe has the longest name, and her row in the tree is as long as one can be.
 test "every tool and tab is in reach on any phone, and nothing scrolls sideways" {
   set_time_limit(120s)
-  kept = Kept { pond: alone(quilanthe()), notebook: full_notebook(lacking: :dewdrop) }
-  tab = visit_paused(encode(kept), by_touch: each(true, false))
+  save = Save { pond: alone(quilanthe()), notebook: full_notebook(lacking: :dewdrop) }
+  tab = visit_paused(encode(save), by_touch: each(true, false))
   for (width, height) in phones {
     tab.resize(width, height)
     expect are_in_reach(tab, ".trail button, .suggestion, .dock :is(button, input)", width, height)
@@ -168,7 +168,7 @@ fn let_her_open(tab: BrowserTab) {
 }
 
 test "the notices of an opening can be read beside the picture on a phone held sideways" {
-  tab = visit_paused(encode(Kept { pond: about_to_open(true) }))
+  tab = visit_paused(encode(Save { pond: about_to_open(true) }))
   tab.resize(844, 390)
   let_her_open(tab)
   expect tab.has_text(css(".toast"), "Field note: An opening")
@@ -184,7 +184,7 @@ test "on any phone, the most notices that can show are all clear of the picture 
   var pond = alone(wild(100, 100, first_id: 164))
   pond.water.brightness = 100
   pond.water.move_lamp(pond.watched().position)
-  damaged = encode(Kept { pond: just_before_opening(pond) }).replace(`"diary":[]`, `"diary":1`)
+  damaged = encode(Save { pond: just_before_opening(pond) }).replace(`"diary":[]`, `"diary":1`)
   tab = visit_paused(damaged, by_touch: each(true, false))
   let_her_open(tab)
   expect tab.count(css(".toast")) == 4 and tab.has_text(css(".toast"), "Quilanthe has opened")

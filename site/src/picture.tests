@@ -5,7 +5,7 @@ import ./life/globe { Globe, growth_per_bud }
 import ./pond/geometry { Circle, Vector, toward }
 import ./pond/pond { Departure, Fate, Pond, SavedPond }
 import ./pond/swimmer { Swimmer }
-import ./saves { Kept, encode }
+import ./saves { Save, encode }
 import ./testing/samples { about_to_open, alone, wild }
 import ./testing/sight { color, in_whole_drop, middle, wall_in_view, young_in }
 import ./testing/visitor { number, visit, visit_first_drop, visit_paused }
@@ -21,7 +21,7 @@ test "the page opens on a green globe in dark water" {
 }
 
 fn visit_alone(mother: Globe) -> BrowserTab {
-  tab = visit_paused(encode(Kept { pond: alone(mother) }))
+  tab = visit_paused(encode(Save { pond: alone(mother) }))
   wait(4s)
   tab
 }
@@ -71,7 +71,7 @@ test "a granddaughter is painted with as many buds as her card says" {
 }
 
 fn visit_whole(pond: Pond) -> BrowserTab {
-  tab = visit_paused(encode(Kept { pond }))
+  tab = visit_paused(encode(Save { pond }))
   tab.click("Drop")
   wait(3s)
   tab
@@ -119,7 +119,7 @@ test "every swimmer of a crowd is painted in her place" {
 // The followed one's radius is 96, so a unit of the drop is 400 / 171 pixels, and the wall of one
 // who's 230 to her right is at 762. Close up, a neighbor is faint.
 test "close up, a neighbor who's partly in view is painted" {
-  tab = visit_paused(encode(Kept { pond: drop_of([Vector { x: 500.0 }, Vector { x: 730.0 }]) }))
+  tab = visit_paused(encode(Save { pond: drop_of([Vector { x: 500.0 }, Vector { x: 730.0 }]) }))
   wait(4s)
   (wall, water) = (Vector { x: 763.0, y: 400.0 }, Vector { x: 722.0, y: 400.0 })
   expect color(tab, wall).g > color(tab, water).g + 25

@@ -1,4 +1,4 @@
-// What's kept from one visit to the next, and how it's written and read.
+// What's saved from one visit to the next, and how it's written and read.
 import json { Json }
 import ./life/globe { Globe, id_cycle }
 import ./notebook/notebook { Notebook }
@@ -14,7 +14,7 @@ import ./shelf/stock { Stock }
 const largest_number = 1e12
 
 // No time passes in between.
-pub data Kept {
+pub data Save {
   pond: Pond,
   notebook: Notebook = Notebook {},
   shelf: Shelf = empty_shelf,
@@ -22,27 +22,27 @@ pub data Kept {
   marks_set: Size = 0,
 }
 
-pub Kept is Json
+pub Save is Json
 
-pub fn encode(value: Kept) -> Text {
-  json.encode_deep(value) catch _ { panic("globes are only three deep") }
+pub fn encode(save: Save) -> Text {
+  json.encode_deep(save) catch _ { panic("globes are only three deep") }
 }
 
-pub fn decode(text: Str) -> Kept? {
+pub fn decode(text: Str) -> Save? {
   saved = json.parse(text) catch _ { return none }
-  kept = try read_from<Kept>(saved.root())
-  if swimmers_on(kept.shelf).all(can_be_drawn) and suits(kept.pond, kept.shelf) {
-    kept
+  save = try read_from<Save>(saved.root())
+  if swimmers_on(save.shelf).all(can_be_drawn) and suits(save.pond, save.shelf) {
+    save
   } else {
     none
   }
 }
 
 // What's left of a text that `decode` refused. Each part that's damaged starts afresh.
-pub fn salvage(text: Str) -> Kept {
-  saved = json.parse(text) catch _ { return Kept { pond: Pond() } }
+pub fn salvage(text: Str) -> Save {
+  saved = json.parse(text) catch _ { return Save { pond: Pond() } }
   shelf = sound_jars(saved.at("shelf"))
-  Kept {
+  Save {
     // A jar's checksum vouches for its ids, so if they clash with the drop's, the drop is at fault.
     pond: if read_from<Pond>(saved.at("pond")) is some(pond) and suits(pond, shelf) {
       pond

@@ -1,12 +1,12 @@
 import json { Tree }
 import ./pond/camera { Camera, Viewport }
 import ./pond/geometry { Vector }
-import ./testing/samples { first_stock, just_before_opening, kept_of, sample }
+import ./testing/samples { first_stock, just_before_opening, save_of, sample }
 import ./words/names { name_of }
 
 // The saves that have `value` in place of one field, at any depth of the part that's named.
-fn damaged(kept: Kept, part: Str, value: Str) -> List<Text> {
-  whole = json.parse(encode(kept)).tree()
+fn damaged(save: Save, part: Str, value: Str) -> List<Text> {
+  whole = json.parse(encode(save)).tree()
   sound = whole.get(part) else panic("a save has no {part}")
   with_one_replaced(sound, json.parse(value).tree())
     .map(changed => with_field(whole, part, changed).json())
@@ -39,19 +39,19 @@ expect decode(encode(sample())) == sample()
 
 const junk: List<Text> = ["-1", `"moss"`, "null", "[]"]
 
-fn restored_from(text: Str) -> Kept { decode(text) else salvage(text) }
+fn restored_from(text: Str) -> Save { decode(text) else salvage(text) }
 
-test "whatever is wrong with a saved drop, the notebook is kept" {
-  kept = sample()
-  for text in damaged(kept, "pond", junk[each(0..junk.size)]) {
-    expect restored_from(text).notebook == kept.notebook
+test "whatever is wrong with a saved drop, the notebook is spared" {
+  save = sample()
+  for text in damaged(save, "pond", junk[each(0..junk.size)]) {
+    expect restored_from(text).notebook == save.notebook
   }
 }
 
-test "whatever is wrong with a saved notebook, the drop is kept" {
-  kept = sample()
-  for text in damaged(kept, "notebook", junk[each(0..junk.size)]) {
-    expect restored_from(text).pond == kept.pond
+test "whatever is wrong with a saved notebook, the drop is spared" {
+  save = sample()
+  for text in damaged(save, "notebook", junk[each(0..junk.size)]) {
+    expect restored_from(text).pond == save.pond
   }
 }
 
@@ -77,7 +77,7 @@ const odd_numbers: List<Text> = [
 
 test "whatever number is put in a save, the page gets a drop that can be drawn, and lives on" {
   set_time_limit(120s)
-  var sound = Kept { ..sample(), pond: just_before_opening(sample().pond, step: 0.1) }
+  var sound = Save { ..sample(), pond: just_before_opening(sample().pond, step: 0.1) }
 
   // Just after the opening, there's a newborn to follow.
   if each(false, true) {
@@ -85,15 +85,15 @@ test "whatever number is put in a save, the page gets a drop that can be drawn, 
   }
 
   for text in damaged(sound, each("pond", "notebook"), odd_numbers[each(0..odd_numbers.size)]) {
-    var kept = restored_from(text)
-    (start, eaten) = (kept.pond.seconds, kept.pond.watched().globe.eaten)
+    var save = restored_from(text)
+    (start, eaten) = (save.pond.seconds, save.pond.watched().globe.eaten)
     for _ in 0..4 {
-      expect_can_be_drawn(kept.pond)
-      kept.pond.advance(0.5)
+      expect_can_be_drawn(save.pond)
+      save.pond.advance(0.5)
     }
 
-    kept.notebook.record(kept.pond.watched())
-    expect kept.pond.seconds.is_near(start + 2.0, 0.01) and kept.pond.watched().globe.eaten != eaten
+    save.notebook.record(save.pond.watched())
+    expect save.pond.seconds.is_near(start + 2.0, 0.01) and save.pond.watched().globe.eaten != eaten
   }
 }
 
@@ -105,17 +105,17 @@ test "a number is refused only past a trillion" {
 
 test "nothing that the page saves is refused, from the smallest newborns to the largest" {
   set_time_limit(120s)
-  var kept = Kept { pond: Pond() }
-  kept.pond.water.brightness = each(0, 100)
-  while kept.pond.watched().generation < 5 {
-    kept.pond.water.add_pinch(kept.pond.watched().position)
-    if kept.pond.advance(0.1).any(gone => gone.was_watched) { expect decode(encode(kept)) == kept }
+  var save = Save { pond: Pond() }
+  save.pond.water.brightness = each(0, 100)
+  while save.pond.watched().generation < 5 {
+    save.pond.water.add_pinch(save.pond.watched().position)
+    if save.pond.advance(0.1).any(gone => gone.was_watched) { expect decode(encode(save)) == save }
   }
 }
 
 // Marina, Osilda and Tamara are in jars, Haluna is in the drop, and there's a field note.
-fn three_jars() -> Kept {
-  Kept { ..kept_of(first_stock(kept: 3)), notebook: sample().notebook }
+fn three_jars() -> Save {
+  Save { ..save_of(first_stock(kept: 3)), notebook: sample().notebook }
 }
 
 expect decode(encode(three_jars())) == three_jars()
@@ -125,23 +125,23 @@ const wrong_values: List<Text> = junk + ["0", "5", "90", "101", "105", "99999999
 
 test "whatever is wrong with a saved drop or notebook, no jar is lost" {
   set_time_limit(120s)
-  kept = three_jars()
-  for text in damaged(kept, each("pond", "notebook"), wrong_values[each(0..wrong_values.size)]) {
+  save = three_jars()
+  for text in damaged(save, each("pond", "notebook"), wrong_values[each(0..wrong_values.size)]) {
     restored = restored_from(text)
-    expect restored.shelf == kept.shelf and lost_jars(text).is_empty()
+    expect restored.shelf == save.shelf and lost_jars(text).is_empty()
     expect Stock.of(restored.pond, shelf: restored.shelf) is not none
   }
 }
 
-test "whatever is wrong with a saved jar, all else is kept, and the jar is refused or can be used" {
+test "whatever is wrong with a saved jar, all else is spared, and the jar is refused or can be used" {
   set_time_limit(120s)
-  kept = three_jars()
+  save = three_jars()
 
   // The first of these has junk for a shelf, and the rest have it in the first jar.
-  for text in damaged(kept, "shelf", wrong_values[each(0..wrong_values.size)])[1..] {
+  for text in damaged(save, "shelf", wrong_values[each(0..wrong_values.size)])[1..] {
     restored = restored_from(text)
-    expect restored.pond == kept.pond and restored.notebook == kept.notebook
-    expect restored.shelf[1..] == kept.shelf[1..]
+    expect restored.pond == save.pond and restored.notebook == save.notebook
+    expect restored.shelf[1..] == save.shelf[1..]
     var stock = Stock.of(restored.pond, shelf: restored.shelf) else panic("they don't suit")
     if restored.shelf[0] is some(jar) {
       expect stock.put_back(jar)
@@ -154,24 +154,24 @@ test "whatever is wrong with a saved jar, all else is kept, and the jar is refus
 }
 
 test "junk for a shelf costs only the jars" {
-  kept = three_jars()
-  text = damaged(kept, "shelf", junk[each(0..junk.size)])[0]
-  expect decode(text) is none and salvage(text) == Kept { ..kept, shelf: empty_shelf }
+  save = three_jars()
+  text = damaged(save, "shelf", junk[each(0..junk.size)])[0]
+  expect decode(text) is none and salvage(text) == Save { ..save, shelf: empty_shelf }
 }
 
 test "a jar is refused if its mother should have opened, or if it's a copy of an earlier one" {
-  var kept = three_jars()
-  bulk = swimmers_on(kept.shelf)[1].globe.young[0].bulk
-  expect lost_jars(encode(kept).replace("\"bulk\":{bulk},", `"bulk":2000000,`)) == [1]
-  kept.shelf[4] = kept.shelf[0]
-  expect decode(encode(kept)) is none and salvage(encode(kept)) == three_jars()
+  var save = three_jars()
+  bulk = swimmers_on(save.shelf)[1].globe.young[0].bulk
+  expect lost_jars(encode(save).replace("\"bulk\":{bulk},", `"bulk":2000000,`)) == [1]
+  save.shelf[4] = save.shelf[0]
+  expect decode(encode(save)) is none and salvage(encode(save)) == three_jars()
 }
 
 test "a drop that would give a jarred globe's id again is refused, and the jar isn't" {
   var stock = first_stock()
   _ = stock.watch(101)
   _ = stock.keep(0)
-  text = encode(kept_of(stock)).replace(`"next_id":122`, `"next_id":121`)
+  text = encode(save_of(stock)).replace(`"next_id":122`, `"next_id":121`)
   expect decode(text) is none and salvage(text).shelf == stock.shelf
 }
 

@@ -61,10 +61,10 @@ test "the granddaughter's card can be reached by wheel, finger or keys" {
 
 test "in any window, every tab of the panel stops at its end, and nothing else moves" {
   set_time_limit(480s)
-  var kept = fullest_shelf()
-  for _ in 0..100 { kept.notebook.record(kept.pond.watched()) }
+  var save = fullest_shelf()
+  for _ in 0..100 { save.notebook.record(save.pond.watched()) }
   means = each(Means.all)
-  tab = visit_paused(encode(kept), by_touch: means == :finger)
+  tab = visit_paused(encode(save), by_touch: means == :finger)
   for (width, height) in windows {
     tab.resize(width, height)
     before = places(tab)

@@ -1,6 +1,6 @@
 // Time on the page: pausing, hurrying, and what happens at an opening.
 import test_tabs { css, wait }
-import ../saves { Kept, encode }
+import ../saves { Save, encode }
 import ../testing/samples { about_to_open }
 import ../testing/visitor { line, number, saved_in, visit, visit_paused }
 
@@ -57,7 +57,7 @@ test "an opening is announced, with what the watched daughter was given" {
 }
 
 test "a neighbor's opening is neither announced nor written in the diary" {
-  tab = visit_paused(encode(Kept { pond: about_to_open(false) }))
+  tab = visit_paused(encode(Save { pond: about_to_open(false) }))
   tab.click("Resume")
   wait(3s)
   expect tab.count(css(".toast"), showing: "has opened") == 0

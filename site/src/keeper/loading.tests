@@ -4,7 +4,7 @@ import test_tabs { css, wait }
 import ../notebook/notebook { Find, Notebook }
 import ../pond/pond { Pond }
 import ../saves { encode }
-import ../testing/samples { first_stock, kept_of, sample }
+import ../testing/samples { first_stock, save_of, sample }
 import ../testing/visitor {
   last_notice, line, names_shown, number, saved_in, trail, visit, visit_having_kept, visit_paused,
 }
@@ -19,7 +19,7 @@ test "a later visit shows what an earlier one made" {
     earlier.advance(5.0)
   }
 
-  tab = visit_paused(encode(Kept { pond: earlier }))
+  tab = visit_paused(encode(Save { pond: earlier }))
   expect line(tab)[0] == "Mother Fenis"
   expect tab.texts(css(".daughter .fixed")) == ["Buds , fixed 8 buds dim, rich"]
   expect tab.texts(css(".swimmer .fixed.of-daughter")) == ["Size , fixed 1,000 cells dim, rich"]
@@ -33,7 +33,7 @@ test "nothing is said of damage when the save is sound, or when there's none yet
 test "saved text that's damaged, or that breaks the rules, gives a fresh drop" {
   var tended = Pond()
   _ = tended.watch(31)
-  text = encode(Kept { pond: tended })
+  text = encode(Save { pond: tended })
   tab = visit_paused(
     each(
       text.first_bytes(500),
@@ -49,7 +49,7 @@ test "saved text that's damaged, or that breaks the rules, gives a fresh drop" {
 test "a damaged drop doesn't take the field notes and the diary with it, and the keeper is told" {
   var written = Notebook { finds: [Find { goal: :racer, globe_id: 0 }] }
   written.record(Pond().watched())
-  tab = visit_paused(encode(Kept { pond: Pond(), notebook: written }).replace(`"id":7,`, `"id":6,`))
+  tab = visit_paused(encode(Save { pond: Pond(), notebook: written }).replace(`"id":7,`, `"id":6,`))
   tab.click("Field notes")
   expect tab.texts(css(".found h2")) == ["A racer · seen with Marina"]
   expect tab.has_text(css(".toast"), "couldn’t be read")
@@ -72,7 +72,7 @@ test "a saved number that the page could never have reached doesn't stop it" {
     (`"since_moment":0,"moments":0`, `"since_moment":0,"moments":72057594037927934`),
     (`"age":7.5,"birth_radius":0`, `"age":0,"birth_radius":-50`),
   )
-  text = encode(Kept { pond: Pond() })
+  text = encode(Save { pond: Pond() })
   expect text.contains(sound)
   tab = visit_paused(text.replace(sound, wrong))
   tab.click("Resume")
@@ -83,7 +83,7 @@ test "a saved number that the page could never have reached doesn't stop it" {
 }
 
 test "a jar whose mother is a daughter short is refused, and all else stays" {
-  var save = json.parse(encode(kept_of(first_stock(kept: 3)))).tree()
+  var save = json.parse(encode(save_of(first_stock(kept: 3)))).tree()
   _ = save.remove_at(["shelf", "1", "swimmer", "globe", "young", "2"])
   tab = visit_paused(save.json())
   expect last_notice(tab)

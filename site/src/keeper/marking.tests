@@ -2,9 +2,9 @@
 import test_tabs { BrowserTab, css, role, wait }
 import ../notebook/goals { Goal }
 import ../pond/pond { Pond }
-import ../saves { Kept, encode }
+import ../saves { Save, encode }
 import ../shelf/stock { Stock }
-import ../testing/samples { first_stock, kept_of, no_jars, only_marina }
+import ../testing/samples { first_stock, save_of, no_jars, only_marina }
 import ../testing/visitor {
   choose, figures_of, has_swimmers, last_notice, mark_clicks, mark_shown, number, pick_mark,
   saved_in, saved_jars, trail, visit_filled_to, visit_having_kept, visit_paused,
@@ -133,7 +133,7 @@ fn full_shelf_and_fresh_drop() -> Stock {
 test "a mark can be set by a full shelf, and what counts is whether there's a jar at the time" {
   set_time_limit(120s)
   stock = full_shelf_and_fresh_drop()
-  tab = visit_paused(encode(kept_of(stock)))
+  tab = visit_paused(encode(save_of(stock)))
   name = trail(tab)[0]
   pick_mark(tab, "90% full")
   tab.press("j")
@@ -173,7 +173,7 @@ fn fed_just_in_time() -> Pond {
 }
 
 test "a field note that she earns in her last frame isn't lost" {
-  tab = visit_paused(encode(Kept { pond: fed_just_in_time() }))
+  tab = visit_paused(encode(Save { pond: fed_just_in_time() }))
   pick_mark(tab, "75% full")
   expect saved_jars(tab) == no_jars
   hurry_for(tab, 2s)

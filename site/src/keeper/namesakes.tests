@@ -1,7 +1,7 @@
 // Marina is kept, the saved drop is damaged, and she's put back beside the Marina of the new one.
 import test_tabs { BrowserTab, css, wait }
 import ../saves { encode }
-import ../testing/samples { first_stock, kept_of }
+import ../testing/samples { first_stock, save_of }
 import ../testing/sight { in_whole_drop, middle }
 import ../testing/visitor { last_notice, pond_in, saved_in, tap_at, trail, visit_paused, zoomed_on }
 import ../words/names { name_of }
@@ -9,7 +9,7 @@ import ../words/names { name_of }
 with test_tabs
 
 fn visit_both_marinas() -> BrowserTab {
-  tab = visit_paused(encode(kept_of(first_stock(kept: 1))).replace(`"next_id":122`, `"next_id":-1`))
+  tab = visit_paused(encode(save_of(first_stock(kept: 1))).replace(`"next_id":122`, `"next_id":-1`))
   expect last_notice(tab) == "Part of what was saved couldn’t be read, so it starts afresh."
   expect trail(tab) == ["Marina", "Oselle", "Fenis"]
   tab.click("Jars")

@@ -1,6 +1,6 @@
 // When the page saves, and what it does if the browser has no room.
 import test_tabs { BrowserTab, css, wait }
-import ../saves { Kept, encode }
+import ../saves { Save, encode }
 import ../testing/samples { about_to_open, only_marina }
 import ../testing/visitor { number, saved_in, saved_jars, visit, visit_having_kept, visit_paused }
 
@@ -24,7 +24,7 @@ test "the drop, the lamp and the field notes are as they were left at the next v
 }
 
 test "the followed mother's opening is saved at once, with her entry in the diary" {
-  tab = visit_paused(encode(Kept { pond: about_to_open(true) }))
+  tab = visit_paused(encode(Save { pond: about_to_open(true) }))
   tab.click("Resume")
   wait(3s)
   expect saved_in(tab).pond.watched().generation == 2
@@ -54,7 +54,7 @@ test "a paused drop whose save failed is saved as the keeper leaves, if there's 
 
 test "whatever was done while the browser was full is saved at the next occasion with room" {
   set_time_limit(120s)
-  tab = visit_paused(encode(Kept { pond: about_to_open(true) }))
+  tab = visit_paused(encode(Save { pond: about_to_open(true) }))
   tab.set_storage_full(true)
   tab.click("Resume")
   tab.type("Lamp brightness", "40")

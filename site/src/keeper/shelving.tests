@@ -1,8 +1,8 @@
 // Keeping, putting back, pouring away and a fresh drop, as the keeper does them.
 import test_tabs { BrowserTab, css, role, wait }
 import ../pond/pond { Departure, Pond }
-import ../saves { Kept, decode, encode }
-import ../testing/samples { first_stock, kept_of, only_marina, two_jars }
+import ../saves { Save, decode, encode }
+import ../testing/samples { first_stock, save_of, only_marina, two_jars }
 import ../testing/visitor {
   choose, figures_of, has_swimmers, keep_marina_by_ondony, last_notice, line, names_shown, pond_in,
   saved_in, saved_jars, trail, visit, visit_having_kept, visit_paused, zoomed_on,
@@ -40,7 +40,7 @@ test "J keeps her straight after she's chosen in the tree" {
 test "a newborn is kept from a running drop, which runs on" {
   var pond = Pond()
   while pond.watched().generation < 2 { pond.advance(0.1) }
-  tab = visit_paused(encode(Kept { pond }))
+  tab = visit_paused(encode(Save { pond }))
   tab.click("Resume")
   wait(500ms)
   tab.press("j")
@@ -129,7 +129,7 @@ fn twelve_and_marina() -> Stock {
 }
 
 test "a thirteenth is let in, and within two seconds one who's no sister of hers has left" {
-  tab = visit_paused(encode(kept_of(twelve_and_marina())))
+  tab = visit_paused(encode(save_of(twelve_and_marina())))
   tab.click("Jars")
   tab.click("Put back Marina, jar 1")
   crowd = saved_in(tab).pond.swimmers
@@ -146,7 +146,7 @@ test "a thirteenth is let in, and within two seconds one who's no sister of hers
 fn visit_crowd() -> BrowserTab {
   var stock = first_stock(kept: 1)
   for _ in 0..320 { stock.advance(0.25) }
-  tab = visit_paused(encode(kept_of(stock)))
+  tab = visit_paused(encode(save_of(stock)))
   expect trail(tab)[0] == "Tamessa" and has_swimmers(tab, 12)
   tab
 }

@@ -4,14 +4,14 @@ import storage
 import widgets/toasts
 import ../notebook/notebook { Find, Notebook }
 import ../pond/pond { Departure, Pond }
-import ../saves { Kept, decode, encode }
+import ../saves { Save, decode, encode }
 import ../shelf/stock { Stock }
 import ./eyepiece
 import ./loading { storage_key }
 
 live slot = storage.slot(
   storage_key,
-  Kept { pond: Pond() },
+  Save { pond: Pond() },
   from_text: decode,
   to_text: encode,
   on.outside_change: hear_other_tab(),
@@ -29,11 +29,11 @@ pub var is_paused = Window.matches_media("(prefers-reduced-motion: reduce)")
 // How often another tab has been found to have changed the shelf.
 pub var outside_shelf_changes = 0
 
-fn as_it_was_left() -> Kept {
+fn as_it_was_left() -> Save {
   if @slot.is_unreadable { loading.what_is_left() } else { @slot.value }
 }
 
-fn stock_of(saved: Kept) -> Stock {
+fn stock_of(saved: Save) -> Stock {
   Stock.of(saved.pond, shelf: saved.shelf) else panic("that was checked as it was read")
 }
 
@@ -162,7 +162,7 @@ task save_on_leaving {
 
 fn save() {
   adopt_any_newer_save()
-  now = Kept { pond: @pond, notebook: @notebook, shelf: @shelf, marks_set: @marks_set }
+  now = Save { pond: @pond, notebook: @notebook, shelf: @shelf, marks_set: @marks_set }
   is_due = match @duty {
     :standing_by => false
     :ready => now != @slot.value

@@ -4,9 +4,9 @@ import test_tabs { BrowserTab, css, wait }
 import ../life/mark { Mark }
 import ../pond/geometry { Vector }
 import ../pond/pond { Pond }
-import ../saves { Kept, encode }
+import ../saves { Save, encode }
 import ../shelf/stock { Stock }
-import ../testing/samples { first_stock, full_notebook, jar_at, kept_of, no_jars, only_marina }
+import ../testing/samples { first_stock, full_notebook, jar_at, save_of, no_jars, only_marina }
 import ../testing/visitor {
   choose, figures_of, last_notice, line, mark_clicks, mark_shown, names_shown, number, pick_mark,
   saved_in, saved_jars, trail, visit, visit_filled_to, visit_having_kept, visit_paused,
@@ -22,7 +22,7 @@ const paused_here = "Another tab is tending this drop, so it’s paused here."
 
 // The second window runs, and the first has paused for it.
 fn two_windows_on(pond: Pond) -> (BrowserTab, BrowserTab) {
-  first = visit_paused(encode(Kept { pond }))
+  first = visit_paused(encode(Save { pond }))
   first.click("Resume")
   wait(1s)
   first.set_reduced_motion(false)
@@ -34,11 +34,11 @@ fn two_windows_on(pond: Pond) -> (BrowserTab, BrowserTab) {
 
 // The other tab's save, which this one may have been too slow or too frozen to hear.
 fn save_elsewhere(tab: BrowserTab, theirs: Stock, is_heard: Bool = false) {
-  tab.store(:local, "drop", encode(kept_of(theirs)), is_heard: is_heard)
+  tab.store(:local, "drop", encode(save_of(theirs)), is_heard: is_heard)
 }
 
 // The other tab takes the saved drop, runs it for a while and saves it.
-fn tend_elsewhere(tab: BrowserTab, seconds: F64 = 1.0, is_heard: Bool = true) -> Kept {
+fn tend_elsewhere(tab: BrowserTab, seconds: F64 = 1.0, is_heard: Bool = true) -> Save {
   var theirs = saved_in(tab)
   for gone in theirs.pond.advance(seconds) {
     if gone.was_watched { theirs.notebook.record(gone.swimmer) }
@@ -134,7 +134,7 @@ fn carry_out(tab: BrowserTab, deed: Deed) {
   }
 }
 
-fn shows_in(deed: Deed, was: Kept, now: Kept) -> Bool {
+fn shows_in(deed: Deed, was: Save, now: Save) -> Bool {
   match deed {
     :resume => now.pond.seconds > was.pond.seconds
     :feed => now.pond.water.pinches.size == 1
@@ -194,7 +194,7 @@ fn odd_saves() -> List<Text?> {
       pond.advance(4.0)
     }
 
-    saves.push(encode(Kept { pond }))
+    saves.push(encode(Save { pond }))
   }
 
   saves + [some(`{"pond":`), none]
@@ -257,7 +257,7 @@ test "in a tab that stands by, every change takes the drop over at once, and no 
   looks: List<List<Text>> = [["Drop"], ["Hurry"], ["Diary"], mark_clicks("Never")]
   theirs = with_a_jar_and_a_pinch()
   notebook = full_notebook()
-  text = encode(Kept { ..kept_of(theirs), notebook })
+  text = encode(Save { ..save_of(theirs), notebook })
   tab = visit_having_kept(0)
   for steps in looks + Mark.all.map(mark => mark_clicks("{mark.percent}% full")) + changes {
     tab.store(:local, "drop", text)

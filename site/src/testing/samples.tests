@@ -8,7 +8,7 @@ import ../pond/geometry { Vector }
 import ../pond/pond { Pond, SavedPond }
 import ../pond/swimmer { Swimmer }
 import ../pond/water { Water }
-import ../saves { Kept }
+import ../saves { Save }
 import ../shelf/jar { Jar, Shelf, empty_shelf }
 import ../shelf/stock { Stock }
 import ../words/names { name_of }
@@ -88,22 +88,22 @@ pub fn full_notebook(lacking: Goal? = none) -> Notebook {
   Notebook { finds: earned.map(goal => Find { goal, globe_id: 0 }) }
 }
 
-pub fn kept_of(stock: Stock) -> Kept { Kept { pond: stock.pond, shelf: stock.shelf } }
+pub fn save_of(stock: Stock) -> Save { Save { pond: stock.pond, shelf: stock.shelf } }
 
 // One family with a pinch of nutrients, a field note and an entry in the diary.
-pub fn sample() -> Kept {
+pub fn sample() -> Save {
   pond = json.decode<Pond>(first_version)
   var notebook = Notebook { finds: [Find { goal: :racer, globe_id: 6 }] }
   notebook.record(pond.watched())
-  Kept { pond, notebook }
+  Save { pond, notebook }
 }
 
 // Six of the largest families, all with the longest name and a star on every figure.
-pub fn fullest_shelf() -> Kept {
+pub fn fullest_shelf() -> Save {
   var shelf = empty_shelf
   for place in 0..6 {
     shelf[place] = Jar(Swimmer.wild(quilanthe(place), Vector {}), 0, place)
   }
 
-  Kept { pond: Pond(5036), shelf }
+  Save { pond: Pond(5036), shelf }
 }

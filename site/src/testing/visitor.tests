@@ -1,8 +1,8 @@
 // How the page tests open the page, use it and read it. sight.tests has how they read the picture.
 import test_tabs { BrowserTab, css, open_blank_tab, open_tab, role, wait }
 import ../pond/pond { Pond }
-import ../saves { Kept, decode, encode }
-import ./samples { filled_to, first_stock, kept_of, names_on }
+import ../saves { Save, decode, encode }
+import ./samples { filled_to, first_stock, save_of, names_on }
 
 // The panel's tabs.
 pub const papers: List<Text> = ["Traits", "Family", "Field notes", "Diary", "Jars"]
@@ -34,7 +34,7 @@ pub fn visit_first_drop(
   height: Int = 800,
   by_touch: Bool = false,
 ) -> BrowserTab {
-  tab = visit_paused(encode(Kept { pond: Pond() }), by_touch: by_touch)
+  tab = visit_paused(encode(Save { pond: Pond() }), by_touch: by_touch)
   tab.resize(width, height)
   wait(4s)
   tab
@@ -42,12 +42,12 @@ pub fn visit_first_drop(
 
 // The first drop, paused, once this many have been kept.
 pub fn visit_having_kept(count: Int) -> BrowserTab {
-  visit_paused(encode(kept_of(first_stock(kept: count))))
+  visit_paused(encode(save_of(first_stock(kept: count))))
 }
 
 // The first drop, paused, once Marina is this full.
 pub fn visit_filled_to(percent: Int, by_touch: Bool = false) -> BrowserTab {
-  visit_paused(encode(Kept { pond: filled_to(percent) }), by_touch: by_touch)
+  visit_paused(encode(Save { pond: filled_to(percent) }), by_touch: by_touch)
 }
 
 // The Jars tab, once Marina has been kept from the first drop with Brenette and Ondony chosen.
@@ -112,7 +112,7 @@ pub fn figures_of(tab: BrowserTab, number: Int) -> List<Text> {
 
 // Reading what it has saved.
 
-pub fn saved_in(tab: BrowserTab) -> Kept {
+pub fn saved_in(tab: BrowserTab) -> Save {
   text = tab.stored(:local, "drop") else panic("nothing is saved")
   decode(text) else panic("what's saved can't be read")
 }

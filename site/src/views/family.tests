@@ -1,5 +1,5 @@
 import test_tabs { BrowserTab, css, role, wait }
-import ../saves { Kept, encode }
+import ../saves { Save, encode }
 import ../testing/samples { about_to_open }
 import ../testing/visitor { line, visit, visit_paused, zoomed_on }
 
@@ -41,7 +41,7 @@ test "choosing a daughter, and then one of hers, moves the line and the camera t
 }
 
 test "after an opening, the tree lists the new mother's daughters" {
-  tab = visit_paused(encode(Kept { pond: about_to_open(true) }))
+  tab = visit_paused(encode(Save { pond: about_to_open(true) }))
   tab.click("Family")
   tab.click("Resume")
   wait(3s)
@@ -56,7 +56,7 @@ fn expect_followed_daughter_listed(tab: BrowserTab) {
 
 test "however a mother comes to be followed, and at any zoom, the tree lists her daughters" {
   set_time_limit(120s)
-  tab = visit_paused(encode(Kept { pond: about_to_open(true) }))
+  tab = visit_paused(encode(Save { pond: about_to_open(true) }))
   tab.click("Family")
   tab.click(role(:button, each("Drop", "Marina", "Oselle", "Fenis")))
   tab.click("Resume")

@@ -1,6 +1,6 @@
 import test_tabs { css, wait }
 import ../pond/pond { Pond }
-import ../saves { Kept, encode }
+import ../saves { Save, encode }
 import ../testing/samples { full_notebook }
 import ../testing/visitor { choose, saved_in, visit, visit_first_drop, visit_paused }
 
@@ -40,7 +40,7 @@ test "a mother who reaches a note's figure in her last moment earns it" {
   var pond = Pond(9)
   pond.water.brightness = 100
   while pond.watched().globe.power() < 89 { pond.advance(0.1) }
-  tab = visit_paused(encode(Kept { pond }))
+  tab = visit_paused(encode(Save { pond }))
   tab.click("Resume")
   wait(2s)
   expect saved_in(tab).notebook.diary.map(entry => entry.strength) == [90]
@@ -71,7 +71,7 @@ test "a daughter whose mother opened unseen earns An opening, with no notice and
 
 test "with all ten notes earned, the only hint is that it's paused" {
   notebook = full_notebook()
-  tab = visit_paused(encode(Kept { pond: Pond(), notebook }))
+  tab = visit_paused(encode(Save { pond: Pond(), notebook }))
   for step in ["Field notes", "Resume"] { tab.click(step) }
   wait(1s)
   expect tab.texts(css(".tally")) == ["10 of 10 seen"] and tab.count(css(".suggestion")) == 0

@@ -2,7 +2,7 @@ import test_tabs { BrowserTab, css }
 import ../pond/geometry { Circle, Vector }
 import ../pond/pond { Pond }
 import ../pond/swimmer { Swimmer }
-import ../saves { Kept, encode }
+import ../saves { Save, encode }
 import ../shelf/jar { empty_shelf }
 import ../testing/samples { wild }
 import ../testing/sight { patches }
@@ -47,7 +47,7 @@ fn portrait(tab: BrowserTab) -> (F64, Int) {
 fn visit_jarred(mother: Swimmer) -> BrowserTab {
   var shelf = empty_shelf
   shelf[0] = Jar(mother, 0, 0)
-  tab = visit_paused(encode(Kept { pond: Pond(1000), shelf }))
+  tab = visit_paused(encode(Save { pond: Pond(1000), shelf }))
   tab.click("Jars")
   tab
 }
@@ -128,7 +128,7 @@ test "mothers whose figures read the same are both marked" {
   var shelf = empty_shelf
   shelf[0] = Jar(Swimmer.wild(wild(34, 50), Vector {}), 0, 0)
   shelf[5] = Jar(Swimmer.wild(wild(49, 20, first_id: 100), Vector {}), 0, 0)
-  tab = visit_paused(encode(Kept { pond: Pond(1000), shelf }))
+  tab = visit_paused(encode(Save { pond: Pond(1000), shelf }))
   tab.click("Jars")
   expect marked(tab)
     == [["5 buds", "2,500 cells", "strength 10"], [], [], [], [], ["5 buds", "strength 10"]]
