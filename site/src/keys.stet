@@ -48,7 +48,7 @@ pub fn press(event: KeyEvent) {
     :lamp(x, y) => tools.move_lamp(tending.pond.water.lamp + Vector { x, y } * lamp_step)
     :dimmer(change) => tools.set_brightness(tending.pond.water.brightness + change)
     :zoom(change) => eyepiece.zoom_to(eyepiece.camera.level() + change)
-    :feed => tools.feed_watched()
+    :feed => tools.feed_followed()
     :rinse => tools.rinse()
     :keep => keep(event)
     :pause => tending.toggle_pause()
@@ -66,5 +66,5 @@ pub fn press_in_tree(event: KeyEvent) {
 
 // A key that's held down would fill the shelf.
 fn keep(event: KeyEvent) {
-  if not event.repeat { shelving.keep_watched() }
+  if not event.repeat { shelving.keep_followed() }
 }

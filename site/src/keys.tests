@@ -79,7 +79,7 @@ test "passing over 75% on the way to 90% keeps nobody, and picking it keeps her 
 
   tab_to_the_mark(tab)
   for key in ["enter", "up", "enter"] { tab.press(key) }
-  expect saved_in(tab).shelf[0]?.swimmer == before.watched() and mark_shown(tab) == "Never"
+  expect saved_in(tab).shelf[0]?.swimmer == before.followed() and mark_shown(tab) == "Never"
   expect tab.is_visible("Resume") and tab.is_focused(css("#mark"))
   expect saved_in(tab).pond.water == before.water
 }

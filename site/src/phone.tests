@@ -183,7 +183,7 @@ test "on any phone, the most notices that can show are all clear of the picture 
   set_time_limit(120s)
   var pond = alone(wild(100, 100, first_id: 164))
   pond.water.brightness = 100
-  pond.water.move_lamp(pond.watched().position)
+  pond.water.move_lamp(pond.followed().position)
   damaged = encode(Save { pond: just_before_opening(pond) }).replace(`"diary":[]`, `"diary":1`)
   tab = visit_paused(damaged, by_touch: each(true, false))
   let_her_open(tab)

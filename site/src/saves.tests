@@ -61,7 +61,7 @@ fn expect_can_be_drawn(pond: Pond) {
   for level in 0..=3 {
     var camera = Camera(pond)
     camera.go_to(F64(level))
-    camera.follow(pond, 10.0)
+    camera.glide(pond, 10.0)
     port = Viewport { shot: camera.shot, width: 800.0, height: 600.0 }
     expect port.to_pixels(pond.water.lamp).length().is_finite()
     for circle in circles.map(it => port.project(it)) {
@@ -86,14 +86,15 @@ test "whatever number is put in a save, the page gets a drop that can be drawn, 
 
   for text in damaged(sound, each("pond", "notebook"), odd_numbers[each(0..odd_numbers.size)]) {
     var save = restored_from(text)
-    (start, eaten) = (save.pond.seconds, save.pond.watched().globe.eaten)
+    (start, eaten) = (save.pond.seconds, save.pond.followed().globe.eaten)
     for _ in 0..4 {
       expect_can_be_drawn(save.pond)
       save.pond.advance(0.5)
     }
 
-    save.notebook.record(save.pond.watched())
-    expect save.pond.seconds.is_near(start + 2.0, 0.01) and save.pond.watched().globe.eaten != eaten
+    save.notebook.record(save.pond.followed())
+    expect save.pond.seconds.is_near(start + 2.0, 0.01)
+      and save.pond.followed().globe.eaten != eaten
   }
 }
 
@@ -107,9 +108,9 @@ test "nothing that the page saves is refused, from the smallest newborns to the 
   set_time_limit(120s)
   var save = Save { pond: Pond() }
   save.pond.water.brightness = each(0, 100)
-  while save.pond.watched().generation < 5 {
-    save.pond.water.add_pinch(save.pond.watched().position)
-    if save.pond.advance(0.1).any(gone => gone.was_watched) { expect decode(encode(save)) == save }
+  while save.pond.followed().generation < 5 {
+    save.pond.water.add_pinch(save.pond.followed().position)
+    if save.pond.advance(0.1).any(gone => gone.was_followed) { expect decode(encode(save)) == save }
   }
 }
 
@@ -169,7 +170,7 @@ test "a jar is refused if its mother should have opened, or if it's a copy of an
 
 test "a drop that would give a jarred globe's id again is refused, and the jar isn't" {
   var stock = first_stock()
-  _ = stock.watch(101)
+  _ = stock.follow(101)
   _ = stock.keep(0)
   text = encode(save_of(stock)).replace(`"next_id":122`, `"next_id":121`)
   expect decode(text) is none and salvage(text).shelf == stock.shelf
@@ -184,7 +185,7 @@ fn looks_of(pond: Pond) -> List<(Text, Int, Int, Vector)> {
 
 test "the drop that takes a damaged one's place is the first drop again, and lives as that does" {
   var first = Pond(), again = salvage(damaged(three_jars(), "pond", "null")[0]).pond
-  expect again.watched().globe.id != first.watched().globe.id
+  expect again.followed().globe.id != first.followed().globe.id
   for _ in 0..10 {
     expect looks_of(again) == looks_of(first) and again.line_circles() == first.line_circles()
     first.advance(10.0)

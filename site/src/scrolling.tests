@@ -62,7 +62,7 @@ test "the granddaughter's card can be reached by wheel, finger or keys" {
 test "in any window, every tab of the panel stops at its end, and nothing else moves" {
   set_time_limit(480s)
   var save = fullest_shelf()
-  for _ in 0..100 { save.notebook.record(save.pond.watched()) }
+  for _ in 0..100 { save.notebook.record(save.pond.followed()) }
   means = each(Means.all)
   tab = visit_paused(encode(save), by_touch: means == :finger)
   for (width, height) in windows {

@@ -40,14 +40,14 @@ fn advance_pond(seconds: F64) {
   departures = tending.advance(seconds)
   eyepiece.show_departures(departures)
   for gone in departures {
-    if gone.was_watched { note_opening(gone.swimmer) }
+    if gone.was_followed { note_opening(gone.swimmer) }
   }
 }
 
 fn note_opening(mother: Swimmer) {
   is_incomer = tending.pond.is_incomer(mother)
   write_and_announce(notebook => notebook.record(mother, is_incomer: is_incomer))
-  toasts.show(describe_opening(mother.globe, tending.pond.watched().globe), duration: 7s)
+  toasts.show(describe_opening(mother.globe, tending.pond.followed().globe), duration: 7s)
 }
 
 fn note_finds() {

@@ -44,7 +44,7 @@ test "no time passes while the tab is hidden, or between visits" {
   expect 2.0 < saved_in(later).pond.seconds < 4.0
 }
 
-test "an opening is announced, with what the watched daughter was given" {
+test "an opening is announced, with what the followed daughter was given" {
   set_time_limit(120s)
   tab = visit()
   tab.click("Hurry")

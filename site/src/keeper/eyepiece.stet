@@ -15,7 +15,7 @@ pub var lifted = List<Lift>()
 
 // This goes by the keeper's own time, so the camera still glides while the pond is paused.
 pub fn pass_time(seconds: F64, is_phone: Bool) {
-  @camera.follow(tending.pond, seconds, is_phone: is_phone)
+  @camera.glide(tending.pond, seconds, is_phone: is_phone)
   for edit lift in @lifted { lift.age += seconds }
   @lifted.retain(lift => lift.age < lifting_seconds)
 }
@@ -34,7 +34,7 @@ pub fn zoom_by(factor: F64) { zoom(@camera.wanted_depth + factor.log2() / 2.0) }
 // `departures` are those who went as the pond's time last passed.
 pub fn show_departures(departures: [Departure]) {
   for gone in departures {
-    if gone.was_watched { @camera.move_out_a_generation() }
+    if gone.was_followed { @camera.move_out_a_generation() }
     @departed.push(gone)
   }
 

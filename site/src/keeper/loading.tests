@@ -14,8 +14,8 @@ with test_tabs
 test "a later visit shows what an earlier one made" {
   var earlier = Pond()
   earlier.water.brightness = 0
-  while earlier.watched().generation < 3 {
-    earlier.water.add_pinch(earlier.watched().position)
+  while earlier.followed().generation < 3 {
+    earlier.water.add_pinch(earlier.followed().position)
     earlier.advance(5.0)
   }
 
@@ -32,7 +32,7 @@ test "nothing is said of damage when the save is sound, or when there's none yet
 
 test "saved text that's damaged, or that breaks the rules, gives a fresh drop" {
   var tended = Pond()
-  _ = tended.watch(31)
+  _ = tended.follow(31)
   text = encode(Save { pond: tended })
   tab = visit_paused(
     each(
@@ -48,7 +48,7 @@ test "saved text that's damaged, or that breaks the rules, gives a fresh drop" {
 
 test "a damaged drop doesn't take the field notes and the diary with it, and the keeper is told" {
   var written = Notebook { finds: [Find { goal: :racer, globe_id: 0 }] }
-  written.record(Pond().watched())
+  written.record(Pond().followed())
   tab = visit_paused(encode(Save { pond: Pond(), notebook: written }).replace(`"id":7,`, `"id":6,`))
   tab.click("Field notes")
   expect tab.texts(css(".found h2")) == ["A racer · seen with Marina"]

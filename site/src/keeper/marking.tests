@@ -161,14 +161,14 @@ fn fed_just_in_time() -> Pond {
   loop {
     pond.advance(0.1)
     var fed = copy pond
-    fed.water.add_pinch(fed.watched().position)
+    fed.water.add_pinch(fed.followed().position)
     var before = copy fed
     while not Goal.meal.is_met(fed, 1) {
       before = fed
       fed.advance(0.1)
     }
 
-    if crowding(fed.watched().globe) == 75 { return before }
+    if crowding(fed.followed().globe) == 75 { return before }
   }
 }
 

@@ -19,7 +19,7 @@ fn visit_both_marinas() -> BrowserTab {
 }
 
 // Whether the mother who's followed is the one from the jar.
-fn follows_the_first(tab: BrowserTab) -> Bool { pond_in(tab).watched().globe.id == 0 }
+fn follows_the_first(tab: BrowserTab) -> Bool { pond_in(tab).followed().globe.id == 0 }
 
 // Rows are in the order of their ids, so hers comes first.
 fn choose_marina(tab: BrowserTab, is_from_jar: Bool) {
@@ -76,7 +76,7 @@ test "following the one from the jar to her opening earns An heirloom, and the o
   expect not tab.has_text(css(".found"), "An heirloom")
   while trail(tab)[0] == "Marina" { wait(500ms) }
 
-  // Meanwhile the other opens too, unwatched, and then the daughter who's followed.
+  // Meanwhile the other opens too, unseen, and then the daughter who's followed.
   while trail(tab)[0] == "Oselle" { wait(500ms) }
   expect tab.texts(css(".found h2")).has("An heirloom · seen with Marina") == is_from_jar
   expect (saved_in(tab).notebook.find_of(:heirloom) is not none) == is_from_jar

@@ -27,7 +27,7 @@ test "the followed mother's opening is saved at once, with her entry in the diar
   tab = visit_paused(encode(Save { pond: about_to_open(true) }))
   tab.click("Resume")
   wait(3s)
-  expect saved_in(tab).pond.watched().generation == 2
+  expect saved_in(tab).pond.followed().generation == 2
   expect saved_in(tab).notebook.diary.map(entry => entry.name) == ["Marina"]
 }
 
@@ -67,7 +67,7 @@ test "whatever was done while the browser was full is saved at the next occasion
   tab.set_storage_full(false)
   if each(true, false) { wait(5s) } else { tab.hide() }
   saved = saved_in(tab)
-  expect saved.pond.watched().generation == 2 and saved.pond.water.brightness == 40
+  expect saved.pond.followed().generation == 2 and saved.pond.water.brightness == 40
   expect saved.notebook.diary.size == 1 and saved.notebook.find_of(:opening) is not none
 }
 

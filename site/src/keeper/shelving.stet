@@ -10,18 +10,18 @@ import ./tending { Outcome }
 
 const seal_count = 1_000_000_000
 
-pub fn keep_watched() { commit_for_her(move_to_jar) }
+pub fn keep_followed() { commit_for_her(move_to_jar) }
 
 // The change is meant for the mother on the card, and another tab may have moved on from her.
 pub fn commit_for_her(change: fn(edit Stock) -> Outcome) -> ignorable Outcome {
-  meant_id = tending.pond.watched().globe.id
+  meant_id = tending.pond.followed().globe.id
   tending.commit(stock => {
-    if stock.pond.watched().globe.id == meant_id { change(edit stock) } else { :too_late }
+    if stock.pond.followed().globe.id == meant_id { change(edit stock) } else { :too_late }
   })
 }
 
 pub fn move_to_jar(edit stock: Stock) -> Outcome {
-  mother = copy stock.pond.watched()
+  mother = copy stock.pond.followed()
   name = name_of(mother.globe.id)
   place = stock.keep(Random.below(seal_count)) catch refusal {
     toasts.show(describe_refusal(refusal, name))

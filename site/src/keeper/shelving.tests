@@ -21,7 +21,7 @@ test "at any zoom, the card's button and J each keep Marina at once, and Osilda 
   expect last_notice(tab) == "Marina is in jar 1." and line(tab)[0] == "Mother Osilda"
   expect zoomed_on(tab) == [if stop == "Drop" { "Drop" } else { "Osilda" }]
   saved = saved_in(tab)
-  expect saved.shelf[0]?.swimmer == Pond().watched() and saved.pond.swimmers.size == 3
+  expect saved.shelf[0]?.swimmer == Pond().followed() and saved.pond.swimmers.size == 3
   expect saved.notebook.diary.is_empty() and tab.is_visible("Resume")
 }
 
@@ -39,7 +39,7 @@ test "J keeps her straight after she's chosen in the tree" {
 
 test "a newborn is kept from a running drop, which runs on" {
   var pond = Pond()
-  while pond.watched().generation < 2 { pond.advance(0.1) }
+  while pond.followed().generation < 2 { pond.advance(0.1) }
   tab = visit_paused(encode(Save { pond }))
   tab.click("Resume")
   wait(500ms)
@@ -97,7 +97,7 @@ test "after a hurried minute and a reload, Marina comes back as she was, and goe
   tab.click("Put back Marina, jar 1")
   expect names_shown(tab)[0] == "Empty" and last_notice(tab) == "Marina is back in the drop."
   expect tab.is_visible("Resume") and trail(tab) == ["Marina", "Brenette", "Ondony"]
-  expect saved_in(tab).pond.watched().globe == Pond().watched().globe
+  expect saved_in(tab).pond.followed().globe == Pond().followed().globe
 
   for key in ["p", "h"] { tab.press(key) }
   while trail(tab)[0] == "Marina" { wait(250ms) }
@@ -272,7 +272,7 @@ test "a fresh drop has its own water and zoom, and leaves Pause and Hurry as the
 
   expect has_swimmers(tab, 4)
   expect tab.value("Lamp brightness") == "90" and tab.is_disabled("Rinse")
-  mother = saved_in(tab).pond.watched().globe
+  mother = saved_in(tab).pond.followed().globe
   expect mother.id != 0 and zoomed_on(tab) == [name_of(mother.id)]
   expect tab.is_visible("Resume") and tab.attribute("Hurry", "aria-pressed") == "true"
   tab.reload()

@@ -11,12 +11,12 @@ pub fn set_brightness(brightness: Int) {
 }
 
 pub fn feed_at(point: Vector) { change_water(water => water.add_pinch(point)) }
-pub fn feed_watched() { feed_at(tending.pond.watched().position) }
+pub fn feed_followed() { feed_at(tending.pond.followed().position) }
 pub fn rinse() { change_water(water => water.rinse()) }
 pub fn move_lamp(to: Vector) { change_water(water => water.move_lamp(to)) }
 
 pub fn look_at(id: Size) {
   tending.adjust(stock => {
-    if stock.watch(id) is some(place) { eyepiece.zoom_to(place + 1) }
+    if stock.follow(id) is some(place) { eyepiece.zoom_to(place + 1) }
   })
 }

@@ -41,7 +41,7 @@ fn save_elsewhere(tab: BrowserTab, theirs: Stock, is_heard: Bool = false) {
 fn tend_elsewhere(tab: BrowserTab, seconds: F64 = 1.0, is_heard: Bool = true) -> Save {
   var theirs = saved_in(tab)
   for gone in theirs.pond.advance(seconds) {
-    if gone.was_watched { theirs.notebook.record(gone.swimmer) }
+    if gone.was_followed { theirs.notebook.record(gone.swimmer) }
   }
 
   theirs.notebook.finds += theirs.notebook.new_finds(theirs.pond, 1)
@@ -140,7 +140,7 @@ fn shows_in(deed: Deed, was: Save, now: Save) -> Bool {
     :feed => now.pond.water.pinches.size == 1
     :dim => now.pond.water.brightness == 80
     :move_lamp => now.pond.water.lamp.x == -40.0
-    :choose => name_of(now.pond.watched().globe.id) == "Velia"
+    :choose => name_of(now.pond.followed().globe.id) == "Velia"
     :look_deep => now.notebook.find_of(:depth) is not none
   }
 }
@@ -189,8 +189,8 @@ fn odd_saves() -> List<Text?> {
   for (brightness, is_fed) in [(100, false), (0, true), (0, true), (100, true), (100, true)] {
     pond.water.brightness = brightness
     for _ in 0..10 {
-      if is_fed { pond.water.add_pinch(pond.watched().position) }
-      pond.water.move_lamp(pond.watched().position)
+      if is_fed { pond.water.add_pinch(pond.followed().position) }
+      pond.water.move_lamp(pond.followed().position)
       pond.advance(4.0)
     }
 
@@ -222,7 +222,7 @@ test "a tab that isn't touched writes nothing, whatever it hears and whatever it
 test "a field note that follows a keeping in the second window doesn't stop that window" {
   set_time_limit(120s)
   var pond = Pond()
-  _ = pond.watch(101)
+  _ = pond.follow(101)
   pond.advance(42.0)
   (first, second) = two_windows_on(pond)
   if each(true, false) { second.press("j") } else { pick_mark(second, "75% full") }
@@ -237,7 +237,7 @@ test "a field note that follows a keeping in the second window doesn't stop that
 // Osilda is past 75%, and so is kept at once by that mark.
 fn with_a_jar_and_a_pinch() -> Stock {
   var stock = first_stock(kept: 1)
-  while crowding(stock.pond.watched().globe) < 80 { stock.advance(0.5) }
+  while crowding(stock.pond.followed().globe) < 80 { stock.advance(0.5) }
   stock.change_water(water => water.add_pinch(Vector {}))
   stock
 }

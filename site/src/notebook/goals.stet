@@ -18,13 +18,13 @@ pub table Goal | title: Str         | how: Str {
 
 pub Goal is Json
 
-// Only the watched line counts. `level` is the camera's.
+// Only the followed line counts. `level` is the camera's.
 pub fn Goal.is_met(self, pond: Pond, level: Int) -> Bool {
   match self {
     :lamp => pond.water.lamp.length() > 0.0
     :meal => pond.line()[2].food() >= 65
     :depth => level == 3
-    else => @is_met_by(pond.watched())
+    else => @is_met_by(pond.followed())
   }
 }
 

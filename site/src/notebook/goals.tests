@@ -3,19 +3,19 @@ import ../life/globe { Globe }
 import ../pond/geometry { Vector }
 import ../pond/pond { SavedPond }
 
-// Tends the watched mother with just the keeper's own tools, until she's about to open. Returns the
-// goals that are met at the end.
+// Tends the followed mother with just the keeper's own tools, until she's about to open. Returns
+// the goals that are met at the end.
 fn tend(edit pond: Pond, brightness: Percent, feeds: Bool = false) -> List<Goal> {
   pond.water.brightness = brightness
   pond.water.rinse()
-  mother_id = pond.watched().globe.id
+  mother_id = pond.followed().globe.id
   var met = List<Goal>()
   for tick in 0..400 {
-    if pond.watched().globe.id != mother_id { break }
+    if pond.followed().globe.id != mother_id { break }
     met = met_in(pond)
     if tick % 20 == 0 {
-      pond.water.move_lamp(pond.watched().position * 0.8)
-      if feeds { pond.water.add_pinch(pond.watched().position) }
+      pond.water.move_lamp(pond.followed().position * 0.8)
+      if feeds { pond.water.add_pinch(pond.followed().position) }
     }
 
     pond.advance(0.5)
@@ -28,7 +28,7 @@ fn met_in(pond: Pond) -> List<Goal> { Goal.all.filter(goal => goal.is_met(pond, 
 
 test "no wild swimmer meets a goal by herself" {
   var pond = Pond()
-  _ = pond.watch(pond.swimmers[each(0..4)].globe.id)
+  _ = pond.follow(pond.swimmers[each(0..4)].globe.id)
   expect met_in(pond).is_empty()
 }
 
@@ -70,7 +70,7 @@ test "no one kind of care, kept up, meets the last goal" {
   }
 }
 
-// The goals that are met while watching a newly born mother with these traits.
+// The goals that are met while following a newly born mother with these traits.
 fn met_by(buds: Percent = 0, size: Percent = 50, power: Int = 10) -> List<Goal> {
   var next_id: Size = 1
   var mother = Swimmer.wild(Globe.wild(buds, size, edit next_id), Vector {})

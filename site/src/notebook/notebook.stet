@@ -8,11 +8,11 @@ import ./goals { Goal }
 
 const longest_diary = 100
 
-// A goal, and the mother who was being watched when it was met.
+// A goal, and the mother who was being followed when it was met.
 pub data Find { goal: Goal, globe_id: Size }
 pub Find is Json
 
-// A watched mother, as she was when she opened.
+// A followed mother, as she was when she opened.
 pub data Entry { number: Size, name: Text, buds: Int, cells: Int, strength: Int }
 pub Entry is Json
 pub Entry is fields.Fields
@@ -27,7 +27,7 @@ pub fn Notebook.next_goal(self) -> Goal? { Goal.all.first_where(goal => @find_of
 // The goals that are met now, and never were before.
 pub fn Notebook.new_finds(self, pond: Pond, level: Int) -> List<Find> {
   met = Goal.all.filter(goal => @find_of(goal) is none and goal.is_met(pond, level))
-  met.map(goal => Find { goal, globe_id: pond.watched().globe.id })
+  met.map(goal => Find { goal, globe_id: pond.followed().globe.id })
 }
 
 // Writes her in the diary, and returns the finds that came of her last moments. An incomer is one

@@ -14,7 +14,7 @@ test "the diary keeps its last hundred entries, and goes on counting" {
 
 test "an entry has the mother's own buds, and not her daughters'" {
   var notebook = Notebook {}, pond = Pond()
-  while pond.watched().generation < 2 { pond.advance(1.0) }
-  notebook.record(pond.watched())
+  while pond.followed().generation < 2 { pond.advance(1.0) }
+  notebook.record(pond.followed())
   expect (notebook.diary[0].buds, pond.line()[1].bud_count()) == (5, 3)
 }

@@ -28,13 +28,13 @@ pub fn paint(
   for departure in departed { departures.paint_departure(brush, departure, pond.water) }
 
   for swimmer in pond.swimmers[1..] { paint_neighbor(brush, swimmer, pond.water) }
-  globes.paint_swimmer(brush, pond.watched(), pond.water)
+  globes.paint_swimmer(brush, pond.followed(), pond.water)
   marks.paint_next_in_line(brush, pond, level)
   for lift in lifted { paint_lift(brush, lift, pond.water) }
   marks.paint_lamp(brush, pond.water, covers)
 }
 
-// Close up, the others are fainter and coarser, so that the watched family stands out. That's much
+// Close up, the others are fainter and coarser, so that the followed family stands out. That's much
 // quicker to paint too. A newborn stays sharp while she rolls out.
 fn paint_neighbor(brush: Brush, swimmer: Swimmer, water: Water) {
   blur = ease((800.0 - brush.port.shot.radius) / 500.0) * ease((swimmer.age - 3.0) / 4.0)

@@ -4,7 +4,7 @@ import ./geometry { Circle, Vector, ease, mix }
 import ./pond { Pond }
 import ./water { drop_radius }
 
-// A depth of 0 shows the whole drop, and 1, 2 and 3 show each generation of the watched line.
+// A depth of 0 shows the whole drop, and 1, 2 and 3 show each generation of the followed line.
 pub const deepest = 3
 
 // The water that's shown round a swimmer. On a phone it's only a little more than the longest
@@ -14,7 +14,7 @@ const phone_margin = 36.0
 
 // The circle to keep in view at each whole depth.
 fn shots(pond: Pond, is_phone: Bool = false) -> [Circle; 4] {
-  swimmer = pond.watched()
+  swimmer = pond.followed()
   [_, daughter, granddaughter] = pond.line_circles()
 
   // The camera draws back for a few seconds after a birth, to show her sisters rolling out too.
@@ -58,7 +58,7 @@ pub fn Camera.new(pond: Pond) -> Camera {
 // A granddaughter has only one mother and grandmother, so her id stands for the whole line.
 fn subject_of(pond: Pond) -> Int {
   (i, j) = pond.path()
-  pond.watched().globe.young[i].young[j].id
+  pond.followed().globe.young[i].young[j].id
 }
 
 // The whole depth that it's nearest to being asked for.
@@ -66,14 +66,14 @@ pub fn Camera.level(self) -> Int { @wanted_depth.round().to_int_clamped(0, deepe
 
 pub fn Camera.go_to(edit self, depth: F64) { @wanted_depth = depth.clamp(0.0, F64(deepest)) }
 
-// When the watched swimmer opens, an unborn globe in view moves out by a generation, and the
+// When the followed swimmer opens, an unborn globe in view moves out by a generation, and the
 // camera stays with her.
 pub fn Camera.move_out_a_generation(edit self) {
   @depth = max(min(@depth, 1.0), @depth - 1.0)
   @wanted_depth = max(min(@wanted_depth, 1.0), @wanted_depth - 1.0)
 }
 
-pub fn Camera.follow(edit self, pond: Pond, seconds: F64, is_phone: Bool = false) {
+pub fn Camera.glide(edit self, pond: Pond, seconds: F64, is_phone: Bool = false) {
   @depth = mix(@wanted_depth, @depth, (-3.0 * seconds).exp())
   target = shot_at(pond, @depth, is_phone: is_phone)
   if subject_of(pond) != @subject_id {

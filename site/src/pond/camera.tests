@@ -1,5 +1,5 @@
 fn Camera.settle(edit self, pond: Pond) {
-  for _ in 0..100 { @follow(pond, 0.1) }
+  for _ in 0..100 { @glide(pond, 0.1) }
 }
 
 test "the camera settles on the globe at its depth" {
@@ -23,8 +23,8 @@ test "the view doesn't jump when another family is chosen" {
   var camera = Camera(pond)
   camera.settle(pond)
   before = camera.shot
-  _ = pond.watch(pond.swimmers[3].globe.id)
-  camera.follow(pond, 0.001)
+  _ = pond.follow(pond.swimmers[3].globe.id)
+  camera.glide(pond, 0.001)
   expect camera.shot.center.distance_to(before.center) < 5.0
   camera.settle(pond)
   expect camera.shot.center.distance_to(Vector { x: 380.0, y: 420.0 }) < 0.001
@@ -54,9 +54,9 @@ test "a viewport fits its shot to the shorter side, and maps points both ways" {
 test "all of a newborn's sisters are in view as they roll out" {
   var pond = Pond()
   var camera = Camera(pond)
-  while pond.watched().generation == 1 or pond.watched().age < 1.0 {
+  while pond.followed().generation == 1 or pond.followed().age < 1.0 {
     pond.advance(0.1)
-    camera.follow(pond, 0.1)
+    camera.glide(pond, 0.1)
   }
 
   expect pond.swimmers.count(it => it.mother_id == 0 and camera.shot.has(it.position)) == 5

@@ -19,6 +19,6 @@ test "a tap on a sister or a neighbor picks her, and not what's inside her" {
 
 test "a tap between her daughters picks the mother, and one on open water picks nobody" {
   pond = Pond()
-  expect globe_at(pond, pond.watched().position, 2) == 0
+  expect globe_at(pond, pond.followed().position, 2) == 0
   expect globe_at(pond, Vector { y: 800.0 }, 0) is none
 }

@@ -26,13 +26,13 @@ pub const comfortable_count = 12
 pub type Fate = opened | left
 
 // A swimmer who's no longer in the drop, as she last was, and the pond's time when she went.
-pub data Departure { swimmer: Swimmer, fate: Fate, seconds: F64, was_watched: Bool = false }
+pub data Departure { swimmer: Swimmer, fate: Fate, seconds: F64, was_followed: Bool = false }
 
 pub type Pond {
   pub water: Water = Water(),
-  // The first is the one whose family the keeper is watching.
+  // The first is the one whose family the keeper follows.
   pub readonly swimmers: List<Swimmer> where it.size > 0,
-  // The globe that the keeper last chose. The watched line runs through her.
+  // The globe that the keeper last chose. The followed line runs through her.
   favorite_id: Size = 0,
   // This drop has given out the ids from the one to just before the other.
   first_id: Size = 0,
@@ -121,10 +121,10 @@ fn wild_swimmer(
   wild
 }
 
-pub fn Pond.watched(self) -> read Swimmer { @swimmers[0] }
+pub fn Pond.followed(self) -> read Swimmer { @swimmers[0] }
 
-pub fn Pond.watched_care(self) -> Care {
-  Care { light: @water.light_at(@watched().position), food: @watched().globe.food() }
+pub fn Pond.followed_care(self) -> Care {
+  Care { light: @water.light_at(@followed().position), food: @followed().globe.food() }
 }
 
 // Whether she was born or found in an earlier drop. That's when her granddaughters got their ids.
@@ -133,22 +133,22 @@ pub fn Pond.is_incomer(self, swimmer: Swimmer) -> Bool {
   swimmer.globe.young[0].young[0].id < @first_id
 }
 
-// Which daughter of the watched swimmer is on the watched line, and which of that one's young.
+// Which daughter of the followed swimmer is on the followed line, and which of that one's young.
 pub fn Pond.path(self) -> (Int, Int) {
-  mother = @watched().globe
+  mother = @followed().globe
   daughter = daughter_toward(mother, @favorite_id)
   (daughter, mother.young[daughter].young.find_where(child => child.id == @favorite_id) else 0)
 }
 
-// The watched swimmer, daughter and granddaughter.
+// The followed swimmer, daughter and granddaughter.
 pub fn Pond.line(self) -> [Globe; 3] {
-  mother = @watched().globe
+  mother = @followed().globe
   (i, j) = @path()
   [mother, mother.young[i], mother.young[i].young[j]]
 }
 
 pub fn Pond.line_circles(self) -> [Circle; 3] {
-  mother = @watched()
+  mother = @followed()
   (i, j) = @path()
   daughter = anatomy.child_circle(mother.globe, mother.circle(), i, @seconds)
   [mother.circle(), daughter, anatomy.child_circle(mother.globe.young[i], daughter, j, @seconds)]
@@ -163,9 +163,9 @@ fn holds(globe: Globe, id: Int) -> Bool {
   globe.id == id or globe.young.any(child => holds(child, id))
 }
 
-// Makes the watched line run through this globe, and returns her place in it. That's none if she's
+// Makes the followed line run through this globe, and returns her place in it. That's none if she's
 // no longer in the drop.
-pub fn Pond.watch(edit self, id: Size) -> Int? {
+pub fn Pond.follow(edit self, id: Size) -> Int? {
   claim is_permutation(@swimmers, old @swimmers)
 
   if @line().all(globe => globe.id != id) {
@@ -176,7 +176,7 @@ pub fn Pond.watch(edit self, id: Size) -> Int? {
   @line().find_where(globe => globe.id == id)
 }
 
-// Takes out the watched swimmer. Whoever was nearest to her is watched next.
+// Takes out the followed swimmer. Whoever was nearest to her is followed next.
 pub fn Pond.take_out(edit self) -> Swimmer {
   require @swimmers.size > 1
   claim identical(result, (old @swimmers)[0]) and @next_id == old @next_id
@@ -193,7 +193,7 @@ pub fn Pond.take_out(edit self) -> Swimmer {
   taken
 }
 
-// She appears by the lamp, and the watched line runs through her to the globe with `favorite_id`.
+// She appears by the lamp, and the followed line runs through her to the globe with `favorite_id`.
 pub fn Pond.let_in(edit self, take newcomer: Swimmer, favorite_id: Size) {
   proved require not is_outgrown(newcomer.globe)
   proved require every id: Int {
@@ -214,7 +214,7 @@ pub fn Pond.let_in(edit self, take newcomer: Swimmer, favorite_id: Size) {
   @favorite_id = favorite_id
 }
 
-// Lets time pass, and returns those who opened or left meanwhile. It stops short if the watched
+// Lets time pass, and returns those who opened or left meanwhile. It stops short if the followed
 // swimmer reaches the mark.
 pub fn Pond.advance(edit self, seconds: F64, until: Mark? = none) -> ignorable List<Departure> {
   claim accounts_for_all(old @swimmers, @swimmers, result, old @next_id, @next_id)
@@ -238,7 +238,7 @@ pub fn Pond.advance(edit self, seconds: F64, until: Mark? = none) -> ignorable L
     // The count balances after every step, and so after any number of them.
     invariant accounts_for_all(old @swimmers, @swimmers, departures, old @next_id, @next_id)
 
-    if until is some(mark) and mark.is_reached_by(@watched().globe) { break }
+    if until is some(mark) and mark.is_reached_by(@followed().globe) { break }
     @drift(seconds / F64(steps))
     if @since_moment >= moment_seconds {
       @since_moment -= moment_seconds
@@ -278,7 +278,7 @@ fn Pond.live_a_moment(edit self) -> List<Departure> {
   var departures = List<Departure>()
   @moments += 1
   for i in 0..@swimmers.size {
-    // The watched swimmer is tended first, and no later turn touches her.
+    // The followed swimmer is tended first, and no later turn touches her.
     invariant if i == 0 { identical(@swimmers, old @swimmers) }
 
     if @tend(i) is some(mother) {
@@ -286,7 +286,7 @@ fn Pond.live_a_moment(edit self) -> List<Departure> {
         swimmer: mother,
         fate: :opened,
         seconds: @seconds,
-        was_watched: i == 0,
+        was_followed: i == 0,
       })
     }
   }
@@ -304,11 +304,11 @@ fn Pond.live_a_moment(edit self) -> List<Departure> {
 }
 
 // One swimmer lives a moment, and opens if she's outgrown. One daughter takes her place in the
-// list, and on the watched line that's the watched daughter. Returns the mother, if she opened.
+// list, and on the followed line that's the followed daughter. Returns the mother, if she opened.
 fn Pond.tend(edit self, index: Int) -> Swimmer? {
   claim if result is some(mother) { is_outgrown(mother.globe) }
   claim if result is some(mother) { mother.globe.id == (old @swimmers)[index].globe.id }
-  claim @watched().globe.id == (old @swimmers)[0].globe.id or (index == 0 and result is not none)
+  claim @followed().globe.id == (old @swimmers)[0].globe.id or (index == 0 and result is not none)
   claim if index > 0 { identical(@swimmers[0], (old @swimmers)[0]) }
   claim if index == 0 and not is_brimming((old @swimmers)[0].globe) {
     fills_slowly((old @swimmers)[0].globe, @swimmers[0].globe)
@@ -347,14 +347,14 @@ fn Pond.tend(edit self, index: Int) -> Swimmer? {
   mother
 }
 
-// The swimmer who's furthest from the lamp, apart from the watched one, her sisters and those who
+// The swimmer who's furthest from the lamp, apart from the followed one, her sisters and those who
 // were put back. It's none if there's nobody else.
 fn Pond.straggler(self) -> Int? {
   claim if result is some(index) { index > 0 and not @swimmers[index].was_put_back }
 
   var furthest: Int? = none, distance = -1.0
   for i, swimmer in @swimmers {
-    if swimmer.mother_id == @watched().mother_id or swimmer.was_put_back { continue }
+    if swimmer.mother_id == @followed().mother_id or swimmer.was_put_back { continue }
     away = swimmer.position.distance_to(@water.lamp)
     if away > distance { (furthest, distance) = (i, away) }
   }

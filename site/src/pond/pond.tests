@@ -3,19 +3,19 @@ import ./water { drop_radius }
 
 fn Pond.wait_for_opening(edit self) -> Swimmer {
   for _ in 0..3000 {
-    if @advance(0.1).first_where(gone => gone.was_watched) is some(gone) { return gone.swimmer }
+    if @advance(0.1).first_where(gone => gone.was_followed) is some(gone) { return gone.swimmer }
   }
 
-  panic("the watched swimmer didn't open within five minutes")
+  panic("the followed swimmer didn't open within five minutes")
 }
 
-test "the watched line moves out by a generation when its swimmer opens" {
+test "the followed line moves out by a generation when its swimmer opens" {
   var pond = Pond()
-  daughter = copy pond.watched().globe.young[3]
-  expect pond.watch(daughter.young[2].id) == 2
+  daughter = copy pond.followed().globe.young[3]
+  expect pond.follow(daughter.young[2].id) == 2
   mother = pond.wait_for_opening()
   expect pond.line()[0].id == daughter.id and pond.line()[1].id == daughter.young[2].id
-  expect pond.watched().generation == 2
+  expect pond.followed().generation == 2
   expect pond.swimmers.count(swimmer => swimmer.mother_id == mother.globe.id) == 5
   _ = pond.wait_for_opening()
   expect pond.line()[0].id == daughter.young[2].id
@@ -23,44 +23,44 @@ test "the watched line moves out by a generation when its swimmer opens" {
 
 test "looking back at the mother doesn't forget the chosen granddaughter" {
   var pond = Pond()
-  expect pond.watch(pond.swimmers[1].globe.young[4].young[1].id) == 2
-  expect pond.watch(pond.watched().globe.id) == 0
+  expect pond.follow(pond.swimmers[1].globe.young[4].young[1].id) == 2
+  expect pond.follow(pond.followed().globe.id) == 0
   expect pond.path() == (4, 1)
 }
 
-test "when a swimmer is taken out, the one who was nearest to her is watched" {
+test "when a swimmer is taken out, the one who was nearest to her is followed" {
   var pond = Pond()
   (first, nearest) = each((0, 2), (1, 0), (2, 0), (3, 1))
-  _ = pond.watch(Pond().swimmers[first].globe.id)
+  _ = pond.follow(Pond().swimmers[first].globe.id)
   expect pond.take_out() == Pond().swimmers[first]
-  expect pond.watched() == Pond().swimmers[nearest] and pond.swimmers.size == 3
+  expect pond.followed() == Pond().swimmers[nearest] and pond.swimmers.size == 3
 }
 
-test "a swimmer who's let in is watched, with the granddaughter that's named, and is by the lamp" {
+test "a swimmer who's let in is followed, with the granddaughter that's named, and is by the lamp" {
   var pond = Pond()
   marina = pond.take_out()
-  pond.water.move_lamp(pond.watched().position)
+  pond.water.move_lamp(pond.followed().position)
   pond.let_in(marina, marina.globe.young[3].young[2].id)
-  expect pond.watched().globe == marina.globe and pond.path() == (3, 2)
+  expect pond.followed().globe == marina.globe and pond.path() == (3, 2)
 
   // Osilda is under the lamp. Their radiuses are 87 and 127.
-  expect 214.0 < pond.watched().position.distance_to(pond.water.lamp) < 240.0
+  expect 214.0 < pond.followed().position.distance_to(pond.water.lamp) < 240.0
 }
 
-test "a globe that isn't in the drop can't be watched" {
+test "a globe that isn't in the drop can't be followed" {
   var pond = Pond()
-  expect pond.watch(99_999) is none
+  expect pond.follow(99_999) is none
   expect pond == Pond()
 }
 
-test "a crowded drop loses whoever is furthest from the lamp, but never the watched family" {
+test "a crowded drop loses whoever is furthest from the lamp, but never the followed family" {
   var pond = Pond()
   _ = pond.wait_for_opening()
   while pond.swimmers.size <= comfortable_count { pond.advance(0.1) }
-  stranger = pond.swimmers.find_where(other => other.mother_id != pond.watched().mother_id) else 0
+  stranger = pond.swimmers.find_where(other => other.mother_id != pond.followed().mother_id) else 0
   for i in 0..pond.swimmers.size {
     if i == stranger { pond.swimmers[i].position = Vector { x: 700.0 } }
-    if pond.swimmers[i].mother_id == pond.watched().mother_id {
+    if pond.swimmers[i].mother_id == pond.followed().mother_id {
       pond.swimmers[i].position = Vector { x: -900.0 }
     }
   }
@@ -72,18 +72,18 @@ test "the drop stays comfortable through ten minutes of the richest care" {
   var pond = Pond()
   pond.water.brightness = 15
   for second in 0..600 {
-    if second % 10 == 0 { pond.water.add_pinch(pond.watched().position) }
+    if second % 10 == 0 { pond.water.add_pinch(pond.followed().position) }
     pond.advance(1.0)
     expect pond.swimmers.size <= 50
   }
 
-  expect pond.watched().generation > 10 and pond.line()[1].young.size >= 7
+  expect pond.followed().generation > 10 and pond.line()[1].young.size >= 7
 }
 
 test "left in plain water, a mother of the third generation or later takes just over a minute" {
   var pond = Pond()
   pond.water.brightness = each(0, 90)
-  while pond.watched().generation < 3 { _ = pond.wait_for_opening() }
+  while pond.followed().generation < 3 { _ = pond.wait_for_opening() }
   for _ in 0..3 { expect 63.0 < pond.wait_for_opening().age < 70.0 }
 }
 
@@ -91,13 +91,13 @@ test "each family has the light and the food of the place where it is" {
   var pond = Pond()
   pond.water.add_pinch(pond.swimmers[3].position)
   pond.advance(3.0)
-  expect pond.swimmers[3].globe.food() == 100 and pond.watched().globe.food() < 30
+  expect pond.swimmers[3].globe.food() == 100 and pond.followed().globe.food() < 30
 }
 
-test "the care that's shown is the care that the watched family gets" {
+test "the care that's shown is the care that the followed family gets" {
   var pond = Pond()
-  pond.water.move_lamp(pond.watched().position + Vector { x: 520.0 })
-  expect pond.watched_care() == Care { light: 45, food: pond.watched().globe.food() }
+  pond.water.move_lamp(pond.followed().position + Vector { x: 520.0 })
+  expect pond.followed_care() == Care { light: 45, food: pond.followed().globe.food() }
 }
 
 test "a pinch lasts 26 seconds of the pond's time" {
@@ -174,15 +174,15 @@ fn expect_rules_kept(was: Map<Int, Sighting>, pond: Pond, gone: [Departure]) {
   }
 }
 
-type Act = lamp(i8, i8) | dim(Percent) | feed | rinse | watch(u8)
+type Act = lamp(i8, i8) | dim(Percent) | feed | rinse | follow(u8)
 
 fn Pond.obey(edit self, act: Act) {
   match act {
     :lamp(x, y) => @water.move_lamp(Vector { x: F64(x), y: F64(y) } * 9.0)
     :dim(brightness) => @water.brightness = brightness
-    :feed => @water.add_pinch(@watched().position)
+    :feed => @water.add_pinch(@followed().position)
     :rinse => @water.rinse()
-    :watch(pick) => _ = @watch(Size(census(self).keys()[pick % 100]))
+    :follow(pick) => _ = @follow(Size(census(self).keys()[pick % 100]))
   }
 }
 
@@ -191,10 +191,10 @@ test "whatever the keeper does, the whole drop keeps the rules" (acts: [Act; 5])
   for act in acts {
     pond.obey(act)
     for _ in 0..3 {
-      (was, watched) = (census(pond), pond.watched().globe.id)
+      (was, followed) = (census(pond), pond.followed().globe.id)
       gone = pond.advance(5.0)
       expect_rules_kept(was, pond, gone)
-      expect pond.watched().globe.id == watched or pond.watched().mother_id == watched
+      expect pond.followed().globe.id == followed or pond.followed().mother_id == followed
     }
   }
 }
@@ -231,15 +231,15 @@ fn expect_each_tended(was: Pond, now: Pond, gone: [Departure]) {
 
 // Nobody leaves a comfortable drop, or while a stranger who's further from the lamp stays.
 fn expect_right_ones_left(now: Pond, gone: [Departure]) {
-  strangers = now.swimmers.filter(it => it.mother_id != now.watched().mother_id)
+  strangers = now.swimmers.filter(it => it.mother_id != now.followed().mother_id)
   for departure in gone.filter(it => it.fate == :left) {
     away = departure.swimmer.position.distance_to(now.water.lamp)
-    expect now.swimmers.size >= 12 and departure.swimmer.mother_id != now.watched().mother_id
+    expect now.swimmers.size >= 12 and departure.swimmer.mother_id != now.followed().mother_id
     expect strangers.all(it => it.position.distance_to(now.water.lamp) <= away)
   }
 }
 
-test "in every moment, every family is tended, watched or not" (acts: [Act; 5]) {
+test "in every moment, every family is tended, followed or not" (acts: [Act; 5]) {
   set_time_limit(120s)
   var pond = Pond(), crowded_for = 0
   for act in acts {

@@ -36,7 +36,7 @@ pub spec fn accounts_for_all(
 pub spec fn keeps_following(was: [Swimmer], now: [Swimmer], gone: [Departure]) -> Bool {
   now[0].globe.id == was[0].globe.id
     or gone.any(
-      it => it.swimmer.globe.id == was[0].globe.id and it.fate == :opened and it.was_watched
+      it => it.swimmer.globe.id == was[0].globe.id and it.fate == :opened and it.was_followed
     )
 }
 

@@ -19,7 +19,7 @@ pub type Refusal = every_jar_taken | last_swimmer
 pub type Stock {
   pub readonly pond: Pond,
   pub readonly shelf: Shelf,
-  // When the watched swimmer is to be kept. It's for her alone, and is never saved.
+  // When the followed swimmer is to be kept. It's for her alone, and is never saved.
   pub readonly mark: Mark? = none,
 }
   // Nobody is in two places, and no id is given twice, in this drop or a later one.
@@ -38,7 +38,7 @@ pub type Stock {
   // A mark never passes to another mother, and never comes back once it has gone.
   claim every method except [set_mark] {
     @mark is none
-      or (@mark == old @mark and @pond.watched().globe.id == old @pond.watched().globe.id)
+      or (@mark == old @mark and @pond.followed().globe.id == old @pond.followed().globe.id)
   }
 
 // It's none if they share an id, or if a jar has one that the drop is still to give out.
@@ -62,14 +62,14 @@ pub fn Stock.set_mark(edit self, mark: Mark?) {
 }
 
 pub fn Stock.is_at_mark(self) -> Bool {
-  @mark is some(mark) and mark.is_reached_by(@pond.watched().globe)
+  @mark is some(mark) and mark.is_reached_by(@pond.followed().globe)
 }
 
 // Time stops at the mark, and goes no further until she has been kept or the mark taken away.
 pub fn Stock.advance(edit self, seconds: F64) -> ignorable List<Departure> {
   claim identical(@shelf, old @shelf) and @mark == old @mark
   claim if @mark is some(mark) {
-    is_held_at(mark.percent, old @pond.watched().globe, @pond.watched().globe)
+    is_held_at(mark.percent, old @pond.followed().globe, @pond.followed().globe)
   }
 
   claim keeps_those_put_back(old @pond.swimmers, @pond.swimmers, result)
@@ -84,13 +84,13 @@ pub fn Stock.advance(edit self, seconds: F64) -> ignorable List<Departure> {
   @pond.advance(seconds, until: @mark)
 }
 
-pub fn Stock.watch(edit self, id: Size) -> Int? {
+pub fn Stock.follow(edit self, id: Size) -> Int? {
   claim identical(@shelf, old @shelf) and is_permutation(@pond.swimmers, old @pond.swimmers)
-  claim if @pond.watched().globe.id == old @pond.watched().globe.id { @mark == old @mark }
+  claim if @pond.followed().globe.id == old @pond.followed().globe.id { @mark == old @mark }
 
-  mother_id = @pond.watched().globe.id
-  place = @pond.watch(id)
-  if @pond.watched().globe.id != mother_id { @mark = none }
+  mother_id = @pond.followed().globe.id
+  place = @pond.follow(id)
+  if @pond.followed().globe.id != mother_id { @mark = none }
   place
 }
 
@@ -101,7 +101,7 @@ pub fn Stock.change_water(edit self, change: fn(edit Water)) {
   change(edit @pond.water)
 }
 
-// Moves the watched swimmer to the first empty jar, and returns its place.
+// Moves the followed swimmer to the first empty jar, and returns its place.
 pub fn Stock.keep(edit self, seal: Size) -> Int {
   spec is_full = every jar in old @shelf { jar is not none }
   claim fails == (is_full or old @pond.swimmers.size == 1)

@@ -11,7 +11,7 @@ test "each goes in the first empty jar, and the last swimmer stays" {
   expect stock.keep(0) fails Refusal.last_swimmer
   expect stock == first_stock(3)
   expect stock.put_back(jar_at(stock, 1))
-  _ = stock.watch(first_stock(3).pond.watched().globe.id)
+  _ = stock.follow(first_stock(3).pond.followed().globe.id)
   expect stock.keep(0) == 1
   expect names_on(stock.shelf) == ["Marina", "Haluna", "Tamara", "", "", ""]
 }
@@ -48,7 +48,7 @@ test "in another drop, a family grows just as it would have at home in the same 
 
 fn first_opening(edit stock: Stock) -> Globe {
   loop {
-    if stock.advance(0.1).first_where(gone => gone.was_watched) is some(gone) {
+    if stock.advance(0.1).first_where(gone => gone.was_followed) is some(gone) {
       return gone.swimmer.globe
     }
   }
@@ -56,7 +56,7 @@ fn first_opening(edit stock: Stock) -> Globe {
 
 test "only a mother from another drop is an incomer, and not her daughters until they move on" {
   var stock = first_stock(kept: 2)
-  expect stock.put_back(jar_at(stock, 1)) and not stock.pond.is_incomer(stock.pond.watched())
+  expect stock.put_back(jar_at(stock, 1)) and not stock.pond.is_incomer(stock.pond.followed())
   stock.draw_fresh_drop(each(0, 999))
   expect stock.put_back(jar_at(stock, 0))
   expect stock.pond.swimmers.map(it => stock.pond.is_incomer(it))
@@ -89,7 +89,7 @@ fn first_crowd() -> Stock {
 }
 
 fn keep_and_put_back(edit stock: Stock, id: Size) {
-  _ = stock.watch(id)
+  _ = stock.follow(id)
   place = stock.keep(0)
   expect stock.put_back(jar_at(stock, place))
 }
@@ -102,7 +102,7 @@ fn expect_thinning(edit stock: Stock, put_back_ids: [Size]) {
     pond = stock.pond
     everyone = pond.swimmers + left
     free = everyone
-      .filter(it => it.mother_id != pond.watched().mother_id and not put_back_ids.has(it.globe.id))
+      .filter(it => it.mother_id != pond.followed().mother_id and not put_back_ids.has(it.globe.id))
       .sorted_by(it => -it.position.distance_to(pond.water.lamp))
     is_due = pond.stand_in().moments % 10 == 0
     count = if is_due { (everyone.size - 12).ceil_div(3).clamp(0, free.size) } else { 0 }
@@ -120,7 +120,7 @@ test "whoever is put back in a crowd stays, whoever is followed, and others leav
   ids = stock.pond.swimmers.map(it => it.globe.id)
   put_back_ids = picks.map(pick => ids[pick % ids.size])
   for id in put_back_ids { keep_and_put_back(edit stock, id) }
-  _ = stock.watch(ids[followed % ids.size])
+  _ = stock.follow(ids[followed % ids.size])
   stock.change_water(it => it.move_lamp(Vector { x: F64(lamp.0), y: F64(lamp.1) } * 9.0))
   for _ in 0..80 { expect_thinning(edit stock, put_back_ids) }
 }
@@ -136,15 +136,15 @@ fn six_among_eight_sisters() -> Stock {
     Pond.from_stand_in(SavedPond { swimmers: [grandmother], next_id }) else panic("she's sound")
   stock = Stock.of(pond, shelf: stock.shelf) else panic("her ids come later")
   _ = first_opening(edit stock)
-  sister_id = stock.pond.watched().globe.id
+  sister_id = stock.pond.followed().globe.id
   for place in 0..6 { expect stock.put_back(jar_at(stock, place)) }
-  _ = stock.watch(sister_id)
+  _ = stock.follow(sister_id)
   stock
 }
 
 test "a crowd stays if nobody may leave, until one who was put back opens and her daughters do" {
   var stock = six_among_eight_sisters()
-  sister_id = stock.pond.watched().globe.id
+  sister_id = stock.pond.followed().globe.id
   put_back_ids = stock.pond.swimmers.filter(it => it.mother_id is none).map(it => it.globe.id)
   expect put_back_ids.size == 6 and stock.pond.swimmers.size == 14
   var ahead = copy stock
@@ -155,7 +155,7 @@ test "a crowd stays if nobody may leave, until one who was put back opens and he
   expect_thinning(edit stock, put_back_ids)
   expect stock.pond.swimmers.count(it => daughter_ids.has(it.globe.id)) < daughter_ids.size
   for _ in 0..3 { expect_thinning(edit stock, put_back_ids) }
-  expect stock.pond.watched().globe.id == sister_id
+  expect stock.pond.followed().globe.id == sister_id
 }
 
 test "however much time passes at once, it stops with Marina at her mark, and stays stopped" {
@@ -163,12 +163,12 @@ test "however much time passes at once, it stops with Marina at her mark, and st
   seconds = each(1.0 / 60.0, 1.0, 500.0)
   var stock = first_stock()
   if each(false, true) {
-    stock.change_water(water => water.add_pinch(Pond().watched().position))
+    stock.change_water(water => water.add_pinch(Pond().followed().position))
   }
 
   stock.set_mark(mark)
   while not stock.is_at_mark() { stock.advance(seconds) }
-  mother = copy stock.pond.watched().globe
+  mother = copy stock.pond.followed().globe
   expect name_of(mother.id) == "Marina" and crowding(mother) == shown
   stopped = copy stock
   expect stock.advance(seconds).is_empty() and stock == stopped
@@ -182,13 +182,13 @@ test "a mother of any line is caught at 100%, within half a second of her openin
   for _ in 0..4 {
     stock.set_mark(:full)
     while not stock.is_at_mark() {
-      at = stock.pond.watched().position
+      at = stock.pond.followed().position
       stock.change_water(water => water.add_pinch(at))
-      expect stock.advance(3.0).all(gone => not gone.was_watched)
+      expect stock.advance(3.0).all(gone => not gone.was_followed)
     }
 
     stock.set_mark(none)
-    expect stock.advance(0.5).any(gone => gone.was_watched)
+    expect stock.advance(0.5).any(gone => gone.was_followed)
   }
 }
 
@@ -204,7 +204,7 @@ type Deed =
   | put_back(u8)
   | pour_away(u8)
   | fresh_drop(u8)
-  | watch(u8)
+  | follow(u8)
   | lamp(i8, i8)
   | wait(u8)
 
@@ -231,9 +231,9 @@ test "whatever the keeper does, the shelf and the mark are as a plain model says
         free = labels.find_where(label => label is none)
         if free is some(place) and was.swimmers.size > 1 {
           expect stock.keep(0) == place
-          labels[place] = Label { swimmer: was.watched(), line: was.line() }
-          nearest = was.swimmers[1..].min_by(it => it.position.distance_to(was.watched().position))
-          expect stock.pond.watched() == nearest
+          labels[place] = Label { swimmer: was.followed(), line: was.line() }
+          nearest = was.swimmers[1..].min_by(it => it.position.distance_to(was.followed().position))
+          expect stock.pond.followed() == nearest
         } else {
           expect stock.keep(0) fails _
         }
@@ -241,29 +241,29 @@ test "whatever the keeper does, the shelf and the mark are as a plain model says
       :put_back(pick) => if labels[pick % 6].take() is some(label) {
         expect stock.put_back(jar_at(stock, pick % 6))
         expect stock.pond.line() == label.line and stock.pond.swimmers[1..] == was.swimmers
-        position = stock.pond.watched().position
-        expect stock.pond.watched() == Swimmer { ..label.swimmer, position, was_put_back: true }
+        position = stock.pond.followed().position
+        expect stock.pond.followed() == Swimmer { ..label.swimmer, position, was_put_back: true }
       }
       :pour_away(pick) => if labels[pick % 6].take() is not none {
         expect stock.pour_away(jar_at(stock, pick % 6)) and stock.pond == was
       }
       :fresh_drop(skipped) => stock.draw_fresh_drop(skipped)
-      :watch(pick) => {
+      :follow(pick) => {
         ids = was.swimmers.flat_map(it => everyone_in(it.globe))
-        _ = stock.watch(ids[Int(pick) * 7 % ids.size])
+        _ = stock.follow(ids[Int(pick) * 7 % ids.size])
       }
       :lamp(x, y) => stock.change_water(it => it.move_lamp(Vector { x: F64(x), y: F64(y) } * 9.0))
       :wait(time) => {
         stock.advance(F64(time) / 4.0)
         if mark is some(it) {
-          expect stock.pond.watched().globe.id == was.watched().globe.id
-          expect crowding(stock.pond.watched().globe)
-            <= max(it.percent, crowding(was.watched().globe))
+          expect stock.pond.followed().globe.id == was.followed().globe.id
+          expect crowding(stock.pond.followed().globe)
+            <= max(it.percent, crowding(was.followed().globe))
         }
       }
     }
 
-    if stock.pond.watched().globe.id != was.watched().globe.id { mark = none }
+    if stock.pond.followed().globe.id != was.followed().globe.id { mark = none }
     expect stock.mark == mark
     expect stock.shelf.map(jar => jar?.swimmer) == labels.map(label => label?.swimmer)
     ids = (stock.pond.swimmers + swimmers_on(stock.shelf)).flat_map(it => everyone_in(it.globe))

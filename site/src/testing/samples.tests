@@ -43,7 +43,7 @@ pub fn alone(globe: Globe, at: Vector = Vector { x: -250.0 }) -> Pond {
 // The first drop, once Marina is this full.
 pub fn filled_to(percent: Int) -> Pond {
   var pond = Pond()
-  while crowding(pond.watched().globe) < percent { pond.advance(0.1) }
+  while crowding(pond.followed().globe) < percent { pond.advance(0.1) }
   pond
 }
 
@@ -56,9 +56,9 @@ pub fn just_before_opening(pond: Pond, step: F64 = 1.0) -> Pond {
 }
 
 // A drop in which someone will open in between one and two seconds.
-pub fn about_to_open(is_watched: Bool) -> Pond {
+pub fn about_to_open(is_followed: Bool) -> Pond {
   var tended = Pond()
-  if not is_watched { _ = tended.watch(tended.swimmers[3].globe.id) }
+  if not is_followed { _ = tended.follow(tended.swimmers[3].globe.id) }
   just_before_opening(tended)
 }
 
@@ -94,7 +94,7 @@ pub fn save_of(stock: Stock) -> Save { Save { pond: stock.pond, shelf: stock.she
 pub fn sample() -> Save {
   pond = json.decode<Pond>(first_version)
   var notebook = Notebook { finds: [Find { goal: :racer, globe_id: 6 }] }
-  notebook.record(pond.watched())
+  notebook.record(pond.followed())
   Save { pond, notebook }
 }
 

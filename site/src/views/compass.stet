@@ -3,13 +3,13 @@ import ../keeper/tending
 import ../words/readings { describe_care, favored_stage, forecast }
 
 pub view Compass() {
-  live care = tending.pond.watched_care()
+  live care = tending.pond.followed_care()
   live favored = favored_stage(@care)
   live words = forecast(@care, tending.pond.line())
 
   // Close up, the lamp may be out of sight, and then nothing else shows why a bright one is no
   // help.
-  live is_in_shade = tending.pond.water.is_in_shade(tending.pond.watched().position)
+  live is_in_shade = tending.pond.water.is_in_shade(tending.pond.followed().position)
 
   <section class="compass" aria-label="Today’s care">
     <div class="map" aria-hidden="true">

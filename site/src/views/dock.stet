@@ -25,7 +25,7 @@ pub view Dock() {
           on.input={tools.set_brightness(value)}
         />
       </div>
-      <button class="feed" aria-label="Add nutrients" on.click={tools.feed_watched()}>
+      <button class="feed" aria-label="Add nutrients" on.click={tools.feed_followed()}>
         <Icon name={icons.pipette}/><span class="wide-only">"Add nutrients"</span>
         <span class="narrow-only">"Nutrients"</span>
       </button>

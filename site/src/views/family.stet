@@ -10,11 +10,11 @@ import ../pond/pond { Pond }
 import ../words/names { name_of }
 import ../words/readings { traits_so_far }
 
-// Swimmers keep their order when another is chosen. Only the watched one is opened up.
+// Swimmers keep their order when another is chosen. Only the followed one is opened up.
 fn items_of(pond: Pond) -> List<Item> {
-  watched_id = pond.watched().globe.id
+  followed_id = pond.followed().globe.id
   items = pond.swimmers.map(
-    swimmer => (swimmer.globe.id, item_of(swimmer.globe, swimmer.globe.id == watched_id))
+    swimmer => (swimmer.globe.id, item_of(swimmer.globe, swimmer.globe.id == followed_id))
   )
   items.sorted_by(((id, _)) => id).map(((_, item)) => item)
 }
@@ -35,7 +35,7 @@ fn choose(id: Str) {
 pub view Family() {
   live items = items_of(tending.pond)
   live selected = "{tending.pond.line()[max(0, eyepiece.camera.level() - 1)].id}"
-  live mother_id = "{tending.pond.watched().globe.id}"
+  live mother_id = "{tending.pond.followed().globe.id}"
   var open_ids = List<Text>()
 
   // Left to itself, the tree would keep her row closed, as it was while she was a daughter.

@@ -5,7 +5,7 @@ import ../testing/visitor { line, visit, visit_paused, zoomed_on }
 
 with test_tabs
 
-test "the tree lists the swimmers, and the watched one's daughters" {
+test "the tree lists the swimmers, and the followed one's daughters" {
   tab = visit()
   tab.click("Pause")
   tab.click("Family")

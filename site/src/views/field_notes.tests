@@ -39,7 +39,7 @@ test "the suggestions lead a newcomer through the tools, and each is noted once"
 test "a mother who reaches a note's figure in her last moment earns it" {
   var pond = Pond(9)
   pond.water.brightness = 100
-  while pond.watched().globe.power() < 89 { pond.advance(0.1) }
+  while pond.followed().globe.power() < 89 { pond.advance(0.1) }
   tab = visit_paused(encode(Save { pond }))
   tab.click("Resume")
   wait(2s)

@@ -1,4 +1,4 @@
-// A card for each generation of the watched line. The traits that are forming make a staircase.
+// A card for each generation of the followed line. The traits that are forming make a staircase.
 import icons { Icon }
 import widgets/floating
 import widgets/menus
@@ -9,7 +9,7 @@ import ../words/readings { Reading, TraitReading, crowding, reading_of, role_of,
 import ./jars { KeepButton }
 
 pub view Generations() {
-  live light = tending.pond.watched_care().light
+  live light = tending.pond.followed_care().light
   live cards = tending.pond.line().map(globe => reading_of(globe, @light))
 
   for card in @cards { <Card card={card}/> }
@@ -46,7 +46,7 @@ view TraitCell(shown: TraitReading) {
 }
 
 view Room() {
-  live filled = crowding(tending.pond.watched().globe)
+  live filled = crowding(tending.pond.followed().globe)
 
   <div class="room">
     <p>"Her daughters fill " <strong>"{@filled}%"</strong> " of her room. Past 100, she opens."</p>
@@ -62,7 +62,7 @@ fn label_of(choice: Mark?) -> Text { choice.map(mark => "{mark.percent}% full") 
 // A plain <select> takes each choice that the arrow keys pass over, which could keep her. Stet's
 // Select opens at any letter, so P and H would stop working just after a mark is set.
 view MarkChoice() {
-  live mother_id = tending.pond.watched().globe.id
+  live mother_id = tending.pond.followed().globe.id
 
   // A pick that was meant for her mustn't keep the next mother.
   task close_as_she_goes {

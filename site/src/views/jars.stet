@@ -13,13 +13,13 @@ import ../words/names { name_of }
 import ../words/readings { best_words, crowding, named_amount, traits_so_far }
 
 pub view KeepButton() {
-  <button class="small" aria-keyshortcuts="J" on.click={shelving.keep_watched()}>
+  <button class="small" aria-keyshortcuts="J" on.click={shelving.keep_followed()}>
     "Keep in a jar"
   </button>
 }
 
 pub view Jars() {
-  live name = name_of(tending.pond.watched().globe.id)
+  live name = name_of(tending.pond.followed().globe.id)
 
   <div class="intake">
     <p class="hint">

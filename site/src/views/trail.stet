@@ -1,4 +1,4 @@
-// The way in, from the whole drop to the watched granddaughter.
+// The way in, from the whole drop to the followed granddaughter.
 import ../keeper/eyepiece
 import ../keeper/tending
 import ../words/names { name_of }
