@@ -57,7 +57,7 @@ test "in any window, the marker is in sight on the lamp's side, whichever that i
   }
 }
 
-test "a lamp stays under the hand behind a control, and is marked beside it once it's let go" {
+test "a lamp stays under the hand behind a control, and its marker is beside it once it's let go" {
   set_time_limit(120s)
   (width, height) = each((320, 568), (1280, 800))
   tab = visit_first_drop(width, height)

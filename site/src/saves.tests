@@ -1,7 +1,7 @@
 import json { Tree }
 import ./pond/camera { Camera, Viewport }
 import ./pond/geometry { Vector }
-import ./testing/samples { first_stock, just_before_opening, save_of, sample }
+import ./testing/samples { first_stock, just_before_opening, sample, save_of }
 import ./words/names { name_of }
 
 // The saves that have `value` in place of one field, at any depth of the part that's named.

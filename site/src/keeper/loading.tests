@@ -4,7 +4,7 @@ import test_tabs { css, wait }
 import ../notebook/notebook { Find, Notebook }
 import ../pond/pond { Pond }
 import ../saves { encode }
-import ../testing/samples { first_stock, save_of, sample }
+import ../testing/samples { first_stock, sample, save_of }
 import ../testing/visitor {
   last_notice, line, names_shown, number, saved_in, trail, visit, visit_having_kept, visit_paused,
 }

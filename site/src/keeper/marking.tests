@@ -4,12 +4,11 @@ import ../notebook/goals { Goal }
 import ../pond/pond { Pond }
 import ../saves { Save, encode }
 import ../shelf/stock { Stock }
-import ../testing/samples { first_stock, save_of, no_jars, only_marina }
+import ../testing/samples { first_stock, no_jars, only_marina, save_of }
 import ../testing/visitor {
   choose, figures_of, has_swimmers, last_notice, mark_clicks, mark_shown, number, pick_mark,
   saved_in, saved_jars, trail, visit_filled_to, visit_having_kept, visit_paused,
 }
-import ../words/readings { crowding }
 
 with test_tabs
 
@@ -168,7 +167,7 @@ fn fed_just_in_time() -> Pond {
       fed.advance(0.1)
     }
 
-    if crowding(fed.followed().globe) == 75 { return before }
+    if fed.followed().globe.percent_full() == 75 { return before }
   }
 }
 

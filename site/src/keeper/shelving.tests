@@ -2,7 +2,7 @@
 import test_tabs { BrowserTab, css, role, wait }
 import ../pond/pond { Departure, Pond }
 import ../saves { Save, decode, encode }
-import ../testing/samples { first_stock, save_of, only_marina, two_jars }
+import ../testing/samples { first_stock, only_marina, save_of, two_jars }
 import ../testing/visitor {
   choose, figures_of, has_swimmers, keep_marina_by_ondony, last_notice, line, names_shown, pond_in,
   saved_in, saved_jars, trail, visit, visit_having_kept, visit_paused, zoomed_on,

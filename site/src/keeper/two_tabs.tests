@@ -6,13 +6,12 @@ import ../pond/geometry { Vector }
 import ../pond/pond { Pond }
 import ../saves { Save, encode }
 import ../shelf/stock { Stock }
-import ../testing/samples { first_stock, full_notebook, jar_at, save_of, no_jars, only_marina }
+import ../testing/samples { first_stock, full_notebook, jar_at, no_jars, only_marina, save_of }
 import ../testing/visitor {
   choose, figures_of, last_notice, line, mark_clicks, mark_shown, names_shown, number, pick_mark,
   saved_in, saved_jars, trail, visit, visit_filled_to, visit_having_kept, visit_paused,
 }
 import ../words/names { name_of }
-import ../words/readings { crowding }
 
 with test_tabs
 
@@ -237,7 +236,7 @@ test "a field note that follows a keeping in the second window doesn't stop that
 // Osilda is past 75%, and so is kept at once by that mark.
 fn with_a_jar_and_a_pinch() -> Stock {
   var stock = first_stock(kept: 1)
-  while crowding(stock.pond.followed().globe) < 80 { stock.advance(0.5) }
+  while stock.pond.followed().globe.percent_full() < 80 { stock.advance(0.5) }
   stock.change_water(water => water.add_pinch(Vector {}))
   stock
 }

@@ -1,9 +1,9 @@
-// A globe, with her unborn inside her. The page's three rules are kept here, and since no other
-// file can write a Globe's fields, nothing else can break them.
+// A globe, with her unborn inside her. How a family feeds, forms its traits and opens is claimed
+// here, and no other file can write a Globe's fields.
 import json { Json }
 import ./promises {
   adds_fresh_ids, copies_within, fills_slowly, food_within, grows_only_on_food,
-  is_fed_through_parents, is_outgrown, is_promoted, is_set_free, keeps_settled_traits,
+  is_fed_through_parents, is_outgrown, is_promoted, is_set_free, keeps_settled_traits, percent_full,
   same_globes_same_copies,
 }
 import ./care { Care, Percent, Stage, Trait, full_growth }
@@ -168,6 +168,13 @@ fn Globe.swelling(self) -> Size {
 
 pub fn Globe.room(self) -> Int { @cell_count() * room_per_cell }
 pub fn Globe.brood_bulk(self) -> Int { @young.sum(child => child.bulk) }
+
+// How much of a swimmer's room her daughters fill. She opens when it would pass 100.
+pub fn Globe.percent_full(self) -> Int {
+  claim result == percent_full(self)
+
+  @brood_bulk() * 100 / @room()
+}
 
 // Each of a mother's daughters starts with this fraction of her room, as 1 over the result.
 pub fn first_share(sisters: Int) -> Int { 2 * sisters + 4 }

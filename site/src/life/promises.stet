@@ -1,5 +1,6 @@
-// The page's rules, as comparisons of a globe before and after. globe.stet claims them, and they're
-// never run.
+// The terms in which a family's rules are stated, mostly as comparisons of a globe before and
+// after. The claims about a globe, the mark, the pond and the shelf all use them, and they're never
+// run.
 import ./care { Stage, Trait }
 import ./globe { Globe, room_per_cell, swelling_parts }
 

@@ -31,14 +31,13 @@ pub fn Goal.is_met(self, pond: Pond, level: Int) -> Bool {
 // Whether a mother meets it just by being as she is.
 pub fn Goal.is_met_by(self, swimmer: Swimmer) -> Bool {
   mother = swimmer.globe
-  was_born_here = swimmer.mother_id is not none
   match self {
     :lamp | :meal | :depth | :heirloom => false
-    :opening => was_born_here
+    :opening => not swimmer.is_wild()
     :racer => mother.power() >= 90
-    :giant => was_born_here and mother.cell_count() >= 3400
+    :giant => not swimmer.is_wild() and mother.cell_count() >= 3400
     :full_house => mother.young.size == 8
-    :dewdrop => was_born_here and mother.cell_count() < 1200
+    :dewdrop => not swimmer.is_wild() and mother.cell_count() < 1200
     :paragon => mother.young.size >= 7 and mother.cell_count() >= 3000 and mother.power() >= 80
   }
 }

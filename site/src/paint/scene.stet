@@ -11,7 +11,7 @@ import ./brush { Brush }
 import ./departures
 import ./globes
 import ./lifts { Lift, paint_lift }
-import ./marks
+import ./overlays
 
 pub fn paint(
   pen: CanvasRenderingContext2D,
@@ -29,9 +29,9 @@ pub fn paint(
 
   for swimmer in pond.swimmers[1..] { paint_neighbor(brush, swimmer, pond.water) }
   globes.paint_swimmer(brush, pond.followed(), pond.water)
-  marks.paint_next_in_line(brush, pond, level)
+  overlays.paint_next_in_line(brush, pond, level)
   for lift in lifted { paint_lift(brush, lift, pond.water) }
-  marks.paint_lamp(brush, pond.water, covers)
+  overlays.paint_lamp(brush, pond.water, covers)
 }
 
 // Close up, the others are fainter and coarser, so that the followed family stands out. That's much

@@ -1,4 +1,4 @@
-// Where the lamp is marked on the picture. Positions here are in pixels.
+// Where the lamp's marker goes on the picture. Positions here are in pixels.
 import page { Rect }
 import ./camera { Viewport }
 import ./geometry { Vector }
@@ -15,7 +15,7 @@ pub fn place(port: Viewport, lamp: Vector, covers: [Rect]) -> Vector {
   ys = [inside.y] + covers.flat_map(it => [it.y - clearance, it.y + it.height + clearance])
   clear = xs.flat_map(x => ys.map(y => within(port, Vector { x, y }))).filter(point => {
     is_same_side(point - port.middle(), lamp - port.middle())
-      and not covers.any(cover => crowds(cover, point))
+      and not covers.any(cover => is_too_near(cover, point))
   })
 
   clear.min_by(point => point.distance_to(inside)) else inside
@@ -30,7 +30,7 @@ fn within(port: Viewport, point: Vector) -> Vector {
 
 fn is_same_side(one: Vector, other: Vector) -> Bool { one.x * other.x + one.y * other.y >= 0.0 }
 
-fn crowds(cover: Rect, point: Vector) -> Bool {
+fn is_too_near(cover: Rect, point: Vector) -> Bool {
   cover.x - clearance < point.x < cover.x + cover.width + clearance
     and cover.y - clearance < point.y < cover.y + cover.height + clearance
 }

@@ -11,25 +11,25 @@ const notice = Rect { x: 16.0, y: 70.0, width: 200.0, height: 50.0 }
 const hint = Rect { x: 130.0, y: 300.0, width: 240.0, height: 30.0 }
 const dock = Rect { x: 10.0, y: 335.0, width: 480.0, height: 50.0 }
 
-fn marked(x: F64, y: F64) -> Vector { place(port, Vector { x, y }, [trail, notice, hint, dock]) }
+fn placed(x: F64, y: F64) -> Vector { place(port, Vector { x, y }, [trail, notice, hint, dock]) }
 
-test "a lamp in plain sight is marked where it is, even beside a control" {
-  expect marked(250.0, 200.0) == Vector { x: 250.0, y: 200.0 }
-  expect marked(450.0, 30.0) == Vector { x: 450.0, y: 30.0 }
+test "a lamp in plain sight has its marker where it is, even beside a control" {
+  expect placed(250.0, 200.0) == Vector { x: 250.0, y: 200.0 }
+  expect placed(450.0, 30.0) == Vector { x: 450.0, y: 30.0 }
 }
 
-test "any other is marked at the nearest point that's clear" {
-  expect marked(900.0, 200.0) == Vector { x: 480.0, y: 200.0 }
-  expect marked(300.0, -900.0) == Vector { x: 300.0, y: 72.0 }
-  expect marked(390.0, -900.0) == Vector { x: 420.0, y: 20.0 }
-  expect marked(250.0, 900.0) == Vector { x: 250.0, y: 280.0 }
-  expect marked(-900.0, 110.0) == Vector { x: 20.0, y: 140.0 }
+test "any other has it at the nearest point that's clear" {
+  expect placed(900.0, 200.0) == Vector { x: 480.0, y: 200.0 }
+  expect placed(300.0, -900.0) == Vector { x: 300.0, y: 72.0 }
+  expect placed(390.0, -900.0) == Vector { x: 420.0, y: 20.0 }
+  expect placed(250.0, 900.0) == Vector { x: 250.0, y: 280.0 }
+  expect placed(-900.0, 110.0) == Vector { x: 20.0, y: 140.0 }
 }
 
 type Pixel = Int where -600 <= it <= 1100
 
 test "wherever the lamp is, its whole marker is in sight on its side" (x: Pixel, y: Pixel) {
-  at = marked(F64(x), F64(y))
+  at = placed(F64(x), F64(y))
   rays = Rect { x: at.x - 14.0, y: at.y - 14.0, width: 28.0, height: 28.0 }
   expect 14.0 <= at.x <= 486.0 and 14.0 <= at.y <= 386.0
   expect not [trail, notice, hint, dock].any(cover => cover.overlaps(rays))

@@ -3,7 +3,6 @@ import ../pond/geometry { Vector }
 import ../pond/pond { SavedPond }
 import ../testing/samples { first_stock, jar_at, names_on }
 import ../words/names { name_of }
-import ../words/readings { crowding }
 
 test "each goes in the first empty jar, and the last swimmer stays" {
   var stock = first_stock(3)
@@ -169,7 +168,7 @@ test "however much time passes at once, it stops with Marina at her mark, and st
   stock.set_mark(mark)
   while not stock.is_at_mark() { stock.advance(seconds) }
   mother = copy stock.pond.followed().globe
-  expect name_of(mother.id) == "Marina" and crowding(mother) == shown
+  expect name_of(mother.id) == "Marina" and mother.percent_full() == shown
   stopped = copy stock
   expect stock.advance(seconds).is_empty() and stock == stopped
 }
@@ -257,8 +256,8 @@ test "whatever the keeper does, the shelf and the mark are as a plain model says
         stock.advance(F64(time) / 4.0)
         if mark is some(it) {
           expect stock.pond.followed().globe.id == was.followed().globe.id
-          expect crowding(stock.pond.followed().globe)
-            <= max(it.percent, crowding(was.followed().globe))
+          expect stock.pond.followed().globe.percent_full()
+            <= max(it.percent, was.followed().globe.percent_full())
         }
       }
     }

@@ -12,7 +12,6 @@ import ../saves { Save }
 import ../shelf/jar { Jar, Shelf, empty_shelf }
 import ../shelf/stock { Stock }
 import ../words/names { name_of }
-import ../words/readings { crowding }
 
 // One family of thirteen, as the first version of the page saved its drop.
 pub const first_version: Str = embed "golden/first_version.json"
@@ -43,7 +42,7 @@ pub fn alone(globe: Globe, at: Vector = Vector { x: -250.0 }) -> Pond {
 // The first drop, once Marina is this full.
 pub fn filled_to(percent: Int) -> Pond {
   var pond = Pond()
-  while crowding(pond.followed().globe) < percent { pond.advance(0.1) }
+  while pond.followed().globe.percent_full() < percent { pond.advance(0.1) }
   pond
 }
 

@@ -48,19 +48,19 @@ fn greenness(tab: BrowserTab, points: [Vector]) -> Int {
 fn is_rosy(shade: TestColor) -> Bool { shade.r > shade.g and shade.b > shade.g - 30 }
 
 // Goes round the ring where a globe keeps her young, and finds the middle of each stretch of it
-// whose spokes are marked.
-pub fn patches(wall: Circle, is_marked: fn([Vector]) -> Bool) -> List<Vector> {
+// whose spokes cross one.
+pub fn patches(wall: Circle, has_young: fn([Vector]) -> Bool) -> List<Vector> {
   steps = 72
-  marks = List.filled_by(steps, i => {
+  hits = List.filled_by(steps, i => {
     way = toward(tau * F64(i) / F64(steps)) * wall.radius
-    is_marked(List.filled_by(7, j => wall.center + way * (0.57 + 0.02 * F64(j))))
+    has_young(List.filled_by(7, j => wall.center + way * (0.57 + 0.02 * F64(j))))
   })
 
   var middles = List<Vector>()
   for first in 0..steps {
-    if not marks[first] or marks[(first + steps - 1) % steps] { continue }
+    if not hits[first] or hits[(first + steps - 1) % steps] { continue }
     var last = first
-    while marks[(last + 1) % steps] { last += 1 }
+    while hits[(last + 1) % steps] { last += 1 }
 
     // Even one of eight takes up a twentieth of the ring.
     if last - first < 2 { continue }

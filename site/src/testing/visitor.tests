@@ -2,7 +2,7 @@
 import test_tabs { BrowserTab, css, open_blank_tab, open_tab, role, wait }
 import ../pond/pond { Pond }
 import ../saves { Save, decode, encode }
-import ./samples { filled_to, first_stock, save_of, names_on }
+import ./samples { filled_to, first_stock, names_on, save_of }
 
 // The panel's tabs.
 pub const papers: List<Text> = ["Traits", "Family", "Field notes", "Diary", "Jars"]

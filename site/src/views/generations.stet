@@ -5,7 +5,7 @@ import widgets/menus
 import ../keeper/marking
 import ../keeper/tending
 import ../life/mark { Mark }
-import ../words/readings { Reading, TraitReading, crowding, reading_of, role_of, trait_name }
+import ../words/readings { Reading, TraitReading, reading_of, role_of, trait_name }
 import ./jars { KeepButton }
 
 pub view Generations() {
@@ -46,7 +46,7 @@ view TraitCell(shown: TraitReading) {
 }
 
 view Room() {
-  live filled = crowding(tending.pond.followed().globe)
+  live filled = tending.pond.followed().globe.percent_full()
 
   <div class="room">
     <p>"Her daughters fill " <strong>"{@filled}%"</strong> " of her room. Past 100, she opens."</p>

@@ -10,7 +10,7 @@ import ../paint/portraits { paint_portrait }
 import ../shelf/comparing { is_best }
 import ../shelf/jar { Jar }
 import ../words/names { name_of }
-import ../words/readings { best_words, crowding, named_amount, traits_so_far }
+import ../words/readings { best_words, named_amount, traits_so_far }
 
 pub view KeepButton() {
   <button class="small" aria-keyshortcuts="J" on.click={shelving.keep_followed()}>
@@ -89,7 +89,7 @@ view Contents(jar: Jar, number: Int) {
   <h2>{name}</h2>
   <ul class="figures">
     for stage in Stage.all { <Figure mother={mother} stage={stage}/> }
-    <li>"{crowding(mother)}% full"</li>
+    <li>"{mother.percent_full()}% full"</li>
   </ul>
   <button
     class="small"
@@ -108,12 +108,12 @@ view Contents(jar: Jar, number: Int) {
 }
 
 view Figure(mother: Globe, stage: Stage) {
-  live is_marked = is_best(mother, stage, tending.shelf)
+  live has_star = is_best(mother, stage, tending.shelf)
 
-  <li class="of-{stage.name}" class.best={@is_marked}>
-    if @is_marked { <Icon class="star" name={icons.star}/> }
+  <li class="of-{stage.name}" class.best={@has_star}>
+    if @has_star { <Icon class="star" name={icons.star}/> }
     {named_amount(mother, stage)}
-    if @is_marked { <span class="sr-only">", {best_words(stage)}"</span> }
+    if @has_star { <span class="sr-only">", {best_words(stage)}"</span> }
   </li>
 }
 

@@ -74,13 +74,13 @@ test "a mother with more cells is painted larger in her jar" {
 }
 
 // The figures that have a star, jar by jar.
-fn marked(tab: BrowserTab) -> List<List<Text>> {
+fn starred(tab: BrowserTab) -> List<List<Text>> {
   List
     .filled_by(6, i => tab.texts(css(".jar[aria-label='Jar {i + 1}'] li:has(.star)")))
     .map(figures => figures.map(figure => figure.split_text(", the").list()[0].trim()))
 }
 
-test "one jar has no marks, and unfolds to five daughters and 25 granddaughters" {
+test "one jar has no stars, and unfolds to five daughters and 25 granddaughters" {
   tab = keep_marina_by_ondony()
   expect tab.count(css(".star")) == 0 and tab.count(css(".brood")) == 0
   tab.click("Unfold jar 1")
@@ -109,10 +109,10 @@ test "no jar moves along its shelf when another is unfolded, and the next family
   expect tab.texts(css(".brood h3")) == ["Inside Osilda, jar 2"]
 }
 
-test "the marks follow the best as jars are emptied and filled, and no jar changes place" {
+test "the stars go to the best as jars are emptied and filled, and no jar changes place" {
   tab = visit_having_kept(3)
   tab.click("Jars")
-  expect marked(tab) == [["2,800 cells", "strength 27"], [], ["7 buds"], [], [], []]
+  expect starred(tab) == [["2,800 cells", "strength 27"], [], ["7 buds"], [], [], []]
   expect tab.has_text(css(".best"), "the most buds")
   tab.click("Put back Osilda, jar 2")
   expect names_shown(tab)[..3] == ["Marina", "Empty", "Tamara"]
@@ -120,16 +120,16 @@ test "the marks follow the best as jars are emptied and filled, and no jar chang
   tab.click("Jars")
   tab.press("j")
   expect names_shown(tab)[..3] == ["Marina", "Haluna", "Tamara"]
-  expect marked(tab) == [["strength 27"], ["3,550 cells"], ["7 buds"], [], [], []]
+  expect starred(tab) == [["strength 27"], ["3,550 cells"], ["7 buds"], [], [], []]
 }
 
 // Their buds have grown to 34% and 49%, which both make five.
-test "mothers whose figures read the same are both marked" {
+test "mothers whose figures read the same both have a star" {
   var shelf = empty_shelf
   shelf[0] = Jar(Swimmer.wild(wild(34, 50), Vector {}), 0, 0)
   shelf[5] = Jar(Swimmer.wild(wild(49, 20, first_id: 100), Vector {}), 0, 0)
   tab = visit_paused(encode(Save { pond: Pond(1000), shelf }))
   tab.click("Jars")
-  expect marked(tab)
+  expect starred(tab)
     == [["5 buds", "2,500 cells", "strength 10"], [], [], [], [], ["5 buds", "strength 10"]]
 }

@@ -1,7 +1,6 @@
 // What the page says about a globe.
 import ../life/care { Care, Percent, Stage, full_growth }
 import ../life/globe { Globe, most_buds }
-import ../life/promises { percent_full }
 import ../shelf/stock { Refusal }
 import ./names { name_of }
 
@@ -113,13 +112,6 @@ fn trait_reading(globe: Globe, stage: Stage, light: Percent) -> TraitReading {
 fn is_at_most(subject: Globe, stage: Stage) -> Bool {
   subject.trait_of(stage).growth == full_growth
     or (stage == :granddaughter and subject.bud_count() == most_buds)
-}
-
-// How much of a swimmer's room her daughters fill. She opens when it would pass 100.
-pub fn crowding(mother: Globe) -> Int {
-  claim result == percent_full(mother)
-
-  mother.brood_bulk() * 100 / mother.room()
 }
 
 // The stage whose trait this care does the most for, unless it does little for any.

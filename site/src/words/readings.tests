@@ -21,7 +21,7 @@ test "each generation has one trait forming, with those before it fixed and thos
 
 test "a fixed trait names the care that it was formed in, and not today's" {
   var mother = wild(), next_id: Size = 100
-  while crowding(mother) < 101 { mother.live_a_moment(5, 100) }
+  while mother.percent_full() < 101 { mother.live_a_moment(5, 100) }
   expect summary(mother.young[0].young[0], 5)[0] == "forming: 8 buds, at its most"
   freed = mother.release(edit next_id) else panic("she didn't open")
   expect summary(freed[0].young[0], 100)[0] == "fixed: 8 buds, dim, rich"
@@ -45,7 +45,7 @@ test "every figure in a row says which trait it is" (buds: Percent, size: Percen
 test "the room's figure counts every daughter, and is at 99 or 100 just before she opens" {
   var mother = wild(), next_id: Size = 100, shown = 0
   while mother.release(edit next_id) is none {
-    shown = crowding(mother)
+    shown = mother.percent_full()
     expect shown == mother.young.sum(daughter => daughter.bulk) / 11_440
     mother.live_a_moment(100, 100)
   }
@@ -53,7 +53,7 @@ test "the room's figure counts every daughter, and is at 99 or 100 just before s
   expect 99 <= shown <= 100
 }
 
-expect crowding(wild()) == 35
+expect wild().percent_full() == 35
 expect describe_care(Care { light: 65, food: 35 }) == "bright, lean"
 expect describe_care(Care { light: 36, food: 64 }) == "half-lit, half-fed"
 expect favored_stage(Care { light: 90, food: 20 }) == Stage.swimmer

@@ -1,4 +1,4 @@
-// What the keeper's instruments add to the picture.
+// What's painted over the drop: the lamp's marker, and the ring round the next globe in.
 import browser
 import math { tau }
 import page { Rect }
