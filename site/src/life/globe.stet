@@ -169,7 +169,14 @@ fn Globe.swelling(self) -> Size {
 pub fn Globe.room(self) -> Int { @cell_count() * room_per_cell }
 pub fn Globe.brood_bulk(self) -> Int { @young.sum(child => child.bulk) }
 
-// How much of a swimmer's room her daughters fill. She opens when it would pass 100.
+// Her daughters' combined size is more than the room inside her, so it's time for her to open.
+pub fn Globe.is_outgrown(self) -> Bool {
+  claim result == is_outgrown(self)
+
+  @brood_bulk() > @room()
+}
+
+// How much of a swimmer's room her daughters fill, rounded down.
 pub fn Globe.percent_full(self) -> Int {
   claim result == percent_full(self)
 
@@ -261,7 +268,7 @@ pub fn Globe.release(self, edit next_id: Size) -> List<Globe>? {
     freed.sum(globe => food_within(globe)) == food_within(self) - @larder - @eaten
   }
 
-  if @brood_bulk() <= @room() { return none }
+  if not @is_outgrown() { return none }
   var freed = List<Globe>()
   for at, daughter in @young {
     invariant adds_fresh_ids(@young[..at], freed, old next_id, next_id)

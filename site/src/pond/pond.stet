@@ -23,6 +23,11 @@ const moment_seconds = 0.1
 // Above this many, swimmers start to leave the drop for the wider pond.
 pub const comfortable_count = 12
 
+// A crowd thins out over a few seconds, and not all at once. Each second, it loses one for every
+// three that it has too many, rounded up.
+const moments_between_thinnings = 10
+const excess_per_leaver = 3
+
 pub type Fate = opened | left
 
 // A swimmer who's no longer in the drop, as she last was, and the pond's time when she went.
@@ -79,7 +84,7 @@ pub Pond is StandIn {
     SavedPond { water, swimmers, favorite_id, first_id, next_id, seconds, since_moment, moments } =
       take saved
     if not are_ids_sound(swimmers, next_id) { return none }
-    if swimmers.any(swimmer => swimmer.globe.brood_bulk() > swimmer.globe.room()) { return none }
+    if swimmers.any(swimmer => swimmer.globe.is_outgrown()) { return none }
     Pond { water, swimmers, favorite_id, first_id, next_id, seconds, since_moment, moments }
   }
 }
@@ -117,7 +122,7 @@ fn wild_swimmer(
 
   var wild = Swimmer.wild(Globe.wild(buds, size, edit next_id), at)
   for _ in 0..moments { wild.globe.live_a_moment(65, 52) }
-  if wild.globe.brood_bulk() > wild.globe.room() { panic("her head start is too long") }
+  if wild.globe.is_outgrown() { panic("her head start is too long") }
   wild
 }
 
@@ -264,6 +269,7 @@ fn Pond.drift(edit self, seconds: F64) {
   for edit swimmer in @swimmers { swimmer.keep_in_drop() }
 }
 
+// Everyone has her turn, and then a crowd may thin. These are `advance`'s claims, for one moment.
 fn Pond.live_a_moment(edit self) -> List<Departure> {
   claim accounts_for_all(old @swimmers, @swimmers, result, old @next_id, @next_id)
   claim every gone in result { (gone.fate == :opened) == is_outgrown(gone.swimmer.globe) }
@@ -278,10 +284,10 @@ fn Pond.live_a_moment(edit self) -> List<Departure> {
   var departures = List<Departure>()
   @moments += 1
   for i in 0..@swimmers.size {
-    // The followed swimmer is tended first, and no later turn touches her.
+    // The followed swimmer's turn is first, and no later one touches her.
     invariant if i == 0 { identical(@swimmers, old @swimmers) }
 
-    if @tend(i) is some(mother) {
+    if @give_turn(i) is some(mother) {
       departures.push(Departure {
         swimmer: mother,
         fate: :opened,
@@ -291,70 +297,101 @@ fn Pond.live_a_moment(edit self) -> List<Departure> {
     }
   }
 
-  // A crowd thins out over a few seconds, and not all at once.
-  if @moments % 10 == 0 {
-    for _ in 0..(@swimmers.size - comfortable_count).ceil_div(3) {
-      index = @straggler() else break
-      straggler = @swimmers.remove(index)
-      departures.push(Departure { swimmer: straggler, fate: :left, seconds: @seconds })
-    }
-  }
-
+  if @moments % moments_between_thinnings == 0 { @thin_crowd(edit departures) }
   departures
 }
 
-// One swimmer lives a moment, and opens if she's outgrown. One daughter takes her place in the
-// list, and on the followed line that's the followed daughter. Returns the mother, if she opened.
-fn Pond.tend(edit self, index: Int) -> Swimmer? {
+// One swimmer feeds. If that leaves her outgrown, she opens and is returned.
+fn Pond.give_turn(edit self, index: Int) -> Swimmer? {
+  // Only she can open, and only if she's outgrown.
   claim if result is some(mother) { is_outgrown(mother.globe) }
   claim if result is some(mother) { mother.globe.id == (old @swimmers)[index].globe.id }
+
+  // The followed swimmer stays first until she opens, and another's turn doesn't touch her.
   claim @followed().globe.id == (old @swimmers)[0].globe.id or (index == 0 and result is not none)
   claim if index > 0 { identical(@swimmers[0], (old @swimmers)[0]) }
+
+  // In her own turn she fills only a little, which is how a mark can stop time before she opens.
   claim if index == 0 and not is_brimming((old @swimmers)[0].globe) {
     fills_slowly((old @swimmers)[0].globe, @swimmers[0].globe)
   }
 
+  // The list never shrinks, so those whose turns are still to come are all there.
   claim @swimmers.size >= old @swimmers.size
+
+  // Nobody goes but the mother, and nobody comes but one globe for each id that's given out.
   claim every id: Int {
     copies_in(@swimmers, id) + Int(result?.globe.id == id)
       == copies_in(old @swimmers, id) + Int(old @next_id <= id < @next_id)
   }
 
+  // One who was put back is still recorded so until she opens, and her daughters aren't.
   claim every id: Int {
     put_back_among(@swimmers, id) + Int(result?.globe.id == id and result?.was_put_back == true)
       == put_back_among(old @swimmers, id)
   }
 
-  at = @swimmers[index].position
-  spec was = @swimmers[index].globe
-  @swimmers[index].globe.live_a_moment(@water.light_at(at), @water.richness_at(at))
-  proof sightings.kept_in_a_moment(was, @swimmers[index].globe)
-  freed = try @swimmers[index].globe.release(edit @next_id)
-  proof sightings.kept_in_an_opening(@swimmers[index].globe, freed, old @next_id)
+  feed(edit @swimmers[index], @water)
+  newborns = try open_if_outgrown(@swimmers[index], edit @next_id, @seconds)
   mother = copy @swimmers[index]
   heir = if index == 0 { daughter_toward(mother.globe, @favorite_id) } else { 0 }
+  replace_with_daughters(edit @swimmers, index, newborns, heir)
+  mother
+}
+
+// Her family lives a moment, in the light and the water of her place.
+fn feed(edit swimmer: Swimmer, water: Water) {
+  at = swimmer.position
+  spec was = swimmer.globe
+  swimmer.globe.live_a_moment(water.light_at(at), water.richness_at(at))
+  proof sightings.kept_in_a_moment(was, swimmer.globe)
+}
+
+// The swimmers that her daughters become, in the order that they lay in her.
+fn open_if_outgrown(mother: Swimmer, edit next_id: Size, seconds: F64) -> List<Swimmer>? {
+  freed = try mother.globe.release(edit next_id)
+  proof sightings.kept_in_an_opening(mother.globe, freed, old next_id)
   var newborns = List<Swimmer>()
   for i, globe in freed {
     invariant every id: Int { copies_in(newborns, id) == copies_among(freed[..i], id) }
     invariant every j in 0..i { identical(newborns[j].globe, freed[j]) }
     invariant every id: Int { put_back_among(newborns, id) == 0 }
 
-    newborns.push(mother.bear(globe, i, @seconds))
+    newborns.push(mother.bear(globe, i, seconds))
   }
 
-  @swimmers[index] = newborns.remove(heir)
-  @swimmers.append(newborns)
-  mother
+  newborns
 }
 
-// The swimmer who's furthest from the lamp, apart from the followed one, her sisters and those who
-// were put back. It's none if there's nobody else.
+// The heir takes her mother's place in the list, so if that's the first, she's now followed. Her
+// sisters go at the end, where they get no turn until the next moment.
+fn replace_with_daughters(
+  edit swimmers: List<Swimmer>,
+  index: Int,
+  take daughters: List<Swimmer>,
+  heir: Int,
+) {
+  swimmers[index] = daughters.remove(heir)
+  swimmers.append(daughters)
+}
+
+// Some of those beyond the comfortable count swim off, and are added to `departures`.
+fn Pond.thin_crowd(edit self, edit departures: List<Departure>) {
+  for _ in 0..(@swimmers.size - comfortable_count).ceil_div(excess_per_leaver) {
+    index = @straggler() else break
+    straggler = @swimmers.remove(index)
+    departures.push(Departure { swimmer: straggler, fate: :left, seconds: @seconds })
+  }
+}
+
+// The swimmer who's furthest from the lamp, of those who may leave. It's none if nobody may.
 fn Pond.straggler(self) -> Int? {
   claim if result is some(index) { index > 0 and not @swimmers[index].was_put_back }
 
   var furthest: Int? = none, distance = -1.0
   for i, swimmer in @swimmers {
-    if swimmer.mother_id == @followed().mother_id or swimmer.was_put_back { continue }
+    is_followed = i == 0
+    if is_followed or swimmer.is_sister_of(@followed()) or swimmer.was_put_back { continue }
     away = swimmer.position.distance_to(@water.lamp)
     if away > distance { (furthest, distance) = (i, away) }
   }

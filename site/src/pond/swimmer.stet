@@ -37,6 +37,9 @@ pub fn Swimmer.wild(take globe: FreeGlobe, position: Vector) -> Swimmer {
 // Any other came out of a mother, in this drop or an earlier one.
 pub fn Swimmer.is_wild(self) -> Bool { @mother_id is none }
 
+// Wild ones all count as sisters, from whichever drop.
+pub fn Swimmer.is_sister_of(self, other: Swimmer) -> Bool { @mother_id == other.mother_id }
+
 // The swimmer that her daughter at `index` becomes. She starts where she lay, facing outward.
 pub fn Swimmer.bear(self, take globe: FreeGlobe, index: Int, seconds: F64) -> Swimmer {
   cradle = anatomy.child_circle(@globe, @circle(), index, seconds)

@@ -48,7 +48,7 @@ fn is_inside(inner: Circle, outer: Circle) -> Bool {
 
 test "every unborn globe lies within her parent, right up to the opening" {
   var mother = swimmer_at(300.0, each(0, 17, 34, 50, 67, 100), each(0, 100))
-  while mother.globe.brood_bulk() <= mother.globe.room() { mother.globe.live_a_moment(100, 100) }
+  while not mother.globe.is_outgrown() { mother.globe.live_a_moment(100, 100) }
   for i, daughter in mother.globe.young {
     wall = anatomy.child_circle(mother.globe, mother.circle(), i, 12.0)
     expect is_inside(wall, mother.circle())
@@ -81,7 +81,7 @@ test "sisters start evenly spaced in their parent, and clear of each other" {
 
 test "a newborn starts just as she lay in her mother, and unfolds to the size that she was given" {
   var mother = swimmer_at(300.0), next_id: Size = 100
-  while mother.globe.brood_bulk() <= mother.globe.room() { mother.globe.live_a_moment(100, 100) }
+  while not mother.globe.is_outgrown() { mother.globe.live_a_moment(100, 100) }
   freed = mother.globe.release(edit next_id) else panic("she didn't open")
   var newborn = mother.bear(freed[2], 2, 5.0)
   expect newborn.circle() == anatomy.child_circle(mother.globe, mother.circle(), 2, 5.0)
@@ -104,7 +104,7 @@ test "buds stay within their granddaughter as new ones sprout" {
 
 test "each daughter is drawn to her own bulk, and at the opening they cover 52% of their mother" {
   var mother = swimmer_at(0.0)
-  while mother.globe.brood_bulk() <= mother.globe.room() { mother.globe.live_a_moment(100, 100) }
+  while not mother.globe.is_outgrown() { mother.globe.live_a_moment(100, 100) }
   wall = Circle { center: Vector {}, radius: 1.0 }
   areas = List.filled_by(5, i => anatomy.child_circle(mother.globe, wall, i, 0.0).radius.powi(2))
   expect math.sum(areas).is_near(0.52, 0.003)
