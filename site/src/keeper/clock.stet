@@ -1,5 +1,6 @@
 // What happens in each frame, as time passes.
 import widgets/toasts
+import ../notebook/goals { Occasion }
 import ../notebook/notebook { Find, Notebook }
 import ../pond/swimmer { Swimmer }
 import ../words/readings { describe_opening }
@@ -51,12 +52,11 @@ fn note_opening(mother: Swimmer) {
 }
 
 fn note_finds() {
-  finds = tending.notebook.new_finds(tending.pond, eyepiece.camera.level())
-  if finds.is_empty() { return }
-  write_and_announce(notebook => {
-    notebook.finds.extend(finds)
-    finds
-  })
+  occasion = Occasion.looking(tending.pond, eyepiece.camera.level())
+
+  // Opening the notebook to write nothing would still have its views worked out again.
+  if tending.notebook.newly_met(occasion).is_empty() { return }
+  write_and_announce(notebook => notebook.earn(occasion))
 }
 
 fn write_and_announce(write: fn(edit Notebook) -> List<Find>) {

@@ -162,7 +162,7 @@ fn fed_just_in_time() -> Pond {
     var fed = copy pond
     fed.water.add_pinch(fed.followed().position)
     var before = copy fed
-    while not Goal.meal.is_met(fed, 1) {
+    while not Goal.meal.is_met(:looking(fed, 1)) {
       before = fed
       fed.advance(0.1)
     }

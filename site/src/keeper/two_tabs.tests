@@ -43,7 +43,7 @@ fn tend_elsewhere(tab: BrowserTab, seconds: F64 = 1.0, is_heard: Bool = true) ->
     if gone.was_followed { theirs.notebook.record(gone.swimmer) }
   }
 
-  theirs.notebook.finds += theirs.notebook.new_finds(theirs.pond, 1)
+  theirs.notebook.earn(:looking(theirs.pond, 1))
   tab.store(:local, "drop", encode(theirs), is_heard: is_heard)
   theirs
 }

@@ -1,8 +1,10 @@
-// Things for the keeper to try. The first few teach the tools, and the last two take the longest.
+// The field notes: things for the keeper to try. All that there is to a note is here, as its row in
+// the table and its line in `is_met`.
 import json { Json }
 import ../pond/pond { Pond }
 import ../pond/swimmer { Swimmer }
 
+// The first few teach the tools, and the last two take the longest.
 pub table Goal | title: Str         | how: Str {
   lamp         | "Toward the light" | "Drag anywhere to move the lamp. The globes will follow it."
   meal         | "A meal for three" | "Add nutrients, and watch them soak inward to the granddaughters."
@@ -18,26 +20,32 @@ pub table Goal | title: Str         | how: Str {
 
 pub Goal is Json
 
-// Only the followed line counts. `level` is the camera's.
-pub fn Goal.is_met(self, pond: Pond, level: Int) -> Bool {
+// Only the followed line counts. It's looked at in each frame, at the camera's `level`, and its
+// mother once more as she opens. An incomer is one who was born or found in another drop.
+pub type Occasion =
+  | looking(pond: read Pond, level: Int)
+  | opened(mother: read Swimmer, is_incomer: Bool)
+
+pub fn Occasion.mother(self) -> read Swimmer {
   match self {
-    :lamp => pond.water.lamp.length() > 0.0
-    :meal => pond.line()[2].food() >= 65
-    :depth => level == 3
-    else => @is_met_by(pond.followed())
+    :looking(pond, _) => pond.followed()
+    :opened(mother, _) => mother
   }
 }
 
-// Whether a mother meets it just by being as she is.
-pub fn Goal.is_met_by(self, swimmer: Swimmer) -> Bool {
-  mother = swimmer.globe
+pub fn Goal.is_met(self, occasion: Occasion) -> Bool {
+  mother = occasion.mother().globe
+  was_born = not occasion.mother().is_wild()
   match self {
-    :lamp | :meal | :depth | :heirloom => false
-    :opening => not swimmer.is_wild()
+    :lamp => occasion is :looking(pond, _) and pond.water.lamp.length() > 0.0
+    :meal => occasion is :looking(pond, _) and pond.line()[2].food() >= 65
+    :depth => occasion is :looking(_, level) and level == 3
+    :opening => was_born
     :racer => mother.power() >= 90
-    :giant => not swimmer.is_wild() and mother.cell_count() >= 3400
+    :giant => was_born and mother.cell_count() >= 3400
     :full_house => mother.young.size == 8
-    :dewdrop => not swimmer.is_wild() and mother.cell_count() < 1200
+    :dewdrop => was_born and mother.cell_count() < 1200
     :paragon => mother.young.size >= 7 and mother.cell_count() >= 3000 and mother.power() >= 80
+    :heirloom => occasion is :opened(_, is_incomer) and is_incomer
   }
 }

@@ -24,7 +24,7 @@ fn tend(edit pond: Pond, brightness: Percent, feeds: Bool = false) -> List<Goal>
   met
 }
 
-fn met_in(pond: Pond) -> List<Goal> { Goal.all.filter(goal => goal.is_met(pond, 1)) }
+fn met_in(pond: Pond) -> List<Goal> { Goal.all.filter(goal => goal.is_met(:looking(pond, 1))) }
 
 test "no wild swimmer meets a goal by herself" {
   var pond = Pond()
@@ -42,16 +42,16 @@ test "a giant comes of bright light and food" {
   var pond = Pond(each(0, 7, 19))
   _ = tend(edit pond, 100, feeds: true)
   _ = tend(edit pond, 100, feeds: true)
-  expect Goal.giant.is_met(pond, 1) and not Goal.dewdrop.is_met(pond, 1)
+  expect Goal.giant.is_met(:looking(pond, 1)) and not Goal.dewdrop.is_met(:looking(pond, 1))
 }
 
 test "one dark, fed afternoon makes a dewdrop, and a generation later a full house" {
   var pond = Pond(each(0, 7, 19))
   _ = tend(edit pond, 0, feeds: true)
   expect tend(edit pond, 0, feeds: true).has(:meal)
-  expect Goal.dewdrop.is_met(pond, 1) and not Goal.full_house.is_met(pond, 1)
+  expect Goal.dewdrop.is_met(:looking(pond, 1)) and not Goal.full_house.is_met(:looking(pond, 1))
   _ = tend(edit pond, 90, feeds: false)
-  expect Goal.full_house.is_met(pond, 1)
+  expect Goal.full_house.is_met(:looking(pond, 1))
 }
 
 test "the last goal takes dim and rich, then bright and rich, then bright and lean" {

@@ -1,10 +1,9 @@
 // What the keeper has seen so far.
 import fields
 import json { Json }
-import ../pond/pond { Pond }
 import ../pond/swimmer { Swimmer }
 import ../words/names { name_of }
-import ./goals { Goal }
+import ./goals { Goal, Occasion }
 
 const longest_diary = 100
 
@@ -24,14 +23,23 @@ pub fn Notebook.find_of(self, goal: Goal) -> Find? { @finds.first_where(find => 
 
 pub fn Notebook.next_goal(self) -> Goal? { Goal.all.first_where(goal => @find_of(goal) is none) }
 
-// The goals that are met now, and never were before.
-pub fn Notebook.new_finds(self, pond: Pond, level: Int) -> List<Find> {
-  met = Goal.all.filter(goal => @find_of(goal) is none and goal.is_met(pond, level))
-  met.map(goal => Find { goal, globe_id: pond.followed().globe.id })
+// The goals that are met on this occasion, and never were before.
+pub fn Notebook.newly_met(self, occasion: Occasion) -> List<Goal> {
+  Goal.all.filter(goal => @find_of(goal) is none and goal.is_met(occasion))
 }
 
-// Writes her in the diary, and returns the finds that came of her last moments. An incomer is one
-// who was born or found in another drop.
+// Every field note is earned here. Returns the finds that were written.
+pub fn Notebook.earn(edit self, occasion: Occasion) -> ignorable List<Find> {
+  claim every goal: Goal {
+    has_note(self, goal) == (has_note(old self, goal) or goal.is_met(occasion))
+  }
+
+  earned = @newly_met(occasion).map(goal => Find { goal, globe_id: occasion.mother().globe.id })
+  @finds.extend(earned)
+  earned
+}
+
+// Writes her in the diary, and returns the finds that came of her last moments.
 pub fn Notebook.record(
   edit self,
   opened: Swimmer,
@@ -39,11 +47,10 @@ pub fn Notebook.record(
 ) -> ignorable List<Find> {
   // A mother in the diary has the field notes that she earned, and no others.
   claim every goal: Goal {
-    @finds.any(find => find.goal == goal)
-      == ((old @finds).any(find => find.goal == goal)
-        or goal.is_met_by(opened)
-        or (goal == :heirloom and is_incomer))
+    has_note(self, goal) == (has_note(old self, goal) or goal.is_met(:opened(opened, is_incomer)))
   }
+
+  claim has_note(self, :heirloom) == (has_note(old self, :heirloom) or is_incomer)
 
   mother = opened.globe
   @diary.push(Entry {
@@ -55,11 +62,9 @@ pub fn Notebook.record(
   })
 
   if @diary.size > longest_diary { _ = @diary.remove(0) }
-  met = Goal.all.filter(goal => {
-    @find_of(goal) is none and if goal == :heirloom { is_incomer } else { goal.is_met_by(opened) }
-  })
+  @earn(:opened(opened, is_incomer))
+}
 
-  earned = met.map(goal => Find { goal, globe_id: mother.id })
-  @finds.extend(earned)
-  earned
+spec fn has_note(notebook: Notebook, goal: Goal) -> Bool {
+  notebook.finds.any(find => find.goal == goal)
 }
