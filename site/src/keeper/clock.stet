@@ -14,12 +14,12 @@ pub var is_hurried = false
 
 pub fn toggle_hurry() { @is_hurried = not @is_hurried }
 
-pub fn pass_time(seconds: F64, is_phone: Bool) {
+pub fn pass_time(seconds: F64) {
   if not tending.is_paused {
     run_pond(if @is_hurried { seconds * hurried_speed } else { seconds })
   }
 
-  eyepiece.pass_time(seconds, is_phone)
+  eyepiece.pass_time(seconds)
   note_finds()
   tending.save_any_news()
 }

@@ -1,5 +1,6 @@
 // What the keeper sees besides the drop itself: the camera, and those who have only just gone. None
 // of it is saved.
+import ../layout
 import ../paint/departures { fading_seconds }
 import ../paint/lifts { Lift, lifting_seconds }
 import ../pond/camera { Camera }
@@ -14,8 +15,8 @@ pub var departed = List<Departure>()
 pub var lifted = List<Lift>()
 
 // This goes by the keeper's own time, so the camera still glides while the pond is paused.
-pub fn pass_time(seconds: F64, is_phone: Bool) {
-  @camera.glide(tending.pond, seconds, is_phone: is_phone)
+pub fn pass_time(seconds: F64) {
+  @camera.glide(tending.pond, seconds, margin: layout.camera_margin())
   for edit lift in @lifted { lift.age += seconds }
   @lifted.retain(lift => lift.age < lifting_seconds)
 }

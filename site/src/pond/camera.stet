@@ -7,22 +7,19 @@ import ./water { drop_radius }
 // A depth of 0 shows the whole drop, and 1, 2 and 3 show each generation of the followed line.
 pub const deepest = 3
 
-// The water that's shown round a swimmer. On a phone it's only a little more than the longest
-// fringe, since the smallest mother has to fill most of the view there.
-const roomy_margin = 75.0
-const phone_margin = 36.0
+// The water that's shown round a swimmer, once the camera has settled on her.
+pub const usual_margin = 75.0
 
 // The circle to keep in view at each whole depth.
-fn shots(pond: Pond, is_phone: Bool = false) -> [Circle; 4] {
+fn shots(pond: Pond, margin: F64 = usual_margin) -> [Circle; 4] {
   swimmer = pond.followed()
   [_, daughter, granddaughter] = pond.line_circles()
 
   // The camera draws back for a few seconds after a birth, to show her sisters rolling out too.
-  settled_margin = if is_phone { phone_margin } else { roomy_margin }
-  margin = mix(205.0, settled_margin, ease((swimmer.age - 3.0) / 4.0))
+  water = mix(205.0, margin, ease((swimmer.age - 3.0) / 4.0))
   [
     Circle { center: Vector {}, radius: drop_radius * 1.04 },
-    Circle { center: swimmer.position, radius: margin + anatomy.unfolded_radius(swimmer.globe) },
+    Circle { center: swimmer.position, radius: water + anatomy.unfolded_radius(swimmer.globe) },
     Circle { ..daughter, radius: daughter.radius * 1.45 },
     Circle { ..granddaughter, radius: granddaughter.radius * 1.55 },
   ]
@@ -30,9 +27,9 @@ fn shots(pond: Pond, is_phone: Bool = false) -> [Circle; 4] {
 
 // The scale changes at an even rate, and the center keeps pace with it, so that the inner circle
 // never leaves the view on the way in.
-fn shot_at(pond: Pond, depth: F64, is_phone: Bool = false) -> Circle {
+fn shot_at(pond: Pond, depth: F64, margin: F64 = usual_margin) -> Circle {
   level = depth.floor().to_int_clamped(0, deepest - 1)
-  all = shots(pond, is_phone: is_phone)
+  all = shots(pond, margin: margin)
   (outer, inner) = (all[level], all[level + 1])
   radius = mix(outer.radius.ln(), inner.radius.ln(), depth - F64(level)).exp()
   left_to_go = (radius - inner.radius) / (outer.radius - inner.radius)
@@ -73,9 +70,9 @@ pub fn Camera.move_out_a_generation(edit self) {
   @wanted_depth = max(min(@wanted_depth, 1.0), @wanted_depth - 1.0)
 }
 
-pub fn Camera.glide(edit self, pond: Pond, seconds: F64, is_phone: Bool = false) {
+pub fn Camera.glide(edit self, pond: Pond, seconds: F64, margin: F64 = usual_margin) {
   @depth = mix(@wanted_depth, @depth, (-3.0 * seconds).exp())
-  target = shot_at(pond, @depth, is_phone: is_phone)
+  target = shot_at(pond, @depth, margin: margin)
   if subject_of(pond) != @subject_id {
     @subject_id = subject_of(pond)
     @lag = @shot.center - target.center

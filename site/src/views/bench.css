@@ -51,51 +51,3 @@ header p {
   margin: 0;
   padding: 0;
 }
-
-@media (max-width: 760px), (max-height: 520px) {
-  .bench {
-    grid-area: bench;
-    border: solid var(--line);
-    border-width: 1px 0 0;
-  }
-}
-
-@media (max-height: 520px) and (min-width: 560px) {
-  .bench {
-    border-width: 0 0 1px 1px;
-  }
-}
-
-/* Here the bench has given up some of its height to the picture or the tools. */
-@media (max-width: 760px) and (max-height: 680px), (max-height: 520px) {
-  .bench {
-    gap: 0.1rem;
-    padding-top: 0.1rem;
-  }
-
-  header {
-    align-items: center;
-  }
-
-  h1 {
-    font-size: 1.2rem;
-  }
-
-  header p {
-    display: none;
-  }
-}
-
-/* A touch screen's tabs are large, and with their usual gaps the last would be out of sight. So
-   they share out whatever room there is. */
-@media (max-width: 400px), (max-height: 520px) and (min-width: 560px) {
-  .bench :global([role="tablist"]) {
-    gap: 0;
-  }
-
-  .bench :global([role="tab"]) {
-    flex-grow: 1;
-    justify-content: center;
-    padding-inline: 0.25rem;
-  }
-}

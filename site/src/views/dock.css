@@ -1,7 +1,5 @@
 /* The dock goes by the room that it has here, measured in the keeper's size of text. */
 .tray {
-  position: absolute;
-  inset: auto 0 1rem;
   container-type: inline-size;
   pointer-events: none;
 }
@@ -9,7 +7,7 @@
 .dock {
   display: flex;
   align-items: center;
-  gap: 0.3rem;
+  gap: var(--dock-gap, 0.3rem);
   width: fit-content;
   max-width: calc(100% - 1rem);
   margin-inline: auto;
@@ -54,20 +52,6 @@ button {
 button[aria-pressed="true"] {
   background: var(--lamp);
   color: #2a1700;
-}
-
-@media (max-width: 760px), (max-height: 520px) {
-  .tray {
-    position: relative;
-    inset: auto;
-    grid-area: dock;
-  }
-
-  .dock {
-    gap: 0.1rem;
-    margin-bottom: 0.5rem;
-    padding: 0.3rem;
-  }
 }
 
 @container (max-width: 27rem) {

@@ -35,8 +35,6 @@ h2 span {
 }
 
 .suggestion {
-  position: absolute;
-  inset: auto 0 4.6rem;
   width: fit-content;
   max-width: calc(100% - 2rem);
   margin: 0 auto;
@@ -47,17 +45,4 @@ h2 span {
   font: italic 1.05rem/1.3 var(--font-heading);
   text-align: center;
   pointer-events: none;
-}
-
-@media (max-width: 760px), (max-height: 520px) {
-  .suggestion {
-    position: relative;
-    inset: auto;
-    grid-area: hint;
-    align-self: end;
-    margin-bottom: 0.2rem;
-    max-width: calc(100% - 1rem);
-    padding: 0.15rem 0.6rem;
-    font-size: 0.85rem;
-  }
 }

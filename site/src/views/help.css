@@ -19,19 +19,3 @@ li {
 .keys {
   font-size: 0.8rem;
 }
-
-@media (min-width: 761px) {
-  .keys {
-    display: grid;
-    grid-auto-flow: column;
-    grid-template: repeat(5, auto) / repeat(3, 1fr);
-    column-gap: 1.5rem;
-  }
-}
-
-/* A phone has no use for them, but a narrow or zoomed window may have only a keyboard. */
-@media (max-width: 760px) and (hover: none) and (pointer: coarse) {
-  .keys {
-    display: none;
-  }
-}

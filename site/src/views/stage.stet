@@ -6,6 +6,7 @@ import ../keeper/clock
 import ../keeper/eyepiece
 import ../keeper/tending
 import ../keeper/tools
+import ../layout
 import ../paint/scene
 import ../pond/camera { Viewport }
 import ../pond/geometry { Circle, Vector }
@@ -23,30 +24,14 @@ var hand: Vector? = none
 var has_pinched = false
 var is_over_globe = false
 
-fn box_of(selector: Str) -> Rect { page.rect(selector) else panic("the stage is always drawn") }
+// Painting, taps and drags all go by this.
+fn viewport() -> Viewport { layout.viewport(eyepiece.camera.shot) }
 
-// Painting, taps and drags all go by this. The styles decide how much of the picture is clear.
-fn viewport() -> Viewport {
-  (picture, clearing) = (box_of(".eyepiece canvas"), box_of(".clearing"))
-  top = clearing.y - picture.y
-  Viewport {
-    shot: eyepiece.camera.shot,
-    width: picture.width,
-    height: picture.height,
-    top,
-    bottom: picture.height - clearing.height - top,
-  }
-}
-
-// What lies over the picture, for the lamp's marker to keep clear of. A lamp that's being dragged
-// across the picture stays under the hand, whatever is there.
+// What the lamp's marker has to keep clear of. A lamp that's being dragged across the picture stays
+// under the hand, whatever is there.
 fn covers(port: Viewport) -> List<Rect> {
   if @hand is some(center) and port.shows(Circle { center, radius: 0.0 }) { return [] }
-  picture = box_of(".eyepiece canvas")
-  [".trail", ".suggestion", ".dock", ".toasts:has(.toast)"]
-    .filter_map(selector => page.rect(selector))
-    .filter(box => box.overlaps(picture))
-    .map(box => Rect { ..box, x: box.x - picture.x, y: box.y - picture.y })
+  layout.covers()
 }
 
 fn point_of(event: PointerEvent) -> Vector { viewport().to_drop(Vector { x: event.x, y: event.y }) }
@@ -86,10 +71,7 @@ fn animate(canvas: HTMLCanvasElement) {
   var last_frame = await Window.next_frame()
   loop {
     now = await Window.next_frame()
-
-    // Only a phone keeps a strip of the picture for the trail.
-    is_phone = viewport().top > 0.0
-    clock.pass_time(min((now - last_frame) / 1000.0, longest_frame_seconds), is_phone)
+    clock.pass_time(min((now - last_frame) / 1000.0, longest_frame_seconds))
     last_frame = now
     port = viewport()
     if @hand is some(pixel) { tools.move_lamp(port.to_drop(pixel)) }

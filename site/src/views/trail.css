@@ -1,6 +1,4 @@
 .trail {
-  position: absolute;
-  inset: 1rem 0 auto;
   display: flex;
   align-items: center;
   gap: 0.15rem;
@@ -25,18 +23,4 @@ button {
 button[aria-pressed="true"] {
   background: #5fd39a33;
   color: white;
-}
-
-@media (max-width: 760px), (max-height: 520px) {
-  .trail {
-    position: relative;
-    inset: auto;
-    grid-area: trail;
-    margin-top: 0.5rem;
-  }
-
-  button {
-    padding-inline: 0.45rem;
-    font-size: 0.85rem;
-  }
 }
