@@ -297,7 +297,7 @@ fn Pond.live_a_moment(edit self) -> List<Departure> {
     }
   }
 
-  if @moments % moments_between_thinnings == 0 { @thin_crowd(edit departures) }
+  if @moments % moments_between_thinnings == 0 { departures.append(@thin_crowd()) }
   departures
 }
 
@@ -375,13 +375,27 @@ fn replace_with_daughters(
   swimmers.append(daughters)
 }
 
-// Some of those beyond the comfortable count swim off, and are added to `departures`.
-fn Pond.thin_crowd(edit self, edit departures: List<Departure>) {
+// Some of those beyond the comfortable count swim off, and are returned.
+fn Pond.thin_crowd(edit self) -> List<Departure> {
+  // Whole families leave, and nothing else happens.
+  claim @next_id == old @next_id
+    and every gone in result { gone.fate == :left and not is_outgrown(gone.swimmer.globe) }
+  claim accounts_for_all(old @swimmers, @swimmers, result, @next_id, @next_id)
+
+  // The followed swimmer stays, as do those who were put back, and enough others for comfort.
+  claim identical(@swimmers[0], (old @swimmers)[0])
+  claim keeps_those_put_back(old @swimmers, @swimmers, result)
+  claim @swimmers.size >= comfortable_count
+    or (result.is_empty() and @swimmers.size == old @swimmers.size)
+
+  var departures = List<Departure>()
   for _ in 0..(@swimmers.size - comfortable_count).ceil_div(excess_per_leaver) {
     index = @straggler() else break
     straggler = @swimmers.remove(index)
     departures.push(Departure { swimmer: straggler, fate: :left, seconds: @seconds })
   }
+
+  departures
 }
 
 // The swimmer who's furthest from the lamp, of those who may leave. It's none if nobody may.
